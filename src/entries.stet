@@ -1,0 +1,97 @@
+// What a leaderboard is made of, and the rules for who is ahead and which score counts.
+import bytes { Bytes }
+
+// A name has to fit in one column of a line of output, and be recognizable there.
+pub type Player = Text
+  where is_player(it), "can't be empty, start or end with a space, or have a control character"
+
+pub fn is_player(name: Str) -> Bool {
+  not name.is_empty()
+    and name.trim().size == name.size
+    and not name.chars.any(char => char.is_unsafe_to_print())
+}
+
+// A score that a player achieved. `turn` numbers the scores in the order that the board got them.
+pub data Entry { player: Text, score: Int, turn: Int }
+
+pub table Kind | sign: Int {
+  addition     | 1
+  cancellation | -1
+}
+
+// An entry is live if it has been added and not canceled.
+pub data Record { kind: Kind, entry: Entry }
+
+pub Record is Bytes
+
+pub fn Entry.is_ahead_of(self, other: Entry) -> Bool {
+  claim if @score != other.score { result == (@score > other.score) }
+  claim if @score == other.score { result == (@turn < other.turn) }
+
+  @score > other.score or (@score == other.score and @turn < other.turn)
+}
+
+// No two entries share a place, and "ahead" never goes in a circle.
+pub proof fn places_are_ordered(a: Entry, b: Entry, c: Entry) {
+  claim not a.is_ahead_of(a)
+  claim if a.turn != b.turn { a.is_ahead_of(b) != b.is_ahead_of(a) }
+  claim if a.is_ahead_of(b) and b.is_ahead_of(c) { a.is_ahead_of(c) }
+}
+
+// What these records add to the number of live entries that are ahead of `entry`.
+pub spec fn signed_count_ahead(records: [Record], entry: Entry) -> Int {
+  records.sum(record => if record.entry.is_ahead_of(entry) { record.kind.sign } else { 0 })
+}
+
+// Returns the entry that a player has after an attempt.
+pub fn best_after(best: Entry?, attempt: Entry) -> Entry {
+  claim if best is some(held) and attempt.score <= held.score {
+    result == held
+  } else {
+    result == attempt
+  }
+
+  // Playing again never sets a player back behind anyone.
+  claim every rival: Entry {
+    if best is some(held) and held.is_ahead_of(rival) { result.is_ahead_of(rival) }
+  }
+
+  if best is some(held) and held.score >= attempt.score { held } else { attempt }
+}
+
+// Returns the records that take a player from one entry to another. They must be saved together.
+pub fn replacement(previous: Entry?, next: Entry) -> List<Record> {
+  // Only a new player makes the board longer, and nobody makes it shorter.
+  claim result.sum(record => record.kind.sign) == if previous is none { 1 } else { 0 }
+
+  // In everyone's rank, the new entry starts to count and the previous one stops.
+  claim every rival: Entry {
+    signed_count_ahead(result, rival)
+      == Int(next.is_ahead_of(rival)) - Int(previous is some(held) and held.is_ahead_of(rival))
+  }
+
+  addition = Record { kind: :addition, entry: next }
+  some(held) = previous else return [addition]
+  if held == next { return [] }
+  [Record { kind: :cancellation, entry: held }, addition]
+}
+
+// Returns whether these are an addition and its cancellation, which a merge may drop.
+pub fn Record.cancels(self, other: Record) -> Bool {
+  claim result == (@entry == other.entry and @kind.sign + other.kind.sign == 0)
+  claim every rival: Entry {
+    if result { signed_count_ahead([self, other], rival) == 0 }
+  }
+
+  @kind != other.kind and @entry == other.entry
+}
+
+// A run holds its records twice: by place for ranks, and by player to find someone's entry.
+pub type Order = by_place | by_player
+
+pub fn Order.is_before(self, a: Entry, b: Entry) -> Bool {
+  match self {
+    :by_place => a.is_ahead_of(b)
+    :by_player => (a.player[..], a.turn) < (b.player[..], b.turn)
+  }
+}
