@@ -1,0 +1,65 @@
+// The blocks of a run's trees. Leaves hold the records, with their running signed counts, and
+// branches say which block to read next.
+import bytes { Bytes }
+import ./entries { Entry, Order, Record, signed_count_ahead }
+
+// Where a block's frame is in its file.
+pub data Extent { offset: Size, size: Size }
+
+// `firsts` has the first entry below each child.
+pub data Branch { firsts: List<Entry> = [], children: List<Extent> = [] }
+  where firsts.size == children.size
+
+pub Branch is Bytes { is_saved = true }
+
+// `counts[i]` is the additions less the cancellations that the whole tree has before `entries[i]`,
+// and the last count is the one after the leaf. So an entry is an addition if the count rises.
+pub type Leaf { pub readonly entries: List<Entry>, pub readonly counts: List<Int> }
+  claim @counts.size == @entries.size + 1
+
+pub Leaf is Bytes { is_saved = true }
+
+// Makes a leaf that follows records whose signed count is `count_before`.
+pub fn Leaf.of(take records: List<Record>, count_before: Int = 0) -> Leaf {
+  claim result.entries.size == (old records).size
+  claim every i in 0..=(old records).size {
+    result.counts[i] == count_before + (old records)[..i].sum(record => record.kind.sign)
+  }
+
+  claim every i in 0..(old records).size { result.record(i) == (old records)[i] }
+
+  var entries = List<Entry>(), counts: List<Int> = [count_before], count = count_before
+  for record in take records {
+    count += record.kind.sign
+    counts.push(count)
+    entries.push(take record.entry)
+  }
+
+  Leaf { entries, counts }
+}
+
+pub fn Leaf.record(self, at: Int) -> Record {
+  require 0 <= at < @entries.size
+
+  is_addition = @counts[at + 1] > @counts[at]
+  Record { kind: if is_addition { :addition } else { :cancellation }, entry: @entries[at] }
+}
+
+// Makes a tree of one leaf, from records that are in any order.
+pub fn Leaf.sorted(take records: List<Record>, order: Order) -> Leaf {
+  records.sort_with((a, b) => order.is_before(a.entry, b.entry))
+  Leaf.of(records)
+}
+
+// Why one running count can stand for all the records that are ahead: if they're sorted by place,
+// and a search stops between one that's ahead and one that isn't, the count there is their sum.
+pub proof fn running_count_is_exact(records: [Record], entry: Entry, at: Int) {
+  require 0 <= at <= records.size
+  require every i in 0..records.size {
+    every j in i..records.size { not records[j].entry.is_ahead_of(records[i].entry) }
+  }
+
+  require at == 0 or records[at - 1].entry.is_ahead_of(entry)
+  require at == records.size or not records[at].entry.is_ahead_of(entry)
+  claim records[..at].sum(record => record.kind.sign) == signed_count_ahead(records, entry)
+}
