@@ -12,6 +12,16 @@ pub data Branch { firsts: List<Entry> = [], children: List<Extent> = [] }
 
 pub Branch is Bytes { is_saved = true }
 
+pub fn Branch.add(edit self, take first: Entry, child: Extent) {
+  @firsts.push(first)
+  @children.push(child)
+}
+
+// Returns the child that has the last entry that `is_passed` accepts, or the first if there's none.
+pub fn Branch.child_for<E>(self, is_passed: fn(Entry) -> Bool fails E) -> Size {
+  max(@firsts.partition_point(is_passed) - 1, 0)
+}
+
 // `counts[i]` is the additions less the cancellations that the whole tree has before `entries[i]`,
 // and the last count is the one after the leaf. So an entry is an addition if the count rises.
 pub type Leaf { pub readonly entries: List<Entry>, pub readonly counts: List<Int> }

@@ -1,0 +1,67 @@
+import io
+import system { FakeDisk }
+import ./frames { Damaged }
+import ./runs { BlockSize }
+
+with Fs, Disk, FileInfo, FileControl = FakeDisk.new()
+
+// These are sorted both by place and by player, and every third is a cancellation.
+fn sample(size: Size) -> List<Record> {
+  List.filled_by(size, i => Record {
+    kind: if i % 3 == 0 { :cancellation } else { :addition },
+    entry: Entry { player: "p{i.zero_pad(3)}", score: -(i / 2), turn: i },
+  })
+}
+
+fn stored(records: [Record], block_size: BlockSize) -> Run {
+  summary = runs.write(".", 1, block_size, (_, add) => for record in records { add(record) })
+  expect summary.record_count == records.size
+  Run.open(".", summary)
+}
+
+fn rest(edit cursor: Cursor) -> List<Record> {
+  var records = List<Record>()
+  while cursor.next() is some(record) { records.push(record) }
+  records
+}
+
+test "a run reads back, however full its blocks are" {
+  records = sample(each(0..30))
+  run = stored(records, each(2, 3))
+  var cursor = Cursor.new(run, each(Order.all))
+  expect rest(edit cursor) == records
+  expect cursor.next() is none
+}
+
+test "a search finds the count and the neighbors, from wherever the last one ended" (
+  size: u8,
+  stops: List<(u8, Bool)>,
+  is_stored: Bool,
+) {
+  records = sample(size % 40)
+  run = if is_stored { stored(records, 3) } else { Run.of(records.reversed()) }
+  var cursor = Cursor.new(run, :by_place)
+  for (stop, reads_on) in stops {
+    at = Int(stop) % (records.size + 1)
+    cursor.seek(entry => entry.turn < at)
+    expect cursor.count_before() == records[..at].sum(record => record.kind.sign)
+    expect cursor.last_passed() == records.get(at - 1)?.entry
+    if reads_on { expect rest(edit cursor) == records[at..] }
+  }
+}
+
+test "a changed or missing byte is reported" {
+  summary = runs.write(".", 1, 2, (_, add) => for record in sample(3) { add(record) })
+  var contents = io.read("run-000001")
+  at = each(0..contents.size)
+  if each(false, true) { contents[at] ^= 1 } else { contents.truncate(at) }
+  io.save("run-000001", contents)
+  expect read_both_trees(Run.open(".", summary)) fails Damaged { .. }
+}
+
+fn read_both_trees(run: Run) {
+  for order in Order.all {
+    var cursor = Cursor.new(run, order)
+    _ = rest(edit cursor)
+  }
+}

@@ -1,0 +1,149 @@
+// A run is an immutable set of records, held as two trees: one by place and one by player.
+//
+// Its file is just the trees' blocks, each in a frame, with children before their parents. The
+// roots are found through its Summary, which the log keeps.
+import bytes { Bytes }
+import io
+import ./blocks { Branch, Extent, Leaf }
+import ./entries { Entry, Order, Record }
+import ./frames { Address, Damaged }
+
+// The most records in a leaf, and the most children of a branch.
+pub type BlockSize = Int where it >= 2
+
+// `height` is the number of branches on the way to a leaf.
+pub data Tree { root: Extent, height: Size }
+
+pub data Summary { generation: Int, record_count: Size, by_place: Tree, by_player: Tree }
+
+pub type Run = stored(io.File, Summary) | in_memory(by_place: Frozen<Leaf>, by_player: Frozen<Leaf>)
+
+pub const file_prefix = "run-"
+
+pub fn file_name(generation: Int) -> Text { "{file_prefix}{generation.zero_pad(6)}" }
+
+pub fn Run.open(folder: Path, summary: Summary) -> Run {
+  :stored(io.open("{folder}/{file_name(summary.generation)}"), summary)
+}
+
+// Sorts records that haven't been flushed, so that they can be read like any other run.
+pub fn Run.of(take records: List<Record>) -> Run {
+  by_place = Leaf.sorted(records, :by_place)
+  :in_memory(Frozen.of(by_place), Frozen.of(Leaf.sorted(records, :by_player)))
+}
+
+pub fn Summary.tree(self, order: Order) -> Tree {
+  match order {
+    :by_place => @by_place
+    :by_player => @by_player
+  }
+}
+
+pub fn read_block<T: Bytes<bytes.Anywhere> + Owned>(
+  file: io.File,
+  generation: Int,
+  extent: Extent,
+) -> T {
+  frame = file.read_exact(extent.offset, extent.size)
+    else fail Damaged { file: file.name, problem: "it's cut short" }
+  payload = frames.unseal(frame, Address { generation, offset: extent.offset }) else fail Damaged {
+    file: file.name,
+    problem: "the block at {extent.offset} fails its checksum",
+  }
+
+  bytes.try_decode<T>(payload)
+    else fail Damaged { file: file.name, problem: "the block at {extent.offset} can't be read" }
+}
+
+// Writes a run's file, which is durable when this returns. `each_record` is called once for each
+// order, and has to give the same records, sorted that way. They're never all in memory.
+pub fn write<E>(
+  folder: Path,
+  generation: Int,
+  block_size: BlockSize,
+  each_record: fn(Order, fn(take Record) fails io.Error) fails E | io.Error,
+) -> Summary {
+  var trees = List<Tree>(), offset: Size = 0, record_count: Size = 0
+  io.save_with(
+    "{folder}/{file_name(generation)}",
+    output => for order in Order.all {
+      var writer = TreeWriter { generation, block_size, offset }
+      each_record(order, (take record) => writer.add(record, output))
+      trees.push(writer.finish(output))
+      (offset, record_count) = (writer.offset, writer.record_count)
+    },
+  )
+
+  Summary { generation, record_count, by_place: trees[0], by_player: trees[1] }
+}
+
+// Builds a tree from the bottom up. It holds one unfinished block at each level: `records` for the
+// leaf, and `branches` from the lowest to the highest. A full one waits until more comes.
+type TreeWriter {
+  generation: Int,
+  block_size: BlockSize,
+  offset: Size,
+  record_count: Size = 0,
+  signed_count: Int = 0,
+  records: List<Record> = [],
+  branches: List<Branch> = [],
+}
+
+fn TreeWriter.add(edit self, take record: Record, output: fn([u8]) fails io.Error) {
+  if @records.size == @block_size { @close_leaf(output) }
+  @records.push(record)
+  @record_count += 1
+}
+
+fn TreeWriter.finish(edit self, output: fn([u8]) fails io.Error) -> Tree {
+  if @branches.is_empty() {
+    return Tree { root: @write_block(Leaf.of(@records), output), height: 0 }
+  }
+
+  @close_leaf(output)
+  var level = 0
+  while level < @branches.size - 1 {  // Closing a branch can add a level.
+    @close_branch(level, output)
+    level += 1
+  }
+
+  Tree { root: @write_block(@branches[level], output), height: @branches.size }
+}
+
+fn TreeWriter.close_leaf(edit self, output: fn([u8]) fails io.Error) {
+  leaf = Leaf.of(replace(edit @records, []), @signed_count)
+  @signed_count = leaf.counts[leaf.entries.size]
+  extent = @write_block(leaf, output)
+  @link(0, leaf.entries[0], extent, output)
+}
+
+fn TreeWriter.close_branch(edit self, level: Size, output: fn([u8]) fails io.Error) {
+  branch = replace(edit @branches[level], Branch {})
+  extent = @write_block(branch, output)
+  @link(level + 1, branch.firsts[0], extent, output)
+}
+
+// Adds a block that has been written to the unfinished branch at this level.
+fn TreeWriter.link(
+  edit self,
+  level: Size,
+  first: Entry,
+  child: Extent,
+  output: fn([u8]) fails io.Error,
+) {
+  if level == @branches.size { @branches.push(Branch {}) }
+  if @branches[level].children.size == @block_size { @close_branch(level, output) }
+  @branches[level].add(first, child)
+}
+
+fn TreeWriter.write_block<T: Bytes<bytes.Anywhere>>(
+  edit self,
+  block: T,
+  output: fn([u8]) fails io.Error,
+) -> Extent {
+  frame = frames.seal(bytes.encode(block), Address { generation: @generation, offset: @offset })
+  output(frame)
+  extent = Extent { offset: @offset, size: frame.size }
+  @offset += frame.size
+  extent
+}
