@@ -1,0 +1,39 @@
+import ./samples { Play, history }
+
+fn survivors(runs: [Run], order: Order) -> List<Record> {
+  var records = List<Record>()
+  each_survivor(runs, order, (take record) => records.push(record))
+  records
+}
+
+fn additions(entries: [Entry]) -> List<Record> {
+  entries.map(entry => Record { kind: :addition, entry })
+}
+
+test "merging every run leaves just the live entries" (plays: List<Play>) {
+  (runs, board) = history(plays)
+  expect survivors(runs, :by_place) == additions(board)
+  expect survivors(runs, :by_player) == additions(board.sorted_by(entry => entry.player[..]))
+}
+
+test "merging only the newer runs changes nothing" (plays: List<Play>, split: u8) {
+  (all_runs, board) = history(plays)
+  var runs = take all_runs
+  newer = runs.split_off(Int(split) % runs.size)
+  merged = survivors(newer, :by_place)
+  expect Set.of(survivors(newer, :by_player)) == Set.of(merged)
+  runs.push(Run.of(merged))
+  expect survivors(runs, :by_place) == additions(board)
+}
+
+test "a cancellation stays until it meets its addition" {
+  plays = [1, 2, 3].map(score => Play { name: 0, score, ends_batch: true })
+  (runs, _) = history(plays)
+  expect survivors(runs[1..], :by_place).map(record => (record.kind.sign, record.entry.score))
+    == [(1, 3), (-1, 1)]
+}
+
+expect runs_to_keep([], 10) == 0
+expect runs_to_keep([100, 21], 10) == 2
+expect runs_to_keep([100, 20], 10) == 1
+expect runs_to_keep([60, 20], 10) == 0
