@@ -1,0 +1,82 @@
+// The format of the log, which is the only file of a board that ever changes.
+//
+// Its first frame is the Manifest, which names the runs. Each later frame is a batch of records
+// that aren't in a run yet. A batch counts whole or not at all, so a cancellation is never parted
+// from its addition. A flush replaces the whole file, so one rename both adds the new run and drops
+// the records that went into it.
+import bytes { Bytes }
+import ./entries { Record }
+import ./frames { Address, Damaged }
+import ./runs { BlockSize, Summary }
+
+pub const file_name = "log"
+
+// `log_limit` is the most records that the log holds.
+pub data Settings { log_limit: Size, block_size: BlockSize }
+
+// `generation` counts the flushes, and `runs` goes from oldest to newest. Every entry in them has a
+// turn before `next_turn`.
+pub data Manifest {
+  settings: Settings,
+  generation: Int = 0,
+  next_turn: Int = 0,
+  runs: List<Summary> = [],
+}
+
+pub Manifest is Bytes { is_saved = true }
+
+data Batch { records: List<Record> }
+
+Batch is Bytes { is_saved = true }
+
+// `end` is where the last whole frame ends. Anything after that is from an unfinished write.
+pub data Contents { manifest: Manifest, records: List<Record>, end: Size }
+
+const manifest_address = Address { generation: 0, offset: 0 }
+
+// Returns a log that has no records.
+pub fn start(manifest: Manifest) -> List<u8> {
+  frames.seal(bytes.encode(manifest), manifest_address)
+}
+
+// Returns the frame that adds these records, once it's written at `end`.
+pub fn Contents.frame_for(self, records: [Record]) -> List<u8> {
+  frames.seal(bytes.encode(Batch { records }), @manifest.address(@end))
+}
+
+pub fn Contents.next_turn(self) -> Int {
+  claim result >= @manifest.next_turn
+  claim every record in @records { record.entry.turn < result }
+
+  var next = @manifest.next_turn
+  for record in @records { next = max(next, record.entry.turn + 1) }
+  next
+}
+
+// Reads a log. `file` is its name, for a failure.
+pub fn parse(input: [u8], file: Str) -> Contents {
+  head = frames.unseal(input, manifest_address)
+    else fail Damaged { file, problem: "the list of runs fails its checksum" }
+  manifest = bytes.try_decode<Manifest>(head)
+    else fail Damaged { file, problem: "the list of runs can't be read" }
+
+  var records = List<Record>(), end = frames.header_size + head.size
+  while frames.unseal(input[end..], manifest.address(end)) is some(payload) {
+    batch = bytes.try_decode<Batch>(payload)
+      else fail Damaged { file, problem: "the records at {end} can't be read" }
+    records.append(batch.records)
+    end += frames.header_size + payload.size
+  }
+
+  // A frame is only written once all the earlier ones are durable, so a crash can tear just the
+  // last. A good frame after a bad one means that saved scores were damaged.
+  for at in end + 1..input.size {
+    if frames.unseal(input[at..], manifest.address(at)) is not none {
+      fail Damaged { file, problem: "the records at {end} fail their checksum" }
+    }
+  }
+
+  Contents { manifest, records, end }
+}
+
+fn Manifest.address(self, offset: Int) -> Address { Address { generation: @generation, offset } }
