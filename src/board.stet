@@ -3,7 +3,9 @@ import file_trees
 import io
 import ./entries { Entry, Player, Record }
 import ./log { Manifest, Settings }
+import ./merging
 import ./ranking { Ranking }
+import ./runs { Run }
 import ./snapshots { NoBoard, Snapshot }
 
 pub data Submission { player: Player, score: Int }
@@ -30,11 +32,27 @@ pub fn create(folder: Path, settings: Settings) {
 
 // Applies the submissions in order, all or none, and returns their outcomes once they're durable.
 pub fn submit(folder: Path, submissions: [Submission]) -> List<Outcome> {
+  claim if succeeds { append returned _ or flush returned _ }
+
   _lock = lock(folder)
   snapshot = Snapshot.open(folder)
   (records, outcomes) = judge(snapshot, submissions)
-  append(folder, snapshot.log, records)
+  manifest = snapshot.log.manifest
+  unflushed = snapshot.log.records.size + records.size
+  if unflushed <= manifest.settings.log_limit {
+    append(folder, snapshot.log, records)
+  } else {
+    sizes = manifest.runs.map(summary => summary.record_count)
+    flush(folder, snapshot, records, kept: merging.runs_to_keep(sizes, unflushed))
+  }
+
   outcomes
+}
+
+// Merges the log and every run into one run, which then has only the live entries.
+pub fn compact(folder: Path) {
+  _lock = lock(folder)
+  flush(folder, Snapshot.open(folder), [], kept: 0)
 }
 
 fn lock(folder: Path) -> io.Lock {
@@ -85,4 +103,38 @@ fn append(folder: Path, contents: log.Contents, records: [Record]) {
   if records.is_empty() { return }
   appender.add(contents.frame_for(records))
   appender.sync()
+}
+
+// Writes one run in place of the log's records, the new ones, and all but the `kept` oldest runs.
+// Nothing counts until the new log is saved. Before that the run is a stray file, which the next
+// flush writes over.
+fn flush(folder: Path, take snapshot: Snapshot, take records: List<Record>, kept: Size) {
+  claim if succeeds { io.save returned _ }
+  claim before io.save(_, _, _) { runs.write returned _ }
+  claim before io.remove(_, _) { io.save returned _ }
+
+  previous = copy snapshot.log.manifest
+  generation = previous.generation + 1
+  next_turn = log.turn_after(records, snapshot.log.next_turn())
+  var sources = snapshot.into_runs().split_off(kept)
+  sources.push(Run.of(records))
+  summary = runs.write(folder, generation, previous.settings.block_size, (order, add) => {
+    merging.each_survivor(sources, order, add)
+  })
+
+  manifest = Manifest { ..previous, generation, next_turn, runs: previous.runs[..kept] + [summary] }
+  io.save("{folder}/{log.file_name}", log.start(manifest))
+  remove_unused_runs(folder, manifest) catch e {
+    Log.line("leaderboard: the change is saved, but an old run couldn't be removed: {e}")
+  }
+}
+
+// This includes any that a killed writer left. A removal needn't be durable, as it's made again.
+fn remove_unused_runs(folder: Path, manifest: Manifest) {
+  for name in io.list_names(folder) {
+    generation = runs.generation_of(name) else continue
+    if manifest.runs.all(summary => summary.generation != generation) {
+      io.remove("{folder}/{name}", durable: false)
+    }
+  }
 }

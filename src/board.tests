@@ -1,3 +1,4 @@
+import random
 import system { FakeDisk }
 import ./samples { Model, Play }
 
@@ -35,6 +36,53 @@ test "batches of scores match the model" (plays: List<Play>, log_limit: SmallLim
       expect listed() == model.rows()
     }
   }
+
+  compact("board")
+  expect listed() == model.rows()
+  expect run_sizes() == [model.board.size]
+}
+
+fn run_sizes() -> List<Size> {
+  Snapshot.open("board").log.manifest.runs.map(summary => summary.record_count)
+}
+
+test "a long history keeps few runs, and only their files" {
+  create("board", Settings { log_limit: 3, block_size: 3 })
+  var model = Model {}, rng = random.new(1), most_runs = 0
+  for step in 0..400 {
+    (player, score) = ("p{rng.below(90)}", rng.below(10 + step / 10))
+    _ = model.submit(player, score)
+    _ = submit("board", [Submission { player, score }])
+    expect listed() == model.rows()
+
+    sizes = run_sizes()
+    for at in 1..sizes.size { expect sizes[at - 1] > 2 * sizes[at] }
+    expect io.list_names("board").size == sizes.size + 1
+    most_runs = max(most_runs, sizes.size)
+  }
+
+  expect most_runs >= 3
+}
+
+test "a snapshot outlives the runs that a merge removes" {
+  create("board", Settings { log_limit: 0, block_size: 2 })
+  _ = submit("board", [1, 2, 3].map(score => Submission { player: "p{score}", score }))
+  snapshot = Snapshot.open("board")
+  _ = submit("board", [Submission { player: "p1", score: 9 }])
+  expect not io.exists("board/run-000001")
+  var ranking = Ranking.new(snapshot.runs)
+  expect ranking.entry_at(3)?.player == "p1"
+}
+
+test "a flush removes stray runs, and leaves other files alone" {
+  create("board", Settings { log_limit: 0, block_size: 2 })
+  for name in ["run-000001", "run-000007", "run-000007.bak", "run-7"] {
+    io.save("board/{name}", "stray")
+  }
+
+  _ = submit("board", [Submission { player: "ann", score: 1 }])
+  expect io.list_names("board") == ["log", "run-000001", "run-000007.bak", "run-7"]
+  expect listed() == [("ann", 1)]
 }
 
 test "the next writer cuts off a torn end" {

@@ -44,12 +44,15 @@ pub fn Contents.frame_for(self, records: [Record]) -> List<u8> {
   frames.seal(bytes.encode(Batch { records }), @manifest.address(@end))
 }
 
-pub fn Contents.next_turn(self) -> Int {
-  claim result >= @manifest.next_turn
-  claim every record in @records { record.entry.turn < result }
+pub fn Contents.next_turn(self) -> Int { turn_after(@records, @manifest.next_turn) }
 
-  var next = @manifest.next_turn
-  for record in @records { next = max(next, record.entry.turn + 1) }
+// Returns a turn that's later than all of these records' turns.
+pub fn turn_after(records: [Record], at_least: Int) -> Int {
+  claim result >= at_least
+  claim every record in records { record.entry.turn < result }
+
+  var next = at_least
+  for record in records { next = max(next, record.entry.turn + 1) }
   next
 }
 

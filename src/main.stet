@@ -18,6 +18,8 @@ type Command =
   | submit(player: Player, score: Int)  // save a score, if it's the player's best
   | rank(player: Player, RankOptions)   // show a player's place, and who is just ahead
   | page(PageOptions)                   // list the players from a given place
+  | stats                               // count the players, and the records in each file
+  | compact                             // merge everything into one run
 
 data CreateOptions {
   log_limit: Size = 2048,       // flush the log when it would have more than N records
@@ -77,6 +79,17 @@ fn print_places(edit ranking: Ranking, first: Int, last: Int) {
   })
 }
 
+fn stats(folder: Path) {
+  snapshot = Snapshot.open(folder)
+  var ranking = Ranking.new(snapshot.runs)
+  Console.print("players\t{ranking.player_count()}")
+  for summary in snapshot.log.manifest.runs {
+    Console.print("{runs.file_name(summary.generation)}\t{summary.record_count}")
+  }
+
+  Console.print("{log.file_name}\t{snapshot.log.records.size}")
+}
+
 fn run(folder: Path, command: Command) {
   match command {
     :create(options) => {
@@ -88,6 +101,8 @@ fn run(folder: Path, command: Command) {
     :submit(player, score) => submit(folder, player, score)
     :rank(player, options) => rank(folder, player, options)
     :page(options) => page(folder, options)
+    :stats => stats(folder)
+    :compact => board.compact(folder)
   }
 }
 

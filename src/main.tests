@@ -1,5 +1,5 @@
 // These tests run the real main on a simulated machine.
-import server/scenarios { CommandResult, read_file_bytes, run_command, write_file }
+import server/scenarios { CommandResult, read_file_bytes, remove_file, run_command, write_file }
 
 // Runs a command on the board, and returns what it printed. It has to succeed.
 fn output_of(command: Str, input: Str = "") -> Text {
@@ -64,5 +64,23 @@ test "each refusal has its exit code" with scenarios {
     write_file("board/log", contents)
     expect run_command("board page")
       == refusal(4, "board/log is damaged: the list of runs fails its checksum")
+  })
+}
+
+test "a flush makes a run, and a merge drops what's canceled" with scenarios {
+  with_board(["a 1", "b 2", "c 3", "d 4", "e 5", "a 6"], () => {
+    expect output_of("stats") == "players\t5\nrun-000001\t5\nlog\t2\n"
+    before = output_of("page")
+    expect output_of("compact") == ""
+    expect output_of("stats") == "players\t5\nrun-000002\t5\nlog\t0\n"
+    expect output_of("page") == before
+  })
+}
+
+test "a lost run isn't read as a board with fewer players" with scenarios {
+  with_board(["ann 5"], log_limit: 0, () => {
+    remove_file("board/run-000001")
+    expect run_command("board {each("page", "submit ann 1", "compact")}")
+      == refusal(4, "board is damaged: board/run-000001 is missing")
   })
 }

@@ -18,9 +18,15 @@ pub data Summary { generation: Int, record_count: Size, by_place: Tree, by_playe
 
 pub type Run = stored(io.File, Summary) | in_memory(by_place: Frozen<Leaf>, by_player: Frozen<Leaf>)
 
-pub const file_prefix = "run-"
+const file_prefix = "run-"
 
 pub fn file_name(generation: Int) -> Text { "{file_prefix}{generation.zero_pad(6)}" }
+
+// Returns none unless this is a run's name.
+pub fn generation_of(name: Str) -> Int? {
+  generation = try (try name.strip_prefix(file_prefix)).to_int()
+  if name == file_name(generation) { generation } else { none }
+}
 
 pub fn Run.open(folder: Path, summary: Summary) -> Run {
   :stored(io.open("{folder}/{file_name(summary.generation)}"), summary)

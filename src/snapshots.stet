@@ -1,6 +1,7 @@
 // A board as it was at one moment. Runs never change, and an open file outlives its name, so a
 // snapshot stays whole without a lock, whatever is written or merged later.
 import io
+import ./frames { Damaged }
 import ./log
 import ./runs { Run }
 
@@ -14,11 +15,27 @@ pub NoBoard is Shown {
 }
 
 pub fn Snapshot.open(folder: Path) -> Snapshot {
-  contents = read_log(folder)
-  var stored = contents.manifest.runs.map(summary => Run.open(folder, summary))
-  stored.push(Run.of(contents.records))
-  Snapshot { log: contents, runs: stored }
+  var contents = read_log(folder)
+  loop {
+    var opened = contents.manifest.runs.map(summary => Run.open(folder, summary)) catch e {
+      if e.reason is not :missing { fail e }
+
+      // A merge removes its runs once it has replaced the log. If there was none, a run is lost.
+      latest = read_log(folder)
+      if latest.manifest.generation == contents.manifest.generation {
+        fail Damaged { file: "{folder}", problem: "{e.path} is missing" }
+      }
+
+      contents = latest
+      continue
+    }
+
+    opened.push(Run.of(contents.records))
+    return Snapshot { log: contents, runs: opened }
+  }
 }
+
+pub fn Snapshot.into_runs(take self) -> List<Run> { take @runs }
 
 fn read_log(folder: Path) -> log.Contents {
   file = io.open("{folder}/{log.file_name}") catch io.Error { reason: :missing, .. } {
