@@ -5,6 +5,7 @@ import system
 import ./board { Submission }
 import ./entries { Player }
 import ./frames { Damaged }
+import ./importing
 import ./log { Settings }
 import ./ranking { Ranking }
 import ./runs { BlockSize }
@@ -16,6 +17,7 @@ data Options { folder: cli.File, command: Command }
 type Command =
   | create(CreateOptions)               // make an empty board
   | submit(player: Player, score: Int)  // save a score, if it's the player's best
+  | import_scores(ImportOptions)        // submit each line of standard input, as PLAYER SCORE
   | rank(player: Player, RankOptions)   // show a player's place, and who is just ahead
   | page(PageOptions)                   // list the players from a given place
   | stats                               // count the players, and the records in each file
@@ -24,6 +26,10 @@ type Command =
 data CreateOptions {
   log_limit: Size = 2048,       // flush the log when it would have more than N records
   block_size: BlockSize = 128,  // put N records in each block
+}
+
+data ImportOptions {
+  batch: importing.BatchSize = 250_000,  // save after every N scores
 }
 
 data RankOptions {
@@ -39,6 +45,7 @@ data PageOptions {
 type Positive = Size where it >= 1
 
 Options is cli.Cli { folder as "FOLDER", command as "COMMAND" }
+Command is cli.Cli { import_scores as "import" }
 
 data NotListed { player: Text }
 
@@ -55,6 +62,11 @@ fn submit(folder: Path, player: Player, score: Int) {
     :improved(previous) => "improved from {previous} to {score}"
     :kept(best) => "kept {best}"
   })
+}
+
+fn import_scores(folder: Path, options: ImportOptions) {
+  tally = importing.submit_lines(folder, io.stdin(), options.batch)
+  Console.print("{tally.joined} joined, {tally.improved} improved, {tally.kept} kept")
 }
 
 fn rank(folder: Path, player: Player, options: RankOptions) {
@@ -99,6 +111,7 @@ fn run(folder: Path, command: Command) {
       })
     }
     :submit(player, score) => submit(folder, player, score)
+    :import_scores(options) => import_scores(folder, options)
     :rank(player, options) => rank(folder, player, options)
     :page(options) => page(folder, options)
     :stats => stats(folder)
@@ -116,6 +129,7 @@ fn main() -> u8 {
     return match e {
       NotListed(failure) => report(1, "{failure}")
       board.NotEmpty(failure) => report(2, "{failure}")
+      importing.BadLine(failure) => report(2, "{failure}")
       snapshots.NoBoard(failure) => report(2, "{failure}")
       io.Error(failure) => report(3, failure.unquoted())
       Damaged(failure) => report(4, "{failure}")

@@ -1,5 +1,6 @@
 // These tests run the real main on a simulated machine.
 import server/scenarios { CommandResult, read_file_bytes, remove_file, run_command, write_file }
+import ./samples { Model, Play }
 
 // Runs a command on the board, and returns what it printed. It has to succeed.
 fn output_of(command: Str, input: Str = "") -> Text {
@@ -82,5 +83,37 @@ test "a lost run isn't read as a board with fewer players" with scenarios {
     remove_file("board/run-000001")
     expect run_command("board {each("page", "submit ann 1", "compact")}")
       == refusal(4, "board is damaged: board/run-000001 is missing")
+  })
+}
+
+fn Model.page(self) -> Text {
+  var text = ""
+  for ahead, entry in @board { text += "{ahead + 1}\t{entry.player}\t{entry.score}\n" }
+  text
+}
+
+test "an import matches the model, and a second one changes nothing" (plays: List<Play>, batch: u8)
+    with scenarios {
+  var model = Model {}
+  for play in plays { _ = model.submit(play.player(), play.score) }
+  input = plays.map(play => "{play.player()} {play.score}").join("\n")
+  with_board([], () => {
+    _ = output_of("import --batch {batch % 9 + 1}", input)
+    expect output_of("page --count 99") == model.page()
+    expect output_of("import", input) == "0 joined, 0 improved, {plays.size} kept\n"
+    expect output_of("page --count 99") == model.page()
+  })
+}
+
+test "an import counts its outcomes, and stops at a bad line" with scenarios {
+  with_board([], () => {
+    expect output_of("import", "ann 1\r\n\nbob\t2\nann 2\nann 2\n")
+      == "2 joined, 1 improved, 1 kept\n"
+    expect run_command("board import", input: "cy 9\n\ndi\nel 8\n") == refusal(
+      2,
+      "line 3 isn't a player and a whole number. Only the lines before it were submitted",
+    )
+    expect output_of("page") == "1\tcy\t9\n2\tbob\t2\n3\tann\t2\n"
+    expect run_command("bored import") == refusal(2, "there's no leaderboard in bored")
   })
 }

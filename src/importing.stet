@@ -1,0 +1,60 @@
+// Submits many scores, from lines such as "Ann Lee 50".
+import io
+import ./board { Submission }
+import ./entries { Player }
+
+pub type BatchSize = Size where it >= 1
+
+pub data Tally { joined: Size = 0, improved: Size = 0, kept: Size = 0 }
+
+pub data BadLine { number: Int }
+
+pub BadLine is Shown {
+  fn text(self) -> Text {
+    "line {@number} isn't a player and a whole number. Only the lines before it were submitted"
+  }
+}
+
+// Saves the lines in order, a batch at a time. The board isn't locked while input is awaited.
+pub fn submit_lines(folder: Path, take input: io.Reader, batch_size: BatchSize) -> Tally {
+  var tally = Tally {}, batch = List<Submission>(), number = 0
+  input.each_line(line => {
+    number += 1
+    if line.trim().is_empty() { return }
+    submission = parse_line(line) else {
+      tally.add(board.submit(folder, batch))
+      fail BadLine { number }
+    }
+
+    batch.push(submission)
+    if batch.size == batch_size {
+      tally.add(board.submit(folder, batch))
+      batch.clear()
+    }
+  })
+
+  tally.add(board.submit(folder, batch))
+  tally
+}
+
+// The score is what follows the last space or tab.
+fn parse_line(line: [u8]) -> Submission? {
+  text = (try line.utf8()).trim()
+  gap = try text.bytes.find_last_where(byte => byte is ' ' | '\t')
+  Submission { player: try Player.of(text[..gap].trim()), score: try text[gap + 1..].to_int() }
+}
+
+fn Tally.add(edit self, outcomes: [board.Outcome]) {
+  for outcome in outcomes {
+    match outcome {
+      :joined => @joined += 1
+      :improved(_) => @improved += 1
+      :kept(_) => @kept += 1
+    }
+  }
+}
+
+expect parse_line("ann 5") == Submission { player: "ann", score: 5 }
+expect parse_line(" Ann 2 \t-5 ") == Submission { player: "Ann 2", score: -5 }
+expect parse_line(each("ann", " 5", "ann 5.0", "1\tann\t5", "ann 9223372036854775808")) is none
+expect parse_line([0xff, ' ', '5']) is none
