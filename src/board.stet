@@ -39,8 +39,11 @@ pub fn submit(folder: Path, submissions: [Submission]) -> List<Outcome> {
   (records, outcomes) = judge(snapshot, submissions)
   manifest = snapshot.log.manifest
   unflushed = snapshot.log.records.size + records.size
-  if unflushed <= manifest.settings.log_limit {
-    append(folder, snapshot.log, records)
+
+  // What an interrupted writer left may read back without being on the disk, even after a sync. So
+  // it isn't added to, but copied into a run.
+  if unflushed <= manifest.settings.log_limit and not snapshot.log.was_interrupted {
+    append(folder, manifest, records)
   } else {
     sizes = manifest.runs.map(summary => summary.record_count)
     flush(folder, snapshot, records, kept: merging.runs_to_keep(sizes, unflushed))
@@ -90,18 +93,24 @@ fn judge(snapshot: Snapshot, submissions: [Submission]) -> (List<Record>, List<O
   (records, outcomes)
 }
 
-fn append(folder: Path, contents: log.Contents, records: [Record]) {
+fn append(folder: Path, manifest: Manifest, records: [Record]) {
   claim if succeeds { io.Appender.sync returned _ }
+  claim if succeeds and not records.is_empty() { io.Appender.add returned _ }
+  claim if succeeds {
+    after io.Appender.add(_, _) returned _ { io.Appender.sync returned _ }
+  }
+
   claim before io.Appender.add(_, _) { io.Appender.sync returned _ }
 
   var appender = io.open_appender("{folder}/{log.file_name}")
-  appender.cut_to(contents.end)
 
-  // A writer may have been killed before its sync. What it left has to be durable before anything
-  // is added after it, or a score is refused because of it.
+  // The last writer may have been killed just before it synced its receipt, or the log's name. That
+  // has to be durable before anything is added after it, or a score is refused because of it.
   appender.sync()
   if records.is_empty() { return }
-  appender.add(contents.frame_for(records))
+  appender.add(manifest.batch_frame(records, appender.size))
+  appender.sync()
+  appender.add(manifest.receipt_frame(appender.size))
   appender.sync()
 }
 

@@ -4,6 +4,10 @@
 // that aren't in a run yet. A batch counts whole or not at all, so a cancellation is never parted
 // from its addition. A flush replaces the whole file, so one rename both adds the new run and drops
 // the records that went into it.
+//
+// Once a batch is durable, an empty one is added as its receipt. A crash can only tear the last
+// frame, and that's then never one that a player was told is saved. So damage to a saved score
+// can't pass for a crash.
 import bytes { Bytes }
 import ./entries { Record }
 import ./frames { Address, Damaged }
@@ -29,8 +33,8 @@ data Batch { records: List<Record> }
 
 Batch is Bytes { is_saved = true }
 
-// `end` is where the last whole frame ends. Anything after that is from an unfinished write.
-pub data Contents { manifest: Manifest, records: List<Record>, end: Size }
+// `was_interrupted` means that the log ends in a torn frame, or in a batch that has no receipt.
+pub data Contents { manifest: Manifest, records: List<Record>, was_interrupted: Bool }
 
 const manifest_address = Address { generation: 0, offset: 0 }
 
@@ -39,10 +43,12 @@ pub fn start(manifest: Manifest) -> List<u8> {
   frames.seal(bytes.encode(manifest), manifest_address)
 }
 
-// Returns the frame that adds these records, once it's written at `end`.
-pub fn Contents.frame_for(self, records: [Record]) -> List<u8> {
-  frames.seal(bytes.encode(Batch { records }), @manifest.address(@end))
+// Returns the frame that adds these records, once it's written at `offset`.
+pub fn Manifest.batch_frame(self, records: [Record], offset: Size) -> List<u8> {
+  frames.seal(bytes.encode(Batch { records }), @address(offset))
 }
+
+pub fn Manifest.receipt_frame(self, offset: Size) -> List<u8> { @batch_frame([], offset) }
 
 pub fn Contents.next_turn(self) -> Int { turn_after(@records, @manifest.next_turn) }
 
@@ -63,10 +69,11 @@ pub fn parse(input: [u8], file: Str) -> Contents {
   manifest = bytes.try_decode<Manifest>(head)
     else fail Damaged { file, problem: "the list of runs can't be read" }
 
-  var records = List<Record>(), end = frames.header_size + head.size
+  var records = List<Record>(), end = frames.header_size + head.size, lacks_receipt = false
   while frames.unseal(input[end..], manifest.address(end)) is some(payload) {
     batch = bytes.try_decode<Batch>(payload)
       else fail Damaged { file, problem: "the records at {end} can't be read" }
+    lacks_receipt = not batch.records.is_empty()
     records.append(batch.records)
     end += frames.header_size + payload.size
   }
@@ -79,7 +86,7 @@ pub fn parse(input: [u8], file: Str) -> Contents {
     }
   }
 
-  Contents { manifest, records, end }
+  Contents { manifest, records, was_interrupted: lacks_receipt or end < input.size }
 }
 
 fn Manifest.address(self, offset: Int) -> Address { Address { generation: @generation, offset } }

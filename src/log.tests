@@ -7,27 +7,38 @@ const improves = entries.replacement(first, Entry { player: "ann", score: 8, tur
 
 fn log_of(batches: [List<Record>], head: Manifest = manifest) -> List<u8> {
   var file = start(head)
-  for batch in batches { file += parse(file, "log").frame_for(batch) }
+  for batch in batches {
+    file += head.batch_frame(batch, file.size)
+    file += head.receipt_frame(file.size)
+  }
+
   file
 }
 
 test "a log reads back" (batches: List<List<Record>>, head: Manifest) {
-  file = log_of(batches, head)
-  expect parse(file, "log")
-    == Contents { manifest: head, records: batches.flat_map(batch => copy batch), end: file.size }
+  records = batches.flat_map(batch => copy batch)
+  expect parse(log_of(batches, head), "log")
+    == Contents { manifest: head, records, was_interrupted: false }
 }
 
 test "a torn improvement leaves the old entry live" {
   before = log_of([joins])
-  after = log_of([joins, improves])
-  var torn = copy after[..each(before.size..after.size)]
+  after = before + manifest.batch_frame(improves, before.size)
+  var torn = copy after[..each(before.size + 1..after.size)]
   if each(false, true) { torn.grow_to(after.size, 0xff) }
-  expect parse(torn, "log") == parse(before, "log")
+  expect parse(torn, "log") == Contents { manifest, records: joins, was_interrupted: true }
 }
 
-test "damage before the last frame isn't taken for a torn end" {
+test "a whole improvement counts, even if its receipt is torn or missing" {
+  file = log_of([joins, improves])
+  lost = each(1..=manifest.receipt_frame(0).size)
+  expect parse(file[..file.size - lost], "log")
+    == Contents { manifest, records: joins + improves, was_interrupted: true }
+}
+
+test "damage to a saved score, even the latest, isn't taken for a torn end" {
   var file = log_of([joins, improves])
-  file[each(0..log_of([joins]).size)] ^= 0x10
+  file[each(0..file.size - manifest.receipt_frame(0).size)] ^= 0x10
   expect parse(file, "log") fails Damaged { .. }
 }
 

@@ -10,6 +10,7 @@ import ./log { Settings }
 import ./ranking { Ranking }
 import ./runs { BlockSize }
 import ./snapshots { Snapshot }
+import ./verifying
 
 // Keeps a leaderboard in a folder, and tells any player their exact place.
 data Options { folder: cli.File, command: Command }
@@ -22,6 +23,7 @@ type Command =
   | page(PageOptions)                   // list the players from a given place
   | stats                               // count the players, and the records in each file
   | compact                             // merge everything into one run
+  | verify                              // read every block, and check every rank
 
 data CreateOptions {
   log_limit: Size = 2048,       // flush the log when it would have more than N records
@@ -102,6 +104,12 @@ fn stats(folder: Path) {
   Console.print("{log.file_name}\t{snapshot.log.records.size}")
 }
 
+fn verify(folder: Path) {
+  snapshot = Snapshot.open(folder)
+  players = verifying.verify(snapshot.runs, "{folder}")
+  Console.print("ok: {players.with_noun("player", "players")}")
+}
+
 fn run(folder: Path, command: Command) {
   match command {
     :create(options) => {
@@ -116,6 +124,7 @@ fn run(folder: Path, command: Command) {
     :page(options) => page(folder, options)
     :stats => stats(folder)
     :compact => board.compact(folder)
+    :verify => verify(folder)
   }
 }
 

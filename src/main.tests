@@ -117,3 +117,16 @@ test "an import counts its outcomes, and stops at a bad line" with scenarios {
     expect run_command("bored import") == refusal(2, "there's no leaderboard in bored")
   })
 }
+
+test "verify finds damage anywhere in a run" with scenarios {
+  with_board(["ann 1", "bob 2", "cy 3"], log_limit: 2, () => {
+    expect output_of("verify") == "ok: 3 players\n"
+    contents = read_file_bytes("board/run-000001") else panic("there's no run")
+    for at in 0..contents.size by 7 {
+      var damaged = copy contents
+      damaged[at] ^= 4
+      write_file("board/run-000001", damaged)
+      expect run_command("board verify").exit_code == 4
+    }
+  })
+}

@@ -1,0 +1,58 @@
+// Reads a whole board, and checks the answers that it gives against a plain count.
+import bytes
+import crc
+import ./entries { Entry, Order, Record }
+import ./frames { Damaged }
+import ./merging
+import ./ranking { Ranking }
+import ./runs { Run }
+
+// What a pass over the live entries found. `checksum` doesn't depend on their order.
+data Census { players: Size = 0, checksum: u64 = 0 }
+
+// Returns the number of players. `name` is the board's, for a failure.
+pub fn verify(runs: [Run], name: Str) -> Size {
+  by_place = census(runs, :by_place, name)
+  if census(runs, :by_player, name) != by_place {
+    fail Damaged { file: name, problem: "its places and its players don't match" }
+  }
+
+  by_place.players
+}
+
+fn census(runs: [Run], order: Order, name: Str) -> Census {
+  var ranking = Ranking.new(runs), found = Census {}, previous: Entry? = none
+  merging.each_survivor(runs, order, (take record) => {
+    found.players += 1
+    found.checksum = found.checksum +% crc.crc64(0, bytes.encode(record))
+    if problem_with(record, previous, found.players, order, edit ranking) is some(problem) {
+      fail Damaged { file: name, problem: "{record.entry.player} {problem}" }
+    }
+
+    previous = take record.entry
+  })
+
+  found
+}
+
+// `position` counts the live entries in this order, from 1.
+fn problem_with(
+  record: Record,
+  previous: Entry?,
+  position: Int,
+  order: Order,
+  edit ranking: Ranking,
+) -> Str? {
+  entry = record.entry
+  if record.kind is :cancellation { return "has a cancellation with no addition" }
+  if previous is some(other) and not order.is_before(other, entry) { return "is out of order" }
+  match order {
+    :by_place => if ranking.rank_of(entry) != position { return "has the wrong rank" }
+    :by_player => {
+      latest = ranking.entry_of(entry.player) else return "can't be looked up"
+      if latest != entry { return "is listed twice" }
+    }
+  }
+
+  none
+}

@@ -1,0 +1,33 @@
+import ./blocks { Leaf }
+import ./samples { Play, history }
+
+fn added(player: Str, score: Int, turn: Int) -> Record {
+  Record { kind: :addition, entry: Entry { player, score, turn } }
+}
+
+fn problem_in(take run: Run) -> Text {
+  _ = verify([run], "board") catch Damaged(damage) { return damage.problem }
+  "nothing"
+}
+
+fn run_of(by_place: Leaf, by_player: Leaf) -> Run {
+  :in_memory(Frozen.of(by_place), Frozen.of(by_player))
+}
+
+test "any real history passes" (plays: List<Play>) {
+  (runs, board) = history(plays)
+  expect verify(runs, "board") == board.size
+}
+
+test "each kind of inconsistency is found" {
+  (ann, bob) = (added("ann", 5, 0), added("bob", 4, 1))
+  good = Leaf.of([ann, bob])
+  expect problem_in(run_of(good, good)) == "nothing"
+  expect problem_in(Run.of([ann, added("ann", 6, 1)])) == "ann is listed twice"
+  expect problem_in(Run.of([Record { ..ann, kind: :cancellation }]))
+    == "ann has a cancellation with no addition"
+  expect problem_in(Run.of([ann, added("bob", 5, 0)])).ends_with("is out of order")
+  expect problem_in(run_of(Leaf.of([ann, bob], 1), good)) == "ann has the wrong rank"
+  expect problem_in(run_of(good, Leaf.of([ann, added("bob", 3, 1)])))
+    == "its places and its players don't match"
+}
