@@ -33,6 +33,7 @@ pub fn create(folder: Path, settings: Settings) {
 // Applies the submissions in order, all or none, and returns their outcomes once they're durable.
 pub fn submit(folder: Path, submissions: [Submission]) -> List<Outcome> {
   claim if succeeds { append returned _ or flush returned _ }
+  claim before io.remove(_, _) { io.save returned _ or io.Appender.sync returned _ }
 
   _lock = lock(folder)
   snapshot = Snapshot.open(folder)
@@ -44,6 +45,7 @@ pub fn submit(folder: Path, submissions: [Submission]) -> List<Outcome> {
   // it isn't added to, but copied into a run.
   if unflushed <= manifest.settings.log_limit and not snapshot.log.was_interrupted {
     append(folder, manifest, records)
+    remove_unused_runs(folder, manifest)
   } else {
     sizes = manifest.runs.map(summary => summary.record_count)
     flush(folder, snapshot, records, kept: merging.runs_to_keep(sizes, unflushed))
@@ -116,7 +118,7 @@ fn append(folder: Path, manifest: Manifest, records: [Record]) {
 
 // Writes one run in place of the log's records, the new ones, and all but the `kept` oldest runs.
 // Nothing counts until the new log is saved. Before that the run is a stray file, which the next
-// flush writes over.
+// writer removes or writes over.
 fn flush(folder: Path, take snapshot: Snapshot, take records: List<Record>, kept: Size) {
   claim if succeeds { io.save returned _ }
   claim before io.save(_, _, _) { runs.write returned _ }
@@ -133,17 +135,15 @@ fn flush(folder: Path, take snapshot: Snapshot, take records: List<Record>, kept
 
   manifest = Manifest { ..previous, generation, next_turn, runs: previous.runs[..kept] + [summary] }
   io.save("{folder}/{log.file_name}", log.start(manifest))
-  remove_unused_runs(folder, manifest) catch e {
-    Log.line("leaderboard: the change is saved, but an old run couldn't be removed: {e}")
-  }
+  remove_unused_runs(folder, manifest)
 }
 
-// This includes any that a killed writer left. A removal needn't be durable, as it's made again.
+// This includes any that a killed writer left. `manifest` has to be durable by now.
 fn remove_unused_runs(folder: Path, manifest: Manifest) {
   for name in io.list_names(folder) {
     generation = runs.generation_of(name) else continue
     if manifest.runs.all(summary => summary.generation != generation) {
-      io.remove("{folder}/{name}", durable: false)
+      io.remove("{folder}/{name}")
     }
   }
 }

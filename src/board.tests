@@ -74,15 +74,17 @@ test "a snapshot outlives the runs that a merge removes" {
   expect ranking.entry_at(3)?.player == "p1"
 }
 
-test "a flush removes stray runs, and leaves other files alone" {
-  create("board", Settings { log_limit: 0, block_size: 2 })
-  for name in ["run-000001", "run-000007", "run-000007.bak", "run-7"] {
+test "a writer removes stray runs, and leaves other files alone" {
+  create("board", Settings { log_limit: each(0, 1), block_size: 2 })
+  _ = submit("board", ["bob", "cy"].map(player => Submission { player, score: 0 }))
+  for name in ["run-000002", "run-000007", "run-000007.bak", "run-7"] {
     io.save("board/{name}", "stray")
   }
 
   _ = submit("board", [Submission { player: "ann", score: 1 }])
-  expect io.list_names("board") == ["log", "run-000001", "run-000007.bak", "run-7"]
-  expect listed() == [("ann", 1)]
+  used = runs.file_name(Snapshot.open("board").log.manifest.generation)
+  expect io.list_names("board") == ["log", used, "run-000007.bak", "run-7"]
+  expect listed() == [("ann", 1), ("bob", 0), ("cy", 0)]
 }
 
 test "the next writer leaves a torn end behind" {

@@ -1,5 +1,9 @@
 // These tests run the real main on a simulated machine.
-import server/scenarios { CommandResult, read_file_bytes, remove_file, run_command, write_file }
+import tasks
+import server/scenarios {
+  CommandResult, check_all_or_nothing, check_concurrent, power_loss, read_file_bytes, remove_file,
+  run_command, write_file,
+}
 import ./samples { Model, Play }
 
 // Runs a command on the board, and returns what it printed. It has to succeed.
@@ -128,5 +132,87 @@ test "verify finds damage anywhere in a run" with scenarios {
       write_file("board/run-000001", damaged)
       expect run_command("board verify").exit_code == 4
     }
+  })
+}
+
+// These leave a run of five records and a log of two. So a new player's addition is appended, and
+// so is one improvement, while two improvements cause a flush and a merge.
+const busy_board: List<Text> = ["a 1", "b 2", "c 3", "d 4", "e 5", "a 6"]
+const reads: List<Text> = ["board page", "board verify"]
+
+table Change | command: Str   | input: Str = "" {
+  join       | "board submit f 3"
+  improve    | "board submit b 6"
+  keep       | "board submit a 6"
+  merge      | "board import" | "b 7\nc 7\n"
+  compact    | "board compact"
+}
+
+test "whatever fails, a change is made whole or not at all" with scenarios {
+  set_time_limit(120s)
+  change = each(Change.all)
+  with_board(busy_board, () => check_all_or_nothing(change.command, change.input, reads))
+}
+
+test "whatever fails, a board is created whole or not at all" with scenarios {
+  scenarios.run(main, autostart: false, () => check_all_or_nothing("board create", reads: reads))
+}
+
+test "two writers at once act as if one ran after the other" with scenarios {
+  set_time_limit(120s)
+  (first, second) = (each(Change.all), each(Change.improve, Change.merge))
+  with_board(busy_board, () => {
+    check_concurrent(first.command, second.command, reads, [], first.input, second.input)
+  })
+}
+
+test "a reader sees the board from before a change or after it" with scenarios {
+  change = each(Change.improve, Change.merge, Change.compact)
+  reader_is_paused = each(true, false)
+  with_board(busy_board, () => if reader_is_paused {
+    check_concurrent("board page", change.command, reads, second_input: change.input)
+  } else {
+    check_concurrent(change.command, "board page", reads, first_input: change.input)
+  })
+}
+
+test "through faults and a power cut, racing players are listed once, with what was saved"
+    with scenarios {
+  set_time_limit(120s)
+  with_board(busy_board, () => {
+    // Between them, these append, flush and merge.
+    attempts = [("b", 2, 7), ("c", 3, 8), ("d", 4, 9)]
+    exit_codes = simulate(() => tasks.map(attempts, ((player, _, score)) => {
+      run_command("board submit {player} {score}").exit_code
+    }))
+
+    _ = output_of("submit e 6")
+    power_loss()
+    expect output_of("verify") == "ok: 5 players\n"
+    page = output_of("page")
+    expect page.contains("\te\t6\n")
+    for at, (player, previous, score) in attempts {
+      is_saved = page.contains("\t{player}\t{score}\n")
+      expect is_saved or (exit_codes[at] != 0 and page.contains("\t{player}\t{previous}\n"))
+    }
+  })
+}
+
+test "an interrupted import has saved whole batches, and a second run finishes it" with scenarios {
+  lines = ["b 7", "f 7", "c 7", "b 8", "g 7", "f 7"]
+  var model = Model {}, pages = List<Text>()
+  for at, line in busy_board + lines.map(line => "{line}") {
+    if at >= busy_board.size and at % 2 == 0 { pages.push(model.page()) }
+    _ = model.submit(line[..1], line[2..].to_int() else panic("a score"))
+  }
+
+  with_board(busy_board, () => {
+    input = lines.join("\n")
+    outcome = simulate(() => run_command("board import --batch 2", input: input))
+    power_loss()
+    page = output_of("page")
+    expect page == model.page() or (outcome.exit_code != 0 and pages.has(page))
+    _ = output_of("import", input)
+    expect output_of("page") == model.page()
   })
 }
