@@ -1,0 +1,50 @@
+#!/usr/bin/env python3
+# Runs every command on a million players, and compares the answers with a plain sort.
+import os
+import random
+import subprocess
+
+PLAYERS = 1_000_000
+rng = random.Random(1)
+best = {}  # Each player's sort key: their score, negated, and when they reached it.
+turn = 0
+
+
+def run(*arguments, input=""):
+    command = [os.environ["PROGRAM"], "board", *map(str, arguments)]
+    return subprocess.run(command, input=input, stdout=subprocess.PIPE, text=True, check=True).stdout
+
+
+def submit_all(scores):
+    global turn
+    for player, score in scores:
+        turn += 1
+        best[player] = min(best.get(player, (-score, turn)), (-score, turn))
+    run("import", input="".join(f"{player} {score}\n" for player, score in scores))
+
+
+def check():
+    players = sorted(best, key=best.get)
+    rows = [f"{at + 1}\t{player}\t{-best[player][0]}\n" for at, player in enumerate(players)]
+    assert run("page", "--count", 2 * PLAYERS) == "".join(rows)
+    for at in [0, PLAYERS - 1, *rng.sample(range(PLAYERS), 100)]:
+        assert run("rank", players[at]) == "".join(rows[max(at - 1, 0) : at + 1]), at
+        assert run("page", "--from", at + 1) == "".join(rows[at : at + 10]), at
+    assert run("verify") == f"ok: {PLAYERS:,} players\n"
+
+
+run("create")
+submit_all([(f"player{n}", rng.randrange(10_000)) for n in rng.sample(range(PLAYERS), PLAYERS)])
+
+# Ever smaller waves of scores leave several runs that have cancellations, and some in the log.
+for size in [250_000, 150_000, 40_000, 10_000, 500]:
+    submit_all([(f"player{rng.randrange(PLAYERS)}", rng.randrange(12_000)) for _ in range(size)])
+
+assert run("stats").count("run-") >= 4
+check()
+
+assert run("submit", "player7", 20_000).startswith("improved")
+best["player7"] = (-20_000, turn + 1)
+run("compact")
+assert [line.split()[1] for line in run("stats").splitlines()] == [str(PLAYERS), str(PLAYERS), "0"]
+check()
