@@ -3,7 +3,7 @@ import io
 import ./board { Submission }
 import ./entries { Player }
 
-pub type BatchSize = Size where it >= 1
+pub type BatchSize = Int where it >= 1
 
 pub data Tally { joined: Size = 0, improved: Size = 0, kept: Size = 0 }
 

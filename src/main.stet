@@ -40,11 +40,11 @@ data RankOptions {
 }
 
 data PageOptions {
-  from: Positive = 1,  // start at place N
-  count: Size = 10,    // list N players
+  from: Place = 1,   // start at place N
+  count: Size = 10,  // list N players
 }
 
-type Positive = Size where it >= 1
+type Place = Int where 1 <= it <= Size.largest()
 
 Options is cli.Cli { folder as "FOLDER", command as "COMMAND" }
 Command is cli.Cli { import_scores as "import" }
@@ -56,10 +56,10 @@ NotListed is Shown {
 }
 
 fn submit(folder: Path, player: Player, score: Int) {
-  claim before Console.print(_) { board.submit returned _ }
+  claim before io.with_stdout(_) { board.submit returned _ }
 
   outcomes = board.submit(folder, [Submission { player, score }])
-  Console.print(match outcomes[0] {
+  print_line(match outcomes[0] {
     :joined => "joined with {score}"
     :improved(previous) => "improved from {previous} to {score}"
     :kept(best) => "kept {best}"
@@ -68,7 +68,7 @@ fn submit(folder: Path, player: Player, score: Int) {
 
 fn import_scores(folder: Path, options: ImportOptions) {
   tally = importing.submit_lines(folder, io.stdin(), options.batch)
-  Console.print("{tally.joined} joined, {tally.improved} improved, {tally.kept} kept")
+  print_line("{tally.joined} joined, {tally.improved} improved, {tally.kept} kept")
 }
 
 fn rank(folder: Path, player: Player, options: RankOptions) {
@@ -96,18 +96,22 @@ fn print_places(edit ranking: Ranking, first: Int, last: Int) {
 fn stats(folder: Path) {
   snapshot = Snapshot.open(folder)
   var ranking = Ranking.new(snapshot.runs)
-  Console.print("players\t{ranking.player_count()}")
+  print_line("players\t{ranking.player_count()}")
   for summary in snapshot.log.manifest.runs {
-    Console.print("{runs.file_name(summary.generation)}\t{summary.record_count}")
+    print_line("{runs.file_name(summary.generation)}\t{summary.record_count}")
   }
 
-  Console.print("{log.file_name}\t{snapshot.log.records.size}")
+  print_line("{log.file_name}\t{snapshot.log.records.size}")
 }
 
 fn verify(folder: Path) {
   snapshot = Snapshot.open(folder)
   players = verifying.verify(snapshot.runs, "{folder}")
-  Console.print("ok: {players.with_noun("player", "players")}")
+  if snapshot.log.was_interrupted {
+    Log.line("leaderboard: the log ends in an unfinished write, which is normal after a crash")
+  }
+
+  print_line("ok: {players.with_noun("player", "players")}")
 }
 
 fn run(folder: Path, command: Command) {
@@ -127,6 +131,8 @@ fn run(folder: Path, command: Command) {
     :verify => verify(folder)
   }
 }
+
+fn print_line(line: Str) { io.with_stdout(print => print("{line}\n")) }
 
 fn report(exit_code: u8, message: Str) -> u8 {
   io.report(exit_code, "leaderboard: {system.unquoted_line(message)}")

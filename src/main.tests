@@ -135,6 +135,17 @@ test "verify finds damage anywhere in a run" with scenarios {
   })
 }
 
+test "verify mentions a log that was left unfinished" with scenarios {
+  with_board(["ann 1"], () => {
+    contents = read_file_bytes("board/log") else panic("there's no log")
+    write_file("board/log", contents[..contents.size - 1])
+    expect run_command("board verify") == CommandResult {
+      stdout: "ok: 1 player\n",
+      stderr: "leaderboard: the log ends in an unfinished write, which is normal after a crash\n",
+    }
+  })
+}
+
 // These leave a run of five records and a log of two. So a new player's addition is appended, and
 // so is one improvement, while two improvements cause a flush and a merge.
 const busy_board: List<Text> = ["a 1", "b 2", "c 3", "d 4", "e 5", "a 6"]

@@ -30,5 +30,9 @@ expect_exit 2 "$PROGRAM" board submit "$(printf 'a\377')" 1
 expect_exit 2 "$PROGRAM" missing submit ann 1
 expect_text err "there's no leaderboard in missing"
 
+for command in page stats verify; do
+  expect_exit 3 sh -c '"$PROGRAM" board "$1" > /dev/full' sh "$command"
+done
+
 expect_exit 0 "$PROGRAM" --help
 expect_text out usage
