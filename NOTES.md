@@ -13,3 +13,15 @@
 5. Once I've been told that my score is saved, it stays saved, even through a power cut.
 6. A page shows the same places as the ranks do, and no flush or merge changes either.
 7. A damaged file is reported, and is never read as a different leaderboard.
+
+## Other rules that a user would notice
+- A score is any signed 64-bit whole number.
+- Names are compared byte for byte, so `Ann` and `ann` are two players. A name is UTF-8 of any length, with no control characters and no space at either end. Put `--` before one that starts with a dash.
+- A `submit` that's killed, or exits with 3, may have saved its score. It's always safe to send it again.
+- An `import` saves 250,000 lines at a time, each batch whole or not at all, and nobody sees a line until its batch is saved. Running it again finishes an interrupted one, with ties in the same order.
+- An `import` skips blank lines, and stops at a bad one after saving those before it.
+- A page that's past the end of the board is empty, and isn't an error.
+- Each command sees one moment of the board, so a player can move between the pages of two commands.
+- A command that meets damage stops with 4, perhaps after printing some correct rows. Nothing repairs a board.
+- The exception to rule 7 is damage that takes the very end of the log, such as cutting the file short. That can't be told from a crash, so the board is read as it was before those scores.
+- A killed merge can leave files behind. The next writer removes whole runs, and the next flush removes a part-written one.
