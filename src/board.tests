@@ -97,6 +97,25 @@ test "the next writer leaves a torn end behind" {
   expect not Snapshot.open("board").log.was_interrupted
 }
 
+// Does what a writer does if its sync fails, and it's killed before it can take the bytes back.
+fn add_to_log_in_vain(frame: [u8]) {
+  file = io.open_to_write("board/log")
+  file.add(frame)
+  Fs.failing_syncs = 1
+  expect file.sync() fails io.Error { .. }
+}
+
+test "a score isn't kept on the word of a batch that never reached the disk" {
+  create("board", Settings { log_limit: 9, block_size: 2 })
+  records = entries.replacement(none, Entry { player: "ann", score: 5, turn: 0 })
+  add_to_log_in_vain(
+    Snapshot.open("board").log.manifest.batch_frame(records, io.read("board/log").size)
+  )
+  expect submit("board", [Submission { player: "ann", score: each(4, 5) }]) == [:kept(5)]
+  Disk.restart(each(0..4))
+  expect listed() == [("ann", 5)]
+}
+
 test "a folder that has other files doesn't become a board" {
   Fs.files["board/run-000001"] = [1]
   expect create("board", Settings { log_limit: 9, block_size: 2 }) fails NotEmpty { .. }

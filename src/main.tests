@@ -1,8 +1,9 @@
 // These tests run the real main on a simulated machine.
+import sim
 import tasks
 import server/scenarios {
   CommandResult, check_all_or_nothing, check_concurrent, power_loss, read_file_bytes, remove_file,
-  run_command, write_file,
+  run_command, set_disk_fault, write_file,
 }
 import ./samples { Model, Play }
 
@@ -184,6 +185,50 @@ test "a reader sees the board from before a change or after it" with scenarios {
     check_concurrent("board page", change.command, reads, second_input: change.input)
   } else {
     check_concurrent(change.command, "board page", reads, first_input: change.input)
+  })
+}
+
+// No command here makes this many file operations.
+const last_pause = 60
+
+test "a reader never sees a score that a failed sync takes back" with scenarios {
+  with_board(busy_board, () => {
+    before = output_of("page")
+    operation = each(1..=last_pause)
+
+    // An append syncs the log's name and what it found there, and then its batch.
+    set_disk_fault(:error_after(2))
+    (writer, page) = sim.pause_at_file_operation(
+      operation,
+      1s,
+      () => run_command("board submit f 3"),
+      _ => output_of("page"),
+    )
+
+    set_disk_fault(:ok)
+    expect writer.exit_code == 3 and output_of("page") == before
+    if page is some(seen) {
+      expect operation < last_pause
+      expect seen == before
+    }
+  })
+}
+
+test "of two racing creates one is refused, and no score is lost" with scenarios {
+  scenarios.run(main, autostart: false, () => {
+    operation = each(1..=last_pause)
+    (first, rival) = sim.pause_at_file_operation(
+      operation,
+      1s,
+      () => run_command("board create"),
+      _ => (run_command("board create"), output_of("submit ann 5")),
+    )
+
+    if rival is some((second, answer)) {
+      expect operation < last_pause
+      expect [first.exit_code, second.exit_code].sorted() == [0, 2]
+      expect answer == "joined with 5\n" and output_of("page") == "1\tann\t5\n"
+    }
   })
 }
 
