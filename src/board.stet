@@ -104,7 +104,12 @@ fn append(folder: Path, manifest: Manifest, records: [Record]) {
 
   claim before io.Appender.add(_, _) { io.Appender.sync returned _ }
 
-  var appender = io.open_appender("{folder}/{log.file_name}")
+  path: Path = "{folder}/{log.file_name}"
+  if not records.is_empty() and not manifest.is_safe_to_extend(io.open(path).size()) {
+    io.save(path, io.read(path))
+  }
+
+  var appender = io.open_appender(path)
 
   // The last writer may have been killed just before it synced its receipt, or the log's name. That
   // has to be durable before anything is added after it, or a score is refused because of it.

@@ -116,6 +116,21 @@ test "a score isn't kept on the word of a batch that never reached the disk" {
   expect listed() == [("ann", 5)]
 }
 
+// The name's length moves the receipt across the end of the file's first block.
+test "a score isn't lost along with an earlier receipt that never reached the disk" {
+  manifest = Manifest { settings: Settings { log_limit: 9, block_size: 2 } }
+  player = "a".repeat(each(3990..4030))
+  records = entries.replacement(none, Entry { player, score: 5, turn: 0 })
+  var saved = log.start(manifest)
+  saved += manifest.batch_frame(records, saved.size)
+  Fs.files["board/log"] = saved
+  add_to_log_in_vain(manifest.receipt_frame(saved.size))
+
+  expect submit("board", [Submission { player: "bob", score: 4 }]) == [:joined]
+  Disk.restart(0)
+  expect listed() == [(player, 5), ("bob", 4)]
+}
+
 test "a folder that has other files doesn't become a board" {
   Fs.files["board/run-000001"] = [1]
   expect create("board", Settings { log_limit: 9, block_size: 2 }) fails NotEmpty { .. }

@@ -37,6 +37,7 @@ Batch is Bytes { is_saved = true }
 pub data Contents { manifest: Manifest, records: List<Record>, was_interrupted: Bool }
 
 const manifest_address = Address { generation: 0, offset: 0 }
+const disk_block_size = 4096
 
 // Returns a log that has no records.
 pub fn start(manifest: Manifest) -> List<u8> {
@@ -49,6 +50,15 @@ pub fn Manifest.batch_frame(self, records: [Record], offset: Size) -> List<u8> {
 }
 
 pub fn Manifest.receipt_frame(self, offset: Size) -> List<u8> { @batch_frame([], offset) }
+
+// Returns false if a log of this size has to be copied before anything is added to it.
+//
+// If a receipt's sync fails and its writer is killed, the receipt reads back without being on the
+// disk. The next batch usually mends that, by writing the same block again. But it doesn't if the
+// receipt filled that block, or was the first thing in it, and a power cut could then leave a hole.
+pub fn Manifest.is_safe_to_extend(self, size: Size) -> Bool {
+  size % disk_block_size > @receipt_frame(0).size
+}
 
 pub fn Contents.next_turn(self) -> Int { turn_after(@records, @manifest.next_turn) }
 
