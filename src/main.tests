@@ -2,8 +2,8 @@
 import sim
 import tasks
 import server/scenarios {
-  CommandResult, check_all_or_nothing, check_concurrent, power_loss, read_file_bytes, remove_file,
-  run_command, set_disk_fault, write_file,
+  CommandResult, check_all_or_nothing, check_concurrent, main_host, power_loss, read_file_bytes,
+  remove_file, run_command, set_disk_fault, write_file,
 }
 import ./samples { Model, Play }
 
@@ -158,6 +158,63 @@ table Change | command: Str   | input: Str = "" {
   keep       | "board submit a 6"
   merge      | "board import" | "b 7\nc 7\n"
   compact    | "board compact"
+}
+
+// `merges` says whether the command rewrites the run, and so has to meet any damage in it.
+table Use | command: Str                    | merges: Bool | input: Str = "" {
+  rank    | "board rank c --behind 1"       | false
+  page    | "board page --from 4 --count 2" | false
+  stats   | "board stats"                   | false
+  improve | "board submit b 6"              | false
+  keep    | "board submit e 4"              | false
+  join    | "board import"                  | false        | "f 3\nc 1\n"
+  merge   | "board import"                  | true         | "b 7\nc 7\n"
+  compact | "board compact"                 | true
+}
+
+// The fake disk also lists files that have lost their names, until that's durable.
+fn board_files() -> Map<Text, List<u8>> {
+  var files = main_host().edit_disk(disk => copy disk.files)
+  files.retain((path, _) => path.starts_with("board/"))
+  files
+}
+
+fn flip_a_bit(path: Str, at: Int) {
+  var contents = read_file_bytes(path) else panic("there's no such file")
+  contents[at] ^= 4
+  write_file(path, contents)
+}
+
+test "on a damaged run, a command is right, or else exits with 4 and changes nothing"
+    with scenarios {
+  use = each(Use.all)
+  with_board(busy_board, () => {
+    (run, intact) = ("board/run-000001", board_files())
+    right = run_command(use.command, input: use.input)
+    right_page = output_of("page")
+    expect right.exit_code == 0
+
+    var exit_codes = Set<Int>()
+    for at in 0..intact[run].size by frames.header_size - 1 {  // This hits every block.
+      remove_file("board/run-000002")
+      for path, contents in intact { write_file(path, contents) }
+      flip_a_bit(run, at)
+      damaged = board_files()
+      outcome = run_command(use.command, input: use.input)
+      exit_codes.add(outcome.exit_code)
+      if outcome.exit_code == 4 {
+        expect outcome.stderr.starts_with("leaderboard: {run} is damaged: ")
+        expect right.stdout.starts_with(outcome.stdout)
+        expect board_files() == damaged
+      } else {
+        expect outcome == right
+        flip_a_bit(run, at)
+        expect output_of("page") == right_page
+      }
+    }
+
+    expect exit_codes == if use.merges { Set.of([4]) } else { Set.of([0, 4]) }
+  })
 }
 
 test "whatever fails, a change is made whole or not at all" with scenarios {
