@@ -21,6 +21,8 @@ pub NotEmpty is Shown {
 
 // The folder has to be missing or empty, since a board takes the files in it for its own.
 pub fn create(folder: Path, settings: Settings) {
+  claim before io.list_names(_) { lock returned _ }
+
   io.make_folders(folder)
   _lock = lock(folder)
   if not io.list_names(folder).all(name => file_trees.is_unfinished(name)) {
@@ -34,6 +36,14 @@ pub fn create(folder: Path, settings: Settings) {
 pub fn submit(folder: Path, submissions: [Submission]) -> List<Outcome> {
   claim if succeeds { append returned _ or flush returned _ }
   claim before io.remove(_, _) { io.save returned _ or io.Appender.sync returned _ }
+  claim before Snapshot.open(_) { lock returned _ }
+
+  // What's saved is what was judged, and an interrupted writer's log is never relied on.
+  claim before flush(_, _, records, _) { last judge returned (judged, _) and records == judged }
+  claim before append(_, _, records) {
+    (last judge returned (judged, _) and records == judged)
+      and every Snapshot.open(_) returned opened { not opened.log.was_interrupted }
+  }
 
   _lock = lock(folder)
   snapshot = Snapshot.open(folder)
@@ -56,6 +66,8 @@ pub fn submit(folder: Path, submissions: [Submission]) -> List<Outcome> {
 
 // Merges the log and every run into one run, which then has only the live entries.
 pub fn compact(folder: Path) {
+  claim before Snapshot.open(_) { lock returned _ }
+
   _lock = lock(folder)
   flush(folder, Snapshot.open(folder), [], kept: 0)
 }

@@ -17,10 +17,17 @@ pub BadLine is Shown {
 
 // Saves the lines in order, a batch at a time. The board isn't locked while input is awaited.
 pub fn submit_lines(folder: Path, take input: io.Reader, batch_size: BatchSize) -> Tally {
+  claim if succeeds { last io.Reader.read_line returned none }
+
+  // Every score that was read has been saved, even if the report is that a later line was bad.
+  claim if succeeds or fails BadLine(_) { has_saved_all_but([]) }
+
   var tally = Tally {}, batch = List<Submission>(), number = 0
-  input.each_line(line => {
+  while input.read_line() is some(line) {
+    invariant has_saved_all_but(batch)
+
     number += 1
-    if line.trim().is_empty() { return }
+    if line.trim().is_empty() { continue }
     submission = parse_line(line) else {
       tally.add(board.submit(folder, batch))
       fail BadLine { number }
@@ -31,10 +38,18 @@ pub fn submit_lines(folder: Path, take input: io.Reader, batch_size: BatchSize) 
       tally.add(board.submit(folder, batch))
       batch.clear()
     }
-  })
+  }
 
   tally.add(board.submit(folder, batch))
   tally
+}
+
+spec fn has_saved_all_but(waiting: [Submission]) -> Bool {
+  after io.Reader.read_line(_, _) returned some(line) {
+    if not line.trim().is_empty() and parse_line(line) returns some(submission) {
+      waiting.has(submission) or any board.submit(_, batch) returned _ { batch.has(submission) }
+    }
+  }
 }
 
 // The score is what follows the last space or tab.

@@ -67,6 +67,8 @@ fn submit(folder: Path, player: Player, score: Int) {
 }
 
 fn import_scores(folder: Path, options: ImportOptions) {
+  claim before io.with_stdout(_) { importing.submit_lines returned _ }
+
   tally = importing.submit_lines(folder, io.stdin(), options.batch)
   print_line("{tally.joined} joined, {tally.improved} improved, {tally.kept} kept")
 }
