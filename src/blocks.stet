@@ -1,7 +1,7 @@
 // The blocks of a run's trees. Leaves hold the records, with their running signed counts, and
 // branches say which block to read next.
 import bytes { Bytes }
-import ./entries { Entry, Order, Record, signed_count_ahead }
+import ./entries { Entry, Order, Record, signed_count, signed_count_ahead }
 
 // Where a block's frame is in its file.
 pub data Extent { offset: Size, size: Size }
@@ -55,21 +55,35 @@ pub fn Leaf.record(self, at: Int) -> Record {
   Record { kind: if is_addition { :addition } else { :cancellation }, entry: @entries[at] }
 }
 
+pub spec fn Leaf.records(self) -> [Record] { range_list(0, @entries.size).map(at => @record(at)) }
+
+// Whether this leaf has the records of a tree from `from` to `to`, with the tree's running counts.
+pub spec fn Leaf.is_part_of(self, records: [Record], from: Int, to: Int) -> Bool {
+  0 <= from <= to <= records.size
+    and @entries.size == to - from
+    and (every i in 0..@entries.size { @entries[i] == records[from + i].entry })
+    and every i in 0..=@entries.size { @counts[i] == signed_count(records[..from + i]) }
+}
+
 // Makes a tree of one leaf, from records that are in any order.
 pub fn Leaf.sorted(take records: List<Record>, order: Order) -> Leaf {
+  claim is_permutation(result.records(), records)
+  claim order.sorts(result.records())
+  claim result.is_part_of(result.records(), 0, result.entries.size)
+
   records.sort_with((a, b) => order.is_before(a.entry, b.entry))
-  Leaf.of(records)
+  spec in_order = records
+  leaf = Leaf.of(records)
+  prove leaf.records() == in_order
+  leaf
 }
 
 // Why one running count can stand for all the records that are ahead: if they're sorted by place,
 // and a search stops between one that's ahead and one that isn't, the count there is their sum.
 pub proof fn running_count_is_exact(records: [Record], entry: Entry, at: Int) {
   require 0 <= at <= records.size
-  require every i in 0..records.size {
-    every j in i..records.size { not records[j].entry.is_ahead_of(records[i].entry) }
-  }
-
+  require Order.by_place.sorts(records)
   require at == 0 or records[at - 1].entry.is_ahead_of(entry)
   require at == records.size or not records[at].entry.is_ahead_of(entry)
-  claim records[..at].sum(record => record.kind.sign) == signed_count_ahead(records, entry)
+  claim signed_count(records[..at]) == signed_count_ahead(records, entry)
 }

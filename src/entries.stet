@@ -38,6 +38,9 @@ pub proof fn places_are_ordered(a: Entry, b: Entry, c: Entry) {
   claim if a.is_ahead_of(b) and b.is_ahead_of(c) { a.is_ahead_of(c) }
 }
 
+// The additions less the cancellations.
+pub spec fn signed_count(records: [Record]) -> Int { records.sum(record => record.kind.sign) }
+
 // What these records add to the number of live entries that are ahead of `entry`.
 pub spec fn signed_count_ahead(records: [Record], entry: Entry) -> Int {
   records.sum(record => if record.entry.is_ahead_of(entry) { record.kind.sign } else { 0 })
@@ -93,5 +96,11 @@ pub fn Order.is_before(self, a: Entry, b: Entry) -> Bool {
   match self {
     :by_place => a.is_ahead_of(b)
     :by_player => (a.player[..], a.turn) < (b.player[..], b.turn)
+  }
+}
+
+pub spec fn Order.sorts(self, records: [Record]) -> Bool {
+  every j in 0..records.size {
+    every i in 0..j { not @is_before(records[j].entry, records[i].entry) }
   }
 }
