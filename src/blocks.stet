@@ -18,7 +18,7 @@ pub fn Branch.add(edit self, take first: Entry, child: Extent) {
 }
 
 // Returns the child that has the last entry that `is_passed` accepts, or the first if there's none.
-pub fn Branch.child_for<E>(self, is_passed: fn(Entry) -> Bool fails E) -> Size {
+pub fn Branch.child_for(self, is_passed: fn(Entry) -> Bool) -> Size {
   max(@firsts.partition_point(is_passed) - 1, 0)
 }
 

@@ -1,6 +1,6 @@
 // Searches and reads one of a run's trees.
 import ./blocks { Branch, Extent, Leaf }
-import ./entries { Entry, Order, Record }
+import ./entries { Entry, Gap, Order, Record }
 import ./runs { Run }
 
 // A position between two records. It keeps the blocks on the way from the root to that position,
@@ -26,7 +26,7 @@ pub fn Cursor.new(run: read Run, order: Order) -> Cursor {
 }
 
 // Moves to just after the entries that `is_passed` accepts, which must come before all the others.
-pub fn Cursor.seek<E>(edit self, is_passed: fn(Entry) -> Bool fails E) {
+pub fn Cursor.seek(edit self, is_passed: fn(Entry) -> Bool) {
   for level in 0..@path.size {
     child = @path[level].branch.child_for(is_passed)
     if child != @path[level].child {
@@ -55,14 +55,27 @@ pub fn Cursor.next(edit self) -> Record? {
   @leaf.record(@at - 1)
 }
 
-fn Cursor.turn_to<E>(edit self, level: Size, child: Size, is_passed: fn(Entry) -> Bool fails E) {
+// Returns one of the tree's entries that's in the gap, if there is any. It comes from the highest
+// block at hand that has some, so it's about the middle one if the cursor is at the gap's edge.
+pub fn Cursor.find_in(edit self, gap: Gap) -> Entry? {
+  for step in @path {
+    if gap.middle_of(step.branch.firsts) is some(entry) { return entry }
+  }
+
+  if gap.middle_of(@leaf.entries) is some(entry) { return entry }
+  @seek(entry => gap.starts_after(entry))
+  first = try @next()
+  if gap.has(first.entry) { first.entry } else { none }
+}
+
+fn Cursor.turn_to(edit self, level: Size, child: Size, is_passed: fn(Entry) -> Bool) {
   @path.truncate(level + 1)
   @path[level].child = child
   @descend(is_passed)
 }
 
 // Reads the blocks from the end of the path down to a leaf, and stops at that leaf's start.
-fn Cursor.descend<E>(edit self, is_passed: fn(Entry) -> Bool fails E) {
+fn Cursor.descend(edit self, is_passed: fn(Entry) -> Bool) {
   :stored(file, summary) = @run else panic("a run in memory has no blocks to read")
   tree = summary.tree(@order)
   while @path.size < tree.height {

@@ -50,6 +50,21 @@ test "a search finds the count and the neighbors, from wherever the last one end
   }
 }
 
+test "an entry is found in a gap if there is one, from wherever the cursor is" {
+  records = sample(13)
+  run = stored(records, 2)
+  (above, below) = (each(-1..13), each(0..14))
+  gap = Gap { above: records.get(above)?.entry, below: records.get(below)?.entry }
+  for at in 0..=13 {
+    var cursor = Cursor.new(run, :by_place)
+    cursor.seek(entry => entry.turn < at)
+    match cursor.find_in(gap) {
+      some(entry) => expect above < entry.turn < below and entry == records[entry.turn].entry
+      none => expect below <= above + 1
+    }
+  }
+}
+
 test "a changed or missing byte is reported" {
   summary = runs.write(".", 1, 2, (_, add) => for record in sample(3) { add(record) })
   var contents = io.read("run-000001")

@@ -38,6 +38,27 @@ pub proof fn places_are_ordered(a: Entry, b: Entry, c: Entry) {
   claim if a.is_ahead_of(b) and b.is_ahead_of(c) { a.is_ahead_of(c) }
 }
 
+// The places that are strictly between two entries. A missing bound is that end of the board.
+pub data Gap { above: Entry? = none, below: Entry? = none }
+
+pub fn Gap.starts_after(self, entry: Entry) -> Bool {
+  @above is some(bound) and not bound.is_ahead_of(entry)
+}
+
+pub fn Gap.ends_before(self, entry: Entry) -> Bool {
+  @below is some(bound) and not entry.is_ahead_of(bound)
+}
+
+pub fn Gap.has(self, entry: Entry) -> Bool { not @starts_after(entry) and not @ends_before(entry) }
+
+// Returns the middle one of these entries that's in the gap. They have to be sorted by place.
+pub fn Gap.middle_of(self, entries: [Entry]) -> Entry? {
+  from = entries.partition_point(entry => @starts_after(entry))
+  to = entries.partition_point(entry => not @ends_before(entry))
+  middle = try entries.get((from + to) / 2)
+  if @has(middle) { middle } else { none }
+}
+
 // The additions less the cancellations.
 pub spec fn signed_count(records: [Record]) -> Int { records.sum(record => record.kind.sign) }
 

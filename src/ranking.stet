@@ -1,6 +1,6 @@
 // Answers questions about a board from its runs, without scanning the players above.
 import ./cursors { Cursor }
-import ./entries { Entry }
+import ./entries { Entry, Gap }
 import ./merging { Merge }
 import ./runs { Run }
 
@@ -54,23 +54,18 @@ fn Ranking.count_live(edit self, is_passed: fn(Entry) -> Bool) -> Int {
 // One run's counts rise and fall, so they can't be searched. But their sum, the rank, never falls
 // on the way down the board, and everything that's behind the holder of a place has a greater one.
 // So the holder is the last entry in any run whose rank is at most `place`. Each run is searched
-// for that in turn, and only between the bounds that the earlier searches left.
+// for that in turn, and only in the gap that the earlier searches left.
 pub fn Ranking.entry_at(edit self, place: Int) -> Entry? {
   if not (1 <= place <= @player_count()) { return none }
 
-  var last_within: Entry? = none, first_beyond: Entry? = none
-  for run in @runs {
-    var cursor = Cursor.new(run, :by_place)
-    cursor.seek(entry => {
-      if last_within is some(bound) and not bound.is_ahead_of(entry) { return true }
-      if first_beyond is some(bound) and not entry.is_ahead_of(bound) { return false }
-      is_within = @rank_of(entry) <= place
-      if is_within { last_within = entry } else { first_beyond = entry }
-      is_within
-    })
+  var gap = Gap {}
+  for at in 0..@by_place.size {
+    while @by_place[at].find_in(gap) is some(entry) {
+      if @rank_of(entry) <= place { gap.above = entry } else { gap.below = entry }
+    }
   }
 
-  last_within
+  gap.above
 }
 
 // Gives the places from `first` to `last` that have a holder, and who holds each.
