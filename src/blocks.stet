@@ -19,7 +19,18 @@ pub fn Branch.add(edit self, take first: Entry, child: Extent) {
 
 // Returns the child that has the last entry that `is_passed` accepts, or the first if there's none.
 pub fn Branch.child_for(self, is_passed: fn(Entry) -> Bool) -> Size {
+  claim @firsts.size == 0 or @leads_to(result, is_passed)
+
   max(@firsts.partition_point(is_passed) - 1, 0)
+}
+
+pub spec fn Branch.leads_to(self, child: Int, is_passed: fn(Entry) -> Bool) -> Bool {
+  0 <= child < @firsts.size
+    and if is_passed(@firsts[child]) {
+      child + 1 == @firsts.size or not is_passed(@firsts[child + 1])
+    } else {
+      child == 0
+    }
 }
 
 // `counts[i]` is the additions less the cancellations that the whole tree has before `entries[i]`,

@@ -1,7 +1,10 @@
 // Searches and reads one of a run's trees.
+part proofs/cursors
+
 import ./blocks { Branch, Extent, Leaf }
-import ./entries { Entry, Gap, Order, Record }
-import ./runs { Run }
+import ./entries { Entry, Gap, Order, Record, signed_count }
+import ./layouts { Files, Layout, Span }
+import ./runs { Run, reads_match }
 
 // A position between two records. It keeps the blocks on the way from the root to that position,
 // and nothing else is cached: searches come in order or close in on a point, so they share those.
@@ -10,8 +13,47 @@ pub type Cursor { run: read Run, order: Order, path: List<Step>, leaf: Frozen<Le
 // A branch on the path, and which of its children the path goes on to.
 type Step { branch: Branch, child: Size }
 
+pub spec fn Cursor.records(self, files: Files) -> [Record] { @layout(files).records }
+
+// The number of records that are before the cursor.
+pub spec fn Cursor.position(self, files: Files) -> Int {
+  span_at(@layout(files), @path, @path.size).from + @at
+}
+
+// Whether the blocks that the cursor holds are the ones that `files` describes.
+pub spec fn Cursor.fits(self, files: Files) -> Bool {
+  layout = @layout(files)
+  @run.is_whole(files)
+    and (@run is :stored(_, _) or @path.size == 0)
+    and is_path(layout, @path)
+    and layout.has_leaf(@leaf, span_at(layout, @path, @path.size))
+    and @at <= @leaf.entries.size
+}
+
+// If the passed records come before all the others, whether they're the ones before `at`.
+pub spec fn splits_at(records: [Record], at: Int, is_passed: fn(Entry) -> Bool) -> Bool {
+  not comes_first(records, is_passed)
+    or every i, record in records { is_passed(record.entry) == (i < at) }
+}
+
+spec fn comes_first(records: [Record], is_passed: fn(Entry) -> Bool) -> Bool {
+  every j in 0..records.size {
+    every i in 0..j {
+      is_passed(records[i].entry) or not is_passed(records[j].entry)
+    }
+  }
+}
+
 // Returns a cursor that's before the first record.
 pub fn Cursor.new(run: read Run, order: Order) -> Cursor {
+  claim every files: Files {
+    if succeeds and run.is_whole(files) and reads_match(files) {
+      result.fits(files)
+        and result.position(files) == 0
+        and result.records(files) == run.records(files, order)
+    }
+  }
+
   match run {
     :in_memory(by_place, by_player) => {
       leaf = if order is :by_place { by_place } else { by_player }
@@ -20,6 +62,12 @@ pub fn Cursor.new(run: read Run, order: Order) -> Cursor {
     :stored(_, _) => {
       var cursor = Cursor { run, order, path: [], leaf: Frozen.of(Leaf.of([])), at: 0 }
       cursor.descend(_ => false)
+      prove every files: Files {
+        if cursor.fits(files) { cursor.position(files) == 0 }
+      } by {
+        first_children_start_together(cursor.layout(files), cursor.path, 0)
+      }
+
       cursor
     }
   }
@@ -27,7 +75,16 @@ pub fn Cursor.new(run: read Run, order: Order) -> Cursor {
 
 // Moves to just after the entries that `is_passed` accepts, which must come before all the others.
 pub fn Cursor.seek(edit self, is_passed: fn(Entry) -> Bool) {
+  claim every files: Files { @records(files) == (old self).records(files) }
+  claim every files: Files {
+    if succeeds and (old self).fits(files) and reads_match(files) {
+      @fits(files) and splits_at(@records(files), @position(files), is_passed)
+    }
+  }
+
   for level in 0..@path.size {
+    invariant identical(self, old self) and follows(@path, 0, level, is_passed)
+
     child = @path[level].branch.child_for(is_passed)
     if child != @path[level].child {
       @turn_to(level, child, is_passed)
@@ -35,25 +92,73 @@ pub fn Cursor.seek(edit self, is_passed: fn(Entry) -> Bool) {
     }
   }
 
+  prove follows(@path, 0, @path.size, is_passed)
   @at = @leaf.entries.partition_point(is_passed)
+  prove every files: Files {
+    if (old self).fits(files) and reads_match(files) { @fits(files) }
+  }
+
+  prove every files: Files {
+    if @fits(files) { splits_at(@records(files), @position(files), is_passed) }
+  } by {
+    search_ends_at_the_split(@layout(files), @path, @leaf, @at, is_passed)
+  }
 }
 
 // Returns the additions less the cancellations that are before the cursor.
-pub fn Cursor.count_before(self) -> Int { @leaf.counts[@at] }
+pub fn Cursor.count_before(self) -> Int {
+  claim every files: Files {
+    if @fits(files) { result == signed_count(@records(files)[..@position(files)]) }
+  }
+
+  @leaf.counts[@at]
+}
 
 // Returns the entry that's before the cursor.
 pub fn Cursor.last_passed(self) -> read Entry? { @leaf.entries.get(@at - 1) }
 
 // Returns the record that's after the cursor, and moves past it.
 pub fn Cursor.next(edit self) -> Record? {
+  claim every files: Files { @records(files) == (old self).records(files) }
+  claim every files: Files {
+    if succeeds and (old self).fits(files) and reads_match(files) {
+      @fits(files)
+        and result == @records(files).get((old self).position(files))
+        and @position(files) == (old self).position(files) + Int(result is not none)
+    }
+  }
+
   if @at == @leaf.entries.size {
-    level = try @path.find_last_where(step => step.child + 1 < step.branch.children.size)
+    turning_point = @path.find_last_where(step => step.has_more())
+    spec below = (turning_point else -1) + 1
+    prove every files: Files {
+      if @fits(files) { span_at(@layout(files), @path, below).to == @position(files) }
+    } by {
+      last_children_end_together(@layout(files), @path, below)
+    }
+
+    level = try turning_point
     @turn_to(level, @path[level].child + 1, _ => false)
+    prove every files: Files {
+      if @fits(files) {
+        span_at(@layout(files), @path, below).from == @position(files)
+      }
+    } by {
+      first_children_start_together(@layout(files), @path, below)
+    }
+  }
+
+  prove every files: Files {
+    if (old self).fits(files) and reads_match(files) {
+      @fits(files) and @position(files) == (old self).position(files)
+    }
   }
 
   @at += 1
   @leaf.record(@at - 1)
 }
+
+fn Step.has_more(self) -> Bool { @child + 1 < @branch.children.size }
 
 // Returns one of the tree's entries that's in the gap, if there is any. It comes from the highest
 // block at hand that has some, so it's about the middle one if the cursor is at the gap's edge.
@@ -76,9 +181,33 @@ fn Cursor.turn_to(edit self, level: Size, child: Size, is_passed: fn(Entry) -> B
 
 // Reads the blocks from the end of the path down to a leaf, and stops at that leaf's start.
 fn Cursor.descend(edit self, is_passed: fn(Entry) -> Bool) {
+  claim identical(@run, old @run) and @order == old @order
+  claim if succeeds {
+    (old @path).is_prefix_of(@path)
+      and follows(@path, old @path.size, @path.size, is_passed)
+      and @at == 0
+  }
+
+  claim every files: Files {
+    if succeeds
+        and @run.is_whole(files)
+        and is_path(@layout(files), old @path)
+        and reads_match(files) {
+      @fits(files)
+    }
+  }
+
   :stored(file, summary) = @run else panic("a run in memory has no blocks to read")
   tree = summary.tree(@order)
   while @path.size < tree.height {
+    invariant (old @path).is_prefix_of(@path)
+      and follows(@path, old @path.size, @path.size, is_passed)
+    invariant every files: Files {
+      if @run.is_whole(files) and is_path(@layout(files), old @path) and reads_match(files) {
+        is_path(@layout(files), @path)
+      }
+    }
+
     branch = runs.read_block<Branch>(file, summary.generation, @block_below(tree.root))
     child = branch.child_for(is_passed)
     @path.push(Step { branch, child })

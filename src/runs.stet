@@ -7,6 +7,7 @@ import io
 import ./blocks { Branch, Extent, Leaf }
 import ./entries { Entry, Order, Record }
 import ./frames { Address, Damaged }
+import ./layouts { Files, Layout }
 
 // The most records in a leaf, and the most children of a branch.
 pub type BlockSize = Int where it >= 2
@@ -34,6 +35,11 @@ pub fn Run.open(folder: Path, summary: Summary) -> Run {
 
 // Sorts records that haven't been flushed, so that they can be read like any other run.
 pub fn Run.of(take records: List<Record>) -> Run {
+  claim every files: Files { result.is_whole(files) }
+  claim every files: Files {
+    every order: Order { is_permutation(result.records(files, order), records) }
+  }
+
   by_place = Leaf.sorted(records, :by_place)
   :in_memory(Frozen.of(by_place), Frozen.of(Leaf.sorted(records, :by_player)))
 }
@@ -42,6 +48,47 @@ pub fn Summary.tree(self, order: Order) -> Tree {
   match order {
     :by_place => @by_place
     :by_player => @by_player
+  }
+}
+
+pub spec fn Run.records(self, files: Files, order: Order) -> [Record] {
+  @layout(files, order).records
+}
+
+pub spec fn Run.layout(self, files: Files, order: Order) -> Layout {
+  match self {
+    :stored(_, summary) => files.layout(summary.generation, order)
+    :in_memory(by_place, by_player) => {
+      Layout { records: if order is :by_place { by_place.records() } else { by_player.records() } }
+    }
+  }
+}
+
+// Whether each of the run's trees is sorted, and has all of its records below its root.
+pub spec fn Run.is_whole(self, files: Files) -> Bool {
+  every order: Order {
+    layout = @layout(files, order)
+    order.sorts(layout.records) and match self {
+      :stored(_, summary) => layout.has_root(summary.tree(order).root)
+      :in_memory(by_place, by_player) => {
+        leaf = if order is :by_place { by_place } else { by_player }
+        layout.has_leaf(leaf, layout.whole())
+      }
+    }
+  }
+}
+
+// Whether every block that has been read is the one that `files` describes.
+pub spec fn reads_match(files: Files) -> Bool {
+  every order: Order {
+    (every read_block<Branch>(_, generation, block) returned branch {
+      layout = files.layout(generation, order)
+      if layout.spans.has(block) { layout.has_branch(branch, layout.span(block)) }
+    })
+      and every read_block<Leaf>(_, generation, block) returned leaf {
+        layout = files.layout(generation, order)
+        if layout.spans.has(block) { layout.has_leaf(leaf, layout.span(block)) }
+      }
   }
 }
 
