@@ -1,7 +1,7 @@
 // The blocks of a run's trees. Leaves hold the records, with their running signed counts, and
 // branches say which block to read next.
 import bytes { Bytes }
-import ./entries { Entry, Order, Record, signed_count, signed_count_ahead }
+import ./entries { Entry, Order, Record, signed_count }
 
 // Where a block's frame is in its file.
 pub data Extent { offset: Size, size: Size }
@@ -87,14 +87,4 @@ pub fn Leaf.sorted(take records: List<Record>, order: Order) -> Leaf {
   leaf = Leaf.of(records)
   prove leaf.records() == in_order
   leaf
-}
-
-// Why one running count can stand for all the records that are ahead: if they're sorted by place,
-// and a search stops between one that's ahead and one that isn't, the count there is their sum.
-pub proof fn running_count_is_exact(records: [Record], entry: Entry, at: Int) {
-  require 0 <= at <= records.size
-  require Order.by_place.sorts(records)
-  require at == 0 or records[at - 1].entry.is_ahead_of(entry)
-  require at == records.size or not records[at].entry.is_ahead_of(entry)
-  claim signed_count(records[..at]) == signed_count_ahead(records, entry)
 }

@@ -5,6 +5,7 @@ import ./blocks { Branch, Extent, Leaf }
 import ./entries { Entry, Gap, Order, Record, signed_count }
 import ./layouts { Files, Layout, Span }
 import ./runs { Run, reads_match }
+import ./standings { signed_count_where }
 
 // A position between two records. It keeps the blocks on the way from the root to that position,
 // and nothing else is cached: searches come in order or close in on a point, so they share those.
@@ -22,6 +23,8 @@ pub spec fn Cursor.position(self, files: Files) -> Int {
 
 // Whether the blocks that the cursor holds are the ones that `files` describes.
 pub spec fn Cursor.fits(self, files: Files) -> Bool {
+  opaque
+
   layout = @layout(files)
   @run.is_whole(files)
     and (@run is :stored(_, _) or @path.size == 0)
@@ -36,7 +39,7 @@ pub spec fn splits_at(records: [Record], at: Int, is_passed: fn(Entry) -> Bool) 
     or every i, record in records { is_passed(record.entry) == (i < at) }
 }
 
-spec fn comes_first(records: [Record], is_passed: fn(Entry) -> Bool) -> Bool {
+pub spec fn comes_first(records: [Record], is_passed: fn(Entry) -> Bool) -> Bool {
   every j in 0..records.size {
     every i in 0..j {
       is_passed(records[i].entry) or not is_passed(records[j].entry)
@@ -112,6 +115,31 @@ pub fn Cursor.count_before(self) -> Int {
   }
 
   @leaf.counts[@at]
+}
+
+// Moves as `seek` does, and returns the additions less the cancellations that it has passed. One
+// running count stands for them all.
+pub fn Cursor.count_passed(edit self, is_passed: fn(Entry) -> Bool) -> Int {
+  claim every files: Files { @records(files) == (old self).records(files) }
+  claim every files: Files {
+    if succeeds and (old self).fits(files) and reads_match(files) {
+      @fits(files)
+        and (not comes_first(@records(files), is_passed)
+          or result == signed_count_where(@records(files), is_passed))
+    }
+  }
+
+  @seek(is_passed)
+  prove every files: Files {
+    if (old self).fits(files) and reads_match(files) and comes_first(@records(files), is_passed) {
+      signed_count(@records(files)[..@position(files)])
+        == signed_count_where(@records(files), is_passed)
+    }
+  } by {
+    running_count_is_exact(@records(files), @position(files), is_passed)
+  }
+
+  @count_before()
 }
 
 // Returns the entry that's before the cursor.

@@ -1,22 +1,66 @@
 // Answers questions about a board from its runs, without scanning the players above.
-import ./cursors { Cursor }
-import ./entries { Entry, Gap }
+import ./cursors { Cursor, comes_first }
+import ./entries { Entry, Gap, Order }
+import ./layouts { Files }
 import ./merging { Merge }
-import ./runs { Run }
+import ./runs { Run, all_records, reads_match }
+import ./standings { add_up_to, signed_count_where }
 
 // After this many canceled entries in a row, a page finds its next place by narrowing in, which
 // costs about as much as reading that many.
 const longest_gap = 2000
 
 // `runs` goes from oldest to newest, and each has a cursor in both lists.
-pub type Ranking { runs: [Run], by_place: List<Cursor>, by_player: List<Cursor> }
+pub type Ranking { pub readonly runs: [Run], by_place: List<Cursor>, by_player: List<Cursor> }
+
+// Whether the blocks that the ranking holds are the ones that `files` describes.
+pub spec fn Ranking.fits(self, files: Files) -> Bool {
+  are_on(@by_place, @runs, :by_place, files) and are_on(@by_player, @runs, :by_player, files)
+}
+
+// Whether the runs' live entries are those of `board`, which goes from first place to last.
+pub spec fn Ranking.shows(self, files: Files, board: [Entry]) -> Bool {
+  add_up_to(all_records(@runs, files, :by_place), board)
+}
+
+spec fn are_on(cursors: [Cursor], runs: [Run], order: Order, files: Files) -> Bool {
+  cursors.size == runs.size and every at, run in runs {
+    run.is_whole(files)
+      and cursors[at].fits(files)
+      and cursors[at].records(files) == run.records(files, order)
+  }
+}
 
 pub fn Ranking.new(runs: [Run]) -> Ranking {
-  Ranking {
-    runs,
-    by_place: runs.map(run => Cursor.new(run, :by_place)),
-    by_player: runs.map(run => Cursor.new(run, :by_player)),
+  claim if succeeds { identical(result.runs, runs) }
+  claim every files: Files {
+    if succeeds and runs.all(run => run.is_whole(files)) and reads_match(files) {
+      result.fits(files)
+    }
   }
+
+  Ranking { runs, by_place: cursors_on(runs, :by_place), by_player: cursors_on(runs, :by_player) }
+}
+
+fn cursors_on(runs: [Run], order: Order) -> List<Cursor> {
+  claim every files: Files {
+    if succeeds and runs.all(run => run.is_whole(files)) and reads_match(files) {
+      are_on(result, runs, order, files)
+    }
+  }
+
+  var cursors = List<Cursor>()
+  for at, run in runs {
+    invariant every files: Files {
+      if runs.all(each => each.is_whole(files)) and reads_match(files) {
+        are_on(cursors, runs[..at], order, files)
+      }
+    }
+
+    cursors.push(Cursor.new(run, order))
+  }
+
+  cursors
 }
 
 // Returns the player's live entry, which is their latest one in the newest run that has any. That
@@ -33,20 +77,80 @@ pub fn Ranking.entry_of(edit self, player: Str) -> Entry? {
 
 // Returns one more than the number of live entries that are ahead. `entry` needn't be live.
 pub fn Ranking.rank_of(edit self, entry: Entry) -> Int {
+  claim every files: Files {
+    if succeeds and (old self).fits(files) and reads_match(files) {
+      @fits(files) and every board: List<Entry> {
+        if @shows(files, board) { result == 1 + board.count(other => other.is_ahead_of(entry)) }
+      }
+    }
+  }
+
   1 + @count_live(other => other.is_ahead_of(entry))
 }
 
-pub fn Ranking.player_count(edit self) -> Int { @count_live(_ => true) }
+pub fn Ranking.player_count(edit self) -> Int {
+  claim every files: Files {
+    if succeeds and (old self).fits(files) and reads_match(files) {
+      @fits(files) and every board: List<Entry> {
+        if @shows(files, board) { result == board.size }
+      }
+    }
+  }
+
+  @count_live(_ => true)
+}
 
 // A canceled entry adds 1 in one run and -1 in another, so only the live ones are left in the sum.
 fn Ranking.count_live(edit self, is_passed: fn(Entry) -> Bool) -> Int {
+  proved require passes_the_top(is_passed)
+  claim every files: Files {
+    if succeeds and (old self).fits(files) and reads_match(files) {
+      @fits(files) and every board: List<Entry> {
+        if @shows(files, board) { result == board.count(is_passed) }
+      }
+    }
+  }
+
   var count = 0
-  for edit cursor in @by_place {
-    cursor.seek(is_passed)
-    count += cursor.count_before()
+  for at in 0..@by_place.size {
+    invariant @by_place.size == old @by_place.size
+    invariant every files: Files {
+      if (old self).fits(files) and reads_match(files) {
+        @fits(files)
+          and count == signed_count_where(all_records(@runs[..at], files, :by_place), is_passed)
+      }
+    }
+
+    prove every files: Files {
+      if @fits(files) {
+        comes_first(@by_place[at].records(files), is_passed)
+          and all_records(@runs[..at + 1], files, :by_place)
+            == all_records(@runs[..at], files, :by_place) + @by_place[at].records(files)
+      }
+    }
+
+    count += @by_place[at].count_passed(is_passed)
+  }
+
+  prove every files: Files {
+    every board: List<Entry> {
+      if @shows(files, board) {
+        signed_count_where(all_records(@runs, files, :by_place), is_passed)
+          == board.count(is_passed)
+      }
+    }
+  } by {
+    standings.only_live_entries_count(all_records(@runs, files, :by_place), board, is_passed)
   }
 
   count
+}
+
+// Whether this accepts the board's entries down to some place, and none below that.
+pub spec fn passes_the_top(is_passed: fn(Entry) -> Bool) -> Bool {
+  every a: Entry {
+    every b: Entry { b.is_ahead_of(a) or is_passed(a) or not is_passed(b) }
+  }
 }
 
 // Returns the entry that holds a place, if there are that many players.

@@ -78,6 +78,10 @@ pub spec fn Run.is_whole(self, files: Files) -> Bool {
   }
 }
 
+pub spec fn all_records(runs: [Run], files: Files, order: Order) -> [Record] {
+  runs.flat_map(run => run.records(files, order))
+}
+
 // Whether every block that has been read is the one that `files` describes.
 pub spec fn reads_match(files: Files) -> Bool {
   every order: Order {

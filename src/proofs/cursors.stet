@@ -91,3 +91,9 @@ proof fn first_children_start_together(layout: Layout, path: [Step], level: Int)
 
   if level < path.size { first_children_start_together(layout, path, level + 1) }
 }
+
+proof fn running_count_is_exact(records: [Record], at: Int, is_passed: fn(Entry) -> Bool) {
+  require 0 <= at <= records.size
+  require every i, record in records { is_passed(record.entry) == (i < at) }
+  claim signed_count(records[..at]) == signed_count_where(records, is_passed)
+}

@@ -1,0 +1,74 @@
+// What it means for records to add up to a leaderboard. Nothing here is built into the program.
+import ./entries { Entry, Kind, Record }
+
+pub spec fn copies(records: [Record], kind: Kind, entry: Entry) -> Int {
+  records.count_of(Record { kind, entry })
+}
+
+// How often an entry has been added, less how often it has been canceled. It's live if that's 1.
+pub spec fn balance(records: [Record], entry: Entry) -> Int {
+  copies(records, :addition, entry) - copies(records, :cancellation, entry)
+}
+
+// Whether `board` lists the live entries of these records, from first place to last. As in any real
+// history, no entry may have been added twice, or share its turn with another.
+pub spec fn add_up_to(records: [Record], board: [Entry]) -> Bool {
+  opaque
+
+  is_in_place_order(board)
+    and (every entry: Entry { balance(records, entry) == board.count_of(entry) })
+    and (every entry: Entry { copies(records, :addition, entry) <= 1 })
+    and have_own_turns(records)
+}
+
+pub spec fn is_in_place_order(board: [Entry]) -> Bool {
+  every j in 0..board.size {
+    every i in 0..j { board[i].is_ahead_of(board[j]) }
+  }
+}
+
+pub spec fn have_own_turns(records: [Record]) -> Bool {
+  every a in records {
+    every b in records { a.entry.turn != b.entry.turn or a.entry == b.entry }
+  }
+}
+
+// The additions less the cancellations, of the entries that `is_counted` accepts.
+pub spec fn signed_count_where(records: [Record], is_counted: fn(Entry) -> Bool) -> Int {
+  records.sum(record => if is_counted(record.entry) { record.kind.sign } else { 0 })
+}
+
+// A canceled entry adds 1 and -1, so only the live ones are left in any signed count.
+pub proof fn only_live_entries_count(
+  records: [Record],
+  board: [Entry],
+  is_counted: fn(Entry) -> Bool,
+) {
+  require add_up_to(records, board)
+  claim signed_count_where(records, is_counted) == board.count(is_counted)
+
+  added = entries_of(records, :addition)
+  canceled = entries_of(records, :cancellation)
+  prove every entry in added + (board + canceled) {
+    added.count_of(entry) == (board + canceled).count_of(entry)
+  } by {
+    prove balance(records, entry) == board.count_of(entry)
+    count_of_concat(board, canceled, entry)
+  }
+
+  permutation_sum(added, board + canceled, entry => Int(is_counted(entry)))
+  counts_by_kind(records, is_counted)
+}
+
+spec fn entries_of(records: [Record], kind: Kind) -> [Entry] {
+  claim every entry: Entry { result.count_of(entry) == copies(records, kind, entry) }
+
+  last = records.last() else return []
+  entries_of(records[..records.size - 1], kind) + if last.kind == kind { [last.entry] } else { [] }
+}
+
+proof fn counts_by_kind(records: [Record], is_counted: fn(Entry) -> Bool) {
+  claim signed_count_where(records, is_counted)
+    == entries_of(records, :addition).count(is_counted)
+      - entries_of(records, :cancellation).count(is_counted)
+}
