@@ -5,7 +5,7 @@ import ./blocks { Branch, Extent, Leaf }
 import ./entries { Entry, Gap, Order, Record, signed_count }
 import ./layouts { Files, Layout, Span }
 import ./runs { Run, reads_match }
-import ./standings { signed_count_where }
+import ./standings { mentions, signed_count_where }
 
 // A position between two records. It keeps the blocks on the way from the root to that position,
 // and nothing else is cached: searches come in order or close in on a point, so they share those.
@@ -191,6 +191,17 @@ fn Step.has_more(self) -> Bool { @child + 1 < @branch.children.size }
 // Returns one of the tree's entries that's in the gap, if there is any. It comes from the highest
 // block at hand that has some, so it's about the middle one if the cursor is at the gap's edge.
 pub fn Cursor.find_in(edit self, gap: Gap) -> Entry? {
+  claim if succeeds and result is some(entry) { gap.has(entry) }
+  claim every files: Files { @records(files) == (old self).records(files) }
+  claim every files: Files {
+    if succeeds and (old self).fits(files) and reads_match(files) {
+      @fits(files) and match result {
+        some(entry) => mentions(@records(files), entry)
+        none => not Order.by_place.sorts(@records(files)) or gap.misses(@records(files))
+      }
+    }
+  }
+
   for step in @path {
     if gap.middle_of(step.branch.firsts) is some(entry) { return entry }
   }

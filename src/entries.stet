@@ -51,8 +51,14 @@ pub fn Gap.ends_before(self, entry: Entry) -> Bool {
 
 pub fn Gap.has(self, entry: Entry) -> Bool { not @starts_after(entry) and not @ends_before(entry) }
 
+pub spec fn Gap.misses(self, records: [Record]) -> Bool {
+  every record in records { not @has(record.entry) }
+}
+
 // Returns the middle one of these entries that's in the gap. They have to be sorted by place.
 pub fn Gap.middle_of(self, entries: [Entry]) -> Entry? {
+  claim if result is some(middle) { @has(middle) and entries.has(middle) }
+
   from = entries.partition_point(entry => @starts_after(entry))
   to = entries.partition_point(entry => not @ends_before(entry))
   middle = try entries.get((from + to) / 2)

@@ -1,10 +1,12 @@
 // Answers questions about a board from its runs, without scanning the players above.
+part proofs/ranking
+
 import ./cursors { Cursor, comes_first }
 import ./entries { Entry, Gap, Order }
 import ./layouts { Files }
 import ./merging { Merge }
 import ./runs { Run, all_records, reads_match }
-import ./standings { add_up_to, signed_count_where }
+import ./standings { add_up_to, mentions, signed_count_where }
 
 // After this many canceled entries in a row, a page finds its next place by narrowing in, which
 // costs about as much as reading that many.
@@ -103,6 +105,7 @@ pub fn Ranking.player_count(edit self) -> Int {
 // A canceled entry adds 1 in one run and -1 in another, so only the live ones are left in the sum.
 fn Ranking.count_live(edit self, is_passed: fn(Entry) -> Bool) -> Int {
   proved require passes_the_top(is_passed)
+  claim @by_place.size == old @by_place.size
   claim every files: Files {
     if succeeds and (old self).fits(files) and reads_match(files) {
       @fits(files) and every board: List<Entry> {
@@ -160,16 +163,73 @@ pub spec fn passes_the_top(is_passed: fn(Entry) -> Bool) -> Bool {
 // So the holder is the last entry in any run whose rank is at most `place`. Each run is searched
 // for that in turn, and only in the gap that the earlier searches left.
 pub fn Ranking.entry_at(edit self, place: Int) -> Entry? {
+  claim every files: Files {
+    if succeeds and (old self).fits(files) and reads_match(files) {
+      @fits(files) and every board: List<Entry> {
+        if @shows(files, board) {
+          result == if 1 <= place <= board.size { board[place - 1] } else { none }
+        }
+      }
+    }
+  }
+
   if not (1 <= place <= @player_count()) { return none }
 
   var gap = Gap {}
   for at in 0..@by_place.size {
-    while @by_place[at].find_in(gap) is some(entry) {
-      if @rank_of(entry) <= place { gap.above = entry } else { gap.below = entry }
+    invariant @by_place.size == old @by_place.size
+    invariant every files: Files {
+      if (old self).fits(files) and reads_match(files) {
+        @fits(files) and closes_in(gap, place, @runs, at, files)
+      }
+    }
+
+    while @find_in(at, gap) is some(entry) {
+      invariant @by_place.size == old @by_place.size
+      invariant every files: Files {
+        if (old self).fits(files) and reads_match(files) {
+          @fits(files) and closes_in(gap, place, @runs, at, files)
+        }
+      }
+
+      spec (wider, probe) = (gap, entry)
+      rank = @rank_of(entry)
+      if rank <= place { gap.above = entry } else { gap.below = entry }
+      prove every files: Files {
+        if (old self).fits(files) and reads_match(files) { closes_in(gap, place, @runs, at, files) }
+      } by {
+        a_probe_narrows(wider, gap, place, @runs, at, files, probe, rank)
+      }
     }
   }
 
+  prove every files: Files {
+    every board: List<Entry> {
+      if closes_in(gap, place, @runs, @runs.size, files) and @shows(files, board) {
+        place <= board.size and gap.above == board[place - 1]
+      }
+    }
+  } by {
+    the_holder_is_above(gap, place, @runs, files, board)
+  }
+
   gap.above
+}
+
+fn Ranking.find_in(edit self, at: Size, gap: Gap) -> Entry? {
+  require at < @by_place.size
+  claim @by_place.size == old @by_place.size
+  claim if succeeds and result is some(entry) { gap.has(entry) }
+  claim every files: Files {
+    if succeeds and (old self).fits(files) and reads_match(files) {
+      @fits(files) and match result {
+        some(entry) => mentions(@runs[at].records(files, :by_place), entry)
+        none => gap.misses(@runs[at].records(files, :by_place))
+      }
+    }
+  }
+
+  @by_place[at].find_in(gap)
 }
 
 // Gives the places from `first` to `last` that have a holder, and who holds each.

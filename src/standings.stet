@@ -33,6 +33,10 @@ pub spec fn have_own_turns(records: [Record]) -> Bool {
   }
 }
 
+pub spec fn mentions(records: [Record], entry: Entry) -> Bool {
+  any record in records { record.entry == entry }
+}
+
 // The additions less the cancellations, of the entries that `is_counted` accepts.
 pub spec fn signed_count_where(records: [Record], is_counted: fn(Entry) -> Bool) -> Int {
   records.sum(record => if is_counted(record.entry) { record.kind.sign } else { 0 })
@@ -58,6 +62,27 @@ pub proof fn only_live_entries_count(
 
   permutation_sum(added, board + canceled, entry => Int(is_counted(entry)))
   counts_by_kind(records, is_counted)
+}
+
+// Everything that's behind the holder of a place has a greater rank, and nothing else does.
+pub proof fn rank_grows_behind(board: [Entry], place: Int, entry: Entry) {
+  require is_in_place_order(board), 1 <= place <= board.size
+  claim (board.count(other => other.is_ahead_of(entry)) >= place)
+    == board[place - 1].is_ahead_of(entry)
+
+  if board[place - 1].is_ahead_of(entry) {
+    prove board[..place].count(other => other.is_ahead_of(entry)) == place
+  } else {
+    prove board[place - 1..].count(other => other.is_ahead_of(entry)) == 0
+  }
+}
+
+pub proof fn live_entries_were_added(records: [Record], board: [Entry], at: Int) {
+  require add_up_to(records, board), 0 <= at < board.size
+  claim records.has(Record { kind: :addition, entry: board[at] })
+
+  prove board.count_of(board[at]) > 0
+  prove balance(records, board[at]) > 0
 }
 
 spec fn entries_of(records: [Record], kind: Kind) -> [Entry] {
