@@ -18,6 +18,8 @@ pub spec fn Cursor.records(self, files: Files) -> [Record] { @layout(files).reco
 
 // The number of records that are before the cursor.
 pub spec fn Cursor.position(self, files: Files) -> Int {
+  claim if @fits(files) { 0 <= result <= @records(files).size }
+
   span_at(@layout(files), @path, @path.size).from + @at
 }
 

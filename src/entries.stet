@@ -131,3 +131,7 @@ pub spec fn Order.sorts(self, records: [Record]) -> Bool {
     every i in 0..j { not @is_before(records[j].entry, records[i].entry) }
   }
 }
+
+pub spec fn Order.is_first(self, record: Record, records: [Record]) -> Bool {
+  every other in records { not @is_before(other.entry, record.entry) }
+}

@@ -1,31 +1,100 @@
 // Reads several runs as one, in which an addition and its cancellation meet and disappear.
-import ./cursors { Cursor }
+part proofs/merging
+
+import ./cursors { Cursor, comes_first }
 import ./entries { Entry, Order, Record }
-import ./runs { Run }
+import ./layouts { Files }
+import ./runs { Run, all_records, are_whole, reads_match }
+import ./standings { balance }
 
 // `sources` has the runs that aren't used up, sorted by their next records, with the first last.
-pub type Merge { order: Order, sources: List<Source> }
+pub type Merge { pub readonly order: Order, sources: List<Source> }
 
 type Source { head: Record, rest: Cursor }
 
 pub type Step = survivor(Record) | canceled_pair
 
+// The records that the merge hasn't come to yet.
+pub spec fn Merge.remaining(self, files: Files) -> [Record] { remaining_in(@sources, files) }
+
+// Whether the blocks that the merge holds are the ones that `files` describes.
+pub spec fn Merge.fits(self, files: Files) -> Bool {
+  are_in_line(@sources, @order) and every source in @sources { source.fits(files, @order) }
+}
+
 // Starts the merge after the entries that `is_passed` accepts.
 pub fn Merge.after(runs: [Run], order: Order, is_passed: fn(Entry) -> Bool) -> Merge {
+  claim if succeeds { result.order == order }
+  claim every files: Files {
+    if succeeds and can_start(runs, files, order, is_passed) and reads_match(files) {
+      result.fits(files)
+        and starts_after(result.remaining(files), all_records(runs, files, order), is_passed)
+    }
+  }
+
   var merge = Merge { order, sources: [] }
-  for run in runs {
-    var rest = Cursor.new(run, order)
-    rest.seek(is_passed)
-    head = rest.next() else continue
-    merge.sources.push(Source { head, rest })
-    merge.sort_last_source()
+  for at, run in runs {
+    invariant merge.order == order
+    invariant every files: Files {
+      if can_start(runs, files, order, is_passed) and reads_match(files) {
+        merge.fits(files)
+          and starts_after(merge.remaining(files), all_records(runs[..at], files, order), is_passed)
+      }
+    }
+
+    prove every files: Files {
+      all_records(runs[..at + 1], files, order)
+        == all_records(runs[..at], files, order) + run.records(files, order)
+    }
+
+    source = Source.after(run, order, is_passed) else continue
+    merge.add(source)
   }
 
   merge
 }
 
+fn Source.after(run: read Run, order: Order, is_passed: fn(Entry) -> Bool) -> Source? {
+  claim every files: Files {
+    records = run.records(files, order)
+    if succeeds and run.is_whole(files) and comes_first(records, is_passed) and reads_match(files) {
+      match result {
+        some(source) =>
+          source.fits(files, order) and starts_after(source.remaining(files), records, is_passed)
+        none => starts_after([], records, is_passed)
+      }
+    }
+  }
+
+  var rest = Cursor.new(run, order)
+  rest.seek(is_passed)
+  prove every files: Files {
+    records = run.records(files, order)
+    if run.is_whole(files) and comes_first(records, is_passed) and reads_match(files) {
+      starts_after(records[rest.position(files)..], records, is_passed)
+    }
+  } by {
+    the_rest_starts_after(run.records(files, order), rest.position(files), is_passed)
+  }
+
+  head = try rest.next()
+  Source { head, rest }
+}
+
 pub fn Merge.step(edit self) -> Step? {
+  claim every files: Files {
+    if succeeds and (old self).fits(files) and reads_match(files) {
+      @fits(files) and is_step(result, (old self).remaining(files), @remaining(files), @order)
+    }
+  }
+
   record = try @next_record()
+  prove every files: Files {
+    if @fits(files) { @leads(files) }
+  } by {
+    the_last_source_leads(self, files)
+  }
+
   if @sources.last() is some(source) and record.cancels(source.head) {
     _ = @next_record()
     return :canceled_pair
@@ -34,16 +103,99 @@ pub fn Merge.step(edit self) -> Step? {
   :survivor(record)
 }
 
+// Whether a step of a merge may take the remaining records from `before` to `after`.
+pub spec fn is_step(step: Step?, before: [Record], after: [Record], order: Order) -> Bool {
+  match step {
+    none => before.size == 0 and after.size == 0
+    some(:survivor(record)) => {
+      takes_first(record, before, after, order)
+        and (after.size == 0
+          or any next in after { order.is_first(next, after) and not record.cancels(next) })
+    }
+    some(:canceled_pair) => {
+      (every entry: Entry { balance(after, entry) == balance(before, entry) })
+        and every record: Record { after.count_of(record) <= before.count_of(record) }
+    }
+  }
+}
+
 fn Merge.next_record(edit self) -> Record? {
+  claim if succeeds { result == (old @sources).last()?.head }
+  claim every files: Files {
+    if succeeds and (old self).fits(files) and reads_match(files) {
+      @fits(files) and match result {
+        some(record) => takes_first(record, (old self).remaining(files), @remaining(files), @order)
+        none => (old self).remaining(files).size == 0 and @remaining(files).size == 0
+      }
+    }
+  }
+
+  prove every files: Files {
+    if @fits(files) { @leads(files) }
+  } by {
+    the_last_source_leads(self, files)
+  }
+
   edit source = @sources.last() else return none
   following = source.rest.next() else return @sources.pop()?.head
   record = replace(edit source.head, following)
+  prove every files: Files {
+    if (old self).fits(files) and reads_match(files) {
+      (old @sources)[@sources.size - 1].remaining(files)
+        == [record] + @sources[@sources.size - 1].remaining(files)
+    }
+  }
+
+  prove every files: Files {
+    if (old self).fits(files) and reads_match(files) {
+      every each in @sources { each.fits(files, @order) }
+    }
+  }
+
+  prove every files: Files {
+    if (old self).fits(files) and reads_match(files) {
+      takes_first(record, (old self).remaining(files), @remaining(files), @order)
+    }
+  }
+
   @sort_last_source()
   record
 }
 
+fn Merge.add(edit self, take source: Source) {
+  claim every files: Files {
+    if (old self).fits(files) and source.fits(files, @order) { @fits(files) }
+  }
+
+  claim every files: Files {
+    every record: Record {
+      @remaining(files).count_of(record)
+        == (old self).remaining(files).count_of(record) + source.remaining(files).count_of(record)
+    }
+  }
+
+  @sources.push(source)
+  @sort_last_source()
+}
+
 fn Merge.sort_last_source(edit self) {
+  claim is_permutation(@sources, old @sources)
+  claim every files: Files {
+    every record: Record {
+      @remaining(files).count_of(record) == (old self).remaining(files).count_of(record)
+    }
+  }
+
+  claim if @sources.size > 0 and are_in_line((old @sources)[..@sources.size - 1], @order) {
+    are_in_line(@sources, @order)
+  }
+
   for at in reverse 1..@sources.size {
+    invariant is_permutation(@sources, old @sources) and @sources.size == old @sources.size
+    invariant if @sources.size > 0 and are_in_line((old @sources)[..@sources.size - 1], @order) {
+      are_in_line_but(@sources, @order, at - 1)
+    }
+
     if not @order.is_before(@sources[at - 1].head.entry, @sources[at].head.entry) { return }
     @sources.swap(at - 1, at)
   }
@@ -51,11 +203,65 @@ fn Merge.sort_last_source(edit self) {
 
 // Gives each record that doesn't cancel out, in order. A cancellation survives if its addition is
 // in some other run. So if these are all of a board's runs, the survivors are its live entries.
+//
+// `visit` is let off the claims so that it may read blocks too, as `verify`'s does.
 pub fn each_survivor<E>(runs: [Run], order: Order, visit: fn(take Record) fails E) {
+  // Every entry is left as live or as canceled as it was, so no signed count changes.
+  claim every files: Files {
+    if succeeds and are_whole(runs, files) and reads_match(files) {
+      every entry: Entry {
+        given_balance(entry) == balance(all_records(runs, files, order), entry)
+      }
+    }
+  } except [visit]
+
+  // No record is made up or repeated.
+  claim every files: Files {
+    if succeeds and are_whole(runs, files) and reads_match(files) {
+      every record: Record {
+        give(record).calls.size <= all_records(runs, files, order).count_of(record)
+      }
+    }
+  } except [visit]
+
+  claim before give(record, _) {
+    every files: Files {
+      if are_whole(runs, files) and reads_match(files) { comes_after_those_given([record], order) }
+    }
+  } except [visit]
+
   var merge = Merge.after(runs, order, _ => false)
   while merge.step() is some(step) {
-    if take step is :survivor(record) { visit(record) }
+    invariant merge.order == order
+    invariant every files: Files {
+      records = all_records(runs, files, order)
+      rest = merge.remaining(files)
+      if are_whole(runs, files) and reads_match(files) {
+        merge.fits(files)
+          and comes_after_those_given(rest, order)
+          and (every entry: Entry {
+            given_balance(entry) + balance(rest, entry) == balance(records, entry)
+          })
+          and every record: Record {
+            give(record).calls.size + rest.count_of(record) <= records.count_of(record)
+          }
+      }
+    }
+
+    if take step is :survivor(record) { give(record, visit) }
   }
+}
+
+// Claims can name this call, and not one of `visit` itself.
+fn give<E>(take record: Record, visit: fn(take Record) fails E) { visit(record) }
+
+spec fn given_balance(entry: Entry) -> Int {
+  give(Record { kind: :addition, entry }).calls.size
+    - give(Record { kind: :cancellation, entry }).calls.size
+}
+
+spec fn comes_after_those_given(records: [Record], order: Order) -> Bool {
+  every give(given, _) returned _ { order.is_first(given, records) }
 }
 
 // Returns how many of the oldest runs a flush leaves alone. It merges the rest with its records.

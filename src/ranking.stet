@@ -5,7 +5,7 @@ import ./cursors { Cursor, comes_first }
 import ./entries { Entry, Gap, Order }
 import ./layouts { Files }
 import ./merging { Merge }
-import ./runs { Run, all_records, reads_match }
+import ./runs { Run, all_records, are_whole, reads_match }
 import ./standings { add_up_to, mentions, signed_count_where }
 
 // After this many canceled entries in a row, a page finds its next place by narrowing in, which
@@ -36,9 +36,7 @@ spec fn are_on(cursors: [Cursor], runs: [Run], order: Order, files: Files) -> Bo
 pub fn Ranking.new(runs: [Run]) -> Ranking {
   claim if succeeds { identical(result.runs, runs) }
   claim every files: Files {
-    if succeeds and runs.all(run => run.is_whole(files)) and reads_match(files) {
-      result.fits(files)
-    }
+    if succeeds and are_whole(runs, files) and reads_match(files) { result.fits(files) }
   }
 
   Ranking { runs, by_place: cursors_on(runs, :by_place), by_player: cursors_on(runs, :by_player) }
@@ -46,7 +44,7 @@ pub fn Ranking.new(runs: [Run]) -> Ranking {
 
 fn cursors_on(runs: [Run], order: Order) -> List<Cursor> {
   claim every files: Files {
-    if succeeds and runs.all(run => run.is_whole(files)) and reads_match(files) {
+    if succeeds and are_whole(runs, files) and reads_match(files) {
       are_on(result, runs, order, files)
     }
   }
@@ -54,9 +52,7 @@ fn cursors_on(runs: [Run], order: Order) -> List<Cursor> {
   var cursors = List<Cursor>()
   for at, run in runs {
     invariant every files: Files {
-      if runs.all(each => each.is_whole(files)) and reads_match(files) {
-        are_on(cursors, runs[..at], order, files)
-      }
+      if are_whole(runs, files) and reads_match(files) { are_on(cursors, runs[..at], order, files) }
     }
 
     cursors.push(Cursor.new(run, order))

@@ -78,6 +78,10 @@ pub spec fn Run.is_whole(self, files: Files) -> Bool {
   }
 }
 
+pub spec fn are_whole(runs: [Run], files: Files) -> Bool {
+  every run in runs { run.is_whole(files) }
+}
+
 pub spec fn all_records(runs: [Run], files: Files, order: Order) -> [Record] {
   runs.flat_map(run => run.records(files, order))
 }

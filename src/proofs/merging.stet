@@ -1,0 +1,87 @@
+// Why a merge takes its runs' records in order, and each of them once.
+part of merging
+
+spec fn Source.remaining(self, files: Files) -> [Record] {
+  records = @rest.records(files)
+  [@head] + records[@rest.position(files).clamp(0, records.size)..]
+}
+
+spec fn remaining_in(sources: [Source], files: Files) -> [Record] {
+  sources.flat_map(source => source.remaining(files))
+}
+
+spec fn Source.fits(self, files: Files, order: Order) -> Bool {
+  @rest.fits(files) and order.sorts(@remaining(files))
+}
+
+spec fn are_in_line(sources: [Source], order: Order) -> Bool {
+  every j in 0..sources.size {
+    every i in 0..j {
+      not order.is_before(sources[i].head.entry, sources[j].head.entry)
+    }
+  }
+}
+
+// Whether the sources are in line, except that one of them may belong further down.
+spec fn are_in_line_but(sources: [Source], order: Order, moving: Int) -> Bool {
+  every j in 0..sources.size {
+    every i in 0..j {
+      j == moving or not order.is_before(sources[i].head.entry, sources[j].head.entry)
+    }
+  }
+}
+
+pub spec fn can_start(
+  runs: [Run],
+  files: Files,
+  order: Order,
+  is_passed: fn(Entry) -> Bool,
+) -> Bool {
+  every run in runs {
+    run.is_whole(files) and comes_first(run.records(files, order), is_passed)
+  }
+}
+
+// Whether `rest` has just the records that aren't passed.
+pub spec fn starts_after(rest: [Record], records: [Record], is_passed: fn(Entry) -> Bool) -> Bool {
+  every record: Record {
+    rest.count_of(record) == if is_passed(record.entry) { 0 } else { records.count_of(record) }
+  }
+}
+
+// Whether `record` is the first of `before`, and `after` has the others.
+pub spec fn takes_first(record: Record, before: [Record], after: [Record], order: Order) -> Bool {
+  order.is_first(record, before) and every other: Record {
+    before.count_of(other) == after.count_of(other) + Int(other == record)
+  }
+}
+
+spec fn Merge.leads(self, files: Files) -> Bool {
+  match @sources.last() {
+    some(source) =>
+      @remaining(files).has(source.head) and @order.is_first(source.head, @remaining(files))
+    none => @remaining(files).size == 0
+  }
+}
+
+proof fn the_last_source_leads(merge: Merge, files: Files) {
+  require merge.fits(files)
+  claim merge.leads(files)
+
+  if merge.sources.last() is some(last) {
+    prove every source in merge.sources { merge.order.is_first(last.head, source.remaining(files)) }
+  }
+}
+
+proof fn the_rest_starts_after(records: [Record], at: Int, is_passed: fn(Entry) -> Bool) {
+  require 0 <= at <= records.size
+  require every i, record in records { is_passed(record.entry) == (i < at) }
+  claim starts_after(records[at..], records, is_passed)
+}
+
+// So reordering the sources changes nothing.
+proof fn copies_add_up(sources: [Source], files: Files, record: Record) {
+  about remaining_in(sources, files).count_of(record)
+  claim remaining_in(sources, files).count_of(record)
+    == sources.sum(source => source.remaining(files).count_of(record))
+}
