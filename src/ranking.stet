@@ -2,11 +2,11 @@
 part proofs/ranking
 
 import ./cursors { Cursor, comes_first }
-import ./entries { Entry, Gap, Order }
+import ./entries { Entry, Gap, Order, Record }
 import ./layouts { Files }
 import ./merging { Merge }
 import ./runs { Run, all_records, are_whole, reads_match }
-import ./standings { add_up_to, mentions, signed_count_where }
+import ./standings { add_up_to, balance, copies, mentions, signed_count_where }
 
 // After this many canceled entries in a row, a page finds its next place by narrowing in, which
 // costs about as much as reading that many.
@@ -232,19 +232,91 @@ fn Ranking.find_in(edit self, at: Size, gap: Gap) -> Entry? {
 pub fn Ranking.each_place<E>(edit self, first: Int, last: Int, visit: fn(Int, Entry) fails E) {
   require first >= 1
 
+  // Every row is right, even if a later block can't be read, and none is skipped or repeated.
+  claim before give(place, _, _) { place == first + give.calls.size and place <= last }
+  claim before give(place, entry, _) {
+    every files: Files {
+      every board: List<Entry> {
+        if (old self).fits(files) and (old self).shows(files, board) and reads_match(files) {
+          1 <= place <= board.size and entry == board[place - 1]
+        }
+      }
+    }
+  }
+
+  // The rows only stop at the last place that was asked for, or at the end of the board.
+  claim every files: Files {
+    every board: List<Entry> {
+      if succeeds and (old self).fits(files) and @shows(files, board) and reads_match(files) {
+        first + give.calls.size > min(last, board.size)
+      }
+    }
+  }
+
   var place = first
   while place <= last and @entry_at(place) is some(start) {
+    invariant place == first + give.calls.size
+    invariant every files: Files {
+      if (old self).fits(files) and reads_match(files) { @fits(files) }
+    }
+
     var merge = Merge.after(@runs, :by_place, entry => entry.is_ahead_of(start)), gap = 0
+    prove every files: Files {
+      if @fits(files) {
+        merging.can_start(@runs, files, :by_place, entry => entry.is_ahead_of(start))
+      }
+    }
+
+    prove every files: Files {
+      every board: List<Entry> {
+        if (old self).fits(files) and @shows(files, board) and reads_match(files) {
+          is_at(place, merge.remaining(files), board)
+        }
+      }
+    } by {
+      a_page_starts_at_its_place(
+        all_records(@runs, files, :by_place),
+        merge.remaining(files),
+        board,
+        place,
+        start,
+      )
+    }
+
     while place <= last and gap < longest_gap {
-      step = merge.step() else return
+      invariant place == first + give.calls.size and merge.order == :by_place
+      invariant every files: Files {
+        if (old self).fits(files) and reads_match(files) {
+          @fits(files) and merge.fits(files) and every board: List<Entry> {
+            if @shows(files, board) { is_at(place, merge.remaining(files), board) }
+          }
+        }
+      }
+
+      spec before = merge
+      step = merge.step()
+      prove every files: Files {
+        every board: List<Entry> {
+          if (old self).fits(files) and @shows(files, board) and reads_match(files) {
+            moves_on(step, place, merge.remaining(files), board)
+          }
+        }
+      } by {
+        a_page_moves_on(step, place, before.remaining(files), merge.remaining(files), board)
+      }
+
       match step {
-        :canceled_pair => gap += 1
-        :survivor(record) => {
+        none => return
+        some(:canceled_pair) => gap += 1
+        some(:survivor(record)) => {
           if record.kind is :cancellation { panic("every cancellation has its addition") }
-          visit(place, record.entry)
+          give(place, record.entry, visit)
           (place, gap) = (place + 1, 0)
         }
       }
     }
   }
 }
+
+// Claims can name this call, and not one of `visit` itself.
+fn give<E>(place: Int, entry: Entry, visit: fn(Int, Entry) fails E) { visit(place, entry) }

@@ -85,6 +85,21 @@ pub proof fn live_entries_were_added(records: [Record], board: [Entry], at: Int)
   prove balance(records, board[at]) > 0
 }
 
+// Leaving records out can't make an entry be added twice, or share its turn.
+pub proof fn fewer_records_add_up(
+  records: [Record],
+  board: [Entry],
+  fewer: [Record],
+  part: [Entry],
+) {
+  require add_up_to(records, board), is_in_place_order(part)
+  require every record: Record { fewer.count_of(record) <= records.count_of(record) }
+  require every entry: Entry { balance(fewer, entry) == part.count_of(entry) }
+  claim add_up_to(fewer, part)
+
+  prove every record in fewer { records.has(record) }
+}
+
 spec fn entries_of(records: [Record], kind: Kind) -> [Entry] {
   claim every entry: Entry { result.count_of(entry) == copies(records, kind, entry) }
 

@@ -1,4 +1,4 @@
-// Why narrowing in finds the holder of a place.
+// Why narrowing in finds the holder of a place, and why a merge from there lists the next ones.
 part of ranking
 
 // Whether the holder of the place is in the gap or is its upper bound, and the first `searched`
@@ -62,4 +62,108 @@ proof fn the_holder_is_above(gap: Gap, place: Int, runs: [Run], files: Files, bo
   prove gap.misses(all_records(runs, files, :by_place))
   prove not gap.has(board[place - 1])
   prove standings.have_own_turns(all_records(runs, files, :by_place))
+}
+
+// Whether these records add up to the board from this place down.
+spec fn is_at(place: Int, records: [Record], board: [Entry]) -> Bool {
+  1 <= place <= board.size + 1 and add_up_to(records, board[place - 1..])
+}
+
+spec fn moves_on(step: merging.Step?, place: Int, rest: [Record], board: [Entry]) -> Bool {
+  match step {
+    none => place == board.size + 1
+    some(:canceled_pair) => is_at(place, rest, board)
+    some(:survivor(record)) => {
+      1 <= place <= board.size
+        and record.kind is :addition
+        and record.entry == board[place - 1]
+        and is_at(place + 1, rest, board)
+    }
+  }
+}
+
+proof fn a_page_starts_at_its_place(
+  records: [Record],
+  rest: [Record],
+  board: [Entry],
+  place: Int,
+  start: Entry,
+) {
+  require add_up_to(records, board), 1 <= place <= board.size, start == board[place - 1]
+  require merging.starts_after(rest, records, entry => entry.is_ahead_of(start))
+  claim is_at(place, rest, board)
+
+  prove standings.is_in_place_order(board)
+  prove every entry: Entry { balance(rest, entry) == board[place - 1..].count_of(entry) } by {
+    prove balance(records, entry) == board.count_of(entry)
+    prove board.count_of(entry)
+      == board[..place - 1].count_of(entry) + board[place - 1..].count_of(entry)
+    if entry.is_ahead_of(start) {
+      prove not board[place - 1..].has(entry)
+    } else {
+      prove not board[..place - 1].has(entry)
+    }
+  }
+
+  standings.fewer_records_add_up(records, board, rest, board[place - 1..])
+}
+
+proof fn a_page_moves_on(
+  step: merging.Step?,
+  place: Int,
+  before: [Record],
+  after: [Record],
+  board: [Entry],
+) {
+  require is_at(place, before, board), merging.is_step(step, before, after, :by_place)
+  claim moves_on(step, place, after, board)
+
+  below = board[place - 1..]
+  if below.size > 0 { standings.live_entries_were_added(before, below, 0) }
+  if step is some(:canceled_pair) { standings.fewer_records_add_up(before, below, after, below) }
+  if step is some(:survivor(record)) {
+    a_survivor_is_the_next_entry(record, before, after, below)
+    prove below[1..] == board[place..]
+  }
+}
+
+proof fn a_survivor_is_the_next_entry(
+  record: Record,
+  before: [Record],
+  after: [Record],
+  board: [Entry],
+) {
+  require add_up_to(before, board), merging.is_step(:survivor(record), before, after, :by_place)
+  claim board.size > 0
+    and record.kind is :addition
+    and record.entry == board[0]
+    and add_up_to(after, board[1..])
+
+  entry = record.entry
+  prove standings.have_own_turns(before) and standings.is_in_place_order(board)
+  prove balance(before, entry) == board.count_of(entry) and copies(before, :addition, entry) <= 1
+  prove before.has(record)
+
+  // Any other record of the same entry would have come next, and canceled it.
+  prove every other in after { before.has(other) }
+  prove every other in after { other.entry != entry } by {
+    if after.first_where(next => Order.by_place.is_first(next, after) and not record.cancels(next))
+        is some(next) {
+      prove before.has(next) and before.has(other)
+      prove next.entry == entry
+      prove next == record
+      prove before.count_of(record) >= 2
+    }
+  }
+
+  prove balance(after, entry) == 0
+  prove record.kind is :addition and board.has(entry)
+
+  standings.live_entries_were_added(before, board, 0)
+  prove entry == board[0]
+  prove every other: Entry { balance(after, other) == board[1..].count_of(other) } by {
+    prove balance(before, other) == board.count_of(other)
+  }
+
+  standings.fewer_records_add_up(before, board, after, board[1..])
 }
