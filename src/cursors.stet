@@ -35,6 +35,9 @@ pub spec fn Cursor.fits(self, files: Files) -> Bool {
     and @at <= @leaf.entries.size
 }
 
+// Whether the cursor is in the same leaf as the record before it, as it is after a `seek`.
+pub spec fn Cursor.is_after_seek(self, files: Files) -> Bool { @at > 0 or @position(files) == 0 }
+
 // If the passed records come before all the others, whether they're the ones before `at`.
 pub spec fn splits_at(records: [Record], at: Int, is_passed: fn(Entry) -> Bool) -> Bool {
   not comes_first(records, is_passed)
@@ -83,7 +86,9 @@ pub fn Cursor.seek(edit self, is_passed: fn(Entry) -> Bool) {
   claim every files: Files { @records(files) == (old self).records(files) }
   claim every files: Files {
     if succeeds and (old self).fits(files) and reads_match(files) {
-      @fits(files) and splits_at(@records(files), @position(files), is_passed)
+      @fits(files)
+        and splits_at(@records(files), @position(files), is_passed)
+        and (@is_after_seek(files) or not comes_first(@records(files), is_passed))
     }
   }
 
@@ -104,7 +109,10 @@ pub fn Cursor.seek(edit self, is_passed: fn(Entry) -> Bool) {
   }
 
   prove every files: Files {
-    if @fits(files) { splits_at(@records(files), @position(files), is_passed) }
+    if @fits(files) {
+      splits_at(@records(files), @position(files), is_passed)
+        and (@is_after_seek(files) or not comes_first(@records(files), is_passed))
+    }
   } by {
     search_ends_at_the_split(@layout(files), @path, @leaf, @at, is_passed)
   }
@@ -144,8 +152,16 @@ pub fn Cursor.count_passed(edit self, is_passed: fn(Entry) -> Bool) -> Int {
   @count_before()
 }
 
-// Returns the entry that's before the cursor.
-pub fn Cursor.last_passed(self) -> read Entry? { @leaf.entries.get(@at - 1) }
+// Returns the entry that's before the cursor, after a `seek`.
+pub fn Cursor.last_passed(self) -> read Entry? {
+  claim every files: Files {
+    if @fits(files) and @is_after_seek(files) {
+      result == @records(files).get(@position(files) - 1)?.entry
+    }
+  }
+
+  @leaf.entries.get(@at - 1)
+}
 
 // Returns the record that's after the cursor, and moves past it.
 pub fn Cursor.next(edit self) -> Record? {

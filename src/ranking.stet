@@ -64,13 +64,64 @@ fn cursors_on(runs: [Run], order: Order) -> List<Cursor> {
 // Returns the player's live entry, which is their latest one in the newest run that has any. That
 // can't be a cancellation, since one is always in the same run as a later addition.
 pub fn Ranking.entry_of(edit self, player: Str) -> Entry? {
+  claim if succeeds and result is some(entry) { entry.player == player }
+  claim every files: Files {
+    if succeeds and (old self).fits(files) and reads_match(files) {
+      @fits(files)
+        and match @runs.last_where(run => has_player(run.records(files, :by_player), player)) {
+          some(newest) =>
+            result is some(entry) and is_latest(entry, newest.records(files, :by_player))
+          none => result is none
+        }
+    }
+  }
+
   for at in reverse 0..@by_player.size {
-    edit cursor = @by_player[at]
-    cursor.seek(entry => entry.player <= player)
-    if cursor.last_passed() is some(entry) and entry.player == player { return entry }
+    invariant @by_player.size == old @by_player.size
+    invariant every files: Files {
+      if (old self).fits(files) and reads_match(files) {
+        @fits(files) and every newer in at..@runs.size {
+          not has_player(@runs[newer].records(files, :by_player), player)
+        }
+      }
+    }
+
+    if latest_entry(edit @by_player[at], player) is some(entry) { return entry }
   }
 
   none
+}
+
+fn latest_entry(edit cursor: Cursor, player: Str) -> Entry? {
+  claim if succeeds and result is some(entry) { entry.player == player }
+  claim every files: Files { cursor.records(files) == (old cursor).records(files) }
+  claim every files: Files {
+    records = cursor.records(files)
+    if succeeds
+        and (old cursor).fits(files)
+        and Order.by_player.sorts(records)
+        and reads_match(files) {
+      cursor.fits(files) and match result {
+        some(entry) => is_latest(entry, records)
+        none => not has_player(records, player)
+      }
+    }
+  }
+
+  cursor.seek(entry => entry.player <= player)
+  entry = try cursor.last_passed()
+  if entry.player == player { entry } else { none }
+}
+
+spec fn has_player(records: [Record], player: Str) -> Bool {
+  any record in records { record.entry.player == player }
+}
+
+// Whether these records have this entry, and none of its player's that's later.
+spec fn is_latest(entry: Entry, records: [Record]) -> Bool {
+  mentions(records, entry) and every record in records {
+    record.entry.player != entry.player or record.entry.turn <= entry.turn
+  }
 }
 
 // Returns one more than the number of live entries that are ahead. `entry` needn't be live.

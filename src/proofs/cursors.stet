@@ -47,6 +47,10 @@ proof fn search_stays_on_course(
     }
   }
 
+  claim span_at(layout, path, level).from == 0
+    or (layout.records.get(span_at(layout, path, level).from) is some(first)
+      and is_passed(first.entry))
+
   if level > 0 {
     search_stays_on_course(layout, path, level - 1, is_passed)
     step = path[level - 1]
@@ -68,6 +72,9 @@ proof fn search_ends_at_the_split(
   require at == 0 or is_passed(leaf.entries[at - 1])
   require at == leaf.entries.size or not is_passed(leaf.entries[at])
   claim splits_at(layout.records, span_at(layout, path, path.size).from + at, is_passed)
+  claim if comes_first(layout.records, is_passed) and at == 0 {
+    span_at(layout, path, path.size).from == 0
+  }
 
   if comes_first(layout.records, is_passed) {
     search_stays_on_course(layout, path, path.size, is_passed)
