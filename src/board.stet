@@ -1,4 +1,6 @@
 // Everything that changes a board's folder. Writers take turns by a lock on the folder.
+part proofs/board
+
 import file_trees
 import io
 import ./entries { Entry, Player, Record }
@@ -81,30 +83,156 @@ fn lock(folder: Path) -> io.Lock {
 // Returns the records to save, and each submission's outcome. Players are looked up in the order
 // of their names, so that a batch reads each block at most once.
 fn judge(snapshot: Snapshot, submissions: [Submission]) -> (List<Record>, List<Outcome>) {
+  // Everyone in the batch is looked up, and left with their best. Nobody else's entry is touched.
+  claim if succeeds {
+    every submission in submissions { Ranking.entry_of(player: submission.player) returned _ }
+  }
+
+  claim if succeeds {
+    every Ranking.entry_of(_, player) returned saved {
+      leave_best(records_of(player, result.0), player, saved, submissions, snapshot.log.next_turn())
+    }
+  }
+
+  claim if succeeds {
+    every record in result.0 {
+      any submission in submissions { submission.player == record.entry.player }
+    }
+  }
+
   var ranking = Ranking.new(snapshot.runs), records = List<Record>()
   var outcomes = List.filled(submissions.size, Outcome.joined)
   first_turn = snapshot.log.next_turn()
 
-  var positions = List.filled_by(submissions.size, at => at)
-  positions.sort_by(at => submissions[at].player[..])
-  for attempts in positions.chunks_by(at => submissions[at].player[..]) {
-    player = submissions[attempts[0]].player[..]
-    saved = ranking.entry_of(player)
-    var best = saved
-    for at in attempts {
-      attempt = Entry { player, score: submissions[at].score, turn: first_turn + at }
-      next = entries.best_after(best, attempt)
-      if best is some(held) {
-        outcomes[at] = if next == held { :kept(held.score) } else { :improved(held.score) }
-      }
-
-      best = next
+  positions = sorted_by_player(submissions)
+  groups = group_by_player(positions, submissions)
+  for done, attempts in groups {
+    invariant every group in groups[..done] {
+      Ranking.entry_of(player: submissions[group[0]].player) returned _
     }
 
-    records.append(entries.replacement(saved, best else panic("each player has an attempt")))
+    invariant every record in records { is_among(record.entry.player, groups[..done], submissions) }
+    invariant every Ranking.entry_of(_, player) returned saved {
+      is_among(player, groups[..done], submissions)
+        and leave_best(records_of(player, records), player, saved, submissions, first_turn)
+    }
+
+    player = submissions[attempts[0]].player[..]
+    proof a_group_has_all_attempts(groups, done, positions, submissions)
+    prove not is_among(player, groups[..done], submissions)
+    prove records_of(player, records) == []
+    saved = ranking.entry_of(player)
+    added = judge_player(player, saved, attempts, submissions, first_turn, edit outcomes)
+    prove records_of(player, added) == added
+    prove every other: Text { other == player or records_of(other, added) == [] }
+    records.append(added)
   }
 
   (records, outcomes)
+}
+
+// Returns the submissions' positions, with each player's in the order that they came.
+fn sorted_by_player(submissions: [Submission]) -> List<Int> {
+  claim are_by_player(result, submissions)
+  claim every at in 0..submissions.size { result.has(at) }
+
+  var positions = List.filled_by(submissions.size, at => at)
+  positions.sort_by(at => player_at(submissions, at))
+  positions
+}
+
+fn group_by_player(positions: [Int], submissions: [Submission]) -> List<[Int]> {
+  proved require are_by_player(positions, submissions)
+  claim are_groups(result, positions, submissions)
+
+  proof chunks_are_groups(positions, submissions)
+  positions.chunks_by(at => player_at(submissions, at))
+}
+
+fn player_at(submissions: [Submission], at: Int) -> Str { submissions[at].player }
+
+// Returns one player's records, and fills in their outcomes. `attempts` are their positions.
+fn judge_player(
+  player: Str,
+  saved: Entry?,
+  attempts: [Int],
+  submissions: [Submission],
+  first_turn: Int,
+  edit outcomes: List<Outcome>,
+) -> List<Record> {
+  proved require are_attempts_of(player, attempts, submissions)
+  proved require if saved is some(held) { held.player == player }
+  claim leave_best(result, player, saved, submissions, first_turn)
+  claim every record in result { record.entry.player == player }
+
+  var best = saved
+  for done, at in attempts {
+    invariant if best is some(held) {
+      (every earlier in attempts[..done] { submissions[earlier].score <= held.score })
+        and (best == saved
+          or (beats(held, saved) and is_first_attempt_at(held, player, submissions, first_turn)))
+    } else {
+      done == 0 and saved is none
+    }
+
+    attempt = Entry { player, score: submissions[at].score, turn: first_turn + at }
+    next = entries.best_after(best, attempt)
+    if best is some(held) {
+      outcomes[at] = if next == held { :kept(held.score) } else { :improved(held.score) }
+    }
+
+    best = next
+  }
+
+  entries.replacement(saved, best else panic("each player has an attempt"))
+}
+
+spec fn records_of(player: Str, records: [Record]) -> [Record] {
+  records.filter(record => record.entry.player == player)
+}
+
+// Whether these records leave a player who had `saved` with one live entry, which is their best.
+// Either they change nothing, or they cancel `saved` and add an attempt that beats it.
+spec fn leave_best(
+  records: [Record],
+  player: Str,
+  saved: Entry?,
+  submissions: [Submission],
+  first_turn: Int,
+) -> Bool {
+  added = records.last() else return saved is some(held) and is_unbeaten(held, player, submissions)
+  canceled = if saved is some(entry) { [Record { kind: :cancellation, entry }] } else { [] }
+  records == canceled + [Record { kind: :addition, entry: added.entry }]
+    and beats(added.entry, saved)
+    and is_unbeaten(added.entry, player, submissions)
+    and is_first_attempt_at(added.entry, player, submissions, first_turn)
+}
+
+spec fn beats(entry: Entry, saved: Entry?) -> Bool {
+  not (saved is some(held) and held.score >= entry.score)
+}
+
+spec fn is_unbeaten(entry: Entry, player: Str, submissions: [Submission]) -> Bool {
+  every submission in submissions {
+    submission.player != player or submission.score <= entry.score
+  }
+}
+
+// Whether the entry is the first submission that got the player so far, at that submission's turn.
+spec fn is_first_attempt_at(
+  entry: Entry,
+  player: Str,
+  submissions: [Submission],
+  first_turn: Int,
+) -> Bool {
+  at = entry.turn - first_turn
+  0 <= at < submissions.size
+    and entry.player == player
+    and submissions[at].player == player
+    and submissions[at].score == entry.score
+    and every earlier in submissions[..at] {
+      earlier.player != player or earlier.score < entry.score
+    }
 }
 
 fn append(folder: Path, manifest: Manifest, records: [Record]) {
