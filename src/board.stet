@@ -269,6 +269,12 @@ fn flush(folder: Path, take snapshot: Snapshot, take records: List<Record>, kept
   claim before io.save(_, _, _) { runs.write returned _ }
   claim before io.remove(_, _) { io.save returned _ }
 
+  // Turns never go back, and go on after every record that leaves the log or joins it in the run.
+  claim before log.start(saved) {
+    saved.next_turn >= snapshot.log.manifest.next_turn
+      and every record in snapshot.log.records + records { record.entry.turn < saved.next_turn }
+  }
+
   previous = copy snapshot.log.manifest
   generation = previous.generation + 1
   next_turn = log.turn_after(records, snapshot.log.next_turn())

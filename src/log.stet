@@ -60,7 +60,12 @@ pub fn Manifest.is_safe_to_extend(self, size: Size) -> Bool {
   size % disk_block_size > @receipt_frame(0).size
 }
 
-pub fn Contents.next_turn(self) -> Int { turn_after(@records, @manifest.next_turn) }
+pub fn Contents.next_turn(self) -> Int {
+  claim result >= @manifest.next_turn
+  claim every record in @records { record.entry.turn < result }
+
+  turn_after(@records, @manifest.next_turn)
+}
 
 // Returns a turn that's later than all of these records' turns.
 pub fn turn_after(records: [Record], at_least: Int) -> Int {

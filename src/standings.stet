@@ -64,6 +64,68 @@ pub proof fn only_live_entries_count(
   counts_by_kind(records, is_counted)
 }
 
+// Records add up to a board at first, and the next lemmas show that they still do after an
+// improvement or a merge. That the commands take only those steps is tested.
+pub proof fn no_records_add_up() { claim add_up_to([], []) }
+
+// An improvement takes one entry off the board and puts one on, and leaves the others alone.
+pub proof fn an_improvement_adds_up(
+  records: [Record],
+  board: [Entry],
+  previous: Entry?,
+  next: Entry,
+) {
+  require add_up_to(records, board)
+  require if previous is some(held) { board.has(held) }
+  require every record in records { record.entry.turn != next.turn }
+  claim if entries.replacement(previous, next) returns added {
+    add_up_to(records + added, with_entry(board.filter(entry => entry != previous), next))
+  }
+
+  others = board.filter(entry => entry != previous)
+  improved = with_entry(others, next)
+  prove is_in_place_order(board) and have_own_turns(records)
+  prove every at in 0..board.size { mentions(records, board[at]) } by {
+    live_entries_were_added(records, board, at)
+  }
+
+  prove is_in_place_order(others)
+  prove every entry in others { entry.turn != next.turn }
+  prove is_in_place_order(improved)
+  prove copies(records, :addition, next) == 0 and copies(records, :cancellation, next) == 0
+  prove every entry: Entry {
+    others.count_of(entry) == board.count_of(entry) - Int(entry == previous)
+  } by {
+    prove balance(records, entry) == board.count_of(entry)
+      and copies(records, :addition, entry) <= 1
+  }
+
+  prove every entry: Entry {
+    improved.count_of(entry) == others.count_of(entry) + Int(entry == next)
+  }
+}
+
+// Puts an entry in its place.
+pub spec fn with_entry(board: [Entry], entry: Entry) -> [Entry] {
+  board.filter(other => other.is_ahead_of(entry))
+    + [entry]
+    + board.filter(other => not other.is_ahead_of(entry))
+}
+
+// A merge leaves the same board. `each_survivor` claims what's required of `merged`.
+pub proof fn a_merge_adds_up(kept: [Record], sources: [Record], merged: [Record], board: [Entry]) {
+  require add_up_to(kept + sources, board)
+  require every entry: Entry { balance(merged, entry) == balance(sources, entry) }
+  require every record: Record { merged.count_of(record) <= sources.count_of(record) }
+  claim add_up_to(kept + merged, board)
+
+  prove every entry: Entry { balance(kept + merged, entry) == board.count_of(entry) } by {
+    prove balance(kept + sources, entry) == board.count_of(entry)
+  }
+
+  fewer_records_add_up(kept + sources, board, kept + merged, board)
+}
+
 // Everything that's behind the holder of a place has a greater rank, and nothing else does.
 pub proof fn rank_grows_behind(board: [Entry], place: Int, entry: Entry) {
   require is_in_place_order(board), 1 <= place <= board.size
