@@ -244,6 +244,11 @@ fn append(folder: Path, manifest: Manifest, records: [Record]) {
 
   claim before io.Appender.add(_, _) { io.Appender.sync returned _ }
 
+  // A receipt is never written until its batch is durable.
+  claim before io.Appender.add(_, _) {
+    after io.Appender.add(_, _) returned _ { io.Appender.sync returned _ }
+  }
+
   path: Path = "{folder}/{log.file_name}"
   if not records.is_empty() and not manifest.is_safe_to_extend(io.open(path).size()) {
     io.save(path, io.read(path))

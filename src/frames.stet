@@ -33,6 +33,13 @@ pub fn unseal(input: [u8], address: Address) -> [u8]? {
   claim never panics
   claim if result is some(payload) { header_size + payload.size <= input.size }
 
+  // Nothing is returned unless it matches both checksums.
+  claim if result is some(payload) {
+    payload == input[header_size..header_size + payload.size]
+      and input.le32(8) == crc.crc32c(0, payload)
+      and input.le32(12) == header_checksum(input[..12], address)
+  }
+
   header = try input.slice(0, header_size)
   if header.le32(12) != header_checksum(header[..12], address) { return none }
   size = try Size.of(try header.le64(0))

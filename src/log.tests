@@ -42,6 +42,14 @@ test "damage to a saved score, even the latest, isn't taken for a torn end" {
   expect parse(file, "log") fails Damaged { .. }
 }
 
+test "damage to a long batch is found, however far off its receipt is" {
+  var file = log_of([List.filled(5000, joins[0])])
+  batch = start(manifest).size
+  file[each(batch, batch + 100, file.size - 100)] ^= 1
+  expect parse(file, "log") fails Damaged(damage)
+    and damage.problem == "the records at {batch} fail their checksum"
+}
+
 test "frames of an earlier log aren't replayed" {
   earlier = log_of([joins, improves], Manifest { ..manifest, generation: 3 })
   head = start(manifest)

@@ -55,6 +55,10 @@ NotListed is Shown {
   fn text(self) -> Text { "{@player} isn't on the board" }
 }
 
+// No command saves a file in a way that a power cut could undo or tear.
+claim before io.save(_, _, is_durable) { is_durable }
+claim before io.save_with(_, is_durable, _) { is_durable }
+
 fn submit(folder: Path, player: Player, score: Int) {
   claim before io.with_stdout(_) { board.submit returned _ }
 

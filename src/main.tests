@@ -91,6 +91,15 @@ test "a lost run isn't read as a board with fewer players" with scenarios {
   })
 }
 
+test "a file that can't be opened isn't taken for a missing one" with scenarios {
+  with_board(["ann 5"], log_limit: 0, () => {
+    path = each("board/log", "board/run-000001")
+    main_host().edit_disk((edit disk) => disk.denied = [path])
+    expect run_command("board {each("page", "submit ann 1")}")
+      == refusal(3, "{path}: access is denied")
+  })
+}
+
 fn Model.page(self) -> Text {
   var text = ""
   for ahead, entry in @board { text += "{ahead + 1}\t{entry.player}\t{entry.score}\n" }
@@ -221,6 +230,14 @@ test "whatever fails, a change is made whole or not at all" with scenarios {
   set_time_limit(120s)
   change = each(Change.all)
   with_board(busy_board, () => check_all_or_nothing(change.command, change.input, reads))
+}
+
+test "whatever fails, a log that has to be copied first loses nothing" with scenarios {
+  with_board(["{"a".repeat(4020)} 1"], () => {
+    contents = read_file_bytes("board/log") else panic("there's no log")
+    expect not log.parse(contents, "log").manifest.is_safe_to_extend(contents.size)
+    check_all_or_nothing("board submit b 2", reads: reads)
+  })
 }
 
 test "whatever fails, a board is created whole or not at all" with scenarios {

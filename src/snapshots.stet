@@ -38,6 +38,8 @@ pub fn Snapshot.open(folder: Path) -> Snapshot {
 pub fn Snapshot.into_runs(take self) -> List<Run> { take @runs }
 
 fn read_log(folder: Path) -> log.Contents {
+  claim before io.File.read_all(_, _) { io.File.lock returned _ and io.File.unlock never called }
+
   file = io.open("{folder}/{log.file_name}") catch io.Error { reason: :missing, .. } {
     fail NoBoard { folder: "{folder}" }
   }
