@@ -93,8 +93,6 @@ pub fn Cursor.seek(edit self, is_passed: fn(Entry) -> Bool) {
   }
 
   for level in 0..@path.size {
-    invariant identical(self, old self) and follows(@path, 0, level, is_passed)
-
     child = @path[level].branch.child_for(is_passed)
     if child != @path[level].child {
       @turn_to(level, child, is_passed)
@@ -102,7 +100,6 @@ pub fn Cursor.seek(edit self, is_passed: fn(Entry) -> Bool) {
     }
   }
 
-  prove follows(@path, 0, @path.size, is_passed)
   @at = @leaf.entries.partition_point(is_passed)
   prove every files: Files {
     if (old self).fits(files) and reads_match(files) { @fits(files) }
@@ -140,6 +137,8 @@ pub fn Cursor.count_passed(edit self, is_passed: fn(Entry) -> Bool) -> Int {
   }
 
   @seek(is_passed)
+
+  // The passed records are just those before the cursor, and the running count is their sum.
   prove every files: Files {
     if (old self).fits(files) and reads_match(files) and comes_first(@records(files), is_passed) {
       signed_count(@records(files)[..@position(files)])

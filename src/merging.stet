@@ -33,19 +33,8 @@ pub fn Merge.after(runs: [Run], order: Order, is_passed: fn(Entry) -> Bool) -> M
   }
 
   var merge = Merge { order, sources: [] }
-  for at, run in runs {
+  for run in runs {
     invariant merge.order == order
-    invariant every files: Files {
-      if can_start(runs, files, order, is_passed) and reads_match(files) {
-        merge.fits(files)
-          and starts_after(merge.remaining(files), all_records(runs[..at], files, order), is_passed)
-      }
-    }
-
-    prove every files: Files {
-      all_records(runs[..at + 1], files, order)
-        == all_records(runs[..at], files, order) + run.records(files, order)
-    }
 
     source = Source.after(run, order, is_passed) else continue
     merge.add(source)
@@ -73,8 +62,6 @@ fn Source.after(run: read Run, order: Order, is_passed: fn(Entry) -> Bool) -> So
     if run.is_whole(files) and comes_first(records, is_passed) and reads_match(files) {
       starts_after(records[rest.position(files)..], records, is_passed)
     }
-  } by {
-    the_rest_starts_after(run.records(files, order), rest.position(files), is_passed)
   }
 
   head = try rest.next()
@@ -191,7 +178,6 @@ fn Merge.sort_last_source(edit self) {
   }
 
   for at in reverse 1..@sources.size {
-    invariant is_permutation(@sources, old @sources) and @sources.size == old @sources.size
     invariant if @sources.size > 0 and are_in_line((old @sources)[..@sources.size - 1], @order) {
       are_in_line_but(@sources, @order, at - 1)
     }

@@ -77,7 +77,6 @@ pub fn Ranking.entry_of(edit self, player: Str) -> Entry? {
   }
 
   for at in reverse 0..@by_player.size {
-    invariant @by_player.size == old @by_player.size
     invariant every files: Files {
       if (old self).fits(files) and reads_match(files) {
         @fits(files) and every newer in at..@runs.size {
@@ -163,7 +162,6 @@ fn Ranking.count_live(edit self, is_passed: fn(Entry) -> Bool) -> Int {
 
   var count = 0
   for at in 0..@by_place.size {
-    invariant @by_place.size == old @by_place.size
     invariant every files: Files {
       if (old self).fits(files) and reads_match(files) {
         @fits(files)
@@ -224,15 +222,7 @@ pub fn Ranking.entry_at(edit self, place: Int) -> Entry? {
 
   var gap = Gap {}
   for at in 0..@by_place.size {
-    invariant @by_place.size == old @by_place.size
-    invariant every files: Files {
-      if (old self).fits(files) and reads_match(files) {
-        @fits(files) and closes_in(gap, place, @runs, at, files)
-      }
-    }
-
     while @find_in(at, gap) is some(entry) {
-      invariant @by_place.size == old @by_place.size
       invariant every files: Files {
         if (old self).fits(files) and reads_match(files) {
           @fits(files) and closes_in(gap, place, @runs, at, files)

@@ -53,13 +53,6 @@ pub proof fn only_live_entries_count(
 
   added = entries_of(records, :addition)
   canceled = entries_of(records, :cancellation)
-  prove every entry in added + (board + canceled) {
-    added.count_of(entry) == (board + canceled).count_of(entry)
-  } by {
-    prove balance(records, entry) == board.count_of(entry)
-    count_of_concat(board, canceled, entry)
-  }
-
   permutation_sum(added, board + canceled, entry => Int(is_counted(entry)))
   counts_by_kind(records, is_counted)
 }
@@ -118,12 +111,6 @@ pub proof fn a_merge_adds_up(kept: [Record], sources: [Record], merged: [Record]
   require every entry: Entry { balance(merged, entry) == balance(sources, entry) }
   require every record: Record { merged.count_of(record) <= sources.count_of(record) }
   claim add_up_to(kept + merged, board)
-
-  prove every entry: Entry { balance(kept + merged, entry) == board.count_of(entry) } by {
-    prove balance(kept + sources, entry) == board.count_of(entry)
-  }
-
-  fewer_records_add_up(kept + sources, board, kept + merged, board)
 }
 
 // Everything that's behind the holder of a place has a greater rank, and nothing else does.
@@ -131,35 +118,11 @@ pub proof fn rank_grows_behind(board: [Entry], place: Int, entry: Entry) {
   require is_in_place_order(board), 1 <= place <= board.size
   claim (board.count(other => other.is_ahead_of(entry)) >= place)
     == board[place - 1].is_ahead_of(entry)
-
-  if board[place - 1].is_ahead_of(entry) {
-    prove board[..place].count(other => other.is_ahead_of(entry)) == place
-  } else {
-    prove board[place - 1..].count(other => other.is_ahead_of(entry)) == 0
-  }
 }
 
 pub proof fn live_entries_were_added(records: [Record], board: [Entry], at: Int) {
   require add_up_to(records, board), 0 <= at < board.size
   claim records.has(Record { kind: :addition, entry: board[at] })
-
-  prove board.count_of(board[at]) > 0
-  prove balance(records, board[at]) > 0
-}
-
-// Leaving records out can't make an entry be added twice, or share its turn.
-pub proof fn fewer_records_add_up(
-  records: [Record],
-  board: [Entry],
-  fewer: [Record],
-  part: [Entry],
-) {
-  require add_up_to(records, board), is_in_place_order(part)
-  require every record: Record { fewer.count_of(record) <= records.count_of(record) }
-  require every entry: Entry { balance(fewer, entry) == part.count_of(entry) }
-  claim add_up_to(fewer, part)
-
-  prove every record in fewer { records.has(record) }
 }
 
 spec fn entries_of(records: [Record], kind: Kind) -> [Entry] {

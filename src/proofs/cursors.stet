@@ -51,12 +51,7 @@ proof fn search_stays_on_course(
     or (layout.records.get(span_at(layout, path, level).from) is some(first)
       and is_passed(first.entry))
 
-  if level > 0 {
-    search_stays_on_course(layout, path, level - 1, is_passed)
-    step = path[level - 1]
-    prove layout.has_branch(step.branch, span_at(layout, path, level - 1))
-    prove step.branch.leads_to(step.child, is_passed)
-  }
+  if level > 0 { search_stays_on_course(layout, path, level - 1, is_passed) }
 }
 
 proof fn search_ends_at_the_split(
@@ -99,6 +94,7 @@ proof fn first_children_start_together(layout: Layout, path: [Step], level: Int)
   if level < path.size { first_children_start_together(layout, path, level + 1) }
 }
 
+// Why one running count can stand for all the records that a search has passed.
 proof fn running_count_is_exact(records: [Record], at: Int, is_passed: fn(Entry) -> Bool) {
   require 0 <= at <= records.size
   require every i, record in records { is_passed(record.entry) == (i < at) }

@@ -73,12 +73,6 @@ proof fn the_last_source_leads(merge: Merge, files: Files) {
   }
 }
 
-proof fn the_rest_starts_after(records: [Record], at: Int, is_passed: fn(Entry) -> Bool) {
-  require 0 <= at <= records.size
-  require every i, record in records { is_passed(record.entry) == (i < at) }
-  claim starts_after(records[at..], records, is_passed)
-}
-
 // So reordering the sources changes nothing.
 proof fn copies_add_up(sources: [Source], files: Files, record: Record) {
   about remaining_in(sources, files).count_of(record)

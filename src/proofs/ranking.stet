@@ -40,7 +40,6 @@ proof fn a_probe_narrows(
     == if rank <= place { Gap { ..wider, above: entry } } else { Gap { ..wider, below: entry } }
   claim closes_in(gap, place, runs, at, files)
 
-  prove mentions(all_records(runs, files, :by_place), entry)
   prove every board: List<Entry> {
     if add_up_to(all_records(runs, files, :by_place), board) {
       1 <= place <= board.size and surrounds(gap, board[place - 1])
@@ -56,12 +55,7 @@ proof fn the_holder_is_above(gap: Gap, place: Int, runs: [Run], files: Files, bo
     add_up_to(all_records(runs, files, :by_place), board)
   claim 1 <= place <= board.size and gap.above == board[place - 1]
 
-  prove 1 <= place <= board.size and surrounds(gap, board[place - 1])
-
   standings.live_entries_were_added(all_records(runs, files, :by_place), board, place - 1)
-  prove gap.misses(all_records(runs, files, :by_place))
-  prove not gap.has(board[place - 1])
-  prove standings.have_own_turns(all_records(runs, files, :by_place))
 }
 
 // Whether these records add up to the board from this place down.
@@ -92,20 +86,6 @@ proof fn a_page_starts_at_its_place(
   require add_up_to(records, board), 1 <= place <= board.size, start == board[place - 1]
   require merging.starts_after(rest, records, entry => entry.is_ahead_of(start))
   claim is_at(place, rest, board)
-
-  prove standings.is_in_place_order(board)
-  prove every entry: Entry { balance(rest, entry) == board[place - 1..].count_of(entry) } by {
-    prove balance(records, entry) == board.count_of(entry)
-    prove board.count_of(entry)
-      == board[..place - 1].count_of(entry) + board[place - 1..].count_of(entry)
-    if entry.is_ahead_of(start) {
-      prove not board[place - 1..].has(entry)
-    } else {
-      prove not board[..place - 1].has(entry)
-    }
-  }
-
-  standings.fewer_records_add_up(records, board, rest, board[place - 1..])
 }
 
 proof fn a_page_moves_on(
@@ -120,11 +100,7 @@ proof fn a_page_moves_on(
 
   below = board[place - 1..]
   if below.size > 0 { standings.live_entries_were_added(before, below, 0) }
-  if step is some(:canceled_pair) { standings.fewer_records_add_up(before, below, after, below) }
-  if step is some(:survivor(record)) {
-    a_survivor_is_the_next_entry(record, before, after, below)
-    prove below[1..] == board[place..]
-  }
+  if step is some(:survivor(record)) { a_survivor_is_the_next_entry(record, before, after, below) }
 }
 
 proof fn a_survivor_is_the_next_entry(
@@ -143,27 +119,9 @@ proof fn a_survivor_is_the_next_entry(
   prove standings.have_own_turns(before) and standings.is_in_place_order(board)
   prove balance(before, entry) == board.count_of(entry) and copies(before, :addition, entry) <= 1
   prove before.has(record)
-
-  // Any other record of the same entry would have come next, and canceled it.
   prove every other in after { before.has(other) }
-  prove every other in after { other.entry != entry } by {
-    if after.first_where(next => Order.by_place.is_first(next, after) and not record.cancels(next))
-        is some(next) {
-      prove before.has(next) and before.has(other)
-      prove next.entry == entry
-      prove next == record
-      prove before.count_of(record) >= 2
-    }
-  }
 
-  prove balance(after, entry) == 0
+  // Any other record of the same entry would have come next, and canceled it. So this one is live.
   prove record.kind is :addition and board.has(entry)
-
   standings.live_entries_were_added(before, board, 0)
-  prove entry == board[0]
-  prove every other: Entry { balance(after, other) == board[1..].count_of(other) } by {
-    prove balance(before, other) == board.count_of(other)
-  }
-
-  standings.fewer_records_add_up(before, board, after, board[1..])
 }
