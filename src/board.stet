@@ -23,7 +23,7 @@ pub NotEmpty is Shown {
 
 // The folder has to be missing or empty, since a board takes the files in it for its own.
 pub fn create(folder: Path, settings: Settings) {
-  claim before io.list_names(_) { lock returned _ }
+  claim before io.list_names(_) { has_locked_out_writers() }
 
   io.make_folders(folder)
   _lock = lock(folder)
@@ -38,7 +38,7 @@ pub fn create(folder: Path, settings: Settings) {
 pub fn submit(folder: Path, submissions: [Submission]) -> List<Outcome> {
   claim if succeeds { append returned _ or flush returned _ }
   claim before io.remove(_, _) { io.save returned _ or io.Appender.sync returned _ }
-  claim before Snapshot.open(_) { lock returned _ }
+  claim before Snapshot.open(_) { has_locked_out_writers() }
 
   // What's saved is what was judged, and an interrupted writer's log is never relied on.
   claim before flush(_, _, records, _) { last judge returned (judged, _) and records == judged }
@@ -68,10 +68,15 @@ pub fn submit(folder: Path, submissions: [Submission]) -> List<Outcome> {
 
 // Merges the log and every run into one run, which then has only the live entries.
 pub fn compact(folder: Path) {
-  claim before Snapshot.open(_) { lock returned _ }
+  claim before Snapshot.open(_) { has_locked_out_writers() }
 
   _lock = lock(folder)
   flush(folder, Snapshot.open(folder), [], kept: 0)
+}
+
+// That the lock is then held to the end is only tested.
+spec fn has_locked_out_writers() -> Bool {
+  any io.lock(_, _, is_shared) returned _ { not is_shared }
 }
 
 fn lock(folder: Path) -> io.Lock {

@@ -124,6 +124,8 @@ pub fn write<E>(
   block_size: BlockSize,
   each_record: fn(Order, fn(take Record) fails io.Error) fails E | io.Error,
 ) -> Summary {
+  claim if succeeds { io.save_with returned _ }
+
   var trees = List<Tree>(), offset: Size = 0, record_count: Size = 0
   io.save_with(
     "{folder}/{file_name(generation)}",
