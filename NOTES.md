@@ -22,6 +22,7 @@
 - An `import` skips blank lines, and stops at a bad one after saving those before it.
 - A page that's past the end of the board is empty, and isn't an error.
 - Each command sees one moment of the board, so a player can move between the pages of two commands.
-- A command that meets damage stops with 4, perhaps after printing some correct rows. Nothing repairs a board.
+- A command that meets damage stops with 4, perhaps after printing some correct rows. It changes nothing, apart from the batches that an `import` had already saved. Nothing repairs a board.
 - The exception to rule 7 is damage that takes the very end of the log, such as cutting the file short. That can't be told from a crash, so the board is read as it was before those scores.
+- A file that can't be opened or read stops a command with 3, and doesn't count as damage.
 - A killed merge can leave files behind. The next writer removes whole runs, and the next flush removes a part-written one.

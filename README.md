@@ -35,7 +35,7 @@ $ leaderboard board page --from 1 --count 2
 A row is the place, the player and the score, with tabs between them. The exit code is 1 if the player isn't on the board, 2 for a wrong command, line or folder, 3 if reading or writing failed, and 4 if the board is damaged. Any number of commands can run at once. Writers take turns, and readers don't wait for a merge.
 
 ## How it works
-- **The log** (src/log.stet) names the runs, and then has the latest records. An improved score appends a cancellation and an addition in one checksummed frame, so a kill keeps both or neither.
+- **The log** (src/log.stet) names the runs, and then has the latest records. An improved score appends a cancellation and an addition in one checksummed frame, so a kill keeps both or neither. About one append in 200 first copies the log, in case its last write was lost to a failed sync.
 - **A run** (src/runs.stet) is an immutable file, with its records in a tree by place and in another by player. Its leaves carry running signed counts.
 - **A flush** (src/board.stet) merges a full log with the newer runs, and matching additions and cancellations disappear. It takes effect by one rename of the log. Each run is left over twice as large as the next.
 - **A rank** (src/ranking.stet) is one plus the sum of one running count from each run. A place is found by a binary search on that sum, and a page is merged from there.
@@ -43,16 +43,30 @@ A row is the place, the player and the score, with tabs between them. The exit c
 With a million players in three runs, and the files cached, `rank` or `page` took 3 ms and under 2 MB, including starting the program. Importing a million scores took 2 s and 85 MB. A `submit` took 2 ms, and needs two writes to reach the disk, so it depends on yours. The rare one that merges every run takes about half a second.
 
 ## What's proved, and what's tested
-Proved:
+### Proved
 - A higher score is ahead, and then an earlier one, and that order has no circles.
-- Given a player's entry, an attempt replaces it only with a better score, and never puts them behind someone they were ahead of.
-- The records for an improvement move each rival's count by just the old entry and the new one, and don't change the number of players. Dropping an addition with its cancellation changes no count.
-- A leaf is built with the exact signed sums of its records. For records that are sorted by place, the sum up to an entry is that of the ones ahead of it.
-- `submit` prints its answer only after a sync of the log or a save of a new one has succeeded. A flush replaces the log only after its run is written, and removes files only after that.
+- **A rank is exactly one more than the number of live entries ahead.** The search for a place finds its holder. A page lists the holders of its places in order, and skips or repeats none. Its rows are right even if it then meets damage.
+- **A merge keeps every signed count.** It leaves each entry as live or as canceled as it was, makes up no record, and gives its records in order.
+- Looking a player up finds their latest entry, in the newest run that has any.
+- **Given what that lookup finds, a batch leaves each of its players with one live entry, their best.** Either nothing changes, or the old entry is canceled and their first best attempt is added. Nobody else's entry is touched, and an attempt never puts a player behind someone they were ahead of.
+- A new entry's turn is later than any in the log, and a flush notes a next turn that's later than any it took from there.
+- `submit` answers only after a sync of the log or a save of a new one has succeeded. `import` answers only after that has happened for every score that it read. Nothing is added to a log that was found unfinished, and a receipt is written only once its batch is synced.
+- A flush replaces the log only after its run is written, and removes files only after that. A writer takes an exclusive lock before it reads the board, and a reader has a lock while it reads the log.
+- A frame is only accepted if it matches its checksums.
 
-Only tested:
-- Everything that joins those steps: finding a player, sorting, searching the trees, merging, summing across runs and narrowing in. So **exact ranks and pages are tested, and not proved.** They're compared with a plain list on generated histories, and with a plain sort for a million players.
-- That no kill leaves a player listed twice or missing, and that a saved score stays saved. Simulations try kills, power cuts, disk failures and a second command at the file operations of each kind of change, and test/kills.py kills real processes.
+### Where the proofs stop
+A proof can't know what's in a file. So those about ranks, pages, merges and lookups hold on two conditions:
+1. **The blocks that are read are those of sorted trees with the right counts** (src/layouts.stet). That's proved of the records that are sorted in memory. For a run's file it's only tested, by trying those same conditions on what the writer saves.
+2. **For ranks and pages, the records add up to a board** (src/standings.stet): each cancellation has its addition, no entry is added twice, and no two share a turn. It's proved that this is kept by a merge, and by replacing a live entry with one that has a new turn. That the commands save just those steps is only tested.
+
+They also end before the printing, and don't say that a command succeeds or finishes.
+
+### Only tested
+- Writing a run's trees, reading the log back, and choosing which files make up the board. That a player's latest entry is their live one. What `submit` and `import` report, and which rows `rank` and `page` ask for and print. These are compared with a plain list on generated histories, and with a plain sort for a million players.
+- That no kill leaves a player listed twice or missing, and that a saved score stays saved. Simulations try kills, power cuts, disk failures and a second command at the file operations of each kind of change, and test/kills.py kills real processes. Other tests cover a sync that fails while a reader is waiting or just before its writer is killed, and two racing creates.
+- That writers take turns, each holding its lock until it's done.
+- That on a run with a damaged block, each command gives the right answer, or else exits with 4 and changes nothing.
 - That a rank or a page reads few blocks.
 
-Checked as it runs: the checksum of every block and frame that's read, and indexes and sums that aren't proved to fit.
+### Checked as it runs
+The checksum of every block and frame that's read, and indexes and sums that aren't proved to fit.
