@@ -306,6 +306,33 @@ test "of two racing creates one is refused, and no score is lost" with scenarios
   })
 }
 
+fn move_folder(from: Path, to: Path) {
+  main_host().edit_disk((edit disk) => with Fs = edit disk {
+    expect Fs.rename(:path(from), :path(to)) is :done
+  })
+}
+
+test "a merge that's under way as a new season starts doesn't touch the new board" with scenarios {
+  with_board(busy_board, () => {
+    before = output_of("page")
+    (merge, answer) = sim.pause_at_file_operation(
+      20,
+      1s,
+      () => run_command("board compact"),
+      _ => {
+        move_folder("board", "last-season")
+        _ = output_of("create")
+        output_of("submit ann 5")
+      },
+    )
+
+    expect answer == "joined with 5\n"
+    expect output_of("page") == "1\tann\t5\n"
+    expect merge == CommandResult {}
+    expect run_command("last-season page") == CommandResult { stdout: before }
+  })
+}
+
 test "through faults and a power cut, racing players are listed once, with what was saved"
     with scenarios {
   set_time_limit(120s)
