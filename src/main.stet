@@ -121,6 +121,20 @@ fn verify(folder: Path) {
 }
 
 fn run(folder: Path, command: Command) {
+  // A name can come to mean another board at any time. So a command opens one folder, and reaches
+  // every file through that.
+  claim never uses files except [
+    io.Folder.open_to_read, io.Folder.open_to_edit, io.Folder.open_or_create, io.Folder.lock,
+    io.Folder.list_names, io.Folder.open, io.Folder.read, io.Folder.save, io.Folder.save_with,
+    io.Folder.remove, io.Folder.open_appender, io.Appender.add, io.Appender.sync, io.File.lock,
+    io.File.unlock, io.File.size, io.File.read_all, io.File.read_exact, io.stdin,
+    io.Reader.read_line,
+  ]
+
+  claim io.Folder.open_to_read.calls.size
+    + io.Folder.open_to_edit.calls.size
+    + io.Folder.open_or_create.calls.size <= 1
+
   match command {
     :create(options) => {
       board.create(folder, Settings {

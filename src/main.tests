@@ -333,6 +333,64 @@ test "a merge that's under way as a new season starts doesn't touch the new boar
   })
 }
 
+// What a command printed, and then the pages of the board that was replaced and of the one that
+// took its name.
+data Ending { outcome: CommandResult, replaced: Text, successor: Text }
+
+// The successor has the same players and files, as a backup might, but not the same scores.
+fn with_successor(scene: fn()) {
+  with_board(busy_board, () => {
+    expect run_command("next create --block-size 2 --log-limit 4") == CommandResult {}
+    expect run_command("next import --batch 5", input: "a 5\nb 4\nc 3\nd 2\ne 1\nd 9").exit_code
+      == 0
+    scene()
+  })
+}
+
+fn replace_board() {
+  move_folder("board", "replaced")
+  move_folder("next", "board")
+}
+
+fn ending(take outcome: CommandResult) -> Ending {
+  expect run_command("replaced verify").exit_code == 0
+    and run_command("board verify").exit_code == 0
+  Ending { outcome, replaced: run_command("replaced page").stdout, successor: output_of("page") }
+}
+
+test "a command acts wholly on one board, whenever another takes its name" with scenarios {
+  set_time_limit(120s)
+  use = each(Use.all)
+  command = if use is :join { "{use.command} --batch 1" } else { "{use.command}" }
+  var right = List<Ending>()
+  with_successor(() => {
+    outcome = run_command(command, input: use.input)
+    replace_board()
+    right.push(ending(outcome))
+  })
+
+  with_successor(() => {
+    replace_board()
+    right.push(ending(run_command(command, input: use.input)))
+  })
+
+  var operation = 0, was_paused = true
+  while was_paused {
+    operation += 1
+    with_successor(() => {
+      (outcome, swap) = sim.pause_at_file_operation(
+        operation,
+        1s,
+        () => run_command(command, input: use.input),
+        _ => replace_board(),
+      )
+
+      was_paused = swap is not none
+      if was_paused { expect right.has(ending(outcome)) }
+    })
+  }
+}
+
 test "through faults and a power cut, racing players are listed once, with what was saved"
     with scenarios {
   set_time_limit(120s)
