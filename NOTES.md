@@ -22,6 +22,7 @@
 - An `import` skips blank lines, and stops at a bad one after saving those before it.
 - A page that's past the end of the board is empty, and isn't an error.
 - Each command sees one moment of the board, so a player can move between the pages of two commands.
+- A command stays with the folder that it opened, even an `import` that runs for days. So to start a season or restore a backup, move the whole folder aside or repoint a link to it. Files that are changed inside a board's folder while a writer runs can lose scores, and they can't be symbolic links.
 - A command that meets damage stops with 4, perhaps after printing some correct rows. It changes nothing, apart from the batches that an `import` had already saved. Nothing repairs a board.
 - The exception to rule 7 is damage that takes the very end of the log, such as cutting the file short. That can't be told from a crash, so the board is read as it was before those scores.
 - A file that can't be opened or read stops a command with 3, and doesn't count as damage.

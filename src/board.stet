@@ -8,7 +8,7 @@ import ./log { Manifest, Settings }
 import ./merging
 import ./ranking { Ranking }
 import ./runs { Run }
-import ./snapshots { NoBoard, Snapshot }
+import ./snapshots { Snapshot }
 
 pub data Submission { player: Player, score: Int }
 
@@ -21,23 +21,25 @@ pub NotEmpty is Shown {
   fn text(self) -> Text { "{@folder} isn't empty" }
 }
 
-// The folder has to be missing or empty, since a board takes the files in it for its own.
-pub fn create(folder: Path, settings: Settings) {
-  claim before io.list_names(_) { has_locked_out_writers() }
+// The folder has to be empty, since a board takes the files in it for its own.
+pub fn create(folder: io.Folder, settings: Settings) {
+  claim before io.Folder.list_names(_, _) { has_locked_out_writers() }
 
-  io.make_folders(folder)
-  _lock = lock(folder)
-  if not io.list_names(folder).all(name => file_trees.is_unfinished(name)) {
-    fail NotEmpty { folder: "{folder}" }
+  _lock = folder.lock()
+  if not folder.list_names().all(name => file_trees.is_unfinished(name)) {
+    fail NotEmpty { folder: folder.name }
   }
 
-  io.save("{folder}/{log.file_name}", log.start(Manifest { settings }))
+  folder.save(log.file_name, log.start(Manifest { settings }))
 }
 
 // Applies the submissions in order, all or none, and returns their outcomes once they're durable.
-pub fn submit(folder: Path, submissions: [Submission]) -> List<Outcome> {
+pub fn submit(folder: io.Folder, submissions: [Submission]) -> List<Outcome> {
   claim if succeeds { append returned _ or flush returned _ }
-  claim before io.remove(_, _) { io.save returned _ or io.Appender.sync returned _ }
+  claim before io.Folder.remove(_, _, _) {
+    io.Folder.save returned _ or io.Appender.sync returned _
+  }
+
   claim before Snapshot.open(_) { has_locked_out_writers() }
 
   // What's saved is what was judged, and an interrupted writer's log is never relied on.
@@ -47,7 +49,7 @@ pub fn submit(folder: Path, submissions: [Submission]) -> List<Outcome> {
       and every Snapshot.open(_) returned opened { not opened.log.was_interrupted }
   }
 
-  _lock = lock(folder)
+  _lock = folder.lock()
   snapshot = Snapshot.open(folder)
   (records, outcomes) = judge(snapshot, submissions)
   manifest = snapshot.log.manifest
@@ -67,22 +69,16 @@ pub fn submit(folder: Path, submissions: [Submission]) -> List<Outcome> {
 }
 
 // Merges the log and every run into one run, which then has only the live entries.
-pub fn compact(folder: Path) {
+pub fn compact(folder: io.Folder) {
   claim before Snapshot.open(_) { has_locked_out_writers() }
 
-  _lock = lock(folder)
+  _lock = folder.lock()
   flush(folder, Snapshot.open(folder), [], kept: 0)
 }
 
 // That the lock is then held to the end is only tested.
 spec fn has_locked_out_writers() -> Bool {
-  any io.lock(_, _, is_shared) returned _ { not is_shared }
-}
-
-fn lock(folder: Path) -> io.Lock {
-  io.lock("{folder}/") catch io.Error { reason: :missing, .. } {
-    fail NoBoard { folder: "{folder}" }
-  }
+  any io.Folder.lock(_, _, is_shared) returned _ { not is_shared }
 }
 
 // Returns the records to save, and each submission's outcome. Players are looked up in the order
@@ -240,7 +236,7 @@ spec fn is_first_attempt_at(
     }
 }
 
-fn append(folder: Path, manifest: Manifest, records: [Record]) {
+fn append(folder: io.Folder, manifest: Manifest, records: [Record]) {
   claim if succeeds { io.Appender.sync returned _ }
   claim if succeeds and not records.is_empty() { io.Appender.add returned _ }
   claim if succeeds {
@@ -254,12 +250,11 @@ fn append(folder: Path, manifest: Manifest, records: [Record]) {
     after io.Appender.add(_, _) returned _ { io.Appender.sync returned _ }
   }
 
-  path: Path = "{folder}/{log.file_name}"
-  if not records.is_empty() and not manifest.is_safe_to_extend(io.open(path).size()) {
-    io.save(path, io.read(path))
+  if not records.is_empty() and not manifest.is_safe_to_extend(folder.open(log.file_name).size()) {
+    folder.save(log.file_name, folder.read(log.file_name))
   }
 
-  var appender = io.open_appender(path)
+  var appender = folder.open_appender(log.file_name)
 
   // The last writer may have been killed just before it synced its receipt, or the log's name. That
   // has to be durable before anything is added after it, or a score is refused because of it.
@@ -274,10 +269,10 @@ fn append(folder: Path, manifest: Manifest, records: [Record]) {
 // Writes one run in place of the log's records, the new ones, and all but the `kept` oldest runs.
 // Nothing counts until the new log is saved. Before that the run is a stray file, which the next
 // writer removes or writes over.
-fn flush(folder: Path, take snapshot: Snapshot, take records: List<Record>, kept: Size) {
-  claim if succeeds { io.save returned _ }
-  claim before io.save(_, _, _) { runs.write returned _ }
-  claim before io.remove(_, _) { io.save returned _ }
+fn flush(folder: io.Folder, take snapshot: Snapshot, take records: List<Record>, kept: Size) {
+  claim if succeeds { io.Folder.save returned _ }
+  claim before io.Folder.save(_, _, _, _, _) { runs.write returned _ }
+  claim before io.Folder.remove(_, _, _) { io.Folder.save returned _ }
 
   // Turns never go back, and go on after every record that leaves the log or joins it in the run.
   claim before log.start(saved) {
@@ -295,16 +290,14 @@ fn flush(folder: Path, take snapshot: Snapshot, take records: List<Record>, kept
   })
 
   manifest = Manifest { ..previous, generation, next_turn, runs: previous.runs[..kept] + [summary] }
-  io.save("{folder}/{log.file_name}", log.start(manifest))
+  folder.save(log.file_name, log.start(manifest))
   remove_unused_runs(folder, manifest)
 }
 
 // This includes any that a killed writer left. `manifest` has to be durable by now.
-fn remove_unused_runs(folder: Path, manifest: Manifest) {
-  for name in io.list_names(folder) {
+fn remove_unused_runs(folder: io.Folder, manifest: Manifest) {
+  for name in folder.list_names() {
     generation = runs.generation_of(name) else continue
-    if manifest.runs.all(summary => summary.generation != generation) {
-      io.remove("{folder}/{name}")
-    }
+    if manifest.runs.all(summary => summary.generation != generation) { folder.remove(name) }
   }
 }

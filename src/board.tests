@@ -1,13 +1,18 @@
 import random
 import system { FakeDisk }
 import ./samples { Model, Play }
+import ./snapshots { NoBoard }
 
 with Fs, Disk, FileInfo, FileControl = FakeDisk.new()
 
 type SmallLimit = Int where 0 <= it <= 6
 
+fn board_folder() -> io.Folder { io.Folder.open_to_edit("board") }
+
+fn create_board(settings: Settings) { create(io.Folder.open_or_create("board"), settings) }
+
 fn listed() -> List<(Text, Int)> {
-  snapshot = Snapshot.open("board")
+  snapshot = Snapshot.open(board_folder())
   var ranking = Ranking.new(snapshot.runs), rows = List<(Text, Int)>()
   ranking.each_place(1, Int.max_value(), (place, entry) => {
     rows.push((entry.player, entry.score))
@@ -25,34 +30,34 @@ fn Model.outcome(self, play: Play) -> Outcome {
 }
 
 test "batches of scores match the model" (plays: List<Play>, log_limit: SmallLimit) {
-  create("board", Settings { log_limit, block_size: 2 })
+  create_board(Settings { log_limit, block_size: 2 })
   var model = Model {}, batch = List<Submission>(), outcomes = List<Outcome>()
   for at, play in plays {
     batch.push(Submission { player: play.player(), score: play.score })
     outcomes.push(model.outcome(play))
     _ = model.submit(play.player(), play.score)
     if play.ends_batch or at == plays.size - 1 {
-      expect submit("board", replace(edit batch, [])) == replace(edit outcomes, [])
+      expect submit(board_folder(), replace(edit batch, [])) == replace(edit outcomes, [])
       expect listed() == model.rows()
     }
   }
 
-  compact("board")
+  compact(board_folder())
   expect listed() == model.rows()
   expect run_sizes() == [model.board.size]
 }
 
 fn run_sizes() -> List<Size> {
-  Snapshot.open("board").log.manifest.runs.map(summary => summary.record_count)
+  Snapshot.open(board_folder()).log.manifest.runs.map(summary => summary.record_count)
 }
 
 test "a long history keeps few runs, and only their files" {
-  create("board", Settings { log_limit: 3, block_size: 3 })
+  create_board(Settings { log_limit: 3, block_size: 3 })
   var model = Model {}, rng = random.new(1), most_runs = 0
   for step in 0..400 {
     (player, score) = ("p{rng.below(90)}", rng.below(10 + step / 10))
     _ = model.submit(player, score)
-    _ = submit("board", [Submission { player, score }])
+    _ = submit(board_folder(), [Submission { player, score }])
     expect listed() == model.rows()
 
     sizes = run_sizes()
@@ -65,36 +70,36 @@ test "a long history keeps few runs, and only their files" {
 }
 
 test "a snapshot outlives the runs that a merge removes" {
-  create("board", Settings { log_limit: 0, block_size: 2 })
-  _ = submit("board", [1, 2, 3].map(score => Submission { player: "p{score}", score }))
-  snapshot = Snapshot.open("board")
-  _ = submit("board", [Submission { player: "p1", score: 9 }])
+  create_board(Settings { log_limit: 0, block_size: 2 })
+  _ = submit(board_folder(), [1, 2, 3].map(score => Submission { player: "p{score}", score }))
+  snapshot = Snapshot.open(board_folder())
+  _ = submit(board_folder(), [Submission { player: "p1", score: 9 }])
   expect not io.exists("board/run-000001")
   var ranking = Ranking.new(snapshot.runs)
   expect ranking.entry_at(3)?.player == "p1"
 }
 
 test "a writer removes stray runs, and leaves other files alone" {
-  create("board", Settings { log_limit: each(0, 1), block_size: 2 })
-  _ = submit("board", ["bob", "cy"].map(player => Submission { player, score: 0 }))
+  create_board(Settings { log_limit: each(0, 1), block_size: 2 })
+  _ = submit(board_folder(), ["bob", "cy"].map(player => Submission { player, score: 0 }))
   for name in ["run-000002", "run-000007", "run-000007.bak", "run-7"] {
     io.save("board/{name}", "stray")
   }
 
-  _ = submit("board", [Submission { player: "ann", score: 1 }])
-  used = runs.file_name(Snapshot.open("board").log.manifest.generation)
+  _ = submit(board_folder(), [Submission { player: "ann", score: 1 }])
+  used = runs.file_name(Snapshot.open(board_folder()).log.manifest.generation)
   expect io.list_names("board") == ["log", used, "run-000007.bak", "run-7"]
   expect listed() == [("ann", 1), ("bob", 0), ("cy", 0)]
 }
 
 test "the next writer leaves a torn end behind" {
-  create("board", Settings { log_limit: 9, block_size: 2 })
-  _ = submit("board", [Submission { player: "ann", score: 1 }])
+  create_board(Settings { log_limit: 9, block_size: 2 })
+  _ = submit(board_folder(), [Submission { player: "ann", score: 1 }])
   io.save("board/log", io.read("board/log") + List.filled(500, u8(7)))
   expect listed() == [("ann", 1)]
-  _ = submit("board", [Submission { player: "bob", score: 2 }])
+  _ = submit(board_folder(), [Submission { player: "bob", score: 2 }])
   expect listed() == [("bob", 2), ("ann", 1)]
-  expect not Snapshot.open("board").log.was_interrupted
+  expect not Snapshot.open(board_folder()).log.was_interrupted
 }
 
 // Does what a writer does if its sync fails, and it's killed before it can take the bytes back.
@@ -106,12 +111,12 @@ fn add_to_log_in_vain(frame: [u8]) {
 }
 
 test "a score isn't kept on the word of a batch that never reached the disk" {
-  create("board", Settings { log_limit: 9, block_size: 2 })
+  create_board(Settings { log_limit: 9, block_size: 2 })
   records = entries.replacement(none, Entry { player: "ann", score: 5, turn: 0 })
   add_to_log_in_vain(
-    Snapshot.open("board").log.manifest.batch_frame(records, io.read("board/log").size)
+    Snapshot.open(board_folder()).log.manifest.batch_frame(records, io.read("board/log").size)
   )
-  expect submit("board", [Submission { player: "ann", score: each(4, 5) }]) == [:kept(5)]
+  expect submit(board_folder(), [Submission { player: "ann", score: each(4, 5) }]) == [:kept(5)]
   Disk.restart(each(0..4))
   expect listed() == [("ann", 5)]
 }
@@ -126,14 +131,14 @@ test "a score isn't lost along with an earlier receipt that never reached the di
   Fs.files["board/log"] = saved
   add_to_log_in_vain(manifest.receipt_frame(saved.size))
 
-  expect submit("board", [Submission { player: "bob", score: 4 }]) == [:joined]
+  expect submit(board_folder(), [Submission { player: "bob", score: 4 }]) == [:joined]
   Disk.restart(0)
   expect listed() == [(player, 5), ("bob", 4)]
 }
 
 test "a folder that has other files doesn't become a board" {
   Fs.files["board/run-000001"] = [1]
-  expect create("board", Settings { log_limit: 9, block_size: 2 }) fails NotEmpty { .. }
-  expect submit(each("board", "nowhere"), []) fails NoBoard { .. }
+  expect create_board(Settings { log_limit: 9, block_size: 2 }) fails NotEmpty { .. }
+  expect submit(board_folder(), []) fails NoBoard { .. }
   expect Fs.files.keys() == ["board/run-000001"]
 }

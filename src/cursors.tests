@@ -1,9 +1,12 @@
 import io
+import io
 import system { FakeDisk }
 import ./frames { Damaged }
 import ./runs { BlockSize }
 
 with Fs, Disk, FileInfo, FileControl = FakeDisk.new()
+
+fn here() -> io.Folder { io.Folder.open_to_edit(".") }
 
 // These are sorted both by place and by player, and every third is a cancellation.
 fn sample(size: Size) -> List<Record> {
@@ -14,9 +17,9 @@ fn sample(size: Size) -> List<Record> {
 }
 
 fn stored(records: [Record], block_size: BlockSize) -> Run {
-  summary = runs.write(".", 1, block_size, (_, add) => for record in records { add(record) })
+  summary = runs.write(here(), 1, block_size, (_, add) => for record in records { add(record) })
   expect summary.record_count == records.size
-  Run.open(".", summary)
+  Run.open(here(), summary)
 }
 
 fn rest(edit cursor: Cursor) -> List<Record> {
@@ -66,12 +69,12 @@ test "an entry is found in a gap if there is one, from wherever the cursor is" {
 }
 
 test "a changed or missing byte is reported" {
-  summary = runs.write(".", 1, 2, (_, add) => for record in sample(3) { add(record) })
+  summary = runs.write(here(), 1, 2, (_, add) => for record in sample(3) { add(record) })
   var contents = io.read("run-000001")
   at = each(0..contents.size)
   if each(false, true) { contents[at] ^= 1 } else { contents.truncate(at) }
   io.save("run-000001", contents)
-  expect read_both_trees(Run.open(".", summary)) fails Damaged { .. }
+  expect read_both_trees(Run.open(here(), summary)) fails Damaged { .. }
 }
 
 fn read_both_trees(run: Run) {

@@ -16,7 +16,7 @@ pub BadLine is Shown {
 }
 
 // Saves the lines in order, a batch at a time. The board isn't locked while input is awaited.
-pub fn submit_lines(folder: Path, take input: io.Reader, batch_size: BatchSize) -> Tally {
+pub fn submit_lines(folder: io.Folder, take input: io.Reader, batch_size: BatchSize) -> Tally {
   claim if succeeds { last io.Reader.read_line returned none }
 
   // Every score that was read has been saved, even if the report is that a later line was bad.

@@ -56,10 +56,10 @@ NotListed is Shown {
 }
 
 // No command saves a file in a way that a power cut could undo or tear.
-claim before io.save(_, _, is_durable) { is_durable }
-claim before io.save_with(_, is_durable, _) { is_durable }
+claim before io.Folder.save(durable: is_durable) { is_durable }
+claim before io.Folder.save_with(durable: is_durable) { is_durable }
 
-fn submit(folder: Path, player: Player, score: Int) {
+fn submit(folder: io.Folder, player: Player, score: Int) {
   claim before io.with_stdout(_) { board.submit returned _ }
 
   outcomes = board.submit(folder, [Submission { player, score }])
@@ -70,14 +70,14 @@ fn submit(folder: Path, player: Player, score: Int) {
   })
 }
 
-fn import_scores(folder: Path, options: ImportOptions) {
+fn import_scores(folder: io.Folder, options: ImportOptions) {
   claim before io.with_stdout(_) { importing.submit_lines returned _ }
 
   tally = importing.submit_lines(folder, io.stdin(), options.batch)
   print_line("{tally.joined} joined, {tally.improved} improved, {tally.kept} kept")
 }
 
-fn rank(folder: Path, player: Player, options: RankOptions) {
+fn rank(folder: io.Folder, player: Player, options: RankOptions) {
   snapshot = Snapshot.open(folder)
   var ranking = Ranking.new(snapshot.runs)
   entry = ranking.entry_of(player) else fail NotListed { player }
@@ -85,7 +85,7 @@ fn rank(folder: Path, player: Player, options: RankOptions) {
   print_places(edit ranking, max(place - options.ahead, 1), place + options.behind)
 }
 
-fn page(folder: Path, options: PageOptions) {
+fn page(folder: io.Folder, options: PageOptions) {
   snapshot = Snapshot.open(folder)
   var ranking = Ranking.new(snapshot.runs)
   print_places(edit ranking, options.from, options.from + options.count - 1)
@@ -99,7 +99,7 @@ fn print_places(edit ranking: Ranking, first: Int, last: Int) {
   })
 }
 
-fn stats(folder: Path) {
+fn stats(folder: io.Folder) {
   snapshot = Snapshot.open(folder)
   var ranking = Ranking.new(snapshot.runs)
   print_line("players\t{ranking.player_count()}")
@@ -110,9 +110,9 @@ fn stats(folder: Path) {
   print_line("{log.file_name}\t{snapshot.log.records.size}")
 }
 
-fn verify(folder: Path) {
+fn verify(folder: io.Folder) {
   snapshot = Snapshot.open(folder)
-  players = verifying.verify(snapshot.runs, "{folder}")
+  players = verifying.verify(snapshot.runs, folder.name)
   if snapshot.log.was_interrupted {
     Log.line("leaderboard: the log ends in an unfinished write, which is normal after a crash")
   }
@@ -120,20 +120,46 @@ fn verify(folder: Path) {
   print_line("ok: {players.with_noun("player", "players")}")
 }
 
-fn run(folder: Path, command: Command) {
+fn open_folder(path: Path, command: Command) -> io.Folder {
+  match command {
+    :create(_) => io.Folder.open_or_create(path)
+    :submit(_, _) | :import_scores(_) | :compact => io.Folder.open_to_edit(path)
+    :rank(_, _) | :page(_) | :stats | :verify => io.Folder.open_to_read(path)
+  }
+}
+
+fn run(path: Path, command: Command) {
   // A name can come to mean another board at any time. So a command opens one folder, and reaches
   // every file through that.
   claim never uses files except [
-    io.Folder.open_to_read, io.Folder.open_to_edit, io.Folder.open_or_create, io.Folder.lock,
-    io.Folder.list_names, io.Folder.open, io.Folder.read, io.Folder.save, io.Folder.save_with,
-    io.Folder.remove, io.Folder.open_appender, io.Appender.add, io.Appender.sync, io.File.lock,
-    io.File.unlock, io.File.size, io.File.read_all, io.File.read_exact, io.stdin,
+    io.Folder.open_to_read,
+    io.Folder.open_to_edit,
+    io.Folder.open_or_create,
+    io.Folder.lock,
+    io.Folder.list_names,
+    io.Folder.open,
+    io.Folder.read,
+    io.Folder.save,
+    io.Folder.save_with,
+    io.Folder.remove,
+    io.Folder.open_appender,
+    io.Appender.add,
+    io.Appender.sync,
+    io.File.lock,
+    io.File.unlock,
+    io.File.size,
+    io.File.read_all,
+    io.File.read_exact,
+    io.stdin,
     io.Reader.read_line,
   ]
 
-  claim io.Folder.open_to_read.calls.size
-    + io.Folder.open_to_edit.calls.size
-    + io.Folder.open_or_create.calls.size <= 1
+  // `open_or_create` counts as an `open_to_edit`, which it calls.
+  claim io.Folder.open_to_read.calls.size + io.Folder.open_to_edit.calls.size <= 1
+
+  folder = open_folder(path, command) catch io.Error { reason: :missing, .. } {
+    fail snapshots.NoBoard { folder: "{path}" }
+  }
 
   match command {
     :create(options) => {

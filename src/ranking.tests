@@ -1,3 +1,4 @@
+import io
 import system { FakeDisk }
 import ./entries { Record }
 import ./samples { Play, history }
@@ -27,12 +28,12 @@ test "ranks, places and pages match the model" (plays: List<Play>) {
 }
 
 fn stored(generation: Int, take records: List<Record>) -> Run {
-  in_memory = [Run.of(records)]
-  summary = runs.write(".", generation, 16, (order, add) => {
+  (folder, in_memory) = (io.Folder.open_to_edit("."), [Run.of(records)])
+  summary = runs.write(folder, generation, 16, (order, add) => {
     merging.each_survivor(in_memory, order, add)
   })
 
-  Run.open(".", summary)
+  Run.open(folder, summary)
 }
 
 // A crowd improves, and leaves its old entries between the last two places. Each run has 1,000

@@ -29,8 +29,8 @@ pub fn generation_of(name: Str) -> Int? {
   if name == file_name(generation) { generation } else { none }
 }
 
-pub fn Run.open(folder: Path, summary: Summary) -> Run {
-  :stored(io.open("{folder}/{file_name(summary.generation)}"), summary)
+pub fn Run.open(folder: io.Folder, summary: Summary) -> Run {
+  :stored(folder.open(file_name(summary.generation)), summary)
 }
 
 // Sorts records that haven't been flushed, so that they can be read like any other run.
@@ -119,16 +119,16 @@ pub fn read_block<T: Bytes<bytes.Anywhere> + Owned>(
 // Writes a run's file, which is durable when this returns. `each_record` is called once for each
 // order, and has to give the same records, sorted that way. They're never all in memory.
 pub fn write<E>(
-  folder: Path,
+  folder: io.Folder,
   generation: Int,
   block_size: BlockSize,
   each_record: fn(Order, fn(take Record) fails io.Error) fails E | io.Error,
 ) -> Summary {
-  claim if succeeds { io.save_with returned _ }
+  claim if succeeds { io.Folder.save_with returned _ }
 
   var trees = List<Tree>(), offset: Size = 0, record_count: Size = 0
-  io.save_with(
-    "{folder}/{file_name(generation)}",
+  folder.save_with(
+    file_name(generation),
     output => for order in Order.all {
       var writer = TreeWriter { generation, block_size, offset }
       each_record(order, (take record) => writer.add(record, output))

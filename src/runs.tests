@@ -47,8 +47,12 @@ test "a run is written as the proofs expect, however full its blocks are" {
     sorted
   })
 
-  summary =
-    write(".", 1, each(2, 3, 4), (order, add) => for record in in_order[Int(order)] { add(record) })
+  summary = write(
+    io.Folder.open_to_edit("."),
+    1,
+    each(2, 3, 4),
+    (order, add) => for record in in_order[Int(order)] { add(record) },
+  )
   file = io.open("run-000001")
   for order in Order.all {
     var blocks = Blocks {}

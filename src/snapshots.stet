@@ -14,7 +14,7 @@ pub NoBoard is Shown {
   fn text(self) -> Text { "there's no leaderboard in {@folder}" }
 }
 
-pub fn Snapshot.open(folder: Path) -> Snapshot {
+pub fn Snapshot.open(folder: io.Folder) -> Snapshot {
   var contents = read_log(folder)
   loop {
     var opened = contents.manifest.runs.map(summary => Run.open(folder, summary)) catch e {
@@ -23,7 +23,7 @@ pub fn Snapshot.open(folder: Path) -> Snapshot {
       // A merge removes its runs once it has replaced the log. If there was none, a run is lost.
       latest = read_log(folder)
       if latest.manifest.generation == contents.manifest.generation {
-        fail Damaged { file: "{folder}", problem: "{e.path} is missing" }
+        fail Damaged { file: folder.name, problem: "{e.path} is missing" }
       }
 
       contents = latest
@@ -37,11 +37,11 @@ pub fn Snapshot.open(folder: Path) -> Snapshot {
 
 pub fn Snapshot.into_runs(take self) -> List<Run> { take @runs }
 
-fn read_log(folder: Path) -> log.Contents {
+fn read_log(folder: io.Folder) -> log.Contents {
   claim before io.File.read_all(_, _) { io.File.lock returned _ and io.File.unlock never called }
 
-  file = io.open("{folder}/{log.file_name}") catch io.Error { reason: :missing, .. } {
-    fail NoBoard { folder: "{folder}" }
+  file = folder.open(log.file_name) catch io.Error { reason: :missing, .. } {
+    fail NoBoard { folder: folder.name }
   }
 
   // This waits out an append, whose records would be taken back if its sync failed.
