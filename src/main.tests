@@ -91,6 +91,16 @@ test "a lost run isn't read as a board with fewer players" with scenarios {
   })
 }
 
+test "a run from a copy of the board that went another way isn't read as its own" with scenarios {
+  with_board(["ann 5"], log_limit: 0, () => {
+    expect run_command("copy create --block-size 2 --log-limit 0") == CommandResult {}
+    expect run_command("copy submit bob 5").exit_code == 0
+    write_file("board/run-000001", read_file_bytes("copy/run-000001") else panic("there's no run"))
+    outcome = run_command("board {each("page", "rank ann", "submit ann 1", "compact", "verify")}")
+    expect outcome == refusal(4, "board/run-000001 is damaged: the block at 0 fails its checksum")
+  })
+}
+
 test "a file that can't be opened isn't taken for a missing one" with scenarios {
   with_board(["ann 5"], log_limit: 0, () => {
     path = each("board/log", "board/run-000001")
