@@ -77,6 +77,30 @@ test "a changed or missing byte is reported" {
   expect read_both_trees(Run.open(here(), summary)) fails Damaged { .. }
 }
 
+// The twin has the same name, and its blocks are in the same places.
+test "a run is read only if all of it is what was written, and none is from a twin" (
+  size: u8,
+  changed: u8,
+  splice: (u16, u16)?,
+) {
+  var records = sample(Int(size) % 9 + 1)
+  summary = runs.write(here(), 1, 2, (_, add) => for record in records { add(record) })
+  original = io.read("run-000001")
+  records[Int(changed) % records.size].entry.player = "twin"
+  _ = stored(records, 2)
+  twin = io.read("run-000001")
+  expect twin.size == original.size
+
+  (start, length) = splice else (0, u16.max_value())
+  from = Int(start) % twin.size
+  to = min(from + Int(length), twin.size)
+  mixed = concat([original[..from], twin[from..to], original[to..]])
+  io.save("run-000001", mixed)
+  run = Run.open(here(), summary)
+  if mixed == original { return read_both_trees(run) }
+  expect read_both_trees(run) fails Damaged { .. }
+}
+
 fn read_both_trees(run: Run) {
   for order in Order.all {
     var cursor = Cursor.new(run, order)
