@@ -25,5 +25,6 @@
 - A command stays with the folder that it opened, even an `import` that runs for days. So to start a season or restore a backup, move the whole folder aside or repoint a link to it. Files that are changed inside a board's folder while a writer runs can lose scores, and they can't be symbolic links.
 - A command that meets damage stops with 4, perhaps after printing some correct rows. It changes nothing, apart from the batches that an `import` had already saved. Nothing repairs a board.
 - The exception to rule 7 is damage that takes the very end of the log, such as cutting the file short. That can't be told from a crash, so the board is read as it was before those scores.
+- A run from another board, or from another copy of this one, counts as damage. That isn't noticed for a run that the first release wrote, until a merge or `compact` rewrites it. The first release can't read a board that this one has flushed, and exits with 4.
 - A file that can't be opened or read stops a command with 3, and doesn't count as damage.
 - A killed merge can leave files behind. The next writer removes whole runs, and the next flush removes a part-written one.

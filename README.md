@@ -36,7 +36,7 @@ A row is the place, the player and the score, with tabs between them. The exit c
 
 ## How it works
 - **The log** (src/log.stet) names the runs, and then has the latest records. An improved score appends a cancellation and an addition in one checksummed frame, so a kill keeps both or neither. About one append in 200 first copies the log, in case its last write was lost to a failed sync.
-- **A run** (src/runs.stet) is an immutable file, with its records in a tree by place and in another by player. Its leaves carry running signed counts.
+- **A run** (src/runs.stet) is an immutable file, with its records in a tree by place and in another by player. Its leaves carry running signed counts. The log has the checksums of its roots, and each branch has its children's.
 - **A flush** (src/board.stet) merges a full log with the newer runs, and matching additions and cancellations disappear. It takes effect by one rename of the log. Each run is left over twice as large as the next.
 - **A rank** (src/ranking.stet) is one plus the sum of one running count from each run. A place is found by a binary search on that sum, and a page is merged from there.
 

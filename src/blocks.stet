@@ -3,8 +3,10 @@
 import bytes { Bytes }
 import ./entries { Entry, Order, Record, signed_count }
 
-// Where a block's frame is in its file.
-pub data Extent { offset: Size, size: Size }
+// Where a block's frame is in its file, and its payload's checksum. So the log vouches for a run's
+// roots and each branch for its children, and a good block from some other run is refused. The
+// first release didn't save `checksum`.
+pub data Extent { offset: Size, size: Size, checksum: u32? = none }
 
 // `firsts` has the first entry below each child.
 pub data Branch { firsts: List<Entry> = [], children: List<Extent> = [] }

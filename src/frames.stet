@@ -48,6 +48,9 @@ pub fn unseal(input: [u8], address: Address) -> [u8]? {
   payload
 }
 
+// Returns the checksum that a frame's header gives for its payload.
+pub fn payload_checksum(frame: [u8]) -> u32? { frame.le32(8) }
+
 fn header_checksum(fields: [u8], address: Address) -> u32 {
   of_generation = crc.crc32c(0, u64.wrap(address.generation).le_bytes())
   of_address = crc.crc32c(of_generation, u64.wrap(address.offset).le_bytes())

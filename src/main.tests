@@ -1,4 +1,5 @@
 // These tests run the real main on a simulated machine.
+import codec
 import sim
 import tasks
 import server/scenarios {
@@ -80,6 +81,33 @@ test "a flush makes a run, and a merge drops what's canceled" with scenarios {
     expect output_of("compact") == ""
     expect output_of("stats") == "players\t5\nrun-000002\t5\nlog\t0\n"
     expect output_of("page") == before
+  })
+}
+
+// The first release saved these for a 1, b 2, c 3 and a 4, with a branch in each tree.
+const first_release_log = """
+  PAAAAAAAAADurwcubfVeW4Q2BA4TS2cJ9wGCegWifQICA6EENgS2Xkyq+8kBgrgu/26CAsf8+hjMGDMBgrgu/26CAsf8
+  +hhNGDIBAyUAAAAAAAAAC70bknidynSBtpKiAlAdUDuDukIxQ5nvAQBBYcDpf4O6QjFDme8EA0FhwH0sBAAAAAAAAAB+
+  h3eOWXe4yoG2kmA=
+  """
+
+const first_release_run = """
+  GQAAAAAAAAChDicPsj4zGYJ64qvtQwABAqIDukIxQ5nvAwJBYwIBQWIUAAAAAAAAAAsZbf4FzfeTgnriq+1CAgOhA7pC
+  MUOZ7wEAQWEiAAAAAAAAALk4KsCqaBBVgtEAe66iA7pCMUOZ7wMCQWMBAEFhogICx/z6ABgpGCkYJBkAAAAAAAAAJ3J7
+  PVIMqeWCeuKr7UMAAQKiA7pCMUOZ7wEAQWECAUFiFAAAAAAAAABwGF7vNduDSIJ64qvtQgIDoQO6QjFDme8DAkFjIwAA
+  AAAAAABcx5w0vqW+coLRAHuuogO6QjFDme8BAEFhAwJBY6ICAsf8+hh/GCkYqBgk
+  """
+
+test "a board that the first release saved is still read and merged" with scenarios {
+  scenarios.run(main, autostart: false, () => {
+    for (name, text) in [("log", first_release_log), ("run-000001", first_release_run)] {
+      write_file("board/{name}", codec.from_base64(text) else panic("it's base64"))
+    }
+
+    expect output_of("page") == "1\ta\t4\n2\tc\t3\n3\tb\t2\n"
+    expect output_of("submit b 5") == "improved from 2 to 5\n"
+    expect output_of("stats") == "players\t3\nrun-000002\t3\nlog\t0\n"
+    expect output_of("page") == "1\tb\t5\n2\ta\t4\n3\tc\t3\n"
   })
 }
 

@@ -107,13 +107,22 @@ pub fn read_block<T: Bytes<bytes.Anywhere> + Owned>(
 ) -> T {
   frame = file.read_exact(extent.offset, extent.size)
     else fail Damaged { file: file.name, problem: "it's cut short" }
-  payload = frames.unseal(frame, Address { generation, offset: extent.offset }) else fail Damaged {
+  payload = payload_of(frame, generation, extent) else fail Damaged {
     file: file.name,
     problem: "the block at {extent.offset} fails its checksum",
   }
 
   bytes.try_decode<T>(payload)
     else fail Damaged { file: file.name, problem: "the block at {extent.offset} can't be read" }
+}
+
+// Returns none unless the frame is intact, and is the one that `extent` refers to.
+fn payload_of(frame: [u8], generation: Int, extent: Extent) -> [u8]? {
+  if extent.checksum is not none and extent.checksum != frames.payload_checksum(frame) {
+    return none
+  }
+
+  frames.unseal(frame, Address { generation, offset: extent.offset })
 }
 
 // Writes a run's file, which is durable when this returns. `each_record` is called once for each
@@ -206,7 +215,7 @@ fn TreeWriter.write_block<T: Bytes<bytes.Anywhere>>(
 ) -> Extent {
   frame = frames.seal(bytes.encode(block), Address { generation: @generation, offset: @offset })
   output(frame)
-  extent = Extent { offset: @offset, size: frame.size }
+  extent = Extent { offset: @offset, size: frame.size, checksum: frames.payload_checksum(frame) }
   @offset += frame.size
   extent
 }
