@@ -170,6 +170,14 @@ test "an import counts its outcomes, and stops at a bad line" with scenarios {
   })
 }
 
+test "an export that starts with a byte-order mark can be imported twice over" with scenarios {
+  with_board([], () => {
+    file = "\u{feff}ann 50\r\nbob 40\r\n"
+    expect output_of("import", file + file) == "2 joined, 0 improved, 2 kept\n"
+    expect output_of("page") == "1\tann\t50\n2\tbob\t40\n"
+  })
+}
+
 test "verify finds damage anywhere in a run" with scenarios {
   with_board(["ann 1", "bob 2", "cy 3"], log_limit: 2, () => {
     expect output_of("verify") == "ok: 3 players\n"
