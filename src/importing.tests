@@ -1,0 +1,49 @@
+import system { FakeDisk }
+import ./log { Settings }
+import ./ranking { Ranking }
+import ./samples { Model, Score }
+import ./snapshots { Snapshot }
+
+with Fs, Disk, FileInfo, FileControl = FakeDisk.new()
+
+// Names are made of what a reader of lines might take for something else.
+table Letter      | spelling: Str {
+  plain           | "a"
+  digit           | "7"
+  dash            | "-"
+  space           | " "
+  wide_space      | "\u{3000}"
+  tab             | "\t"
+  carriage_return | "\r"
+  mark            | "\u{feff}"
+}
+
+type Letters = List<Letter> where 1 <= it.size <= 3
+
+data Export { has_mark: Bool, starts_blank: Bool, has_crlf: Bool, scores: List<(Letters, Score)> }
+
+test "a name that submit accepts is the same player in an import, however its files are joined" (
+  exports: List<Export>,
+) {
+  var model = Model {}, input = ""
+  for file in exports {
+    line_end = if file.has_crlf { "\r\n" } else { "\n" }
+    if file.has_mark { input += Letter.mark.spelling }
+    if file.starts_blank { input += line_end }
+    for (letters, score) in file.scores {
+      player = Player.of(letters.map(letter => letter.spelling).join("")) else continue
+      _ = model.submit(player, score)
+      input += "{player} {score}{line_end}"
+    }
+  }
+
+  io.save("input", input)
+  folder = io.Folder.open_or_create("board")
+  board.create(folder, Settings { log_limit: 9, block_size: 2 })
+  _ = submit_lines(folder, io.reader("input"), 100)
+
+  snapshot = Snapshot.open(folder)
+  var ranking = Ranking.new(snapshot.runs), rows = List<(Text, Int)>()
+  ranking.each_place(1, Int.max_value(), (_, entry) => rows.push((entry.player, entry.score)))
+  expect rows == model.board.map(entry => (copy entry.player, entry.score))
+}
