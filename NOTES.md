@@ -16,10 +16,10 @@
 
 ## Other rules that a user would notice
 - A score is any signed 64-bit whole number.
-- Names are compared byte for byte, so `Ann` and `ann` are two players. A name is UTF-8 of any length, with no control characters and no space at either end. Put `--` before one that starts with a dash.
+- Names are compared byte for byte, so `Ann` and `ann` are two players. A name is UTF-8 of any length, with no control characters or marks of text direction, no ASCII space at either end, and no byte-order mark at its start. Put `--` before one that starts with a dash.
 - A `submit` that's killed, or exits with 3, may have saved its score. It's always safe to send it again.
 - An `import` saves 250,000 lines at a time, each batch whole or not at all, and nobody sees a line until its batch is saved. Running it again finishes an interrupted one, with ties in the same order.
-- An `import` skips blank lines, and stops at a bad one after saving those before it.
+- An `import` skips blank lines and any byte-order mark at the start of a line, and stops at a bad one after saving those before it.
 - A page that's past the end of the board is empty, and isn't an error.
 - Each command sees one moment of the board, so a player can move between the pages of two commands.
 - A command stays with the folder that it opened, even an `import` that runs for days. So to start a season or restore a backup, move the whole folder aside or repoint a link to it. Files that are changed inside a board's folder while a writer runs can lose scores, and they can't be symbolic links.

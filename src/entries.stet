@@ -1,9 +1,13 @@
 // What a leaderboard is made of, and the rules for who is ahead and which score counts.
 import bytes { Bytes }
 
+// A file may start with this, and it's then no part of the first name there.
+pub const byte_order_mark = "\u{feff}"
+
 // A name has to fit in one column of a line of output, and be recognizable there.
 pub type Player = Text
-  where is_player(it), "can't be empty, start or end with a space, or have a control character"
+  where is_player(it), "can't be empty, start or end with a space, or have a control character",
+    not it.starts_with(byte_order_mark), "can't start with a byte-order mark"
 
 pub fn is_player(name: Str) -> Bool {
   not name.is_empty()

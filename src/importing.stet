@@ -1,7 +1,7 @@
 // Submits many scores, from lines such as "Ann Lee 50".
 import io
 import ./board { Submission }
-import ./entries { Player }
+import ./entries { Player, byte_order_mark }
 
 pub type BatchSize = Int where it >= 1
 
@@ -27,8 +27,8 @@ pub fn submit_lines(folder: io.Folder, take input: io.Reader, batch_size: BatchS
     invariant has_saved_all_but(batch)
 
     number += 1
-    if line.trim().is_empty() { continue }
     submission = parse_line(line) else {
+      if content_of(line).is_empty() { continue }
       tally.add(board.submit(folder, batch))
       fail BadLine { number }
     }
@@ -46,7 +46,7 @@ pub fn submit_lines(folder: io.Folder, take input: io.Reader, batch_size: BatchS
 
 spec fn has_saved_all_but(waiting: [Submission]) -> Bool {
   after io.Reader.read_line(_, _) returned some(line) {
-    if not line.trim().is_empty() and parse_line(line) returns some(submission) {
+    if parse_line(line) returns some(submission) {
       waiting.has(submission) or any board.submit(_, batch) returned _ { batch.has(submission) }
     }
   }
@@ -54,9 +54,16 @@ spec fn has_saved_all_but(waiting: [Submission]) -> Bool {
 
 // The score is what follows the last space or tab.
 fn parse_line(line: [u8]) -> Submission? {
-  text = (try line.utf8()).trim()
+  text = try content_of(line).utf8()
   gap = try text.bytes.find_last_where(byte => byte is ' ' | '\t')
   Submission { player: try Player.of(text[..gap].trim()), score: try text[gap + 1..].to_int() }
+}
+
+// Where files were joined, any line can start with their byte-order marks.
+fn content_of(line: [u8]) -> [u8] {
+  var rest = line
+  while rest.strip_prefix(byte_order_mark) is some(after_mark) { rest = after_mark }
+  rest.trim()
 }
 
 fn Tally.add(edit self, outcomes: [board.Outcome]) {
@@ -70,6 +77,8 @@ fn Tally.add(edit self, outcomes: [board.Outcome]) {
 }
 
 expect parse_line("ann 5") == Submission { player: "ann", score: 5 }
+expect parse_line("\u{feff}\u{feff}ann 5") == Submission { player: "ann", score: 5 }
+expect content_of("\u{feff}").is_empty()
 expect parse_line(" Ann 2 \t-5 ") == Submission { player: "Ann 2", score: -5 }
 expect parse_line(each("ann", " 5", "ann 5.0", "1\tann\t5", "ann 9223372036854775808")) is none
 expect parse_line([0xff, ' ', '5']) is none

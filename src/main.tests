@@ -62,7 +62,14 @@ test "each refusal has its exit code" with scenarios {
     expect run_command("board create") == refusal(2, "board isn't empty")
     expect run_command("bored page") == refusal(2, "there's no leaderboard in bored")
     expect run_command("bored submit ann 1") == refusal(2, "there's no leaderboard in bored")
-    for wrong in ["submit ann 1.5", "submit ann", "submit a\u{7}b 1", "page --from 0", "drop"] {
+    for wrong in [
+      "submit ann 1.5",
+      "submit ann",
+      "submit a\u{7}b 1",
+      "submit \u{feff}a 1",
+      "page --from 0",
+      "drop",
+    ] {
       expect run_command("board {wrong}").exit_code == 2
     }
 
