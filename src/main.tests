@@ -81,6 +81,13 @@ test "each refusal has its exit code" with scenarios {
   })
 }
 
+test "a file of scores that's given as the folder is a wrong folder" with scenarios {
+  with_board([], () => {
+    write_file("scores.txt", "ann 5\n")
+    expect run_command("scores.txt import") == refusal(2, "scores.txt isn't a folder")
+  })
+}
+
 test "a flush makes a run, and a merge drops what's canceled" with scenarios {
   with_board(["a 1", "b 2", "c 3", "d 4", "e 5", "a 6"], () => {
     expect output_of("stats") == "players\t5\nrun-000001\t5\nlog\t2\n"
