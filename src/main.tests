@@ -88,6 +88,18 @@ test "a file of scores that's given as the folder is a wrong folder" with scenar
   })
 }
 
+test "every command exits with 2 for a path that can't be a board, and changes nothing"
+    with scenarios {
+  path = each("notes", "notes/board", "app", "app/log")
+  command = each("create", "submit a 1", "import", "rank a", "page", "stats", "compact", "verify")
+  with_board([], () => {
+    for file in ["notes", "app/log/today"] { write_file(file, "something else") }
+    before = main_host().edit_disk(disk => copy disk.files)
+    expect run_command("{path} {command}").exit_code == 2
+    expect main_host().edit_disk(disk => copy disk.files) == before
+  })
+}
+
 test "a flush makes a run, and a merge drops what's canceled" with scenarios {
   with_board(["a 1", "b 2", "c 3", "d 4", "e 5", "a 6"], () => {
     expect output_of("stats") == "players\t5\nrun-000001\t5\nlog\t2\n"
