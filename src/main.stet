@@ -55,6 +55,12 @@ NotListed is Shown {
   fn text(self) -> Text { "{@player} isn't on the board" }
 }
 
+data NotFolder { path: Text }
+
+NotFolder is Shown {
+  fn text(self) -> Text { "{@path} isn't a folder" }
+}
+
 // No command saves a file in a way that a power cut could undo or tear.
 claim before io.Folder.save(durable: is_durable) { is_durable }
 claim before io.Folder.save_with(durable: is_durable) { is_durable }
@@ -157,8 +163,12 @@ fn run(path: Path, command: Command) {
   // `open_or_create` counts as an `open_to_edit`, which it calls.
   claim io.Folder.open_to_read.calls.size + io.Folder.open_to_edit.calls.size <= 1
 
-  folder = open_folder(path, command) catch io.Error { reason: :missing, .. } {
-    fail snapshots.NoBoard { folder: "{path}" }
+  folder = open_folder(path, command) catch e {
+    match e.reason {
+      :missing => fail snapshots.NoBoard { folder: "{path}" }
+      :not_folder => fail NotFolder { path: "{path}" }
+      else => fail e
+    }
   }
 
   match command {
@@ -189,6 +199,7 @@ fn main() -> u8 {
   run(options.folder.path(), options.command) catch e {
     return match e {
       NotListed(failure) => report(1, "{failure}")
+      NotFolder(failure) => report(2, "{failure}")
       board.NotEmpty(failure) => report(2, "{failure}")
       importing.BadLine(failure) => report(2, "{failure}")
       snapshots.NoBoard(failure) => report(2, "{failure}")

@@ -40,7 +40,7 @@ pub fn Snapshot.into_runs(take self) -> List<Run> { take @runs }
 fn read_log(folder: io.Folder) -> log.Contents {
   claim before io.File.read_all(_, _) { io.File.lock returned _ and io.File.unlock never called }
 
-  file = folder.open(log.file_name) catch io.Error { reason: :missing, .. } {
+  file = folder.open(log.file_name) catch io.Error { reason: :missing | :is_folder, .. } {
     fail NoBoard { folder: folder.name }
   }
 
