@@ -50,9 +50,10 @@ With a million players in three runs, and the files cached, `rank` or `page` too
 - Looking a player up finds their latest entry, in the newest run that has any.
 - **Given what that lookup finds, a batch leaves each of its players with one live entry, their best.** Either nothing changes, or the old entry is canceled and their first best attempt is added. Nobody else's entry is touched, and an attempt never puts a player behind someone they were ahead of.
 - A new entry's turn is later than any in the log, and a flush notes a next turn that's later than any it took from there.
-- `submit` answers only after a sync of the log or a save of a new one has succeeded. `import` answers only after that has happened for every score that it read. Nothing is added to a log that was found unfinished, and a receipt is written only once its batch is synced.
-- A flush replaces the log only after its run is written, and removes files only after that. A writer takes an exclusive lock before it reads the board, and a reader has a lock while it reads the log.
-- A frame is only accepted if it matches its checksums.
+- `submit` answers only after a sync of the log or a save of a new one has succeeded. `import` answers only after that has happened for every score that it read. That the saved bytes hold those scores is only tested. Nothing is added to a log that was found unfinished, and a receipt is written only once its batch is synced.
+- A flush replaces the log only after its run is written, and removes files only after that. Which files it removes is only tested.
+- A command opens one folder, and reaches every file through that, whatever happens to its name. A writer takes an exclusive lock before it reads the board, and a reader has a lock while it reads the log.
+- A block or a batch is only accepted if it matches its own checksums.
 
 ### Where the proofs stop
 A proof can't know what's in a file. So those about ranks, pages, merges and lookups hold on two conditions:
@@ -62,10 +63,10 @@ A proof can't know what's in a file. So those about ranks, pages, merges and loo
 They also end before the printing, and don't say that a command succeeds or finishes.
 
 ### Only tested
-- Writing a run's trees, reading the log back, and choosing which files make up the board. That a player's latest entry is their live one. What `submit` and `import` report, and which rows `rank` and `page` ask for and print. These are compared with a plain list on generated histories, and with a plain sort for a million players.
+- Writing a run's trees, reading the log back, and choosing which files make up the board. That a player's latest entry is their live one. That `import` reads its lines as the right players and scores, keeps their order, and stops at a bad one. What `submit` and `import` report, and which rows `rank` and `page` ask for and print. These are compared with a plain list on generated histories, and with a plain sort for a million players.
 - That no kill leaves a player listed twice or missing, and that a saved score stays saved. Simulations try kills, power cuts, disk failures and a second command at the file operations of each kind of change, and test/kills.py kills real processes. Other tests cover a sync that fails while a reader is waiting or just before its writer is killed, and two racing creates.
-- That writers take turns, each holding its lock until it's done.
-- That on a run with a damaged block, each command gives the right answer, or else exits with 4 and changes nothing.
+- That writers take turns, each holding its lock until it's done. That a command acts wholly on one board if another takes its name meanwhile.
+- That on a run with a damaged block, each command gives the right answer, or else exits with 4 and changes nothing. That a good block from another run counts as damage.
 - That a rank or a page reads few blocks.
 
 ### Checked as it runs
