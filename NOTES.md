@@ -1,14 +1,10 @@
 # Notes
 
 ## Open questions about the spec
-- **What is "earlier"?** The spec gives no clock. Here it's the order in which the board accepted the scores, so two entries never tie. A score that was earned offline and sent late counts as late.
-- **What is "better"?** Here it's a higher score. For a game in which less is better, submit negative numbers.
-- **Can a player be removed?** The spec only cancels an entry when a better one replaces it, so there's no command for that. A wrong name or score therefore stays for good.
 - **Should a log that has lost its end be an error?** Here it passes for a crash. Cutting a log of 2,000 saved scores to 4 KB left 65 players, and `verify` exited with 0. Telling the two apart would take a second file, and one more sync for each `submit`.
 - **Should a log that's missing or out of date be damage?** Here the log alone says what the board is. With none, commands exit with 2, even beside its runs. If an older one is put back, the next writer deletes the newer runs, and their scores. Refusing that would also refuse a backup that's copied over the folder.
 - **Should `import` refuse a last line that has no line end?** Here it's accepted. So if its sender dies after `ann -12` of `ann -1234`, ann keeps a score that she never reached. Refusing would also refuse files that some editors save.
 - **Should a tab be the only separator on a line that has one?** Here the last word is the score. So `Player 2`, a tab and an empty cell gives `Player` a score of 2.
-- **Are names that look alike one player?** Here they aren't, so `ann` with a no-break space after it is someone else. A name with a right-to-left mark is refused, and stops an `import`.
 
 ## Rules that must always hold
 1. My rank is exactly one more than the number of live entries ahead of mine.
@@ -20,8 +16,10 @@
 7. A damaged file is reported, and is never read as a different leaderboard.
 
 ## Other rules that a user would notice
-- A score is any signed 64-bit whole number.
-- Names are compared byte for byte, so `Ann` and `ann` are two players. A name is UTF-8 of any length, with no control characters or marks of text direction, no ASCII space at either end, and no byte-order mark at its start. Put `--` before one that starts with a dash.
+- A score is any signed 64-bit whole number, and better means higher. For a game in which less is better, submit negative numbers.
+- Earlier means accepted earlier by the board, so two entries never tie. A score that was earned offline and sent late counts as late.
+- No command removes a player or a score.
+- Names are compared byte for byte, so `Ann` and `ann` are two players, and so are names that only look alike. A name is UTF-8 of any length, with no control characters or marks of text direction, no ASCII space at either end, and no byte-order mark at its start. Put `--` before one that starts with a dash.
 - A `submit` that's killed, or exits with 3, may have saved its score. It's always safe to send it again.
 - An `import` saves 250,000 lines at a time, each batch whole or not at all, and nobody sees a line until its batch is saved. Running it again finishes an interrupted one, with ties in the same order.
 - An `import` skips blank lines and any byte-order mark at the start of a line, and stops at a bad one after saving those before it.
