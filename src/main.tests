@@ -196,6 +196,16 @@ test "an import counts its outcomes, and stops at a bad line" with scenarios {
   })
 }
 
+test "an empty cell doesn't make a score of the number that a name ends in" with scenarios {
+  with_board([], () => {
+    expect run_command("board import", input: "cy\t-1250\nPlayer 2\t\ndee\t-5\n") == refusal(
+      2,
+      "line 2 isn't a player and a whole number. Only the lines before it were submitted",
+    )
+    expect output_of("page") == "1\tcy\t-1250\n"
+  })
+}
+
 test "an export that starts with a byte-order mark can be imported twice over" with scenarios {
   with_board([], () => {
     file = "\u{feff}ann 50\r\nbob 40\r\n"
