@@ -47,3 +47,28 @@ test "a name that submit accepts is the same player in an import, however its fi
   ranking.each_place(1, Int.max_value(), (_, entry) => rows.push((entry.player, entry.score)))
   expect rows == model.board.map(entry => (copy entry.player, entry.score))
 }
+
+// A name may end in a number, and a cell may be empty or hold more than a score.
+const name_cells: List<Text> = ["", "ann", "7", "Player 2", "Ann Lee -3"]
+const score_cells: List<Text> = ["", "5", "-12", "7 5", "x 5", "7\t5", "x"]
+
+test "a row's player is its first cell, and its score is all the rest, or else it's bad" {
+  for name in name_cells {
+    for score in score_cells {
+      right = if Player.of(name) is some(player) and score.to_int() is some(number) {
+        some(Submission { player, score: number })
+      } else {
+        none
+      }
+
+      for spaces in ["", "  "] {
+        for before_score in ["", " ", "\t", " \t "] {
+          for after_score in ["", " ", "\t", " \t ", "\r", "\t\r"] {
+            row = "{spaces}{name}{spaces}\t{before_score}{score}{after_score}"
+            expect (row, parse_line(row)) == (row, right)
+          }
+        }
+      }
+    }
+  }
+}
