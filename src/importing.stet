@@ -3,6 +3,8 @@ import io
 import ./board { Submission }
 import ./entries { Player, byte_order_mark }
 
+const padding = ascii_set(" \t")
+
 pub type BatchSize = Int where it >= 1
 
 pub data Tally { joined: Size = 0, improved: Size = 0, kept: Size = 0 }
@@ -28,7 +30,7 @@ pub fn submit_lines(folder: io.Folder, take input: io.Reader, batch_size: BatchS
 
     number += 1
     submission = parse_line(line) else {
-      if content_of(line).is_empty() { continue }
+      if is_blank(line) { continue }
       tally.add(board.submit(folder, batch))
       fail BadLine { number }
     }
@@ -52,18 +54,26 @@ spec fn has_saved_all_but(waiting: [Submission]) -> Bool {
   }
 }
 
-// The score is what follows the last space or tab.
 fn parse_line(line: [u8]) -> Submission? {
-  text = try content_of(line).utf8()
-  gap = try text.bytes.find_last_where(byte => byte is ' ' | '\t')
-  Submission { player: try Player.of(text[..gap].trim()), score: try text[gap + 1..].to_int() }
+  (name, score) = try split_line(try without_marks(line).utf8())
+  Submission { player: try Player.of(name.trim()), score: try score.to_int() }
 }
 
+// The name ends at the first tab, or else at the last space. A line isn't trimmed until it's known
+// to have no tab, since that could drop an empty cell.
+fn split_line(line: Str) -> (Str, Str)? {
+  if line.cut('\t') is (name, some(rest)) { return (name, rest.trim_end().trim_chars(padding)) }
+  (name, score) = line.trim().cut_last(' ')
+  (name, try score)
+}
+
+fn is_blank(line: [u8]) -> Bool { without_marks(line).trim().is_empty() }
+
 // Where files were joined, any line can start with their byte-order marks.
-fn content_of(line: [u8]) -> [u8] {
+fn without_marks(line: [u8]) -> [u8] {
   var rest = line
   while rest.strip_prefix(byte_order_mark) is some(after_mark) { rest = after_mark }
-  rest.trim()
+  rest
 }
 
 fn Tally.add(edit self, outcomes: [board.Outcome]) {
@@ -78,7 +88,8 @@ fn Tally.add(edit self, outcomes: [board.Outcome]) {
 
 expect parse_line("ann 5") == Submission { player: "ann", score: 5 }
 expect parse_line("\u{feff}\u{feff}ann 5") == Submission { player: "ann", score: 5 }
-expect content_of("\u{feff}").is_empty()
+expect is_blank(each("\u{feff}", " \t \t", "\r"))
 expect parse_line(" Ann 2 \t-5 ") == Submission { player: "Ann 2", score: -5 }
+expect parse_line(" Ann 2  -5 ") == Submission { player: "Ann 2", score: -5 }
 expect parse_line(each("ann", " 5", "ann 5.0", "1\tann\t5", "ann 9223372036854775808")) is none
 expect parse_line([0xff, ' ', '5']) is none
