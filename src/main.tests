@@ -196,6 +196,14 @@ test "an import counts its outcomes, and stops at a bad line" with scenarios {
   })
 }
 
+test "a line that was cut short isn't imported" with scenarios {
+  with_board([], () => {
+    expect run_command("board import", input: "ann -1300\nbob -1250\nann -12")
+      == refusal(2, "line 3 is missing its line end. Only the lines before it were submitted")
+    expect output_of("page") == "1\tbob\t-1250\n2\tann\t-1300\n"
+  })
+}
+
 test "an empty cell doesn't make a score of the number that a name ends in" with scenarios {
   with_board([], () => {
     expect run_command("board import", input: "cy\t-1250\nPlayer 2\t\ndee\t-5\n") == refusal(
