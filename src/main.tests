@@ -204,6 +204,40 @@ test "a line that was cut short isn't imported" with scenarios {
   })
 }
 
+test "wherever an import's input is cut off, only its whole lines are submitted" with scenarios {
+  // Each line has its score, or none if it's blank, and the length of its blank start.
+  lines: List<(Text, (Text, Int)?, Int)> = [
+    ("\u{feff}ann -1234\n", ("ann", -1234), 3),
+    (" \t\r\n", none, 3),
+    ("  Player 2\t-10\t\r\n", ("Player 2", -10), 2),
+    ("李 7 15 \n", ("李 7", 15), 0),
+    ("ann -123\n", ("ann", -123), 0),
+  ]
+
+  whole = each(0..lines.size)
+  (cut_line, _, blank_size) = lines[whole]
+  cut = each(0..cut_line.size)
+  var model = Model {}, input = List<u8>()
+  for (line, sent, _) in lines[..whole] {
+    input.extend(line)
+    if sent is some((player, score)) { _ = model.submit(player, score) }
+  }
+
+  input.extend(cut_line.bytes[..cut])
+  with_board([], () => {
+    outcome = run_command("board import --batch {each(1, 3)}", input: input)
+    expect output_of("page") == model.page()
+    if cut <= blank_size and input.utf8() is not none {
+      expect outcome.exit_code == 0
+    } else {
+      expect outcome == refusal(
+        2,
+        "line {whole + 1} is missing its line end. Only the lines before it were submitted",
+      )
+    }
+  })
+}
+
 test "an empty cell doesn't make a score of the number that a name ends in" with scenarios {
   with_board([], () => {
     expect run_command("board import", input: "cy\t-1250\nPlayer 2\t\ndee\t-5\n") == refusal(
