@@ -3,7 +3,6 @@
 ## Open questions about the spec
 - **Should a log that has lost its end be an error?** Here it passes for a crash. Cutting a log of 2,000 saved scores to 4 KB left 65 players, and `verify` exited with 0. Telling the two apart would take a second file, and one more sync for each `submit`.
 - **Should a log that's missing or out of date be damage?** Here the log alone says what the board is. With none, commands exit with 2, even beside its runs. If an older one is put back, the next writer deletes the newer runs, and their scores. Refusing that would also refuse a backup that's copied over the folder.
-- **Should `import` refuse a last line that has no line end?** Here it's accepted. So if its sender dies after `ann -12` of `ann -1234`, ann keeps a score that she never reached. Refusing would also refuse files that some editors save.
 
 ## Rules that must always hold
 1. My rank is exactly one more than the number of live entries ahead of mine.
@@ -13,6 +12,7 @@
 5. Once I've been told that my score is saved, it stays saved, even through a power cut.
 6. A page shows the same places as the ranks do, and no flush or merge changes either.
 7. A damaged file is reported, and is never read as a different leaderboard.
+8. Wherever an import's input is cut off, only its whole lines are submitted.
 
 ## Other rules that a user would notice
 - A score is any signed 64-bit whole number, and better means higher. For a game in which less is better, submit negative numbers.
@@ -21,7 +21,7 @@
 - Names are compared byte for byte, so `Ann` and `ann` are two players, and so are names that only look alike. A name is UTF-8 of any length, with no control characters or marks of text direction, no ASCII space at either end, and no byte-order mark at its start. Put `--` before one that starts with a dash.
 - A `submit` that's killed, or exits with 3, may have saved its score. It's always safe to send it again.
 - An `import` saves 250,000 lines at a time, each batch whole or not at all, and nobody sees a line until its batch is saved. Running it again finishes an interrupted one, with ties in the same order.
-- An `import` skips blank lines and any byte-order mark at the start of a line, and stops at a bad one after saving those before it.
+- An `import` skips blank lines and any byte-order mark at the start of a line, and stops at a bad one after saving those before it. A last line that has no line feed is a bad one, unless it's blank.
 - On an imported line that has a tab, the name is all that's before the first tab, and the score is all that's after it, so an empty cell makes a bad line. On any other, the score is the last word. Spaces around either are dropped, and so are further tabs around the score. A line of only spaces and tabs is blank.
 - A page that's past the end of the board is empty, and isn't an error.
 - Each command sees one moment of the board, so a player can move between the pages of two commands.

@@ -9,30 +9,42 @@ pub type BatchSize = Int where it >= 1
 
 pub data Tally { joined: Size = 0, improved: Size = 0, kept: Size = 0 }
 
-pub data BadLine { number: Int }
+// `is_whole` means that the line had its line feed.
+data Line { text: List<u8>, is_whole: Bool }
+
+pub data BadLine { number: Int, is_whole: Bool }
 
 pub BadLine is Shown {
   fn text(self) -> Text {
-    "line {@number} isn't a player and a whole number. Only the lines before it were submitted"
+    problem = if @is_whole {
+      "isn't a player and a whole number"
+    } else {
+      "is missing its line end"
+    }
+
+    "line {@number} {problem}. Only the lines before it were submitted"
   }
 }
 
 // Saves the lines in order, a batch at a time. The board isn't locked while input is awaited.
 pub fn submit_lines(folder: io.Folder, take input: io.Reader, batch_size: BatchSize) -> Tally {
-  claim if succeeds { last io.Reader.read_line returned none }
+  claim if succeeds { last next_line returned none }
 
   // Every score that was read has been saved, even if the report is that a later line was bad.
   claim if succeeds or fails BadLine(_) { has_saved_all_but([]) }
 
+  // Nothing is submitted that wasn't sent on a whole line.
+  claim before board.submit(_, submissions) { were_sent(submissions) }
+
   var tally = Tally {}, batch = List<Submission>(), number = 0
-  while input.read_line() is some(line) {
-    invariant has_saved_all_but(batch)
+  while next_line(edit input) is some(line) {
+    invariant has_saved_all_but(batch) and were_sent(batch)
 
     number += 1
-    submission = parse_line(line) else {
-      if is_blank(line) { continue }
+    submission = line.submission() else {
+      if is_blank(line.text) { continue }
       tally.add(board.submit(folder, batch))
-      fail BadLine { number }
+      fail BadLine { number, is_whole: line.is_whole }
     }
 
     batch.push(submission)
@@ -47,11 +59,34 @@ pub fn submit_lines(folder: io.Folder, take input: io.Reader, batch_size: BatchS
 }
 
 spec fn has_saved_all_but(waiting: [Submission]) -> Bool {
-  after io.Reader.read_line(_, _) returned some(line) {
-    if parse_line(line) returns some(submission) {
+  after next_line(_) returned some(line) {
+    if line.submission() returns some(submission) {
       waiting.has(submission) or any board.submit(_, batch) returned _ { batch.has(submission) }
     }
   }
+}
+
+spec fn were_sent(submissions: [Submission]) -> Bool {
+  every submission in submissions {
+    any next_line(_) returned found {
+      found is some(line) and line.is_whole and parse_line(line.text) == submission
+    }
+  }
+}
+
+fn next_line(edit input: io.Reader) -> Line? {
+  claim if succeeds {
+    (result is none) == (last io.Reader.read_until returned none)
+  }
+
+  start = input.position()
+  text = try input.read_until('\n')
+  Line { is_whole: input.position() - start > text.size, text }
+}
+
+// A line that was cut short may still look like a score, but not the one that was meant.
+fn Line.submission(self) -> Submission? {
+  if @is_whole { parse_line(@text) } else { none }
 }
 
 fn parse_line(line: [u8]) -> Submission? {

@@ -157,7 +157,7 @@ fn run(path: Path, command: Command) {
     io.File.read_all,
     io.File.read_exact,
     io.stdin,
-    io.Reader.read_line,
+    io.Reader.read_until,
   ]
 
   // `open_or_create` counts as an `open_to_edit`, which it calls.

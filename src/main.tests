@@ -174,7 +174,7 @@ test "an import matches the model, and a second one changes nothing" (plays: Lis
     with scenarios {
   var model = Model {}
   for play in plays { _ = model.submit(play.player(), play.score) }
-  input = plays.map(play => "{play.player()} {play.score}").join("\n")
+  input = plays.map(play => "{play.player()} {play.score}\n").join("")
   with_board([], () => {
     _ = output_of("import --batch {batch % 9 + 1}", input)
     expect output_of("page --count 99") == model.page()
@@ -245,6 +245,21 @@ test "an empty cell doesn't make a score of the number that a name ends in" with
       "line 2 isn't a player and a whole number. Only the lines before it were submitted",
     )
     expect output_of("page") == "1\tcy\t-1250\n"
+  })
+}
+
+test "rows with tabs and lines without them can be mixed, and the last may be blank"
+    with scenarios {
+  with_board(["ann -1300", "bob -1250", "cy -1250"], () => {
+    input = "Player 2\t-1100\r\n \t\nAnn Lee \t -1400\t\neve -1250\nann\t\t-1234\n  "
+    expect output_of("import", input) == "3 joined, 1 improved, 0 kept\n"
+    expect run_command("board import", input: "Ann Lee\t7 5\n") == refusal(
+      2,
+      "line 1 isn't a player and a whole number. Only the lines before it were submitted",
+    )
+    expect output_of("page")
+      == "1\tPlayer 2\t-1100\n2\tann\t-1234\n3\tbob\t-1250\n"
+        + "4\tcy\t-1250\n5\teve\t-1250\n6\tAnn Lee\t-1400\n"
   })
 }
 
@@ -465,7 +480,7 @@ data Ending { outcome: CommandResult, replaced: Text, successor: Text }
 fn with_successor(scene: fn()) {
   with_board(busy_board, () => {
     expect run_command("next create --block-size 2 --log-limit 4") == CommandResult {}
-    expect run_command("next import --batch 5", input: "a 5\nb 4\nc 3\nd 2\ne 1\nd 9").exit_code
+    expect run_command("next import --batch 5", input: "a 5\nb 4\nc 3\nd 2\ne 1\nd 9\n").exit_code
       == 0
     scene()
   })
@@ -546,7 +561,7 @@ test "an interrupted import has saved whole batches, and a second run finishes i
   }
 
   with_board(busy_board, () => {
-    input = lines.join("\n")
+    input = lines.join("\n") + "\n"
     outcome = simulate(() => run_command("board import --batch 2", input: input))
     power_loss()
     page = output_of("page")

@@ -30,6 +30,11 @@ expect_exit 2 "$PROGRAM" board submit "$(printf 'a\377')" 1
 expect_exit 2 "$PROGRAM" missing submit ann 1
 expect_text err "there's no leaderboard in missing"
 
+expect_exit 2 sh -c 'printf "bob -1250\ncy -12" | "$PROGRAM" board import'
+expect_text err "line 2 is missing its line end"
+expect_exit 0 "$PROGRAM" board rank bob
+expect_exit 1 "$PROGRAM" board rank cy
+
 for command in page stats verify; do
   expect_exit 3 sh -c '"$PROGRAM" board "$1" > /dev/full' sh "$command"
 done
