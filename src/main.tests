@@ -365,6 +365,54 @@ test "on a damaged run, a command is right, or else exits with 4 and changes not
   })
 }
 
+const commands: List<Text> = [
+  "submit a 9", "submit a -9", "import", "rank a", "page", "stats", "compact", "verify",
+]
+
+fn expect_damage() {
+  before = board_files()
+  for command in commands {
+    outcome = run_command("board {command}")
+    expect outcome == CommandResult { exit_code: 4, stderr: outcome.stderr }
+    expect outcome.stderr.contains(" is damaged: ")
+  }
+
+  expect run_command("board create") == refusal(2, "board isn't empty")
+  expect board_files() == before
+}
+
+fn log_bytes() -> List<u8> { read_file_bytes("board/log") else panic("there's no log") }
+
+fn numbered_players(count: Int) -> Text {
+  List.filled_by(count, at => "p{at + 1} {at + 1}\n").join("")
+}
+
+test "an older log doesn't destroy newer scores" with scenarios {
+  with_board(["a 1"], () => {
+    older = log_bytes()
+    _ = output_of("import", numbered_players(1000))
+    newer = log_bytes()
+    write_file("board/log", older)
+    expect_damage()
+    write_file("board/log", newer)
+    expect output_of("verify") == "ok: 1,001 players\n"
+  })
+}
+
+test "a log that has lost its end doesn't pass for a crash" with scenarios {
+  with_board([], log_limit: 2048, () => {
+    _ = output_of("import --batch 1", numbered_players(500))
+    whole = log_bytes()
+    write_file("board/log", whole[..4096])
+    expect_damage()
+
+    var zeroed = copy whole[..whole.size / 4096 * 4096]
+    zeroed.grow_to(whole.size, 0)
+    write_file("board/log", zeroed)
+    expect_damage()
+  })
+}
+
 test "whatever fails, a change is made whole or not at all" with scenarios {
   set_time_limit(120s)
   change = each(Change.all)
