@@ -413,6 +413,68 @@ test "a log that has lost its end doesn't pass for a crash" with scenarios {
   })
 }
 
+type ShortHistory = List<Play> where it.size <= 8
+
+fn expect_page_or_damage(page: Str) {
+  if run_command("board page") != (CommandResult { stdout: page }) { expect_damage() }
+}
+
+test "whatever is in place of the log, the board has every saved score or is damaged" (
+  plays: ShortHistory,
+  log_limit: u8,
+  cuts: [u16; 3],
+) with scenarios {
+  set_time_limit(120s)
+  with_board([], log_limit: log_limit % 9, () => {
+    // The copy gets other scores of the same length, and then goes further.
+    for path, contents in board_files() { write_file(path.replace("board", "copy"), contents) }
+    var logs = List<List<u8>>()
+    for at, play in plays {
+      logs.push(log_bytes())
+      _ = output_of(
+        if play.ends_batch and at % 2 == 1 {
+          "compact"
+        } else {
+          "submit {play.player()} {play.score}"
+        }
+      )
+    }
+
+    for play in plays + [Play { name: 0, score: 5, ends_batch: false }] {
+      expect run_command("copy submit {play.player()} {play.score + 10}").exit_code == 0
+      if not output_of("page").is_empty() {
+        logs.push(read_file_bytes("copy/log") else panic("there's no log"))
+      }
+    }
+
+    (page, latest) = (output_of("page"), log_bytes())
+    for cut in cuts {
+      var rest = copy latest[..latest.size - 1 - Int(cut) % latest.size]
+      logs.push(rest)
+      rest.grow_to(latest.size, 0)
+      logs.push(rest)
+    }
+
+    for wrong in logs {
+      write_file("board/log", wrong)
+      expect_page_or_damage(page)
+    }
+  })
+}
+
+test "whatever fails first, a score can't be lost unnoticed once it's reported" with scenarios {
+  set_time_limit(120s)
+  with_board(["a 1"], log_limit: each(1, 4), () => {
+    older = log_bytes()
+    outcome = simulate(() => run_command("board submit b 2"))
+    if outcome.exit_code != 0 { _ = output_of("submit b 2") }  // This may find it there already.
+    power_loss()
+    expect output_of("page") == "1\tb\t2\n2\ta\t1\n"
+    write_file("board/log", older)
+    expect run_command("board page").exit_code == 4
+  })
+}
+
 test "whatever fails, a change is made whole or not at all" with scenarios {
   set_time_limit(120s)
   change = each(Change.all)
