@@ -1,7 +1,6 @@
 # Notes
 
 ## Open questions about the spec
-- **Should a log that has lost its end be an error?** Here it passes for a crash. Cutting a log of 2,000 saved scores to 4 KB left 65 players, and `verify` exited with 0. Telling the two apart would take a second file, and one more sync for each `submit`.
 - **Should a log that's missing or out of date be damage?** Here the log alone says what the board is. With none, commands exit with 2, even beside its runs. If an older one is put back, the next writer deletes the newer runs, and their scores. Refusing that would also refuse a backup that's copied over the folder.
 
 ## Rules that must always hold
@@ -13,6 +12,8 @@
 6. A page shows the same places as the ranks do, and no flush or merge changes either.
 7. A damaged file is reported, and is never read as a different leaderboard.
 8. Wherever an import's input is cut off, only its whole lines are submitted.
+9. A board that has lost a score that I was told is saved is reported as damaged, and no command then changes or removes its files.
+10. No kill, power cut, failed write or other command running at once makes a sound board count as damaged, or stops a half-made one from being created again.
 
 ## Other rules that a user would notice
 - A score is any signed 64-bit whole number, and better means higher. For a game in which less is better, submit negative numbers.
@@ -27,7 +28,8 @@
 - Each command sees one moment of the board, so a player can move between the pages of two commands.
 - A command stays with the folder that it opened, even an `import` that runs for days. So to start a season or restore a backup, move the whole folder aside or repoint a link to it. Files that are changed inside a board's folder while a writer runs can lose scores, and they can't be symbolic links.
 - A command that meets damage stops with 4, perhaps after printing some correct rows. It changes nothing, apart from the batches that an `import` had already saved. Nothing repairs a board.
-- The exception to rule 7 is damage that takes the very end of the log, such as cutting the file short. That can't be told from a crash, so the board is read as it was before those scores.
+- The exception to rule 7 is damage that can't be told from a crash, and takes no saved score: to the receipt at the very end of the log, or to one of the two slots in `log-mark`. The board then reads as it should.
+- A board that an earlier release saved gets its `log-mark`, and so comes under rule 9, at its next `submit`, `import` or `compact`.
 - A run from another board, or from another copy of this one, counts as damage. That isn't noticed for a run that the first release wrote, until a merge or `compact` rewrites it. The first release can't read a board that this one has flushed, and exits with 4.
 - A file that can't be opened or read stops a command with 3, and doesn't count as damage.
 - A killed merge can leave files behind. The next writer removes whole runs, and the next flush removes a part-written one.

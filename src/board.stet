@@ -5,6 +5,7 @@ import file_trees
 import io
 import ./entries { Entry, Player, Record }
 import ./log { Manifest, Settings }
+import ./marks { Mark }
 import ./merging
 import ./ranking { Ranking }
 import ./runs { Run }
@@ -36,11 +37,12 @@ pub fn create(folder: io.Folder, settings: Settings) {
 // Applies the submissions in order, all or none, and returns their outcomes once they're durable.
 pub fn submit(folder: io.Folder, submissions: [Submission]) -> List<Outcome> {
   claim if succeeds { append returned _ or flush returned _ }
-  claim before io.Folder.remove(_, _, _) {
-    io.Folder.save returned _ or io.Appender.sync returned _
-  }
-
+  claim before io.Folder.remove(_, _, _) { start_log returned _ or append returned _ }
   claim before Snapshot.open(_) { has_locked_out_writers() }
+
+  // Nobody is answered until the mark is saved, and the mark is never ahead of the durable log.
+  claim if succeeds { marks.write returned _ }
+  claim before marks.write(_, mark) { has_saved_log_at(mark) }
 
   // What's saved is what was judged, and an interrupted writer's log is never relied on.
   claim before flush(_, _, records, _) { last judge returned (judged, _) and records == judged }
@@ -58,7 +60,7 @@ pub fn submit(folder: io.Folder, submissions: [Submission]) -> List<Outcome> {
   // What an interrupted writer left may read back without being on the disk, even after a sync. So
   // it isn't added to, but copied into a run.
   if unflushed <= manifest.settings.log_limit and not snapshot.log.was_interrupted {
-    append(folder, manifest, records)
+    marks.write(folder, append(folder, snapshot.log, records))
     remove_unused_runs(folder, manifest)
   } else {
     sizes = manifest.runs.map(summary => summary.record_count)
@@ -74,6 +76,13 @@ pub fn compact(folder: io.Folder) {
 
   _lock = folder.lock()
   flush(folder, Snapshot.open(folder), [], kept: 0)
+}
+
+spec fn has_saved_log_at(mark: Mark) -> Bool {
+  (last append returned reached and reached == mark)
+    or any io.Folder.save(_, path, head, _, _) returned _ {
+      path == log.file_name and mark == Mark.at_start(mark.generation, head)
+    }
 }
 
 // That the lock is then held to the end is only tested.
@@ -236,7 +245,8 @@ spec fn is_first_attempt_at(
     }
 }
 
-fn append(folder: io.Folder, manifest: Manifest, records: [Record]) {
+// Returns how far the log is now durable.
+fn append(folder: io.Folder, contents: log.Contents, records: [Record]) -> Mark {
   claim if succeeds { io.Appender.sync returned _ }
   claim if succeeds and not records.is_empty() { io.Appender.add returned _ }
   claim if succeeds {
@@ -250,6 +260,7 @@ fn append(folder: io.Folder, manifest: Manifest, records: [Record]) {
     after io.Appender.add(_, _) returned _ { io.Appender.sync returned _ }
   }
 
+  manifest = contents.manifest
   if not records.is_empty() and not manifest.is_safe_to_extend(folder.open(log.file_name).size()) {
     folder.save(log.file_name, folder.read(log.file_name))
   }
@@ -259,20 +270,22 @@ fn append(folder: io.Folder, manifest: Manifest, records: [Record]) {
   // The last writer may have been killed just before it synced its receipt, or the log's name. That
   // has to be durable before anything is added after it, or a score is refused because of it.
   appender.sync()
-  if records.is_empty() { return }
-  appender.add(manifest.batch_frame(records, appender.size))
+  if records.is_empty() { return contents.last_mark() }
+  batch = manifest.batch_frame(records, appender.size)
+  appender.add(batch)
   appender.sync()
   appender.add(manifest.receipt_frame(appender.size))
   appender.sync()
+  contents.last_mark().after_batch(batch)
 }
 
 // Writes one run in place of the log's records, the new ones, and all but the `kept` oldest runs.
 // Nothing counts until the new log is saved. Before that the run is a stray file, which the next
 // writer removes or writes over.
 fn flush(folder: io.Folder, take snapshot: Snapshot, take records: List<Record>, kept: Size) {
-  claim if succeeds { io.Folder.save returned _ }
+  claim if succeeds { start_log returned _ }
   claim before io.Folder.save(_, _, _, _, _) { runs.write returned _ }
-  claim before io.Folder.remove(_, _, _) { io.Folder.save returned _ }
+  claim before io.Folder.remove(_, _, _) { start_log returned _ }
 
   // Turns never go back, and go on after every record that leaves the log or joins it in the run.
   claim before log.start(saved) {
@@ -290,8 +303,18 @@ fn flush(folder: io.Folder, take snapshot: Snapshot, take records: List<Record>,
   })
 
   manifest = Manifest { ..previous, generation, next_turn, runs: previous.runs[..kept] + [summary] }
-  folder.save(log.file_name, log.start(manifest))
+  start_log(folder, manifest)
   remove_unused_runs(folder, manifest)
+}
+
+fn start_log(folder: io.Folder, manifest: Manifest) {
+  claim if succeeds {
+    any io.Folder.save(_, path, _, _, _) returned _ { path == log.file_name }
+  }
+
+  head = log.start(manifest)
+  folder.save(log.file_name, head)
+  marks.write(folder, Mark.at_start(manifest.generation, head))
 }
 
 // This includes any that a killed writer left. `manifest` has to be durable by now.

@@ -62,7 +62,7 @@ test "a long history keeps few runs, and only their files" {
 
     sizes = run_sizes()
     for at in 1..sizes.size { expect sizes[at - 1] > 2 * sizes[at] }
-    expect io.list_names("board").size == sizes.size + 1
+    expect io.list_names("board").size == sizes.size + 2
     most_runs = max(most_runs, sizes.size)
   }
 
@@ -88,7 +88,7 @@ test "a writer removes stray runs, and leaves other files alone" {
 
   _ = submit(board_folder(), [Submission { player: "ann", score: 1 }])
   used = runs.file_name(Snapshot.open(board_folder()).log.manifest.generation)
-  expect io.list_names("board") == ["log", used, "run-000007.bak", "run-7"]
+  expect io.list_names("board") == ["log", "log-mark", used, "run-000007.bak", "run-7"]
   expect listed() == [("ann", 1), ("bob", 0), ("cy", 0)]
 }
 

@@ -1,4 +1,4 @@
-// The format of the log, which is the only file of a board that ever changes.
+// The format of the log, which says what's on a board.
 //
 // Its first frame is the Manifest, which names the runs. Each later frame is a batch of records
 // that aren't in a run yet. A batch counts whole or not at all, so a cancellation is never parted
@@ -7,10 +7,11 @@
 //
 // Once a batch is durable, an empty one is added as its receipt. A crash can only tear the last
 // frame, and that's then never one that a player was told is saved. So damage to a saved score
-// can't pass for a crash.
+// can't pass for a crash, unless it takes the receipt too. That's what the log's mark is for.
 import bytes { Bytes }
 import ./entries { Record }
 import ./frames { Address, Damaged }
+import ./marks { Mark }
 import ./runs { BlockSize, Summary }
 
 pub const file_name = "log"
@@ -34,7 +35,13 @@ data Batch { records: List<Record> }
 Batch is Bytes { is_saved = true }
 
 // `was_interrupted` means that the log ends in a torn frame, or in a batch that has no receipt.
-pub data Contents { manifest: Manifest, records: List<Record>, was_interrupted: Bool }
+// `marks` has one for the manifest, and one for each batch of records.
+pub data Contents {
+  manifest: Manifest,
+  records: List<Record>,
+  was_interrupted: Bool,
+  marks: List<Mark>,
+}
 
 const manifest_address = Address { generation: 0, offset: 0 }
 const disk_block_size = 4096
@@ -58,6 +65,14 @@ pub fn Manifest.receipt_frame(self, offset: Size) -> List<u8> { @batch_frame([],
 // receipt filled that block, or was the first thing in it, and a power cut could then leave a hole.
 pub fn Manifest.is_safe_to_extend(self, size: Size) -> Bool {
   size % disk_block_size > @receipt_frame(0).size
+}
+
+pub fn Contents.last_mark(self) -> Mark { @marks.last() else panic("the manifest has a mark") }
+
+// Returns whether this log has every score that was saved when the mark was made. A later log has
+// them in its runs.
+pub fn Contents.has_reached(self, mark: Mark) -> Bool {
+  @manifest.generation > mark.generation or @marks.has(mark)
 }
 
 pub fn Contents.next_turn(self) -> Int {
@@ -85,12 +100,19 @@ pub fn parse(input: [u8], file: Str) -> Contents {
     else fail Damaged { file, problem: "the list of runs can't be read" }
 
   var records = List<Record>(), end = frames.header_size + head.size, lacks_receipt = false
+  var mark = Mark.at_start(manifest.generation, input[..end]), reached: List<Mark> = [mark]
   while frames.unseal(input[end..], manifest.address(end)) is some(payload) {
     batch = bytes.try_decode<Batch>(payload)
       else fail Damaged { file, problem: "the records at {end} can't be read" }
+    frame = input[end..end + frames.header_size + payload.size]
     lacks_receipt = not batch.records.is_empty()
+    if lacks_receipt {
+      mark = mark.after_batch(frame)
+      reached.push(mark)
+    }
+
     records.append(batch.records)
-    end += frames.header_size + payload.size
+    end += frame.size
   }
 
   // A frame is only written once all the earlier ones are durable, so a crash can tear just the
@@ -101,7 +123,7 @@ pub fn parse(input: [u8], file: Str) -> Contents {
     }
   }
 
-  Contents { manifest, records, was_interrupted: lacks_receipt or end < input.size }
+  Contents { manifest, records, was_interrupted: lacks_receipt or end < input.size, marks: reached }
 }
 
 fn Manifest.address(self, offset: Int) -> Address { Address { generation: @generation, offset } }

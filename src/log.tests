@@ -15,10 +15,21 @@ fn log_of(batches: [List<Record>], head: Manifest = manifest) -> List<u8> {
   file
 }
 
+fn marks_of(batches: [List<Record>], head: Manifest = manifest) -> List<Mark> {
+  var mark = Mark.at_start(head.generation, start(head)), all: List<Mark> = [mark]
+  for at, batch in batches {
+    if batch.is_empty() { continue }
+    mark = mark.after_batch(head.batch_frame(batch, log_of(batches[..at], head).size))
+    all.push(mark)
+  }
+
+  all
+}
+
 test "a log reads back" (batches: List<List<Record>>, head: Manifest) {
   records = batches.flat_map(batch => copy batch)
   expect parse(log_of(batches, head), "log")
-    == Contents { manifest: head, records, was_interrupted: false }
+    == Contents { manifest: head, records, was_interrupted: false, marks: marks_of(batches, head) }
 }
 
 test "a torn improvement leaves the old entry live" {
@@ -26,14 +37,19 @@ test "a torn improvement leaves the old entry live" {
   after = before + manifest.batch_frame(improves, before.size)
   var torn = copy after[..each(before.size + 1..after.size)]
   if each(false, true) { torn.grow_to(after.size, 0xff) }
-  expect parse(torn, "log") == Contents { manifest, records: joins, was_interrupted: true }
+  expect parse(torn, "log")
+    == Contents { manifest, records: joins, was_interrupted: true, marks: marks_of([joins]) }
 }
 
 test "a whole improvement counts, even if its receipt is torn or missing" {
   file = log_of([joins, improves])
   lost = each(1..=manifest.receipt_frame(0).size)
-  expect parse(file[..file.size - lost], "log")
-    == Contents { manifest, records: joins + improves, was_interrupted: true }
+  expect parse(file[..file.size - lost], "log") == Contents {
+    manifest,
+    records: joins + improves,
+    was_interrupted: true,
+    marks: marks_of([joins, improves]),
+  }
 }
 
 test "damage to a saved score, even the latest, isn't taken for a torn end" {
@@ -48,6 +64,23 @@ test "damage to a long batch is found, however far off its receipt is" {
   file[each(batch, batch + 100, file.size - 100)] ^= 1
   expect parse(file, "log") fails Damaged(damage)
     and damage.problem == "the records at {batch} fail their checksum"
+}
+
+test "a log has reached its own marks and an earlier log's, and no others" {
+  contents = parse(log_of([joins]), "log")
+  for mark in marks_of([joins])
+      + marks_of([joins, improves], Manifest { ..manifest, generation: 3 }) {
+    expect contents.has_reached(mark)
+  }
+
+  expect not contents.has_reached(
+    each(
+      marks_of([joins, improves])[2],
+      marks_of([entries.replacement(none, Entry { ..first, score: 6 })])[1],
+      marks_of([], Manifest { ..manifest, next_turn: 1 })[0],
+      marks_of([], Manifest { ..manifest, generation: 5 })[0],
+    )
+  )
 }
 
 test "frames of an earlier log aren't replayed" {

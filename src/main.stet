@@ -65,6 +65,17 @@ NotFolder is Shown {
 claim before io.Folder.save(durable: is_durable) { is_durable }
 claim before io.Folder.save_with(durable: is_durable) { is_durable }
 
+// No command but `create` changes a file until it has found that the board's log is whole.
+spec fn may_change_files() -> Bool {
+  Snapshot.open returned _ or io.Folder.open_or_create returned _
+}
+
+claim before io.Folder.save(_, _, _, _, _) { may_change_files() }
+claim before io.Folder.save_with(_, _, _, _, _) { may_change_files() }
+claim before io.Folder.remove(_, _, _) { may_change_files() }
+claim before io.Folder.open_appender(_, _, _, _, _, _) { may_change_files() }
+claim before io.Folder.open_to_write(_, _, _, _, _) { may_change_files() }
+
 fn submit(folder: io.Folder, player: Player, score: Int) {
   claim before io.with_stdout(_) { board.submit returned _ }
 
@@ -144,6 +155,7 @@ fn run(path: Path, command: Command) {
     io.Folder.lock,
     io.Folder.list_names,
     io.Folder.open,
+    io.Folder.open_to_write,
     io.Folder.read,
     io.Folder.save,
     io.Folder.save_with,
@@ -156,6 +168,8 @@ fn run(path: Path, command: Command) {
     io.File.size,
     io.File.read_all,
     io.File.read_exact,
+    io.File.write_at,
+    io.File.sync,
     io.stdin,
     io.Reader.read_until,
   ]

@@ -300,6 +300,9 @@ test "verify mentions a log that was left unfinished" with scenarios {
 const busy_board: List<Text> = ["a 1", "b 2", "c 3", "d 4", "e 5", "a 6"]
 const reads: List<Text> = ["board page", "board verify"]
 
+// A second try may flush where the first appended, and its mark is then another one.
+const ignored_files: List<Text> = ["board/log-mark"]
+
 table Change | command: Str   | input: Str = "" {
   join       | "board submit f 3"
   improve    | "board submit b 6"
@@ -478,14 +481,17 @@ test "whatever fails first, a score can't be lost unnoticed once it's reported" 
 test "whatever fails, a change is made whole or not at all" with scenarios {
   set_time_limit(120s)
   change = each(Change.all)
-  with_board(busy_board, () => check_all_or_nothing(change.command, change.input, reads))
+  with_board(
+    busy_board,
+    () => check_all_or_nothing(change.command, change.input, reads, ignored_files: ignored_files),
+  )
 }
 
 test "whatever fails, a log that has to be copied first loses nothing" with scenarios {
   with_board(["{"a".repeat(4020)} 1"], () => {
     contents = read_file_bytes("board/log") else panic("there's no log")
     expect not log.parse(contents, "log").manifest.is_safe_to_extend(contents.size)
-    check_all_or_nothing("board submit b 2", reads: reads)
+    check_all_or_nothing("board submit b 2", reads: reads, ignored_files: ignored_files)
   })
 }
 

@@ -52,4 +52,4 @@ with concurrent.futures.ThreadPoolExecutor() as pool:
 
 assert run("verify") == f"ok: {len(PLAYERS):,} players\n"
 run("compact")
-assert len(os.listdir("board")) == 2, os.listdir("board")
+assert len(os.listdir("board")) == 3, os.listdir("board")
