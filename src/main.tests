@@ -416,6 +416,26 @@ test "a log that has lost its end doesn't pass for a crash" with scenarios {
   })
 }
 
+test "a board that has lost its log isn't taken for no board" with scenarios {
+  with_board(["a 1"], () => {
+    _ = output_of("import", numbered_players(1000))
+    remove_file("board/log")
+    expect_damage()
+  })
+}
+
+test "a run is enough to make a folder a board, and other files aren't" with scenarios {
+  scenarios.run(main, autostart: false, () => {
+    for name in ["notes.txt", "run-1", "run-000001.bak", "run-000002/results"] {
+      write_file("board/{name}", "never a board\n")
+    }
+
+    expect run_command("board page") == refusal(2, "there's no leaderboard in board")
+    write_file("board/run-000001", "all that is left of a board\n")
+    expect_damage()
+  })
+}
+
 type ShortHistory = List<Play> where it.size <= 8
 
 fn expect_page_or_damage(page: Str) {
