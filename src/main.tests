@@ -485,6 +485,23 @@ test "whatever is in place of the log, the board has every saved score or is dam
   })
 }
 
+// A copy that stops partway leaves out some files, and may cut one short.
+test "whichever files are lost, the rest have every saved score or are damaged" with scenarios {
+  with_board(busy_board[..each(0, 2, busy_board.size)], () => {
+    (page, files) = (output_of("page"), board_files())
+    for path, _ in files {
+      if each(false, true) { remove_file(path) }
+    }
+
+    if read_file_bytes("board/log") is some(contents) {
+      write_file("board/log", contents[..contents.size * each(1..=4) / 4])
+      expect_page_or_damage(page)
+    } else if not board_files().is_empty() {
+      expect_damage()
+    }
+  })
+}
+
 test "whatever fails first, a score can't be lost unnoticed once it's reported" with scenarios {
   set_time_limit(120s)
   with_board(["a 1"], log_limit: each(1, 4), () => {
