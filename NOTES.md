@@ -1,7 +1,7 @@
 # Notes
 
 ## Open questions about the spec
-- **Should a log that's missing or out of date be damage?** Here the log alone says what the board is. With none, commands exit with 2, even beside its runs. If an older one is put back, the next writer deletes the newer runs, and their scores. Refusing that would also refuse a backup that's copied over the folder.
+None.
 
 ## Rules that must always hold
 1. My rank is exactly one more than the number of live entries ahead of mine.
@@ -30,6 +30,9 @@
 - A command that meets damage stops with 4, perhaps after printing some correct rows. It changes nothing, apart from the batches that an `import` had already saved. Nothing repairs a board.
 - The exception to rule 7 is damage that can't be told from a crash, and takes no saved score: to the receipt at the very end of the log, or to one of the two slots in `log-mark`. The board then reads as it should.
 - A board that an earlier release saved gets its `log-mark`, and so comes under rule 9, at its next `submit`, `import` or `compact`.
-- A run from another board, or from another copy of this one, counts as damage. That isn't noticed for a run that the first release wrote, until a merge or `compact` rewrites it. The first release can't read a board that this one has flushed, and exits with 4.
+- A folder counts as a board if it has a log, a file that's named like a run, or the `log-mark` of a finished `create`. If its log is missing, it's damaged. Any other folder gives 2.
+- A board is also damaged if its `log-mark` is missing, unless its last flush, or its `create`, was by an earlier release. Those releases can't read a board that this one has created or flushed, and exit with 4.
+- A `create` that's stopped leaves either a whole empty board, or a folder that `create` accepts again.
+- A run from another board, or from another copy of this one, counts as damage. That isn't noticed for a run that the first release wrote, until a merge or `compact` rewrites it.
 - A file that can't be opened or read stops a command with 3, and doesn't count as damage.
 - A killed merge can leave files behind. The next writer removes whole runs, and the next flush removes a part-written one.

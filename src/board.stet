@@ -4,6 +4,7 @@ part proofs/board
 import file_trees
 import io
 import ./entries { Entry, Player, Record }
+import ./frames { Damaged }
 import ./log { Manifest, Settings }
 import ./marks { Mark }
 import ./merging
@@ -27,11 +28,19 @@ pub fn create(folder: io.Folder, settings: Settings) {
   claim before io.Folder.list_names(_, _) { has_locked_out_writers() }
 
   _lock = folder.lock()
-  if not folder.list_names().all(name => file_trees.is_unfinished(name)) {
+  if not folder.list_names().all(name => is_half_made(folder, name)) {
     fail NotEmpty { folder: folder.name }
   }
 
-  folder.save(log.file_name, log.start(Manifest { settings }))
+  marks.start(folder, marks.blank)
+  start_log(folder, Manifest { settings, is_marked: true })
+}
+
+// Returns whether this file could be left by a `create` that was stopped before it saved the log.
+fn is_half_made(folder: io.Folder, name: Str) -> Bool {
+  if name != marks.file_name { return file_trees.is_unfinished(name) }
+  mark = marks.read(folder) catch Damaged(_) { return false }
+  mark == marks.blank
 }
 
 // Applies the submissions in order, all or none, and returns their outcomes once they're durable.
@@ -302,11 +311,14 @@ fn flush(folder: io.Folder, take snapshot: Snapshot, take records: List<Record>,
     merging.each_survivor(sources, order, add)
   })
 
-  manifest = Manifest { ..previous, generation, next_turn, runs: previous.runs[..kept] + [summary] }
+  if not folder.exists(marks.file_name) { marks.start(folder, marks.blank) }
+  summaries = previous.runs[..kept] + [summary]
+  manifest = Manifest { ..previous, generation, next_turn, runs: summaries, is_marked: true }
   start_log(folder, manifest)
   remove_unused_runs(folder, manifest)
 }
 
+// The mark's file has to be durable by now, since the new log is damaged without it.
 fn start_log(folder: io.Folder, manifest: Manifest) {
   claim if succeeds {
     any io.Folder.save(_, path, _, _, _) returned _ { path == log.file_name }

@@ -1,7 +1,6 @@
 import random
 import system { FakeDisk }
 import ./samples { Model, Play }
-import ./snapshots { NoBoard }
 
 with Fs, Disk, FileInfo, FileControl = FakeDisk.new()
 
@@ -139,6 +138,6 @@ test "a score isn't lost along with an earlier receipt that never reached the di
 test "a folder that has other files doesn't become a board" {
   Fs.files["board/run-000001"] = [1]
   expect create_board(Settings { log_limit: 9, block_size: 2 }) fails NotEmpty { .. }
-  expect submit(board_folder(), []) fails NoBoard { .. }
+  expect submit(board_folder(), []) fails Damaged { .. }
   expect Fs.files.keys() == ["board/run-000001"]
 }

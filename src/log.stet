@@ -20,12 +20,14 @@ pub const file_name = "log"
 pub data Settings { log_limit: Size, block_size: BlockSize }
 
 // `generation` counts the flushes, and `runs` goes from oldest to newest. Every entry in them has a
-// turn before `next_turn`.
+// turn before `next_turn`. `is_marked` means that the board has to have a mark, which one that an
+// earlier release saved may not.
 pub data Manifest {
   settings: Settings,
   generation: Int = 0,
   next_turn: Int = 0,
   runs: List<Summary> = [],
+  is_marked: Bool = false,
 }
 
 pub Manifest is Bytes { is_saved = true }

@@ -153,6 +153,9 @@ fn run(path: Path, command: Command) {
     io.Folder.open_to_edit,
     io.Folder.open_or_create,
     io.Folder.lock,
+    io.Folder.exists,
+    io.Folder.stat,
+    io.Folder.list,
     io.Folder.list_names,
     io.Folder.open,
     io.Folder.open_to_write,

@@ -525,7 +525,7 @@ test "whatever fails, a change is made whole or not at all" with scenarios {
 }
 
 test "whatever fails, a log that has to be copied first loses nothing" with scenarios {
-  with_board(["{"a".repeat(4020)} 1"], () => {
+  with_board(["{"a".repeat(4017)} 1"], () => {
     contents = read_file_bytes("board/log") else panic("there's no log")
     expect not log.parse(contents, "log").manifest.is_safe_to_extend(contents.size)
     check_all_or_nothing("board submit b 2", reads: reads, ignored_files: ignored_files)
@@ -534,6 +534,98 @@ test "whatever fails, a log that has to be copied first loses nothing" with scen
 
 test "whatever fails, a board is created whole or not at all" with scenarios {
   scenarios.run(main, autostart: false, () => check_all_or_nothing("board create", reads: reads))
+}
+
+test "wherever a create is killed, it leaves a board or a folder that can become one"
+    with scenarios {
+  scenarios.run(main, autostart: false, () => {
+    operation = each(1..=last_pause)
+    (_, killed) = sim.pause_at_file_operation(
+      operation,
+      1s,
+      () => run_command("board create"),
+      caller => sim.kill(caller),
+    )
+
+    if killed is not none { expect operation < last_pause }
+    if each(false, true) { power_loss() }
+    is_made = run_command("board page").exit_code == 0
+    if not is_made {
+      expect run_command("board page") == refusal(2, "there's no leaderboard in board")
+    }
+
+    expect run_command("board create").exit_code == if is_made { 2 } else { 0 }
+    expect output_of("submit ann 5") == "joined with 5\n"
+    power_loss()
+    expect output_of("page") == "1\tann\t5\n"
+  })
+}
+
+test "a reader who looks while a board is created and filled sees no damage" with scenarios {
+  scenarios.run(main, autostart: false, () => {
+    write_file("board/notes", "")
+    remove_file("board/notes")
+    operation = each(1..=last_pause)
+    (page, filled) = sim.pause_at_file_operation(
+      operation,
+      1s,
+      () => run_command("board page"),
+      _ => output_of("create --log-limit 0") + output_of("submit ann 5"),
+    )
+
+    if filled is not none { expect operation < last_pause }
+    expect page == refusal(2, "there's no leaderboard in board")
+      or page == CommandResult { stdout: "1\tann\t5\n" }
+  })
+}
+
+// The last release without marks saved this for a 6 and b 2, with a log limit of 4.
+const unmarked_log = """
+  EwAAAAAAAABv0KEmwJGjg4Q2BA4TS2cJ9wCCegWifQIEAGAXAAAAAAAAABsgQnC66OrggbaSoQJQHVA7g7pCMUOZ7wYA
+  QWHAfSwEAAAAAAAAAH6Hd45FRzK9gbaSYBcAAAAAAAAA6gewWHgQh5CBtpKhAlAdUDuDukIxQ5nvAgFBYsB9LAQAAAAA
+  AAAAfod3jpkiorWBtpJg
+  """
+
+fn with_unmarked_board(scene: fn()) {
+  scenarios.run(main, autostart: false, () => {
+    write_file("board/log", codec.from_base64(unmarked_log) else panic("it's base64"))
+    scene()
+  })
+}
+
+test "a board that has no mark is protected once it next saves a score" with scenarios {
+  change = each(Change.all)
+  with_unmarked_board(() => {
+    expect output_of("page") == "1\ta\t6\n2\tb\t2\n"
+    expect board_files().keys() == ["board/log"]
+    older = log_bytes()
+    expect run_command(change.command, input: change.input).exit_code == 0
+    if each(false, true) {
+      remove_file("board/log")
+    } else {
+      write_file("board/log", if change is :keep { older[..older.size / 2] } else { older })
+    }
+
+    expect_damage()
+  })
+}
+
+test "whatever fails, a board that's getting its first mark stays sound" with scenarios {
+  set_time_limit(120s)
+  change = each(Change.join, Change.compact)
+  with_unmarked_board(() => {
+    check_all_or_nothing(change.command, change.input, reads, ignored_files: ignored_files)
+  })
+}
+
+test "a reader sees no damage while a board gets its first mark" with scenarios {
+  change = each(Change.join, Change.merge)
+  reader_is_paused = each(true, false)
+  with_unmarked_board(() => if reader_is_paused {
+    check_concurrent("board page", change.command, reads, second_input: change.input)
+  } else {
+    check_concurrent(change.command, "board page", reads, first_input: change.input)
+  })
 }
 
 test "two writers at once act as if one ran after the other" with scenarios {

@@ -22,7 +22,7 @@ pub data Mark { generation: Int, batch_count: Size, checksum: u64 }
 pub Mark is Bytes { is_saved = true }
 pub Mark is Ordered
 
-// This comes before any log.
+// This comes before any log. It's all that a `create` leaves if it's stopped before saving one.
 pub const blank = Mark { generation: -1, batch_count: 0, checksum: 0 }
 
 pub fn Mark.at_start(generation: Int, manifest_frame: [u8]) -> Mark {
@@ -35,9 +35,14 @@ pub fn Mark.after_batch(self, frame: [u8]) -> Mark {
 
 // Returns none if there's no such file, as on a board that an earlier release saved.
 pub fn read(folder: io.Folder) -> Mark? {
-  file = folder.open(file_name) catch io.Error { reason: :missing, .. } { return none }
+  file = folder.open(file_name) catch io.Error { reason: :missing | :is_folder, .. } { return none }
   (first, second) = read_slots(file)
   max(first, second)
+}
+
+// Saves a whole new file.
+pub fn start(folder: io.Folder, mark: Mark) {
+  folder.save(file_name, concat([sector(mark, 0), sector(blank, 1), sector(mark, 2)]))
 }
 
 // The log has to be durable as far as `mark`, and the caller has to have locked out other writers.
@@ -49,7 +54,7 @@ pub fn write(folder: io.Folder, mark: Mark) {
   claim before io.File.sync(_) { io.File.write_at returned _ }
 
   file = folder.open_to_write(file_name, create: false) catch io.Error { reason: :missing, .. } {
-    return folder.save(file_name, concat([sector(mark, 0), sector(blank, 1), sector(mark, 2)]))
+    return start(folder, mark)
   }
 
   // Even a mark that's there already is written, since it may read back after a failed sync.

@@ -3,7 +3,7 @@
 import io
 import ./frames { Damaged }
 import ./log
-import ./marks
+import ./marks { Mark }
 import ./runs { Run }
 
 // `runs` has those that the log names, and then one with the log's own records.
@@ -44,26 +44,51 @@ pub fn Snapshot.open(folder: io.Folder) -> Snapshot {
 
 pub fn Snapshot.into_runs(take self) -> List<Run> { take @runs }
 
-spec fn has_all_scores(contents: log.Contents, saved: marks.Mark?) -> Bool {
-  if saved is some(mark) { contents.has_reached(mark) }
+spec fn has_all_scores(contents: log.Contents, saved: Mark?) -> Bool {
+  if saved is some(mark) { contents.has_reached(mark) } else { not contents.manifest.is_marked }
 }
 
 fn read_whole_log(folder: io.Folder) -> log.Contents {
-  // The mark is read first, so that a writer who comes in between can only put the log ahead of it.
-  saved = marks.read(folder)
-  contents = read_log(folder)
-  if saved is some(mark) and not contents.has_reached(mark) {
-    fail Damaged { file: folder.name, problem: "its log lacks scores that were saved" }
+  claim if succeeds {
+    last marks.read returned saved and has_all_scores(result, saved)
   }
 
-  contents
+  loop {
+    // The mark is read first, so that a writer who comes in between only puts the log ahead of it.
+    saved = marks.read(folder)
+    contents = read_log(folder) else {
+      if not has_held_board(folder, saved) { fail NoBoard { folder: folder.name } }
+      fail_if_still_missing(folder, log.file_name)
+      continue
+    }
+
+    if saved is some(mark) and not contents.has_reached(mark) {
+      fail Damaged { file: folder.name, problem: "its log lacks scores that were saved" }
+    }
+
+    if saved is not none or not contents.manifest.is_marked { return contents }
+    fail_if_still_missing(folder, marks.file_name)
+  }
 }
 
-fn read_log(folder: io.Folder) -> log.Contents {
+fn has_held_board(folder: io.Folder, saved: Mark?) -> Bool {
+  (saved is some(mark) and mark != marks.blank) or folder.list().any(entry => {
+    entry.stat.kind is not :folder and runs.generation_of(entry.name) is not none
+  })
+}
+
+// A writer may have made the file since a reader looked for it. None ever removes one of these.
+fn fail_if_still_missing(folder: io.Folder, name: Str) {
+  if folder.stat(name)?.kind != :file {
+    fail Damaged { file: folder.name, problem: "{folder.name_of(name)} is missing" }
+  }
+}
+
+fn read_log(folder: io.Folder) -> log.Contents? {
   claim before io.File.read_all(_, _) { io.File.lock returned _ and io.File.unlock never called }
 
   file = folder.open(log.file_name) catch io.Error { reason: :missing | :is_folder, .. } {
-    fail NoBoard { folder: folder.name }
+    return none
   }
 
   // This waits out an append, whose records would be taken back if its sync failed.
