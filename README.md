@@ -34,6 +34,20 @@ $ leaderboard board page --from 1 --count 2
 
 A row is the place, the player and the score, with tabs between them. The exit code is 1 if the player isn't on the board, 2 for a wrong command, line or folder, 3 if reading or writing failed, and 4 if the board is damaged. Any number of commands can run at once. Writers take turns, and readers don't wait for a merge.
 
+### Damage and backups
+A board is damaged if its log is missing, or lacks a score that was reported as saved. Every command but `create` then exits with 4, and changes nothing. A board from an earlier release has that protection once it next saves a score.
+
+**The limit:** if all of a board's files are put back from one earlier moment, it reads as it was then, with no error. The same goes for a log and all of its runs that come from a copy of the board which has been flushed more times.
+
+Files that are copied while a writer runs may not be from one moment. So to back up a board that's in use, hold the lock on its folder, and copy every file to a new one:
+
+```sh
+flock --shared board/ cp -R board/. backup
+leaderboard backup verify
+```
+
+Writers wait until the copy is done, and readers carry on. To restore it, move the board's folder aside, and put the backup in its place.
+
 ## How it works
 - **The log** (src/log.stet) names the runs, and then has the latest records. An improved score appends a cancellation and an addition in one checksummed frame, so a kill keeps both or neither. About one append in 200 first copies the log, in case its last write was lost to a failed sync.
 - **A run** (src/runs.stet) is an immutable file, with its records in a tree by place and in another by player. Its leaves carry running signed counts. The log has the checksums of its roots, and each branch has its children's.

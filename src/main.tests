@@ -502,6 +502,17 @@ test "whichever files are lost, the rest have every saved score or are damaged" 
   })
 }
 
+test "a board whose files are all put back from one moment reads as it was then" with scenarios {
+  with_board(busy_board[..each(0, 2, busy_board.size)], () => {
+    (page, backup) = (output_of("page"), board_files())
+    _ = output_of("import", numbered_players(each(1, 20)))
+    for path, contents in backup { write_file(path, contents) }
+    expect output_of("page") == page
+    expect output_of("submit p1 -1") == "joined with -1\n"
+    expect output_of("page").starts_with(page)
+  })
+}
+
 test "whatever fails first, a score can't be lost unnoticed once it's reported" with scenarios {
   set_time_limit(120s)
   with_board(["a 1"], log_limit: each(1, 4), () => {

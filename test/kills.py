@@ -1,23 +1,25 @@
 #!/usr/bin/env python3
-# Kills real writers at random moments, while a reader checks that everyone is listed once.
+# Kills real writers at random moments, while a reader checks that everyone is listed once,
+# both on the board and in backups that are taken as README.md shows.
 import concurrent.futures
 import os
 import random
+import shutil
 import subprocess
 import time
 
 PLAYERS = [f"player{n}" for n in range(3000)]
-COMMAND = [os.environ["PROGRAM"], "board"]
+PROGRAM = os.environ["PROGRAM"]
 
 
-def run(*arguments, input=""):
+def run(*arguments, input="", folder="board"):
     return subprocess.run(
-        [*COMMAND, *arguments], input=input, stdout=subprocess.PIPE, text=True, check=True
+        [PROGRAM, folder, *arguments], input=input, stdout=subprocess.PIPE, text=True, check=True
     ).stdout
 
 
-def scores_since(earlier):
-    rows = [line.split("\t") for line in run("page", "--count", "9999").splitlines()]
+def scores_since(earlier, folder="board"):
+    rows = [line.split("\t") for line in run("page", "--count", "9999", folder=folder).splitlines()]
     assert sorted(player for _, player, _ in rows) == sorted(PLAYERS)
     scores = {player: int(score) for _, player, score in rows}
     assert all(scores[player] >= score for player, score in earlier.items())
@@ -32,7 +34,8 @@ def kill_writers(seed):
         with open(f"input{seed}", "w+") as lines:
             lines.writelines(f"{player} {score}\n" for player in players)
             lines.seek(0)
-            writer = subprocess.Popen([*COMMAND, *arguments], stdin=lines, stdout=subprocess.DEVNULL)
+            command = [PROGRAM, "board", *arguments]
+            writer = subprocess.Popen(command, stdin=lines, stdout=subprocess.DEVNULL)
         time.sleep(rng.random() * 0.02)
         writer.kill()
         assert writer.wait() in (0, -9)
@@ -47,6 +50,9 @@ with concurrent.futures.ThreadPoolExecutor() as pool:
     scores = {}
     while not all(killer.done() for killer in killers):
         scores = scores_since(scores)
+        subprocess.run("flock --shared board/ cp -R board/. backup", shell=True, check=True)
+        scores = scores_since(scores, "backup")
+        shutil.rmtree("backup")
     for killer in killers:
         killer.result()
 
