@@ -25,7 +25,7 @@ $ leaderboard board page --from 1 --count 2
 |-|-|
 | `create [--log-limit N] [--block-size N]` | Makes an empty board, in a folder that's missing or empty |
 | `submit PLAYER SCORE` | Saves the score, if it's the player's best |
-| `import [--batch N]` | Submits each `PLAYER SCORE` line of standard input, in order |
+| `import [--batch N]` | Submits each `PLAYER SCORE` line of standard input, in order. Each has to end in a line feed, and a tab ends the name |
 | `rank PLAYER [--ahead N] [--behind N]` | Shows the player's place, below the one player who is just ahead |
 | `page [--from N] [--count N]` | Lists ten players, from a given place |
 | `stats` | Counts the players, and the records in each file |
@@ -50,11 +50,12 @@ Writers wait until the copy is done, and readers carry on. To restore it, move t
 
 ## How it works
 - **The log** (src/log.stet) names the runs, and then has the latest records. An improved score appends a cancellation and an addition in one checksummed frame, so a kill keeps both or neither. About one append in 200 first copies the log, in case its last write was lost to a failed sync.
+- **The mark** (src/marks.stet), in the file `log-mark`, says how far the log has got, with a checksum of its scores. It's saved after the log and before the answer, so a crash can only leave it behind. A log that falls short of it has lost scores.
 - **A run** (src/runs.stet) is an immutable file, with its records in a tree by place and in another by player. Its leaves carry running signed counts. The log has the checksums of its roots, and each branch has its children's.
 - **A flush** (src/board.stet) merges a full log with the newer runs, and matching additions and cancellations disappear. It takes effect by one rename of the log. Each run is left over twice as large as the next.
 - **A rank** (src/ranking.stet) is one plus the sum of one running count from each run. A place is found by a binary search on that sum, and a page is merged from there.
 
-With a million players in three runs, and the files cached, `rank` or `page` took 3 ms and under 2 MB, including starting the program. Importing a million scores took 2 s and 85 MB. A `submit` took 2 ms, and needs two writes to reach the disk, so it depends on yours. The rare one that merges every run takes about half a second.
+With a million players in three runs, and the files cached, `rank` or `page` took 3 ms and under 2 MB, including starting the program. Importing a million scores took 2 s and 85 MB. A `submit` took 2 ms, and needs three writes to reach the disk, so it depends on yours. The rare one that merges every run takes about half a second.
 
 ## What's proved, and what's tested
 ### Proved
@@ -65,6 +66,8 @@ With a million players in three runs, and the files cached, `rank` or `page` too
 - **Given what that lookup finds, a batch leaves each of its players with one live entry, their best.** Either nothing changes, or the old entry is canceled and their first best attempt is added. Nobody else's entry is touched, and an attempt never puts a player behind someone they were ahead of.
 - A new entry's turn is later than any in the log, and a flush notes a next turn that's later than any it took from there.
 - `submit` answers only after a sync of the log or a save of a new one has succeeded. `import` answers only after that has happened for every score that it read. That the saved bytes hold those scores is only tested. Nothing is added to a log that was found unfinished, and a receipt is written only once its batch is synced.
+- Before they answer, the mark has been written and synced too, and that's only done once the log has been. A board is only read if its log has the mark that was found, or is from a later flush. With no mark, it's only read if its log doesn't call for one. No command but `create` writes or removes a file until a board has passed that check. That a log which passes has every saved score is only tested.
+- `import` submits nothing that didn't come from a line which was found to have its line feed. Finding that is only tested.
 - A flush replaces the log only after its run is written, and removes files only after that. Which files it removes is only tested.
 - A command opens one folder, and reaches every file through that, whatever happens to its name. A writer takes an exclusive lock before it reads the board, and a reader has a lock while it reads the log.
 - A block or a batch is only accepted if it matches its own checksums.
@@ -77,8 +80,9 @@ A proof can't know what's in a file. So those about ranks, pages, merges and loo
 They also end before the printing, and don't say that a command succeeds or finishes.
 
 ### Only tested
-- Writing a run's trees, reading the log back, and choosing which files make up the board. That a player's latest entry is their live one. That `import` reads its lines as the right players and scores, keeps their order, and stops at a bad one. What `submit` and `import` report, and which rows `rank` and `page` ask for and print. These are compared with a plain list on generated histories, and with a plain sort for a million players.
+- Writing a run's trees, reading the log back, and choosing which files make up the board. That a player's latest entry is their live one. That `import` reads its lines as the right players and scores, keeps their order, and stops at a bad one, wherever its input is cut off. What `submit` and `import` report, and which rows `rank` and `page` ask for and print. These are compared with a plain list on generated histories, and with a plain sort for a million players.
 - That no kill leaves a player listed twice or missing, and that a saved score stays saved. Simulations try kills, power cuts, disk failures and a second command at the file operations of each kind of change, and test/kills.py kills real processes. Other tests cover a sync that fails while a reader is waiting or just before its writer is killed, and two racing creates.
+- That a log which is missing, older, cut, zeroed or from another copy gives every saved score, or else makes each command exit with 4 and change nothing, even if other files are missing too. That no kill, power cut, failed write or second command makes a sound board count as damaged, or stops a half-made one from being created. That a backup taken as above is sound.
 - That writers take turns, each holding its lock until it's done. That a command acts wholly on one board if another takes its name meanwhile.
 - That on a run with a damaged block, each command gives the right answer, or else exits with 4 and changes nothing. That a good block from another run counts as damage.
 - That a rank or a page reads few blocks.
