@@ -12,7 +12,7 @@ None.
 6. A page shows the same places as the ranks do, and no flush or merge changes either.
 7. A damaged file is reported, and is never read as a different leaderboard.
 8. Wherever an import's input is cut off, only its whole lines are submitted.
-9. A board that has lost a score that I was told is saved is reported as damaged, and no command then changes or removes its files.
+9. A board that has lost a score that I was told is saved is reported as damaged, and no command then changes or removes its files. README.md gives the limit.
 10. No kill, power cut, failed write or other command running at once makes a sound board count as damaged, or stops a half-made one from being created again.
 
 ## Other rules that a user would notice
@@ -28,7 +28,7 @@ None.
 - Each command sees one moment of the board, so a player can move between the pages of two commands.
 - A command stays with the folder that it opened, even an `import` that runs for days. So to start a season or restore a backup, move the whole folder aside or repoint a link to it. Files that are changed inside a board's folder while a writer runs can lose scores, and they can't be symbolic links.
 - A command that meets damage stops with 4, perhaps after printing some correct rows. It changes nothing, apart from the batches that an `import` had already saved. Nothing repairs a board.
-- The exception to rule 7 is damage that can't be told from a crash, and takes no saved score: to the receipt at the very end of the log, or to one of the two slots in `log-mark`. The board then reads as it should.
+- The exception to rule 7 is damage that can't be told from a crash, and takes no saved score: to the receipt at the very end of the log, or to a slot in `log-mark`. The board then reads as it should, but until the next save, a loss that only that slot would have shown isn't noticed.
 - A board that an earlier release saved gets its `log-mark`, and so comes under rule 9, at its next `submit`, `import` or `compact`.
 - A folder counts as a board if it has a log, a file that's named like a run, or the `log-mark` of a finished `create`. If its log is missing, it's damaged. Any other folder gives 2.
 - A board is also damaged if its `log-mark` is missing, unless its last flush, or its `create`, was by an earlier release. Those releases can't read a board that this one has created or flushed, and exit with 4.

@@ -60,7 +60,7 @@ pub fn submit_lines(folder: io.Folder, take input: io.Reader, batch_size: BatchS
 
 spec fn has_saved_all_but(waiting: [Submission]) -> Bool {
   after next_line(_) returned some(line) {
-    if line.submission() returns some(submission) {
+    if line.is_whole and parse_line(line.text) returns some(submission) {
       waiting.has(submission) or any board.submit(_, batch) returned _ { batch.has(submission) }
     }
   }

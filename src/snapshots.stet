@@ -22,8 +22,6 @@ pub fn Snapshot.open(folder: io.Folder) -> Snapshot {
 
   var contents = read_whole_log(folder)
   loop {
-    invariant last marks.read returned saved and has_all_scores(contents, saved)
-
     var opened = contents.manifest.runs.map(summary => Run.open(folder, summary)) catch e {
       if e.reason is not :missing { fail e }
 
