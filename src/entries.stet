@@ -23,7 +23,7 @@ pub table Kind | sign: Int {
   cancellation | -1
 }
 
-// An entry is live if it has been added and not canceled.
+// An entry is live if it has been added, and not canceled since. It can be added again after that.
 pub data Record { kind: Kind, entry: Entry }
 
 pub Record is Bytes
@@ -108,16 +108,6 @@ pub fn replacement(previous: Entry?, next: Entry) -> List<Record> {
   some(held) = previous else return [addition]
   if held == next { return [] }
   [Record { kind: :cancellation, entry: held }, addition]
-}
-
-// Returns whether these are an addition and its cancellation, which a merge may drop.
-pub fn Record.cancels(self, other: Record) -> Bool {
-  claim result == (@entry == other.entry and @kind.sign + other.kind.sign == 0)
-  claim every rival: Entry {
-    if result { signed_count_ahead([self, other], rival) == 0 }
-  }
-
-  @kind != other.kind and @entry == other.entry
 }
 
 // A run holds its records twice: by place for ranks, and by player to find someone's entry.

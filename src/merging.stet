@@ -1,18 +1,20 @@
-// Reads several runs as one, in which an addition and its cancellation meet and disappear.
+// Reads several runs as one, in which an entry's additions and cancellations meet and disappear.
 part proofs/merging
 
 import ./cursors { Cursor, comes_first }
-import ./entries { Entry, Order, Record }
+import ./entries { Entry, Kind, Order, Record }
 import ./layouts { Files }
 import ./runs { Run, all_records, are_whole, reads_match }
-import ./standings { balance }
+import ./standings { balance, copies, mentions }
 
 // `sources` has the runs that aren't used up, sorted by their next records, with the first last.
 pub type Merge { pub readonly order: Order, sources: List<Source> }
 
 type Source { head: Record, rest: Cursor }
 
-pub type Step = survivor(Record) | canceled_pair
+// An entry, with its additions less its cancellations. It can have any number of each, since an
+// unban adds the very entry that the ban canceled.
+pub data Step { entry: Entry, balance: Int }
 
 // The records that the merge hasn't come to yet.
 pub spec fn Merge.remaining(self, files: Files) -> [Record] { remaining_in(@sources, files) }
@@ -76,34 +78,27 @@ pub fn Merge.step(edit self) -> Step? {
   }
 
   record = try @next_record()
+  var net = record.kind.sign
+  while @sources.last() is some(source) and source.head.entry == record.entry {
+    net += source.head.kind.sign
+    _ = @next_record()
+  }
+
   prove every files: Files {
     if @fits(files) { @leads(files) }
   } by {
     the_last_source_leads(self, files)
   }
 
-  if @sources.last() is some(source) and record.cancels(source.head) {
-    _ = @next_record()
-    return :canceled_pair
-  }
-
-  :survivor(record)
+  Step { entry: take record.entry, balance: net }
 }
 
 // Whether a step of a merge may take the remaining records from `before` to `after`.
 pub spec fn is_step(step: Step?, before: [Record], after: [Record], order: Order) -> Bool {
-  match step {
-    none => before.size == 0 and after.size == 0
-    some(:survivor(record)) => {
-      takes_first(record, before, after, order)
-        and (after.size == 0
-          or any next in after { order.is_first(next, after) and not record.cancels(next) })
-    }
-    some(:canceled_pair) => {
-      (every entry: Entry { balance(after, entry) == balance(before, entry) })
-        and every record: Record { after.count_of(record) <= before.count_of(record) }
-    }
-  }
+  some(taken) = step else return before.size == 0 and after.size == 0
+  takes_from_first(taken.entry, taken.balance, before, after, order)
+    and (after.size == 0
+      or any next in after { order.is_first(next, after) and next.entry != taken.entry })
 }
 
 fn Merge.next_record(edit self) -> Record? {
@@ -234,7 +229,13 @@ pub fn each_survivor<E>(runs: [Run], order: Order, visit: fn(take Record) fails 
       }
     }
 
-    if take step is :survivor(record) { give(record, visit) }
+    if step.balance == 0 { continue }
+    kind = if step.balance > 0 { Kind.addition } else { Kind.cancellation }
+    record = Record { kind, entry: take step.entry }
+
+    // No real history leaves more than one copy. If there are more, `verify` has to see them.
+    for _ in 1..step.balance.abs() { give(record, visit) }
+    give(record, visit)
   }
 }
 

@@ -33,6 +33,22 @@ test "a cancellation stays until it meets its addition" {
     == [(1, 3), (-1, 1)]
 }
 
+test "an entry that keeps coming back is left once or not at all, however the runs divide it" (
+  ends_run: List<Bool>,
+) {
+  entry = Entry { player: "ann", score: 5, turn: 0 }
+  var runs = List<Run>(), records = List<Record>()
+  for at, is_last in ends_run {
+    records.push(Record { kind: if at % 2 == 0 { :addition } else { :cancellation }, entry })
+    if is_last { runs.push(Run.of(replace(edit records, []))) }
+  }
+
+  runs.push(Run.of(records))
+  for order in [Order.by_place, Order.by_player] {
+    expect survivors(runs, order) == additions(List.filled(ends_run.size % 2, entry))
+  }
+}
+
 expect runs_to_keep([], 10) == 0
 expect runs_to_keep([100, 21], 10) == 2
 expect runs_to_keep([100, 20], 10) == 1

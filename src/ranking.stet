@@ -346,14 +346,13 @@ pub fn Ranking.each_place<E>(edit self, first: Int, last: Int, visit: fn(Int, En
         a_page_moves_on(step, place, before.remaining(files), merge.remaining(files), board)
       }
 
-      match step {
-        none => return
-        some(:canceled_pair) => gap += 1
-        some(:survivor(record)) => {
-          if record.kind is :cancellation { panic("every cancellation has its addition") }
-          give(place, record.entry, visit)
-          (place, gap) = (place + 1, 0)
-        }
+      some(next) = step else return
+      if next.balance == 0 {
+        gap += 1
+      } else {
+        if next.balance != 1 { panic("an entry's additions and cancellations alternate") }
+        give(place, next.entry, visit)
+        (place, gap) = (place + 1, 0)
       }
     }
   }

@@ -11,13 +11,12 @@ pub spec fn balance(records: [Record], entry: Entry) -> Int {
 }
 
 // Whether `board` lists the live entries of these records, from first place to last. As in any real
-// history, no entry may have been added twice, or share its turn with another.
+// history, no entry may share its turn with another.
 pub spec fn add_up_to(records: [Record], board: [Entry]) -> Bool {
   opaque
 
   is_in_place_order(board)
     and (every entry: Entry { balance(records, entry) == board.count_of(entry) })
-    and (every entry: Entry { copies(records, :addition, entry) <= 1 })
     and have_own_turns(records)
 }
 
@@ -90,7 +89,6 @@ pub proof fn an_improvement_adds_up(
     others.count_of(entry) == board.count_of(entry) - Int(entry == previous)
   } by {
     prove balance(records, entry) == board.count_of(entry)
-      and copies(records, :addition, entry) <= 1
   }
 
   prove every entry: Entry {

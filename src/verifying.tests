@@ -26,6 +26,7 @@ test "each kind of inconsistency is found" {
   expect problem_in(Run.of([ann, added("ann", 6, 1)])) == "ann is listed twice"
   expect problem_in(Run.of([Record { ..ann, kind: :cancellation }]))
     == "ann has a cancellation with no addition"
+  expect problem_in(Run.of([ann, ann])) == "ann is out of order"
   expect problem_in(Run.of([ann, added("bob", 5, 0)])).ends_with("is out of order")
   expect problem_in(run_of(Leaf.of([ann, bob], each(1, -1)), good)) == "ann has the wrong rank"
   expect problem_in(run_of(good, Leaf.of([ann, added("bob", 3, 1)])))

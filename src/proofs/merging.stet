@@ -56,6 +56,27 @@ pub spec fn takes_first(record: Record, before: [Record], after: [Record], order
   }
 }
 
+// Whether `entry` is the first in `before`, and `after` only lacks records of it, whose additions
+// less cancellations are `net`.
+pub spec fn takes_from_first(
+  entry: Entry,
+  net: Int,
+  before: [Record],
+  after: [Record],
+  order: Order,
+) -> Bool {
+  mentions(before, entry)
+    and (every other in before { not order.is_before(other.entry, entry) })
+    and balance(before, entry) == balance(after, entry) + net
+    and every record: Record {
+      if record.entry == entry {
+        after.count_of(record) <= before.count_of(record)
+      } else {
+        after.count_of(record) == before.count_of(record)
+      }
+    }
+}
+
 spec fn Merge.leads(self, files: Files) -> Bool {
   match @sources.last() {
     some(source) =>

@@ -64,16 +64,12 @@ spec fn is_at(place: Int, records: [Record], board: [Entry]) -> Bool {
 }
 
 spec fn moves_on(step: merging.Step?, place: Int, rest: [Record], board: [Entry]) -> Bool {
-  match step {
-    none => place == board.size + 1
-    some(:canceled_pair) => is_at(place, rest, board)
-    some(:survivor(record)) => {
-      1 <= place <= board.size
-        and record.kind is :addition
-        and record.entry == board[place - 1]
-        and is_at(place + 1, rest, board)
-    }
-  }
+  some(next) = step else return place == board.size + 1
+  if next.balance == 0 { return is_at(place, rest, board) }
+  1 <= place <= board.size
+    and next.balance == 1
+    and next.entry == board[place - 1]
+    and is_at(place + 1, rest, board)
 }
 
 proof fn a_page_starts_at_its_place(
@@ -100,28 +96,31 @@ proof fn a_page_moves_on(
 
   below = board[place - 1..]
   if below.size > 0 { standings.live_entries_were_added(before, below, 0) }
-  if step is some(:survivor(record)) { a_survivor_is_the_next_entry(record, before, after, below) }
+  if step is some(next) and next.balance != 0 {
+    a_survivor_is_the_next_entry(next, before, after, below)
+  }
 }
 
 proof fn a_survivor_is_the_next_entry(
-  record: Record,
+  step: merging.Step,
   before: [Record],
   after: [Record],
   board: [Entry],
 ) {
-  require add_up_to(before, board), merging.is_step(:survivor(record), before, after, :by_place)
+  require add_up_to(before, board), merging.is_step(step, before, after, :by_place)
+  require step.balance != 0
   claim board.size > 0
-    and record.kind is :addition
-    and record.entry == board[0]
+    and step.balance == 1
+    and step.entry == board[0]
     and add_up_to(after, board[1..])
 
-  entry = record.entry
+  entry = step.entry
   prove standings.have_own_turns(before) and standings.is_in_place_order(board)
-  prove balance(before, entry) == board.count_of(entry) and copies(before, :addition, entry) <= 1
-  prove before.has(record)
+  prove balance(before, entry) == board.count_of(entry)
   prove every other in after { before.has(other) }
 
-  // Any other record of the same entry would have come next, and canceled it. So this one is live.
-  prove record.kind is :addition and board.has(entry)
+  // Any other record of the same entry would have come next, and been counted. So it's live.
+  prove not mentions(after, entry)
+  prove board.has(entry)
   standings.live_entries_were_added(before, board, 0)
 }
