@@ -1,7 +1,7 @@
 // The blocks of a run's trees. Leaves hold the records, with their running signed counts, and
 // branches say which block to read next.
 import bytes { Bytes }
-import ./entries { Entry, Order, Record, signed_count }
+import ./entries { Entry, Kind, Order, Record, signed_count }
 
 // Where a block's frame is in its file, and its payload's checksum. So the log vouches for a run's
 // roots and each branch for its children, and a good block from some other run is refused. The
@@ -64,8 +64,13 @@ pub fn Leaf.of(take records: List<Record>, count_before: Int = 0) -> Leaf {
 pub fn Leaf.record(self, at: Int) -> Record {
   require 0 <= at < @entries.size
 
-  is_addition = @counts[at + 1] > @counts[at]
-  Record { kind: if is_addition { :addition } else { :cancellation }, entry: @entries[at] }
+  Record { kind: @kind(at), entry: @entries[at] }
+}
+
+pub fn Leaf.kind(self, at: Int) -> Kind {
+  require 0 <= at < @entries.size
+
+  if @counts[at + 1] > @counts[at] { :addition } else { :cancellation }
 }
 
 pub spec fn Leaf.records(self) -> [Record] { range_list(0, @entries.size).map(at => @record(at)) }
@@ -78,7 +83,8 @@ pub spec fn Leaf.is_part_of(self, records: [Record], from: Int, to: Int) -> Bool
     and every i in 0..=@entries.size { @counts[i] == signed_count(records[..from + i]) }
 }
 
-// Makes a tree of one leaf, from records that are in any order.
+// Makes a tree of one leaf, from records that are in any order. Those of one entry stay in the
+// order that they were made in, which a lookup relies on.
 pub fn Leaf.sorted(take records: List<Record>, order: Order) -> Leaf {
   claim is_permutation(result.records(), records)
   claim order.sorts(result.records())

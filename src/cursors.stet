@@ -2,9 +2,9 @@
 part proofs/cursors
 
 import ./blocks { Branch, Extent, Leaf }
-import ./entries { Entry, Gap, Order, Record, signed_count }
+import ./entries { Entry, Gap, Kind, Order, Record, signed_count }
 import ./layouts { Files, Layout, Span }
-import ./runs { Run, reads_match }
+import ./runs { Run, are_whole, reads_match }
 import ./standings { mentions, signed_count_where }
 
 // A position between two records. It keeps the blocks on the way from the root to that position,
@@ -78,6 +78,34 @@ pub fn Cursor.new(run: read Run, order: Order) -> Cursor {
 
       cursor
     }
+  }
+}
+
+// Returns a new cursor for each run.
+pub fn cursors_on(runs: [Run], order: Order) -> List<Cursor> {
+  claim every files: Files {
+    if succeeds and are_whole(runs, files) and reads_match(files) {
+      are_on(result, runs, order, files)
+    }
+  }
+
+  var cursors = List<Cursor>()
+  for at, run in runs {
+    invariant every files: Files {
+      if are_whole(runs, files) and reads_match(files) { are_on(cursors, runs[..at], order, files) }
+    }
+
+    cursors.push(Cursor.new(run, order))
+  }
+
+  cursors
+}
+
+pub spec fn are_on(cursors: [Cursor], runs: [Run], order: Order, files: Files) -> Bool {
+  cursors.size == runs.size and every at, run in runs {
+    run.is_whole(files)
+      and cursors[at].fits(files)
+      and cursors[at].records(files) == run.records(files, order)
   }
 }
 
@@ -160,6 +188,15 @@ pub fn Cursor.last_passed(self) -> read Entry? {
   }
 
   @leaf.entries.get(@at - 1)
+}
+
+// Returns the kind of the record that `last_passed` found.
+pub fn Cursor.last_kind(self) -> Kind {
+  claim every files: Files {
+    if @fits(files) { result == @records(files).get(@position(files) - 1)?.kind }
+  }
+
+  @leaf.kind(@at - 1)
 }
 
 // Returns the record that's after the cursor, and moves past it.

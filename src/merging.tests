@@ -1,4 +1,4 @@
-import ./samples { Play, history }
+import ./samples { Event, Play, history }
 
 fn survivors(runs: [Run], order: Order) -> List<Record> {
   var records = List<Record>()
@@ -10,14 +10,18 @@ fn additions(entries: [Entry]) -> List<Record> {
   entries.map(entry => Record { kind: :addition, entry })
 }
 
-test "merging every run leaves just the live entries" (plays: List<Play>) {
-  (runs, board) = history(plays)
+test "merging every run leaves just the live entries" (plays: List<Play>, events: List<Event>) {
+  (runs, board) = history(plays, events)
   expect survivors(runs, :by_place) == additions(board)
   expect survivors(runs, :by_player) == additions(board.sorted_by(entry => entry.player[..]))
 }
 
-test "merging only the newer runs changes nothing" (plays: List<Play>, split: u8) {
-  (all_runs, board) = history(plays)
+test "merging only the newer runs changes nothing" (
+  plays: List<Play>,
+  events: List<Event>,
+  split: u8,
+) {
+  (all_runs, board) = history(plays, events)
   var runs = take all_runs
   newer = runs.split_off(Int(split) % runs.size)
   merged = survivors(newer, :by_place)

@@ -1,9 +1,10 @@
 // Answers questions about a board from its runs, without scanning the players above.
 part proofs/ranking
 
-import ./cursors { Cursor, comes_first }
+import ./cursors { Cursor, are_on, comes_first, cursors_on }
 import ./entries { Entry, Gap, Order, Record }
 import ./layouts { Files }
+import ./lookups { Lookup }
 import ./merging { Merge }
 import ./runs { Run, all_records, are_whole, reads_match }
 import ./standings { add_up_to, balance, copies, mentions, signed_count_where }
@@ -12,25 +13,20 @@ import ./standings { add_up_to, balance, copies, mentions, signed_count_where }
 // costs about as much as reading that many.
 const longest_gap = 2000
 
-// `runs` goes from oldest to newest, and each has a cursor in both lists.
-pub type Ranking { pub readonly runs: [Run], by_place: List<Cursor>, by_player: List<Cursor> }
+// `runs` goes from oldest to newest, and each has a cursor in `by_place`.
+pub type Ranking { pub readonly runs: [Run], by_place: List<Cursor>, by_player: Lookup }
 
 // Whether the blocks that the ranking holds are the ones that `files` describes.
 pub spec fn Ranking.fits(self, files: Files) -> Bool {
-  are_on(@by_place, @runs, :by_place, files) and are_on(@by_player, @runs, :by_player, files)
+  are_on(@by_place, @runs, :by_place, files)
+    and @by_player.fits(files)
+    and identical(@by_player.runs, @runs)
+    and @by_player.order == :by_player
 }
 
 // Whether the runs' live entries are those of `board`, which goes from first place to last.
 pub spec fn Ranking.shows(self, files: Files, board: [Entry]) -> Bool {
   add_up_to(all_records(@runs, files, :by_place), board)
-}
-
-spec fn are_on(cursors: [Cursor], runs: [Run], order: Order, files: Files) -> Bool {
-  cursors.size == runs.size and every at, run in runs {
-    run.is_whole(files)
-      and cursors[at].fits(files)
-      and cursors[at].records(files) == run.records(files, order)
-  }
 }
 
 pub fn Ranking.new(runs: [Run]) -> Ranking {
@@ -39,88 +35,19 @@ pub fn Ranking.new(runs: [Run]) -> Ranking {
     if succeeds and are_whole(runs, files) and reads_match(files) { result.fits(files) }
   }
 
-  Ranking { runs, by_place: cursors_on(runs, :by_place), by_player: cursors_on(runs, :by_player) }
+  Ranking { runs, by_place: cursors_on(runs, :by_place), by_player: Lookup.new(runs, :by_player) }
 }
 
-fn cursors_on(runs: [Run], order: Order) -> List<Cursor> {
-  claim every files: Files {
-    if succeeds and are_whole(runs, files) and reads_match(files) {
-      are_on(result, runs, order, files)
-    }
-  }
-
-  var cursors = List<Cursor>()
-  for at, run in runs {
-    invariant every files: Files {
-      if are_whole(runs, files) and reads_match(files) { are_on(cursors, runs[..at], order, files) }
-    }
-
-    cursors.push(Cursor.new(run, order))
-  }
-
-  cursors
-}
-
-// Returns the player's live entry, which is their latest one in the newest run that has any. That
-// can't be a cancellation, since one is always in the same run as a later addition.
+// Returns the player's live entry.
 pub fn Ranking.entry_of(edit self, player: Str) -> Entry? {
   claim if succeeds and result is some(entry) { entry.player == player }
   claim every files: Files {
     if succeeds and (old self).fits(files) and reads_match(files) {
-      @fits(files)
-        and match @runs.last_where(run => has_player(run.records(files, :by_player), player)) {
-          some(newest) =>
-            result is some(entry) and is_latest(entry, newest.records(files, :by_player))
-          none => result is none
-        }
+      @fits(files) and lookups.finds(result, player, @runs, :by_player, files)
     }
   }
 
-  for at in reverse 0..@by_player.size {
-    invariant every files: Files {
-      if (old self).fits(files) and reads_match(files) {
-        @fits(files) and every newer in at..@runs.size {
-          not has_player(@runs[newer].records(files, :by_player), player)
-        }
-      }
-    }
-
-    if latest_entry(edit @by_player[at], player) is some(entry) { return entry }
-  }
-
-  none
-}
-
-fn latest_entry(edit cursor: Cursor, player: Str) -> Entry? {
-  claim if succeeds and result is some(entry) { entry.player == player }
-  claim every files: Files { cursor.records(files) == (old cursor).records(files) }
-  claim every files: Files {
-    records = cursor.records(files)
-    if succeeds
-        and (old cursor).fits(files)
-        and Order.by_player.sorts(records)
-        and reads_match(files) {
-      cursor.fits(files) and match result {
-        some(entry) => is_latest(entry, records)
-        none => not has_player(records, player)
-      }
-    }
-  }
-
-  cursor.seek(entry => entry.player <= player)
-  entry = try cursor.last_passed()
-  if entry.player == player { entry } else { none }
-}
-
-spec fn has_player(records: [Record], player: Str) -> Bool {
-  any record in records { record.entry.player == player }
-}
-
-// Whether these records have this entry, and none of its player's that's later.
-spec fn is_latest(entry: Entry, records: [Record]) -> Bool {
-  mentions(records, entry) and every record in records {
-    record.entry.player != entry.player or record.entry.turn <= entry.turn
-  }
+  @by_player.entry_of(player)
 }
 
 // Returns one more than the number of live entries that are ahead. `entry` needn't be live.

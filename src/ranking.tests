@@ -1,7 +1,7 @@
 import io
 import system { FakeDisk }
 import ./entries { Record }
-import ./samples { Play, history }
+import ./samples { Event, Play, history }
 
 fn page(edit ranking: Ranking, first: Int, last: Int) -> List<(Int, Entry)> {
   var rows = List<(Int, Entry)>()
@@ -9,8 +9,8 @@ fn page(edit ranking: Ranking, first: Int, last: Int) -> List<(Int, Entry)> {
   rows
 }
 
-test "ranks, places and pages match the model" (plays: List<Play>) {
-  (runs, board) = history(plays)
+test "ranks, places and pages match the model" (plays: List<Play>, events: List<Event>) {
+  (runs, board) = history(plays, events)
   var ranking = Ranking.new(runs)
   expect ranking.player_count() == board.size
   for name in 0..12 {

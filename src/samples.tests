@@ -9,12 +9,25 @@ pub data Play { name: Name, score: Score, ends_batch: Bool }
 
 pub fn Play.player(self) -> Text { "p{@name}" }
 
+// A play, or else something that the studio does to its player.
+pub data Event { play: Play, deed: Deed? = none }
+
+pub type Deed = ban | unban | remove
+
 // The board, as a list from first place to last. An entry is put behind all those that it doesn't
-// beat, so the earlier of two equal scores stays ahead.
-pub data Model { board: List<Entry> = [], turns: Int = 0 }
+// beat, so the earlier of two equal scores stays ahead. A banned player keeps their spot in it, as
+// if they'd never been banned, and is only left out of `listed`.
+pub data Model { board: List<Entry> = [], turns: Int = 0, banned: List<Text> = [] }
+
+pub fn Model.listed(self) -> List<Entry> { @board.filter(entry => not @banned.has(entry.player)) }
+
+pub fn Model.entry_of(self, player: Str) -> Entry? {
+  @board.first_where(entry => entry.player == player)
+}
 
 // Returns the records that the play should append.
 pub fn Model.submit(edit self, player: Str, score: Int) -> List<Record> {
+  if @banned.has(player) { return [] }
   entry = Entry { player, score, turn: @turns }
   @turns += 1
   var records = List<Record>()
@@ -27,14 +40,32 @@ pub fn Model.submit(edit self, player: Str, score: Int) -> List<Record> {
   records + [Record { kind: :addition, entry }]
 }
 
-// Returns a run for each batch of plays, oldest first, and the board that they add up to.
-pub fn history(plays: [Play]) -> (List<Run>, List<Entry>) {
+// Returns the records that the deed should append, to change who is listed.
+pub fn Model.moderate(edit self, deed: Deed, player: Str) -> List<Record> {
+  before = @listed()
+  match deed {
+    :ban => _ = @banned.push_unique(player)
+    :unban => @banned.retain(name => name != player)
+    :remove => @board.retain(entry => entry.player != player)
+  }
+
+  after = @listed()
+  before.filter(entry => not after.has(entry)).map(entry => Record { kind: :cancellation, entry })
+    + after.filter(entry => not before.has(entry)).map(entry => Record { kind: :addition, entry })
+}
+
+// Returns a run for each batch of plays and then of events, and the board that they add up to.
+pub fn history(plays: [Play], events: [Event] = []) -> (List<Run>, List<Entry>) {
   var model = Model {}, batches = List<Run>(), records = List<Record>()
-  for play in plays {
-    records += model.submit(play.player(), play.score)
+  for Event { play, deed } in plays.map(each_play => Event { play: each_play }) + events {
+    records += match deed {
+      some(done) => model.moderate(done, play.player())
+      none => model.submit(play.player(), play.score)
+    }
+
     if play.ends_batch { batches.push(Run.of(replace(edit records, []))) }
   }
 
   batches.push(Run.of(records))
-  (batches, model.board)
+  (batches, model.listed())
 }

@@ -1,5 +1,5 @@
 import ./blocks { Leaf }
-import ./samples { Play, history }
+import ./samples { Event, Play, history }
 
 fn added(player: Str, score: Int, turn: Int) -> Record {
   Record { kind: :addition, entry: Entry { player, score, turn } }
@@ -14,8 +14,8 @@ fn run_of(by_place: Leaf, by_player: Leaf) -> Run {
   :in_memory(Frozen.of(by_place), Frozen.of(by_player))
 }
 
-test "any real history passes" (plays: List<Play>) {
-  (runs, board) = history(plays)
+test "any real history passes" (plays: List<Play>, events: List<Event>) {
+  (runs, board) = history(plays, events)
   expect verify(runs, "board") == board.size
 }
 
