@@ -63,12 +63,10 @@ pub fn Cursor.new(run: read Run, order: Order) -> Cursor {
   }
 
   match run {
-    :in_memory(by_place, by_player) => {
-      leaf = if order is :by_place { by_place } else { by_player }
-      Cursor { run, order, path: [], leaf, at: 0 }
-    }
-    :stored(_, _) => {
+    :in_memory(leaves) => Cursor { run, order, path: [], leaf: leaves.tree(order), at: 0 }
+    :stored(_, summary) => {
       var cursor = Cursor { run, order, path: [], leaf: Frozen.of(Leaf.of([])), at: 0 }
+      if summary.tree(order) is none { return cursor }
       cursor.descend(_ => false)
       prove every files: Files {
         if cursor.fits(files) { cursor.position(files) == 0 }
@@ -291,7 +289,7 @@ fn Cursor.descend(edit self, is_passed: fn(Entry) -> Bool) {
   }
 
   :stored(file, summary) = @run else panic("a run in memory has no blocks to read")
-  tree = summary.tree(@order)
+  tree = summary.tree(@order) else panic("a tree that was left out has no blocks to read")
   while @path.size < tree.height {
     invariant (old @path).is_prefix_of(@path)
       and follows(@path, old @path.size, @path.size, is_passed)

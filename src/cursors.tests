@@ -18,7 +18,7 @@ fn sample(size: Size) -> List<Record> {
 
 fn stored(records: [Record], block_size: BlockSize) -> Run {
   summary = runs.write(here(), 1, block_size, (_, add) => for record in records { add(record) })
-  expect summary.record_count == records.size
+  expect summary.record_count == 3 * records.size  // They're listed, held and banned.
   Run.open(here(), summary)
 }
 
@@ -74,7 +74,7 @@ test "a changed or missing byte is reported" {
   at = each(0..contents.size)
   if each(false, true) { contents[at] ^= 1 } else { contents.truncate(at) }
   io.save("run-000001", contents)
-  expect read_both_trees(Run.open(here(), summary)) fails Damaged { .. }
+  expect read_every_tree(Run.open(here(), summary)) fails Damaged { .. }
 }
 
 // The twin has the same name, and its blocks are in the same places.
@@ -97,11 +97,11 @@ test "a run is read only if all of it is what was written, and none is from a tw
   mixed = concat([original[..from], twin[from..to], original[to..]])
   io.save("run-000001", mixed)
   run = Run.open(here(), summary)
-  if mixed == original { return read_both_trees(run) }
-  expect read_both_trees(run) fails Damaged { .. }
+  if mixed == original { return read_every_tree(run) }
+  expect read_every_tree(run) fails Damaged { .. }
 }
 
-fn read_both_trees(run: Run) {
+fn read_every_tree(run: Run) {
   for order in Order.all {
     var cursor = Cursor.new(run, order)
     _ = rest(edit cursor)

@@ -110,13 +110,15 @@ pub fn replacement(previous: Entry?, next: Entry) -> List<Record> {
   [Record { kind: :cancellation, entry: held }, addition]
 }
 
-// A run holds its records twice: by place for ranks, and by player to find someone's entry.
-pub type Order = by_place | by_player
+// A run has a tree for each of these. It holds the records of listed entries twice: by place for
+// ranks, and by player to find someone's entry. The records of the entries that bans hold aside,
+// and those of the bans themselves, are only needed by player.
+pub type Order = by_place | by_player | held | banned
 
 pub fn Order.is_before(self, a: Entry, b: Entry) -> Bool {
   match self {
     :by_place => a.is_ahead_of(b)
-    :by_player => (a.player[..], a.turn) < (b.player[..], b.turn)
+    :by_player | :held | :banned => (a.player[..], a.turn) < (b.player[..], b.turn)
   }
 }
 

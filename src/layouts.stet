@@ -15,11 +15,10 @@ pub spec data Layout {
 }
 
 // The trees of the runs, by their generations.
-pub spec data Files { by_place: List<Layout>, by_player: List<Layout> }
+pub spec data Files { trees: SpecMap<(Int, Order), Layout> }
 
 pub spec fn Files.layout(self, generation: Int, order: Order) -> Layout {
-  layouts = if order is :by_place { @by_place } else { @by_player }
-  layouts.get(generation) else Layout {}
+  @trees.get((generation, order)) else Layout {}
 }
 
 pub spec fn Layout.span(self, block: Extent) -> Span {

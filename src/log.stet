@@ -12,6 +12,7 @@ import bytes { Bytes }
 import ./entries { Record }
 import ./frames { Address, Damaged }
 import ./marks { Mark }
+import ./plain_logs
 import ./runs { BlockSize, Summary }
 
 pub const file_name = "log"
@@ -21,13 +22,15 @@ pub data Settings { log_limit: Size, block_size: BlockSize }
 
 // `generation` counts the flushes, and `runs` goes from oldest to newest. Every entry in them has a
 // turn before `next_turn`. `is_marked` means that the board has to have a mark, which one that an
-// earlier release saved may not.
+// earlier release saved may not. `is_moderated` means that a ban, an unban or a removal has been
+// flushed.
 pub data Manifest {
   settings: Settings,
   generation: Int = 0,
   next_turn: Int = 0,
   runs: List<Summary> = [],
   is_marked: Bool = false,
+  is_moderated: Bool = false,
 }
 
 pub Manifest is Bytes { is_saved = true }
@@ -50,7 +53,7 @@ const disk_block_size = 4096
 
 // Returns a log that has no records.
 pub fn start(manifest: Manifest) -> List<u8> {
-  frames.seal(bytes.encode(manifest), manifest_address)
+  frames.seal(plain_logs.encode_manifest(manifest) else bytes.encode(manifest), manifest_address)
 }
 
 // Returns the frame that adds these records, once it's written at `offset`.

@@ -1,4 +1,4 @@
-// A run is an immutable set of records, held as two trees: one by place and one by player.
+// A run is an immutable set of records, held in a tree for each Order.
 //
 // Its file is just the trees' blocks, each in a frame, with children before their parents. The
 // roots are found through its Summary, which the log keeps.
@@ -15,9 +15,26 @@ pub type BlockSize = Int where it >= 2
 // `height` is the number of branches on the way to a leaf.
 pub data Tree { root: Extent, height: Size }
 
-pub data Summary { generation: Int, record_count: Size, by_place: Tree, by_player: Tree }
+// `record_count` counts a listed entry's record once. A tree that's only for bans is left out if
+// it would be empty.
+pub data Summary {
+  generation: Int,
+  record_count: Size,
+  by_place: Tree,
+  by_player: Tree,
+  held: Tree? = none,
+  banned: Tree? = none,
+}
 
-pub type Run = stored(io.File, Summary) | in_memory(by_place: Frozen<Leaf>, by_player: Frozen<Leaf>)
+// In memory, each tree is one leaf.
+pub type Run = stored(io.File, Summary) | in_memory(Leaves)
+
+pub data Leaves {
+  by_place: Frozen<Leaf>,
+  by_player: Frozen<Leaf>,
+  held: Frozen<Leaf>,
+  banned: Frozen<Leaf>,
+}
 
 const file_prefix = "run-"
 
@@ -34,20 +51,42 @@ pub fn Run.open(folder: io.Folder, summary: Summary) -> Run {
 }
 
 // Sorts records that haven't been flushed, so that they can be read like any other run.
-pub fn Run.of(take records: List<Record>) -> Run {
+pub fn Run.of(
+  take listed: List<Record>,
+  take held: List<Record> = [],
+  take banned: List<Record> = [],
+) -> Run {
   claim every files: Files { result.is_whole(files) }
   claim every files: Files {
-    every order: Order { is_permutation(result.records(files, order), records) }
+    is_permutation(result.records(files, :by_place), listed)
+      and is_permutation(result.records(files, :by_player), listed)
+      and is_permutation(result.records(files, :held), held)
+      and is_permutation(result.records(files, :banned), banned)
   }
 
-  by_place = Leaf.sorted(records, :by_place)
-  :in_memory(Frozen.of(by_place), Frozen.of(Leaf.sorted(records, :by_player)))
+  :in_memory(Leaves {
+    by_place: Frozen.of(Leaf.sorted(listed, :by_place)),
+    by_player: Frozen.of(Leaf.sorted(listed, :by_player)),
+    held: Frozen.of(Leaf.sorted(held, :held)),
+    banned: Frozen.of(Leaf.sorted(banned, :banned)),
+  })
 }
 
-pub fn Summary.tree(self, order: Order) -> Tree {
+pub fn Summary.tree(self, order: Order) -> Tree? {
   match order {
     :by_place => @by_place
     :by_player => @by_player
+    :held => @held
+    :banned => @banned
+  }
+}
+
+pub fn Leaves.tree(self, order: Order) -> Frozen<Leaf> {
+  match order {
+    :by_place => @by_place
+    :by_player => @by_player
+    :held => @held
+    :banned => @banned
   }
 }
 
@@ -57,10 +96,10 @@ pub spec fn Run.records(self, files: Files, order: Order) -> [Record] {
 
 pub spec fn Run.layout(self, files: Files, order: Order) -> Layout {
   match self {
-    :stored(_, summary) => files.layout(summary.generation, order)
-    :in_memory(by_place, by_player) => {
-      Layout { records: if order is :by_place { by_place.records() } else { by_player.records() } }
+    :stored(_, summary) => {
+      if summary.tree(order) is none { Layout {} } else { files.layout(summary.generation, order) }
     }
+    :in_memory(leaves) => Layout { records: leaves.tree(order).records() }
   }
 }
 
@@ -69,11 +108,9 @@ pub spec fn Run.is_whole(self, files: Files) -> Bool {
   every order: Order {
     layout = @layout(files, order)
     order.sorts(layout.records) and match self {
-      :stored(_, summary) => layout.has_root(summary.tree(order).root)
-      :in_memory(by_place, by_player) => {
-        leaf = if order is :by_place { by_place } else { by_player }
-        layout.has_leaf(leaf, layout.whole())
-      }
+      :stored(_, summary) =>
+        not (summary.tree(order) is some(tree) and not layout.has_root(tree.root))
+      :in_memory(leaves) => layout.has_leaf(leaves.tree(order), layout.whole())
     }
   }
 }
@@ -126,7 +163,7 @@ fn payload_of(frame: [u8], generation: Int, extent: Extent) -> [u8]? {
 }
 
 // Writes a run's file, which is durable when this returns. `each_record` is called once for each
-// order, and has to give the same records, sorted that way. They're never all in memory.
+// order, and has to give that tree's records, sorted that way. They're never all in memory.
 pub fn write<E>(
   folder: io.Folder,
   generation: Int,
@@ -135,18 +172,21 @@ pub fn write<E>(
 ) -> Summary {
   claim if succeeds { io.Folder.save_with returned _ }
 
-  var trees = List<Tree>(), offset: Size = 0, record_count: Size = 0
+  var trees = List<Tree?>(), offset: Size = 0, record_count: Size = 0
   folder.save_with(
     file_name(generation),
     output => for order in Order.all {
       var writer = TreeWriter { generation, block_size, offset }
       each_record(order, (take record) => writer.add(record, output))
-      trees.push(writer.finish(output))
-      (offset, record_count) = (writer.offset, writer.record_count)
+      is_left_out = writer.record_count == 0 and order is :held | :banned
+      trees.push(if is_left_out { none } else { writer.finish(output) })
+      offset = writer.offset
+      if order is not :by_place { record_count += writer.record_count }
     },
   )
 
-  Summary { generation, record_count, by_place: trees[0], by_player: trees[1] }
+  [some(by_place), some(by_player), held, banned] = trees else panic("there's one for each order")
+  Summary { generation, record_count, by_place, by_player, held, banned }
 }
 
 // Builds a tree from the bottom up. It holds one unfinished block at each level: `records` for the

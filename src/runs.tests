@@ -56,7 +56,11 @@ test "a run is written as the proofs expect, however full its blocks are" {
   file = io.open("run-000001")
   for order in Order.all {
     var blocks = Blocks {}
-    tree = summary.tree(order)
+    some(tree) = summary.tree(order) else {
+      expect records.is_empty() and order is :held | :banned
+      continue
+    }
+
     blocks.read_below(file, tree.root, tree.height)
     check_layout(blocks, tree.root, in_order[Int(order)])
   }

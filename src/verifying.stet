@@ -48,6 +48,7 @@ fn problem_with(
   if previous is some(other) and not order.is_before(other, entry) { return "is out of order" }
   match order {
     :by_place => if ranking.rank_of(entry) != position { return "has the wrong rank" }
+    :held | :banned => {}
     :by_player => {
       latest = ranking.entry_of(entry.player) else return "can't be looked up"
       if latest != entry { return "is listed twice" }

@@ -1,4 +1,5 @@
 import ./blocks { Leaf }
+import ./runs { Leaves }
 import ./samples { Event, Play, history }
 
 fn added(player: Str, score: Int, turn: Int) -> Record {
@@ -11,7 +12,13 @@ fn problem_in(take run: Run) -> Text {
 }
 
 fn run_of(by_place: Leaf, by_player: Leaf) -> Run {
-  :in_memory(Frozen.of(by_place), Frozen.of(by_player))
+  empty = Frozen.of(Leaf.of([]))
+  :in_memory(Leaves {
+    by_place: Frozen.of(by_place),
+    by_player: Frozen.of(by_player),
+    held: empty,
+    banned: empty,
+  })
 }
 
 test "any real history passes" (plays: List<Play>, events: List<Event>) {

@@ -1,0 +1,16 @@
+import ./frames
+import ./runs { Summary }
+
+fn first_payload(file: [u8]) -> [u8] {
+  frames.unseal(file, frames.Address { generation: 0, offset: 0 }) else panic("it's intact")
+}
+
+test "the earlier release can read a manifest unless it's moderated, and this one always can" (
+  any_manifest: Manifest,
+) {
+  runs = any_manifest.runs.map(summary => Summary { ..summary, held: none, banned: none })
+  manifest = Manifest { ..any_manifest, runs }
+  file = log.start(manifest)
+  expect (bytes.try_decode<PlainManifest>(first_payload(file)) is none) == manifest.is_moderated
+  expect log.parse(file, "log").manifest == manifest
+}
