@@ -3,7 +3,7 @@ part proofs/board
 
 import file_trees
 import io
-import ./entries { Entry, Player, Record }
+import ./entries { Changes, Entry, Player, Record }
 import ./frames { Damaged }
 import ./log { Manifest, Settings }
 import ./marks { Mark }
@@ -45,38 +45,46 @@ fn is_half_made(folder: io.Folder, name: Str) -> Bool {
 
 // Applies the submissions in order, all or none, and returns their outcomes once they're durable.
 pub fn submit(folder: io.Folder, submissions: [Submission]) -> List<Outcome> {
-  claim if succeeds { append returned _ or flush returned _ }
-  claim before io.Folder.remove(_, _, _) { start_log returned _ or append returned _ }
+  claim if succeeds { save returned _ }
   claim before Snapshot.open(_) { has_locked_out_writers() }
 
-  // Nobody is answered until the mark is saved, and the mark is never ahead of the durable log.
-  claim if succeeds { marks.write returned _ }
-  claim before marks.write(_, mark) { has_saved_log_at(mark) }
-
-  // What's saved is what was judged, and an interrupted writer's log is never relied on.
-  claim before flush(_, _, records, _) { last judge returned (judged, _) and records == judged }
-  claim before append(_, _, records) {
-    (last judge returned (judged, _) and records == judged)
-      and every Snapshot.open(_) returned opened { not opened.log.was_interrupted }
+  // What's saved is what was judged.
+  claim before save(_, _, changes) {
+    last judge returned (judged, _) and changes == Changes { listed: judged }
   }
 
   _lock = folder.lock()
   snapshot = Snapshot.open(folder)
   (records, outcomes) = judge(snapshot, submissions)
+  save(folder, snapshot, Changes { listed: records })
+  outcomes
+}
+
+// Makes the changes durable, along with the snapshot that they were decided on.
+fn save(folder: io.Folder, take snapshot: Snapshot, take changes: Changes) {
+  claim if succeeds { append returned _ or flush returned _ }
+  claim before io.Folder.remove(_, _, _) { start_log returned _ or append returned _ }
+
+  // Nobody is answered until the mark is saved, and the mark is never ahead of the durable log.
+  claim if succeeds { marks.write returned _ }
+  claim before marks.write(_, mark) { has_saved_log_at(mark) }
+
+  // These changes are the ones that are saved, and an interrupted writer's log is never relied on.
+  claim before flush(_, _, flushed, _) { flushed == changes }
+  claim before append(_, _, appended) { appended == changes and not snapshot.log.was_interrupted }
+
   manifest = snapshot.log.manifest
-  unflushed = snapshot.log.records.size + records.size
+  unflushed = snapshot.log.changes.size() + changes.size()
 
   // What an interrupted writer left may read back without being on the disk, even after a sync. So
   // it isn't added to, but copied into a run.
   if unflushed <= manifest.settings.log_limit and not snapshot.log.was_interrupted {
-    marks.write(folder, append(folder, snapshot.log, records))
+    marks.write(folder, append(folder, snapshot.log, changes))
     remove_unused_runs(folder, manifest)
   } else {
     sizes = manifest.runs.map(summary => summary.record_count)
-    flush(folder, snapshot, records, kept: merging.runs_to_keep(sizes, unflushed))
+    flush(folder, snapshot, changes, kept: merging.runs_to_keep(sizes, unflushed))
   }
-
-  outcomes
 }
 
 // Merges the log and every run into one run, which then has only the live entries.
@@ -84,7 +92,7 @@ pub fn compact(folder: io.Folder) {
   claim before Snapshot.open(_) { has_locked_out_writers() }
 
   _lock = folder.lock()
-  flush(folder, Snapshot.open(folder), [], kept: 0)
+  flush(folder, Snapshot.open(folder), Changes {}, kept: 0)
 }
 
 spec fn has_saved_log_at(mark: Mark) -> Bool {
@@ -255,9 +263,9 @@ spec fn is_first_attempt_at(
 }
 
 // Returns how far the log is now durable.
-fn append(folder: io.Folder, contents: log.Contents, records: [Record]) -> Mark {
+fn append(folder: io.Folder, contents: log.Contents, changes: Changes) -> Mark {
   claim if succeeds { io.Appender.sync returned _ }
-  claim if succeeds and not records.is_empty() { io.Appender.add returned _ }
+  claim if succeeds and not changes.is_empty() { io.Appender.add returned _ }
   claim if succeeds {
     after io.Appender.add(_, _) returned _ { io.Appender.sync returned _ }
   }
@@ -270,7 +278,7 @@ fn append(folder: io.Folder, contents: log.Contents, records: [Record]) -> Mark 
   }
 
   manifest = contents.manifest
-  if not records.is_empty() and not manifest.is_safe_to_extend(folder.open(log.file_name).size()) {
+  if not changes.is_empty() and not manifest.is_safe_to_extend(folder.open(log.file_name).size()) {
     folder.save(log.file_name, folder.read(log.file_name))
   }
 
@@ -279,8 +287,8 @@ fn append(folder: io.Folder, contents: log.Contents, records: [Record]) -> Mark 
   // The last writer may have been killed just before it synced its receipt, or the log's name. That
   // has to be durable before anything is added after it, or a score is refused because of it.
   appender.sync()
-  if records.is_empty() { return contents.last_mark() }
-  batch = manifest.batch_frame(records, appender.size)
+  if changes.is_empty() { return contents.last_mark() }
+  batch = manifest.batch_frame(changes, appender.size)
   appender.add(batch)
   appender.sync()
   appender.add(manifest.receipt_frame(appender.size))
@@ -291,7 +299,7 @@ fn append(folder: io.Folder, contents: log.Contents, records: [Record]) -> Mark 
 // Writes one run in place of the log's records, the new ones, and all but the `kept` oldest runs.
 // Nothing counts until the new log is saved. Before that the run is a stray file, which the next
 // writer removes or writes over.
-fn flush(folder: io.Folder, take snapshot: Snapshot, take records: List<Record>, kept: Size) {
+fn flush(folder: io.Folder, take snapshot: Snapshot, take changes: Changes, kept: Size) {
   claim if succeeds { start_log returned _ }
   claim before io.Folder.save(_, _, _, _, _) { runs.write returned _ }
   claim before io.Folder.remove(_, _, _) { start_log returned _ }
@@ -299,21 +307,40 @@ fn flush(folder: io.Folder, take snapshot: Snapshot, take records: List<Record>,
   // Turns never go back, and go on after every record that leaves the log or joins it in the run.
   claim before log.start(saved) {
     saved.next_turn >= snapshot.log.manifest.next_turn
-      and every record in snapshot.log.records + records { record.entry.turn < saved.next_turn }
+      and every record in snapshot.log.changes.listed + changes.listed {
+        record.entry.turn < saved.next_turn
+      }
+  }
+
+  // Nor does a board become readable to a release that doesn't know of bans and removals.
+  claim before log.start(saved) {
+    saved.is_moderated
+      == (snapshot.log.manifest.is_moderated
+        or snapshot.log.changes.is_moderated
+        or changes.is_moderated)
   }
 
   previous = copy snapshot.log.manifest
   generation = previous.generation + 1
-  next_turn = log.turn_after(records, snapshot.log.next_turn())
+  next_turn = log.turn_after(changes.listed, snapshot.log.next_turn())
+  is_moderated = previous.is_moderated or snapshot.log.changes.is_moderated or changes.is_moderated
   var sources = snapshot.into_runs().split_off(kept)
-  sources.push(Run.of(records))
+  sources.push(Run.of(changes))
   summary = runs.write(folder, generation, previous.settings.block_size, (order, add) => {
     merging.each_survivor(sources, order, add)
   })
 
   if not folder.exists(marks.file_name) { marks.start(folder, marks.blank) }
   summaries = previous.runs[..kept] + [summary]
-  manifest = Manifest { ..previous, generation, next_turn, runs: summaries, is_marked: true }
+  manifest = Manifest {
+    ..previous,
+    generation,
+    next_turn,
+    runs: summaries,
+    is_marked: true,
+    is_moderated,
+  }
+
   start_log(folder, manifest)
   remove_unused_runs(folder, manifest)
 }

@@ -111,9 +111,9 @@ fn add_to_log_in_vain(frame: [u8]) {
 
 test "a score isn't kept on the word of a batch that never reached the disk" {
   create_board(Settings { log_limit: 9, block_size: 2 })
-  records = entries.replacement(none, Entry { player: "ann", score: 5, turn: 0 })
+  batch = Changes { listed: entries.replacement(none, Entry { player: "ann", score: 5, turn: 0 }) }
   add_to_log_in_vain(
-    Snapshot.open(board_folder()).log.manifest.batch_frame(records, io.read("board/log").size)
+    Snapshot.open(board_folder()).log.manifest.batch_frame(batch, io.read("board/log").size)
   )
   expect submit(board_folder(), [Submission { player: "ann", score: each(4, 5) }]) == [:kept(5)]
   Disk.restart(each(0..4))
@@ -124,9 +124,9 @@ test "a score isn't kept on the word of a batch that never reached the disk" {
 test "a score isn't lost along with an earlier receipt that never reached the disk" {
   manifest = Manifest { settings: Settings { log_limit: 9, block_size: 2 } }
   player = "a".repeat(each(3990..4030))
-  records = entries.replacement(none, Entry { player, score: 5, turn: 0 })
+  batch = Changes { listed: entries.replacement(none, Entry { player, score: 5, turn: 0 }) }
   var saved = log.start(manifest)
-  saved += manifest.batch_frame(records, saved.size)
+  saved += manifest.batch_frame(batch, saved.size)
   Fs.files["board/log"] = saved
   add_to_log_in_vain(manifest.receipt_frame(saved.size))
 

@@ -3,6 +3,7 @@ import io
 import system { FakeDisk }
 import ./frames { Damaged }
 import ./runs { BlockSize }
+import ./samples { listing }
 
 with Fs, Disk, FileInfo, FileControl = FakeDisk.new()
 
@@ -42,7 +43,7 @@ test "a search finds the count and the neighbors, from wherever the last one end
   is_stored: Bool,
 ) {
   records = sample(size % 40)
-  run = if is_stored { stored(records, 3) } else { Run.of(records.reversed()) }
+  run = if is_stored { stored(records, 3) } else { listing(records.reversed()) }
   var cursor = Cursor.new(run, :by_place)
   for (stop, reads_on) in stops {
     at = Int(stop) % (records.size + 1)

@@ -28,6 +28,40 @@ pub data Record { kind: Kind, entry: Entry }
 
 pub Record is Bytes
 
+// Records that are saved together: those of listed entries, of entries that a ban holds aside, and
+// of the bans themselves. `is_moderated` means that a ban, an unban or a removal made some of them.
+pub data Changes {
+  listed: List<Record> = [],
+  held: List<Record> = [],
+  banned: List<Record> = [],
+  is_moderated: Bool = false,
+}
+
+pub Changes is Bytes {
+  is_saved = true
+  listed as "records"
+}
+
+pub fn Changes.size(self) -> Int { @listed.size + @held.size + @banned.size }
+
+pub fn Changes.is_empty(self) -> Bool { @size() == 0 }
+
+pub fn Changes.append(edit self, take later: Changes) {
+  @is_moderated = @is_moderated or later.is_moderated
+  @listed.append(take later.listed)
+  @held.append(take later.held)
+  @banned.append(take later.banned)
+}
+
+// Returns the records that belong in one of a run's trees.
+pub fn Changes.records(self, order: Order) -> [Record] {
+  match order {
+    :by_place | :by_player => @listed
+    :held => @held
+    :banned => @banned
+  }
+}
+
 pub fn Entry.is_ahead_of(self, other: Entry) -> Bool {
   claim if @score != other.score { result == (@score > other.score) }
   claim if @score == other.score { result == (@turn < other.turn) }

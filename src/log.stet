@@ -9,7 +9,7 @@
 // frame, and that's then never one that a player was told is saved. So damage to a saved score
 // can't pass for a crash, unless it takes the receipt too. That's what the log's mark is for.
 import bytes { Bytes }
-import ./entries { Record }
+import ./entries { Changes, Record }
 import ./frames { Address, Damaged }
 import ./marks { Mark }
 import ./plain_logs
@@ -35,18 +35,9 @@ pub data Manifest {
 
 pub Manifest is Bytes { is_saved = true }
 
-data Batch { records: List<Record> }
-
-Batch is Bytes { is_saved = true }
-
 // `was_interrupted` means that the log ends in a torn frame, or in a batch that has no receipt.
 // `marks` has one for the manifest, and one for each batch of records.
-pub data Contents {
-  manifest: Manifest,
-  records: List<Record>,
-  was_interrupted: Bool,
-  marks: List<Mark>,
-}
+pub data Contents { manifest: Manifest, changes: Changes, was_interrupted: Bool, marks: List<Mark> }
 
 const manifest_address = Address { generation: 0, offset: 0 }
 const disk_block_size = 4096
@@ -56,12 +47,12 @@ pub fn start(manifest: Manifest) -> List<u8> {
   frames.seal(plain_logs.encode_manifest(manifest) else bytes.encode(manifest), manifest_address)
 }
 
-// Returns the frame that adds these records, once it's written at `offset`.
-pub fn Manifest.batch_frame(self, records: [Record], offset: Size) -> List<u8> {
-  frames.seal(bytes.encode(Batch { records }), @address(offset))
+// Returns the frame that adds this batch, once it's written at `offset`.
+pub fn Manifest.batch_frame(self, batch: Changes, offset: Size) -> List<u8> {
+  frames.seal(plain_logs.encode_batch(batch) else bytes.encode(batch), @address(offset))
 }
 
-pub fn Manifest.receipt_frame(self, offset: Size) -> List<u8> { @batch_frame([], offset) }
+pub fn Manifest.receipt_frame(self, offset: Size) -> List<u8> { @batch_frame(Changes {}, offset) }
 
 // Returns false if a log of this size has to be copied before anything is added to it.
 //
@@ -80,11 +71,12 @@ pub fn Contents.has_reached(self, mark: Mark) -> Bool {
   @manifest.generation > mark.generation or @marks.has(mark)
 }
 
+// A held entry has been listed, so its turn is covered too.
 pub fn Contents.next_turn(self) -> Int {
   claim result >= @manifest.next_turn
-  claim every record in @records { record.entry.turn < result }
+  claim every record in @changes.listed { record.entry.turn < result }
 
-  turn_after(@records, @manifest.next_turn)
+  turn_after(@changes.listed, @manifest.next_turn)
 }
 
 // Returns a turn that's later than all of these records' turns.
@@ -104,19 +96,19 @@ pub fn parse(input: [u8], file: Str) -> Contents {
   manifest = bytes.try_decode<Manifest>(head)
     else fail Damaged { file, problem: "the list of runs can't be read" }
 
-  var records = List<Record>(), end = frames.header_size + head.size, lacks_receipt = false
+  var changes = Changes {}, end = frames.header_size + head.size, lacks_receipt = false
   var mark = Mark.at_start(manifest.generation, input[..end]), reached: List<Mark> = [mark]
   while frames.unseal(input[end..], manifest.address(end)) is some(payload) {
-    batch = bytes.try_decode<Batch>(payload)
+    batch = bytes.try_decode<Changes>(payload)
       else fail Damaged { file, problem: "the records at {end} can't be read" }
     frame = input[end..end + frames.header_size + payload.size]
-    lacks_receipt = not batch.records.is_empty()
+    lacks_receipt = not batch.is_empty()
     if lacks_receipt {
       mark = mark.after_batch(frame)
       reached.push(mark)
     }
 
-    records.append(batch.records)
+    changes.append(batch)
     end += frame.size
   }
 
@@ -128,7 +120,7 @@ pub fn parse(input: [u8], file: Str) -> Contents {
     }
   }
 
-  Contents { manifest, records, was_interrupted: lacks_receipt or end < input.size, marks: reached }
+  Contents { manifest, changes, was_interrupted: lacks_receipt or end < input.size, marks: reached }
 }
 
 fn Manifest.address(self, offset: Int) -> Address { Address { generation: @generation, offset } }

@@ -2,10 +2,13 @@ import ./entries { Entry }
 
 const manifest = Manifest { settings: Settings { log_limit: 9, block_size: 2 }, generation: 4 }
 const first = Entry { player: "ann", score: 5, turn: 0 }
-const joins = entries.replacement(none, first)
-const improves = entries.replacement(first, Entry { player: "ann", score: 8, turn: 1 })
+const joins = Changes { listed: entries.replacement(none, first) }
 
-fn log_of(batches: [List<Record>], head: Manifest = manifest) -> List<u8> {
+const improves = Changes {
+  listed: entries.replacement(first, Entry { ..first, score: 8, turn: 1 }),
+}
+
+fn log_of(batches: [Changes], head: Manifest = manifest) -> List<u8> {
   var file = start(head)
   for batch in batches {
     file += head.batch_frame(batch, file.size)
@@ -15,7 +18,7 @@ fn log_of(batches: [List<Record>], head: Manifest = manifest) -> List<u8> {
   file
 }
 
-fn marks_of(batches: [List<Record>], head: Manifest = manifest) -> List<Mark> {
+fn marks_of(batches: [Changes], head: Manifest = manifest) -> List<Mark> {
   var mark = Mark.at_start(head.generation, start(head)), all: List<Mark> = [mark]
   for at, batch in batches {
     if batch.is_empty() { continue }
@@ -26,10 +29,16 @@ fn marks_of(batches: [List<Record>], head: Manifest = manifest) -> List<Mark> {
   all
 }
 
-test "a log reads back" (batches: List<List<Record>>, head: Manifest) {
-  records = batches.flat_map(batch => copy batch)
+test "a log reads back" (batches: List<Changes>, head: Manifest) {
+  changes = Changes {
+    listed: batches.flat_map(batch => copy batch.listed),
+    held: batches.flat_map(batch => copy batch.held),
+    banned: batches.flat_map(batch => copy batch.banned),
+    is_moderated: batches.any(batch => batch.is_moderated),
+  }
+
   expect parse(log_of(batches, head), "log")
-    == Contents { manifest: head, records, was_interrupted: false, marks: marks_of(batches, head) }
+    == Contents { manifest: head, changes, was_interrupted: false, marks: marks_of(batches, head) }
 }
 
 test "a torn improvement leaves the old entry live" {
@@ -38,7 +47,7 @@ test "a torn improvement leaves the old entry live" {
   var torn = copy after[..each(before.size + 1..after.size)]
   if each(false, true) { torn.grow_to(after.size, 0xff) }
   expect parse(torn, "log")
-    == Contents { manifest, records: joins, was_interrupted: true, marks: marks_of([joins]) }
+    == Contents { manifest, changes: joins, was_interrupted: true, marks: marks_of([joins]) }
 }
 
 test "a whole improvement counts, even if its receipt is torn or missing" {
@@ -46,7 +55,7 @@ test "a whole improvement counts, even if its receipt is torn or missing" {
   lost = each(1..=manifest.receipt_frame(0).size)
   expect parse(file[..file.size - lost], "log") == Contents {
     manifest,
-    records: joins + improves,
+    changes: Changes { listed: joins.listed + improves.listed },
     was_interrupted: true,
     marks: marks_of([joins, improves]),
   }
@@ -59,7 +68,7 @@ test "damage to a saved score, even the latest, isn't taken for a torn end" {
 }
 
 test "damage to a long batch is found, however far off its receipt is" {
-  var file = log_of([List.filled(5000, joins[0])])
+  var file = log_of([Changes { listed: List.filled(5000, joins.listed[0]) }])
   batch = start(manifest).size
   file[each(batch, batch + 100, file.size - 100)] ^= 1
   expect parse(file, "log") fails Damaged(damage)
@@ -76,7 +85,7 @@ test "a log has reached its own marks and an earlier log's, and no others" {
   expect not contents.has_reached(
     each(
       marks_of([joins, improves])[2],
-      marks_of([entries.replacement(none, Entry { ..first, score: 6 })])[1],
+      marks_of([Changes { listed: entries.replacement(none, Entry { ..first, score: 6 }) }])[1],
       marks_of([], Manifest { ..manifest, next_turn: 1 })[0],
       marks_of([], Manifest { ..manifest, generation: 5 })[0],
     )
@@ -86,7 +95,7 @@ test "a log has reached its own marks and an earlier log's, and no others" {
 test "frames of an earlier log aren't replayed" {
   earlier = log_of([joins, improves], Manifest { ..manifest, generation: 3 })
   head = start(manifest)
-  expect parse(head + earlier[head.size..], "log").records.is_empty()
+  expect parse(head + earlier[head.size..], "log").changes.is_empty()
 }
 
 test "turns go on from the log's records, or else from the runs'" {

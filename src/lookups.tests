@@ -1,5 +1,5 @@
 import ./merging
-import ./samples { Event, Play, history }
+import ./samples { Event, Play, history, listing }
 
 // Each event is of one player, so that they lose and regain the same entry many times.
 test "a player's live entry is found, whichever runs have been merged" (
@@ -15,7 +15,7 @@ test "a player's live entry is found, whichever runs have been merged" (
   newer = runs.split_off(Int(split) % runs.size)
   var merged = List<Record>()
   merging.each_survivor(newer, :by_player, (take record) => merged.push(record))
-  runs.push(Run.of(merged))
+  runs.push(listing(merged))
   var after_merge = Lookup.new(runs, :by_player)
   expect after_merge.entry_of("p0") == board.first()
 }

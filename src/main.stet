@@ -124,7 +124,7 @@ fn stats(folder: io.Folder) {
     print_line("{runs.file_name(summary.generation)}\t{summary.record_count}")
   }
 
-  print_line("{log.file_name}\t{snapshot.log.records.size}")
+  print_line("{log.file_name}\t{snapshot.log.changes.size()}")
 }
 
 fn verify(folder: io.Folder) {

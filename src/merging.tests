@@ -1,4 +1,4 @@
-import ./samples { Event, Play, history }
+import ./samples { Event, Play, history, listing }
 
 fn survivors(runs: [Run], order: Order) -> List<Record> {
   var records = List<Record>()
@@ -26,7 +26,7 @@ test "merging only the newer runs changes nothing" (
   newer = runs.split_off(Int(split) % runs.size)
   merged = survivors(newer, :by_place)
   expect Set.of(survivors(newer, :by_player)) == Set.of(merged)
-  runs.push(Run.of(merged))
+  runs.push(listing(merged))
   expect survivors(runs, :by_place) == additions(board)
 }
 
@@ -44,10 +44,10 @@ test "an entry that keeps coming back is left once or not at all, however the ru
   var runs = List<Run>(), records = List<Record>()
   for at, is_last in ends_run {
     records.push(Record { kind: if at % 2 == 0 { :addition } else { :cancellation }, entry })
-    if is_last { runs.push(Run.of(replace(edit records, []))) }
+    if is_last { runs.push(listing(replace(edit records, []))) }
   }
 
-  runs.push(Run.of(records))
+  runs.push(listing(records))
   for order in [Order.by_place, Order.by_player] {
     expect survivors(runs, order) == additions(List.filled(ends_run.size % 2, entry))
   }

@@ -4,6 +4,7 @@
 // a field that it doesn't know, even an empty one. So these types, which have just its fields, keep
 // other boards open to it. They're only for writing, as the full types read them back.
 import bytes { Bytes }
+import ./entries { Changes, Record }
 import ./log { Manifest, Settings }
 import ./runs { Tree }
 
@@ -17,7 +18,10 @@ data PlainManifest {
 
 data PlainSummary { generation: Int, record_count: Size, by_place: Tree, by_player: Tree }
 
+data PlainBatch { records: List<Record> }
+
 PlainManifest is Bytes { is_saved = true }
+PlainBatch is Bytes { is_saved = true }
 
 // Returns none if that release has to refuse this manifest.
 pub fn encode_manifest(manifest: Manifest) -> List<u8>? {
@@ -33,4 +37,13 @@ pub fn encode_manifest(manifest: Manifest) -> List<u8>? {
   })
 
   bytes.encode(PlainManifest { settings, generation, next_turn, runs: plain_runs, is_marked })
+}
+
+// Returns none if that release has to refuse this batch.
+pub fn encode_batch(batch: Changes) -> List<u8>? {
+  claim if batch.is_moderated { result is none }
+
+  Changes { listed, held, banned, is_moderated } = batch
+  if is_moderated or not held.is_empty() or not banned.is_empty() { return none }
+  bytes.encode(PlainBatch { records: listed })
 }

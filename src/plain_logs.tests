@@ -14,3 +14,13 @@ test "the earlier release can read a manifest unless it's moderated, and this on
   expect (bytes.try_decode<PlainManifest>(first_payload(file)) is none) == manifest.is_moderated
   expect log.parse(file, "log").manifest == manifest
 }
+
+test "the earlier release can read a batch unless it's moderated" (
+  manifest: Manifest,
+  listed: List<Record>,
+  is_moderated: Bool,
+) {
+  frame = manifest.batch_frame(Changes { listed, is_moderated }, 0)
+  expect bytes.try_decode<PlainBatch>(frame[frames.header_size..])?.records
+    == if is_moderated { none } else { listed }
+}

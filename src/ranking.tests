@@ -1,7 +1,7 @@
 import io
 import system { FakeDisk }
 import ./entries { Record }
-import ./samples { Event, Play, history }
+import ./samples { Event, Play, history, listing }
 
 fn page(edit ranking: Ranking, first: Int, last: Int) -> List<(Int, Entry)> {
   var rows = List<(Int, Entry)>()
@@ -28,7 +28,7 @@ test "ranks, places and pages match the model" (plays: List<Play>, events: List<
 }
 
 fn stored(generation: Int, take records: List<Record>) -> Run {
-  (folder, in_memory) = (io.Folder.open_to_edit("."), [Run.of(records)])
+  (folder, in_memory) = (io.Folder.open_to_edit("."), [listing(records)])
   summary = runs.write(folder, generation, 16, (order, add) => {
     merging.each_survivor(in_memory, order, add)
   })

@@ -5,7 +5,7 @@
 import bytes { Bytes }
 import io
 import ./blocks { Branch, Extent, Leaf }
-import ./entries { Entry, Order, Record }
+import ./entries { Changes, Entry, Order, Record }
 import ./frames { Address, Damaged }
 import ./layouts { Files, Layout }
 
@@ -51,19 +51,15 @@ pub fn Run.open(folder: io.Folder, summary: Summary) -> Run {
 }
 
 // Sorts records that haven't been flushed, so that they can be read like any other run.
-pub fn Run.of(
-  take listed: List<Record>,
-  take held: List<Record> = [],
-  take banned: List<Record> = [],
-) -> Run {
+pub fn Run.of(take changes: Changes) -> Run {
   claim every files: Files { result.is_whole(files) }
   claim every files: Files {
-    is_permutation(result.records(files, :by_place), listed)
-      and is_permutation(result.records(files, :by_player), listed)
-      and is_permutation(result.records(files, :held), held)
-      and is_permutation(result.records(files, :banned), banned)
+    every order: Order {
+      is_permutation(result.records(files, order), changes.records(order))
+    }
   }
 
+  Changes { listed, held, banned, .. } = take changes
   :in_memory(Leaves {
     by_place: Frozen.of(Leaf.sorted(listed, :by_place)),
     by_player: Frozen.of(Leaf.sorted(listed, :by_player)),

@@ -1,5 +1,5 @@
 // Made-up histories, and a plain model of the spec that shares nothing with the engine's code.
-import ./entries { Entry, Record }
+import ./entries { Changes, Entry, Record }
 import ./runs { Run }
 
 // There are few names and scores, so that players come back and scores tie.
@@ -54,6 +54,8 @@ pub fn Model.moderate(edit self, deed: Deed, player: Str) -> List<Record> {
     + after.filter(entry => not before.has(entry)).map(entry => Record { kind: :addition, entry })
 }
 
+pub fn listing(take records: List<Record>) -> Run { Run.of(Changes { listed: records }) }
+
 // Returns a run for each batch of plays and then of events, and the board that they add up to.
 pub fn history(plays: [Play], events: [Event] = []) -> (List<Run>, List<Entry>) {
   var model = Model {}, batches = List<Run>(), records = List<Record>()
@@ -63,9 +65,9 @@ pub fn history(plays: [Play], events: [Event] = []) -> (List<Run>, List<Entry>) 
       none => model.submit(play.player(), play.score)
     }
 
-    if play.ends_batch { batches.push(Run.of(replace(edit records, []))) }
+    if play.ends_batch { batches.push(listing(replace(edit records, []))) }
   }
 
-  batches.push(Run.of(records))
+  batches.push(listing(records))
   (batches, model.listed())
 }

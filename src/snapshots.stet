@@ -35,7 +35,7 @@ pub fn Snapshot.open(folder: io.Folder) -> Snapshot {
       continue
     }
 
-    opened.push(Run.of(contents.records))
+    opened.push(Run.of(contents.changes))
     return Snapshot { log: contents, runs: opened }
   }
 }

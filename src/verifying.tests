@@ -1,6 +1,6 @@
 import ./blocks { Leaf }
 import ./runs { Leaves }
-import ./samples { Event, Play, history }
+import ./samples { Event, Play, history, listing }
 
 fn added(player: Str, score: Int, turn: Int) -> Record {
   Record { kind: :addition, entry: Entry { player, score, turn } }
@@ -30,11 +30,11 @@ test "each kind of inconsistency is found" {
   (ann, bob) = (added("ann", 5, 0), added("bob", 4, 1))
   good = Leaf.of([ann, bob])
   expect problem_in(run_of(good, good)) == "nothing"
-  expect problem_in(Run.of([ann, added("ann", 6, 1)])) == "ann is listed twice"
-  expect problem_in(Run.of([Record { ..ann, kind: :cancellation }]))
+  expect problem_in(listing([ann, added("ann", 6, 1)])) == "ann is listed twice"
+  expect problem_in(listing([Record { ..ann, kind: :cancellation }]))
     == "ann has a cancellation with no addition"
-  expect problem_in(Run.of([ann, ann])) == "ann is out of order"
-  expect problem_in(Run.of([ann, added("bob", 5, 0)])).ends_with("is out of order")
+  expect problem_in(listing([ann, ann])) == "ann is out of order"
+  expect problem_in(listing([ann, added("bob", 5, 0)])).ends_with("is out of order")
   expect problem_in(run_of(Leaf.of([ann, bob], each(1, -1)), good)) == "ann has the wrong rank"
   expect problem_in(run_of(good, Leaf.of([ann, added("bob", 3, 1)])))
     == "its places and its players don't match"
