@@ -3,6 +3,7 @@ part proofs/board
 
 import file_trees
 import io
+import ./bans { Bans }
 import ./entries { Changes, Entry, Player, Record }
 import ./frames { Damaged }
 import ./log { Manifest, Settings }
@@ -11,11 +12,12 @@ import ./merging
 import ./ranking { Ranking }
 import ./runs { Run }
 import ./snapshots { Snapshot }
+import ./statuses { Action, Status }
 
 pub data Submission { player: Player, score: Int }
 
 // What came of a submission. The number is the player's best score from before it.
-pub type Outcome = joined | improved(Int) | kept(Int)
+pub type Outcome = joined | improved(Int) | kept(Int) | refused
 
 pub data NotEmpty { folder: Text }
 
@@ -58,6 +60,40 @@ pub fn submit(folder: io.Folder, submissions: [Submission]) -> List<Outcome> {
   (records, outcomes) = judge(snapshot, submissions)
   save(folder, snapshot, Changes { listed: records })
   outcomes
+}
+
+// Does this to each player in order, to all or none. Once that's durable, it returns the status
+// that each had just before.
+pub fn moderate(folder: io.Folder, action: Action, players: [Player]) -> List<Status> {
+  claim if succeeds { save returned _ }
+  claim before Snapshot.open(_) { has_locked_out_writers() }
+  claim before save(_, _, changes) { last decide returned (decided, _) and changes == decided }
+
+  _lock = folder.lock()
+  snapshot = Snapshot.open(folder)
+  var (changes, found) = decide(snapshot, action, players)
+  save(folder, snapshot, changes)
+
+  // A name that comes again meets what its first mention left.
+  players.map(player => {
+    edit status = found.get(player) else panic("each player was looked up")
+    replace(edit status, status.after(action))
+  })
+}
+
+// Returns the records to save, and each player's status in the snapshot. They're looked up in the
+// order of their names, so that each block is read at most once.
+fn decide(snapshot: Snapshot, action: Action, players: [Player]) -> (Changes, Map<Text, Status>) {
+  var ranking = Ranking.new(snapshot.runs), bans = Bans.new(snapshot.runs)
+  var changes = Changes { is_moderated: true }, found = Map<Text, Status>()
+  for player in players.sorted() {
+    if found.has(player) { continue }
+    status = bans.status_of(player, edit ranking)
+    changes.append(status.changes_for(action))
+    found[player] = status
+  }
+
+  (changes, found)
 }
 
 // Makes the changes durable, along with the snapshot that they were decided on.
@@ -110,9 +146,15 @@ spec fn has_locked_out_writers() -> Bool {
 // Returns the records to save, and each submission's outcome. Players are looked up in the order
 // of their names, so that a batch reads each block at most once.
 fn judge(snapshot: Snapshot, submissions: [Submission]) -> (List<Record>, List<Outcome>) {
-  // Everyone in the batch is looked up, and left with their best. Nobody else's entry is touched.
+  // No score is accepted from anyone who wasn't found to be free of a ban.
   claim if succeeds {
-    every submission in submissions { Ranking.entry_of(player: submission.player) returned _ }
+    every record in result.0 { Bans.has(player: record.entry.player) returned false }
+  }
+
+  // All the others in the batch are looked up, and left with their best. Nobody else's entry is
+  // touched.
+  claim if succeeds {
+    every submission in submissions { was_looked_up(submission.player) }
   }
 
   claim if succeeds {
@@ -127,17 +169,16 @@ fn judge(snapshot: Snapshot, submissions: [Submission]) -> (List<Record>, List<O
     }
   }
 
-  var ranking = Ranking.new(snapshot.runs), records = List<Record>()
+  var ranking = Ranking.new(snapshot.runs), bans = Bans.new(snapshot.runs)
+  var records = List<Record>()
   var outcomes = List.filled(submissions.size, Outcome.joined)
   first_turn = snapshot.log.next_turn()
 
   positions = sorted_by_player(submissions)
   groups = group_by_player(positions, submissions)
   for done, attempts in groups {
-    invariant every group in groups[..done] {
-      Ranking.entry_of(player: submissions[group[0]].player) returned _
-    }
-
+    invariant every group in groups[..done] { was_looked_up(submissions[group[0]].player) }
+    invariant every record in records { Bans.has(player: record.entry.player) returned false }
     invariant every record in records { is_among(record.entry.player, groups[..done], submissions) }
     invariant every Ranking.entry_of(_, player) returned saved {
       is_among(player, groups[..done], submissions)
@@ -145,6 +186,11 @@ fn judge(snapshot: Snapshot, submissions: [Submission]) -> (List<Record>, List<O
     }
 
     player = submissions[attempts[0]].player[..]
+    if bans.has(player) {
+      for at in attempts { outcomes[at] = :refused }
+      continue
+    }
+
     proof a_group_has_all_attempts(groups, done, positions, submissions)
     prove not is_among(player, groups[..done], submissions)
     prove records_of(player, records) == []
@@ -156,6 +202,10 @@ fn judge(snapshot: Snapshot, submissions: [Submission]) -> (List<Record>, List<O
   }
 
   (records, outcomes)
+}
+
+spec fn was_looked_up(player: Str) -> Bool {
+  Bans.has(player: player) returned true or Ranking.entry_of(player: player) returned _
 }
 
 // Returns the submissions' positions, with each player's in the order that they came.

@@ -1,6 +1,6 @@
 import random
 import system { FakeDisk }
-import ./samples { Model, Play }
+import ./samples { Deed, Event, Model, Play }
 
 with Fs, Disk, FileInfo, FileControl = FakeDisk.new()
 
@@ -21,10 +21,13 @@ fn listed() -> List<(Text, Int)> {
   rows
 }
 
-fn Model.rows(self) -> List<(Text, Int)> { @board.map(entry => (copy entry.player, entry.score)) }
+fn Model.rows(self) -> List<(Text, Int)> {
+  @listed().map(entry => (copy entry.player, entry.score))
+}
 
 fn Model.outcome(self, play: Play) -> Outcome {
-  held = @board.first_where(entry => entry.player == play.player()) else return :joined
+  if @banned.has(play.player()) { return :refused }
+  held = @entry_of(play.player()) else return :joined
   if play.score > held.score { :improved(held.score) } else { :kept(held.score) }
 }
 
@@ -44,6 +47,65 @@ test "batches of scores match the model" (plays: List<Play>, log_limit: SmallLim
   compact(board_folder())
   expect listed() == model.rows()
   expect run_sizes() == [model.board.size]
+}
+
+// The model numbers its turns in its own way, so only the scores are compared.
+fn Model.status(self, player: Str) -> (Int?, Bool) {
+  (@entry_of(player)?.score, @banned.has(player))
+}
+
+table action_for(deed: Deed) -> Action {
+  :ban    => :ban
+  :unban  => :unban
+  :remove => :remove
+}
+
+// Sends one command for events that all have the same deed, and compares it with the model.
+fn Model.send(edit self, batch: [Event]) {
+  if batch[0].deed is some(deed) {
+    players = batch.map(event => Player(event.play.player()))
+    for at, status in moderate(board_folder(), action_for(deed), players) {
+      expect status.player == players[at]
+      expect (status.entry?.score, status.is_banned) == @status(players[at])
+      _ = @moderate(deed, players[at])
+    }
+  } else {
+    submissions =
+      batch.map(event => Submission { player: event.play.player(), score: event.play.score })
+    for at, outcome in submit(board_folder(), submissions) {
+      expect outcome == @outcome(batch[at].play)
+      _ = @submit(submissions[at].player, submissions[at].score)
+    }
+  }
+
+  expect listed() == @rows()
+}
+
+test "bans, unbans and removals match the model" (events: List<Event>, log_limit: SmallLimit) {
+  create_board(Settings { log_limit: 3 * log_limit, block_size: 2 })
+  var model = Model {}
+  for batch in events.chunks_by(event => event.deed) { model.send(batch) }
+
+  compact(board_folder())
+  expect listed() == model.rows()
+  expect run_sizes() == [model.board.size + model.banned.size]
+}
+
+// With so few players and scores, the same entry goes through many bans, in the log and in each
+// run.
+test "a long history of bans matches the model" {
+  create_board(Settings { log_limit: each(0, 7, 60), block_size: 2 })
+  var model = Model {}, rng = random.new(2)
+  deeds: List<Deed?> = [none, none, :ban, :ban, :unban, :unban, :unban, :remove]
+  for step in 0..400 {
+    deed = deeds[rng.below(deeds.size)]
+    model.send(List.filled_by(1 + rng.below(3), _ => Event {
+      play: Play { name: rng.below(12), score: rng.below(3), ends_batch: false },
+      deed,
+    }))
+
+    if step % 150 == 149 { compact(board_folder()) }
+  }
 }
 
 fn run_sizes() -> List<Size> {

@@ -127,21 +127,24 @@ pub fn best_after(best: Entry?, attempt: Entry) -> Entry {
   if best is some(held) and held.score >= attempt.score { held } else { attempt }
 }
 
-// Returns the records that take a player from one entry to another. They must be saved together.
-pub fn replacement(previous: Entry?, next: Entry) -> List<Record> {
-  // Only a new player makes the board longer, and nobody makes it shorter.
-  claim result.sum(record => record.kind.sign) == if previous is none { 1 } else { 0 }
+// Returns the records that take a player from one entry to another, either of which may be none.
+// They must be saved together.
+pub fn replacement(previous: Entry?, next: Entry?) -> List<Record> {
+  // Only a new player makes the board longer, and only one who is left with none makes it shorter.
+  claim result.sum(record => record.kind.sign) == Int(next is not none) - Int(previous is not none)
 
   // In everyone's rank, the new entry starts to count and the previous one stops.
   claim every rival: Entry {
     signed_count_ahead(result, rival)
-      == Int(next.is_ahead_of(rival)) - Int(previous is some(held) and held.is_ahead_of(rival))
+      == Int(next is some(added) and added.is_ahead_of(rival))
+        - Int(previous is some(held) and held.is_ahead_of(rival))
   }
 
-  addition = Record { kind: :addition, entry: next }
-  some(held) = previous else return [addition]
-  if held == next { return [] }
-  [Record { kind: :cancellation, entry: held }, addition]
+  if previous == next { return [] }
+  var records = List<Record>()
+  if previous is some(entry) { records.push(Record { kind: :cancellation, entry }) }
+  if next is some(entry) { records.push(Record { kind: :addition, entry }) }
+  records
 }
 
 // A run has a tree for each of these. It holds the records of listed entries twice: by place for

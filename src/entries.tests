@@ -20,6 +20,11 @@ test "an improvement is a cancellation and an addition" {
     == [Record { kind: :cancellation, entry: ann }, Record { kind: :addition, entry: better }]
 }
 
+test "taking an entry off is just a cancellation" {
+  expect replacement(ann, none) == [Record { kind: :cancellation, entry: ann }]
+  expect replacement(none, none).is_empty()
+}
+
 test "a name fits in a column" {
   expect is_player(each("ann", "Ann Lee", "-x-", "42", "李雷"))
   expect not is_player(each("", " ann", "ann ", "a\tb", "a\nb", "a\rb", "a\u{1b}[2J"))

@@ -7,7 +7,7 @@ const padding = ascii_set(" \t")
 
 pub type BatchSize = Int where it >= 1
 
-pub data Tally { joined: Size = 0, improved: Size = 0, kept: Size = 0 }
+pub data Tally { joined: Size = 0, improved: Size = 0, kept: Size = 0, refused: Size = 0 }
 
 // `is_whole` means that the line had its line feed.
 data Line { text: List<u8>, is_whole: Bool }
@@ -117,6 +117,7 @@ fn Tally.add(edit self, outcomes: [board.Outcome]) {
       :joined => @joined += 1
       :improved(_) => @improved += 1
       :kept(_) => @kept += 1
+      :refused => @refused += 1
     }
   }
 }

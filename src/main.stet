@@ -55,6 +55,12 @@ NotListed is Shown {
   fn text(self) -> Text { "{@player} isn't on the board" }
 }
 
+data Refused { player: Text }
+
+Refused is Shown {
+  fn text(self) -> Text { "{@player} is banned" }
+}
+
 data NotFolder { path: Text }
 
 NotFolder is Shown {
@@ -84,6 +90,7 @@ fn submit(folder: io.Folder, player: Player, score: Int) {
     :joined => "joined with {score}"
     :improved(previous) => "improved from {previous} to {score}"
     :kept(best) => "kept {best}"
+    :refused => fail Refused { player }
   })
 }
 
@@ -91,7 +98,8 @@ fn import_scores(folder: io.Folder, options: ImportOptions) {
   claim before io.with_stdout(_) { importing.submit_lines returned _ }
 
   tally = importing.submit_lines(folder, io.stdin(), options.batch)
-  print_line("{tally.joined} joined, {tally.improved} improved, {tally.kept} kept")
+  refusals = if tally.refused > 0 { ", {tally.refused} refused" } else { "" }
+  print_line("{tally.joined} joined, {tally.improved} improved, {tally.kept} kept{refusals}")
 }
 
 fn rank(folder: io.Folder, player: Player, options: RankOptions) {
@@ -222,6 +230,7 @@ fn main() -> u8 {
       snapshots.NoBoard(failure) => report(2, "{failure}")
       io.Error(failure) => report(3, failure.unquoted())
       Damaged(failure) => report(4, "{failure}")
+      Refused(failure) => report(5, "{failure}")
     }
   }
 

@@ -1,0 +1,84 @@
+// The rules for banning a player, lifting their ban and removing their score.
+import ./entries { Changes, Entry, Order }
+import ./standings { balance }
+
+// All that a board knows of a name. `entry` is held aside if they're banned, and otherwise listed.
+pub data Status { player: Text, entry: Entry? = none, is_banned: Bool = false }
+
+pub type Action = ban | unban | remove
+
+pub fn Status.after(self, action: Action) -> Status {
+  claim result.player == @player
+
+  // A ban and an unban leave the score and its turn alone, and nothing here brings a score back.
+  claim result.entry == if action is :remove { none } else { @entry }
+  claim result.is_banned == (action is :ban or (@is_banned and action is not :unban))
+
+  match action {
+    :ban => Status { ..self, is_banned: true }
+    :unban => Status { ..self, is_banned: false }
+    :remove => Status { ..self, entry: none }
+  }
+}
+
+// Returns the entry that's live for this player in one kind of tree.
+pub fn Status.entry_in(self, order: Order) -> Entry? {
+  match order {
+    :by_place | :by_player => if @is_banned { none } else { @entry }
+    :held => if @is_banned { @entry } else { none }
+    :banned => if @is_banned { ban_of(@player) } else { none }
+  }
+}
+
+// A ban is saved as an entry, of which only the name means anything.
+pub fn ban_of(player: Str) -> Entry { Entry { player, score: 0, turn: 0 } }
+
+// Returns the records that carry out the action. They must be saved together.
+pub fn Status.changes_for(self, action: Action) -> Changes {
+  claim result.is_moderated
+
+  // In each tree, what was live stops being so and what should be live starts. Nothing else
+  // changes.
+  claim every order: Order {
+    every entry: Entry {
+      balance(result.records(order), entry)
+        == Int(@after(action).entry_in(order) == entry) - Int(@entry_in(order) == entry)
+    }
+  }
+
+  next = @after(action)
+  Changes {
+    listed: entries.replacement(@entry_in(:by_place), next.entry_in(:by_place)),
+    held: entries.replacement(@entry_in(:held), next.entry_in(:held)),
+    banned: entries.replacement(@entry_in(:banned), next.entry_in(:banned)),
+    is_moderated: true,
+  }
+}
+
+// No action lists a score for someone who is banned afterward.
+pub proof fn the_banned_stay_off(status: Status, action: Action) {
+  claim if status.after(action).is_banned {
+    every record in status.changes_for(action).listed { record.kind is :cancellation }
+  }
+}
+
+// Lifting a ban lists the very entry that it took off, so that ranks as it always would have.
+pub proof fn an_unban_undoes_a_ban(status: Status) {
+  require not status.is_banned
+  claim status.after(:ban).after(:unban) == status
+  claim every entry: Entry {
+    balance(status.changes_for(:ban).listed + status.after(:ban).changes_for(:unban).listed, entry)
+      == 0
+  }
+}
+
+// Once a score is removed, even from a ban, no action lists it or holds it.
+pub proof fn a_removed_score_stays_gone(status: Status, action: Action) {
+  claim status.after(:remove).changes_for(action).listed == []
+  claim status.after(:remove).changes_for(action).held == []
+}
+
+// Sending an action again changes nothing.
+pub proof fn actions_can_be_repeated(status: Status, action: Action) {
+  claim status.after(action).changes_for(action).is_empty()
+}
