@@ -1,5 +1,6 @@
 // Answers questions about a board's bans, without reading them all.
 import ./lookups { Lookup }
+import ./merging
 import ./ranking { Ranking }
 import ./runs { Run }
 import ./statuses { Status }
@@ -20,4 +21,14 @@ pub fn Bans.status_of(edit self, player: Str, edit ranking: Ranking) -> Status {
   is_banned = @has(player)
   entry = if is_banned { @held.entry_of(player) } else { ranking.entry_of(player) }
   Status { player, entry, is_banned }
+}
+
+// Gives each banned player, in the byte order of their names.
+pub fn each_banned<E>(runs: [Run], visit: fn(Status) fails E) {
+  var held = Lookup.new(runs, :held)
+  merging.each_survivor(runs, :banned, (take record) => {
+    if record.kind is :cancellation { panic("every cancellation has its addition") }
+    player = record.entry.player
+    visit(Status { player, entry: held.entry_of(player), is_banned: true })
+  })
 }

@@ -2,6 +2,7 @@
 import cli
 import io
 import system
+import ./bans { Bans }
 import ./board { Submission }
 import ./entries { Player }
 import ./frames { Damaged }
@@ -10,6 +11,7 @@ import ./log { Settings }
 import ./ranking { Ranking }
 import ./runs { BlockSize }
 import ./snapshots { Snapshot }
+import ./statuses { Action, Status }
 import ./verifying
 
 // Keeps a leaderboard in a folder, and tells any player their exact place.
@@ -21,6 +23,10 @@ type Command =
   | import_scores(ImportOptions)        // submit each line of standard input, as PLAYER SCORE
   | rank(player: Player, RankOptions)   // show a player's place, and who is just ahead
   | page(PageOptions)                   // list the players from a given place
+  | ban(player: Players)                // hold each player's score aside, and refuse any more
+  | unban(player: Players)              // lift each player's ban, and put their score back
+  | remove(player: Players)             // delete each player's score for good
+  | bans                                // list the banned players, and their held scores
   | stats                               // count the players, and the records in each file
   | compact                             // merge everything into one run
   | verify                              // read every block, and check every rank
@@ -44,15 +50,18 @@ data PageOptions {
   count: Size = 10,  // list N players
 }
 
+type Players = List<Player> where it.size > 0
 type Place = Int where 1 <= it <= Size.largest()
 
 Options is cli.Cli { folder as "FOLDER", command as "COMMAND" }
 Command is cli.Cli { import_scores as "import" }
 
-data NotListed { player: Text }
+data NotListed { player: Text, is_banned: Bool }
 
 NotListed is Shown {
-  fn text(self) -> Text { "{@player} isn't on the board" }
+  fn text(self) -> Text {
+    if @is_banned { "{@player} is banned" } else { "{@player} isn't on the board" }
+  }
 }
 
 data Refused { player: Text }
@@ -102,10 +111,41 @@ fn import_scores(folder: io.Folder, options: ImportOptions) {
   print_line("{tally.joined} joined, {tally.improved} improved, {tally.kept} kept{refusals}")
 }
 
+fn moderate(folder: io.Folder, action: Action, players: [Player]) {
+  claim before io.with_stdout(_) { board.moderate returned _ }
+
+  found = board.moderate(folder, action, players)
+  io.with_stdout(
+    print => for status in found { print("{status.player}\t{result_of(action, status)}\n") }
+  )
+}
+
+// `status` is the player's from before the action.
+fn result_of(action: Action, status: Status) -> Text {
+  score = status.entry.map(entry => "{entry.score}") else "no score"
+  match action {
+    :ban => if status.is_banned { "already banned" } else { "banned with {score}" }
+    :unban => if status.is_banned { "unbanned with {score}" } else { "not banned" }
+    :remove => if status.entry is none { "had no score" } else { "removed {score}" }
+  }
+}
+
+fn list_bans(folder: io.Folder) {
+  snapshot = Snapshot.open(folder)
+  io.with_stdout(print => bans.each_banned(snapshot.runs, status => {
+    score = status.entry.map(entry => "{entry.score}") else "-"
+    print("{status.player}\t{score}\n")
+  }))
+}
+
 fn rank(folder: io.Folder, player: Player, options: RankOptions) {
   snapshot = Snapshot.open(folder)
   var ranking = Ranking.new(snapshot.runs)
-  entry = ranking.entry_of(player) else fail NotListed { player }
+  entry = ranking.entry_of(player) else {
+    var banned = Bans.new(snapshot.runs)
+    fail NotListed { player, is_banned: banned.has(player) }
+  }
+
   place = ranking.rank_of(entry)
   print_places(edit ranking, max(place - options.ahead, 1), place + options.behind)
 }
@@ -149,7 +189,8 @@ fn open_folder(path: Path, command: Command) -> io.Folder {
   match command {
     :create(_) => io.Folder.open_or_create(path)
     :submit(_, _) | :import_scores(_) | :compact => io.Folder.open_to_edit(path)
-    :rank(_, _) | :page(_) | :stats | :verify => io.Folder.open_to_read(path)
+    :ban(_) | :unban(_) | :remove(_) => io.Folder.open_to_edit(path)
+    :rank(_, _) | :page(_) | :bans | :stats | :verify => io.Folder.open_to_read(path)
   }
 }
 
@@ -207,6 +248,10 @@ fn run(path: Path, command: Command) {
     :import_scores(options) => import_scores(folder, options)
     :rank(player, options) => rank(folder, player, options)
     :page(options) => page(folder, options)
+    :ban(players) => moderate(folder, :ban, players)
+    :unban(players) => moderate(folder, :unban, players)
+    :remove(players) => moderate(folder, :remove, players)
+    :bans => list_bans(folder)
     :stats => stats(folder)
     :compact => board.compact(folder)
     :verify => verify(folder)

@@ -91,7 +91,7 @@ test "a file of scores that's given as the folder is a wrong folder" with scenar
 test "every command exits with 2 for a path that can't be a board, and changes nothing"
     with scenarios {
   path = each("notes", "notes/board", "app", "app/log")
-  command = each("create", "submit a 1", "import", "rank a", "page", "stats", "compact", "verify")
+  command = each(commands + ["create"])
   with_board([], () => {
     for file in ["notes", "app/log/today"] { write_file(file, "something else") }
     before = main_host().edit_disk(disk => copy disk.files)
@@ -166,7 +166,7 @@ test "a file that can't be opened isn't taken for a missing one" with scenarios 
 
 fn Model.page(self) -> Text {
   var text = ""
-  for ahead, entry in @board { text += "{ahead + 1}\t{entry.player}\t{entry.score}\n" }
+  for ahead, entry in @listed() { text += "{ahead + 1}\t{entry.player}\t{entry.score}\n" }
   text
 }
 
@@ -271,6 +271,78 @@ test "an export that starts with a byte-order mark can be imported twice over" w
   })
 }
 
+test "players are banned, removed and let back in, as in the ticket" with scenarios {
+  with_board([], log_limit: each(0, 3, 2048), () => {
+    expect output_of("import", "cy 50\nann 50\nbob 70\nzed 9999\ndee 50\neve 70\nfay 50\n")
+      == "7 joined, 0 improved, 0 kept\n"
+    expect output_of("ban zed ann 'Mal 2' ann eve")
+      == "zed\tbanned with 9999\nann\tbanned with 50\nMal 2\tbanned with no score\n"
+        + "ann\talready banned\neve\tbanned with 70\n"
+    expect output_of("remove bob zed nobody")
+      == "bob\tremoved 70\nzed\tremoved 9999\nnobody\thad no score\n"
+    expect output_of("import", "ann 80\nbob 50\nzed 1\ncy 40\nMal 2\t5\ndee 60\n")
+      == "1 joined, 1 improved, 1 kept, 3 refused\n"
+    expect output_of("unban ann zed cy")
+      == "ann\tunbanned with 50\nzed\tunbanned with no score\ncy\tnot banned\n"
+    expect output_of("page") == "1\tdee\t60\n2\tcy\t50\n3\tann\t50\n4\tfay\t50\n5\tbob\t50\n"
+    expect output_of("bans") == "Mal 2\t-\neve\t70\n"
+  })
+}
+
+test "a banned player is refused, and isn't ranked or counted" with scenarios {
+  with_board(["ann 9", "bob 5", "cy 3"], log_limit: each(0, 2048), () => {
+    _ = output_of("ban ann di")
+    before = output_of("stats")
+    for player in ["ann", "di"] {
+      expect run_command("board submit {player} 99") == refusal(5, "{player} is banned")
+      expect run_command("board rank {player}") == refusal(1, "{player} is banned")
+    }
+
+    expect output_of("stats") == before and before.starts_with("players\t2\n")
+    expect output_of("verify") == "ok: 2 players\n"
+    expect output_of("rank cy --ahead 9") == "1\tbob\t5\n2\tcy\t3\n"
+    expect output_of("unban ann di ann")
+      == "ann\tunbanned with 9\ndi\tunbanned with no score\nann\tnot banned\n"
+    expect output_of("page") == "1\tann\t9\n2\tbob\t5\n3\tcy\t3\n"
+  })
+}
+
+test "a removed player comes back as a newcomer" with scenarios {
+  with_board(["bob 5", "ann 9"], log_limit: each(0, 2048), () => {
+    expect output_of("remove ann bob ann") == "ann\tremoved 9\nbob\tremoved 5\nann\thad no score\n"
+    if each(false, true) { _ = output_of("compact") }
+    expect run_command("board rank ann") == refusal(1, "ann isn't on the board")
+    expect output_of("page") == ""
+    expect output_of("submit ann 5") == "joined with 5\n"
+    expect output_of("submit bob 5") == "joined with 5\n"
+    expect output_of("page") == "1\tann\t5\n2\tbob\t5\n"
+  })
+}
+
+test "bans are listed in byte order, with any held score" with scenarios {
+  with_board(["ann 0", "Zed {Int.min_value()}"], log_limit: each(0, 2048), () => {
+    expect output_of("bans") == ""
+    _ = output_of("ban 😀 ann é")
+    _ = output_of("ban -- ｚ Zed -x an")
+    expect output_of("bans") == "-x\t-\nZed\t{Int.min_value()}\nan\t-\nann\t0\né\t-\nｚ\t-\n😀\t-\n"
+  })
+}
+
+test "no name, or an invalid one, changes nothing" with scenarios {
+  with_board(["ann 5", "bob 6"], () => {
+    _ = output_of("ban bob")
+    before = board_files()
+    for command in ["ban", "unban", "remove"] {
+      for names in ["", "ann bob ''", "ann bob ' cy'", "ann a\u{7}b bob", "ann bob \u{feff}a"] {
+        outcome = run_command("board {command} {names}")
+        expect outcome == CommandResult { exit_code: 2, stderr: outcome.stderr }
+      }
+    }
+
+    expect board_files() == before
+  })
+}
+
 test "verify finds damage anywhere in a run" with scenarios {
   with_board(["ann 1", "bob 2", "cy 3"], log_limit: 2, () => {
     expect output_of("verify") == "ok: 3 players\n"
@@ -370,6 +442,7 @@ test "on a damaged run, a command is right, or else exits with 4 and changes not
 
 const commands: List<Text> = [
   "submit a 9", "submit a -9", "import", "rank a", "page", "stats", "compact", "verify",
+  "ban a", "unban a", "remove a", "bans",
 ]
 
 fn expect_damage() {
