@@ -1,6 +1,7 @@
 import random
 import system { FakeDisk }
 import ./samples { Deed, Event, Model, Play }
+import ./verifying
 
 with Fs, Disk, FileInfo, FileControl = FakeDisk.new()
 
@@ -79,6 +80,11 @@ fn Model.send(edit self, batch: [Event]) {
   }
 
   expect listed() == @rows()
+  snapshot = Snapshot.open(board_folder())
+  expect verifying.verify(snapshot.runs, "board") == @listed().size
+  var banned = List<(Text, Int?)>()
+  bans.each_banned(snapshot.runs, status => banned.push((status.player, status.entry?.score)))
+  expect banned == @banned.sorted().map(player => (copy player, @entry_of(player)?.score))
 }
 
 test "bans, unbans and removals match the model" (events: List<Event>, log_limit: SmallLimit) {

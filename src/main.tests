@@ -343,14 +343,20 @@ test "no name, or an invalid one, changes nothing" with scenarios {
   })
 }
 
-test "verify finds damage anywhere in a run" with scenarios {
+test "verify finds damage anywhere in a run, with or without bans" with scenarios {
   with_board(["ann 1", "bob 2", "cy 3"], log_limit: 2, () => {
     expect output_of("verify") == "ok: 3 players\n"
-    contents = read_file_bytes("board/run-000001") else panic("there's no run")
+    run = each("board/run-000001", "board/run-000002")
+    if run == "board/run-000002" {
+      _ = output_of("ban bob di ed")
+      expect output_of("verify") == "ok: 2 players\n"
+    }
+
+    contents = read_file_bytes(run) else panic("there's no run")
     for at in 0..contents.size by 7 {
       var damaged = copy contents
       damaged[at] ^= 4
-      write_file("board/run-000001", damaged)
+      write_file(run, damaged)
       expect run_command("board verify").exit_code == 4
     }
   })

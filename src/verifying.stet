@@ -1,11 +1,13 @@
 // Reads a whole board, and checks the answers that it gives against a plain count.
 import bytes
 import crc
+import ./bans { Bans }
 import ./entries { Entry, Order, Record }
 import ./frames { Damaged }
 import ./merging
 import ./ranking { Ranking }
 import ./runs { Run }
+import ./statuses
 
 // What a pass over the live entries found. `checksum` doesn't depend on their order.
 data Census { players: Size = 0, checksum: u64 = 0 }
@@ -17,15 +19,18 @@ pub fn verify(runs: [Run], name: Str) -> Size {
     fail Damaged { file: name, problem: "its places and its players don't match" }
   }
 
+  for order in [Order.held, Order.banned] { _ = census(runs, order, name) }
   by_place.players
 }
 
 fn census(runs: [Run], order: Order, name: Str) -> Census {
-  var ranking = Ranking.new(runs), found = Census {}, previous: Entry? = none
+  var ranking = Ranking.new(runs), bans = Bans.new(runs)
+  var found = Census {}, previous: Entry? = none
   merging.each_survivor(runs, order, (take record) => {
     found.players += 1
     found.checksum = found.checksum +% crc.crc64(0, bytes.encode(record))
-    if problem_with(record, previous, found.players, order, edit ranking) is some(problem) {
+    if problem_with(record, previous, found.players, order, edit ranking, edit bans)
+        is some(problem) {
       fail Damaged { file: name, problem: "{record.entry.player} {problem}" }
     }
 
@@ -42,16 +47,28 @@ fn problem_with(
   position: Int,
   order: Order,
   edit ranking: Ranking,
+  edit bans: Bans,
 ) -> Str? {
   entry = record.entry
   if record.kind is :cancellation { return "has a cancellation with no addition" }
   if previous is some(other) and not order.is_before(other, entry) { return "is out of order" }
   match order {
     :by_place => if ranking.rank_of(entry) != position { return "has the wrong rank" }
-    :held | :banned => {}
     :by_player => {
       latest = ranking.entry_of(entry.player) else return "can't be looked up"
       if latest != entry { return "is listed twice" }
+    }
+    :held => {
+      status = bans.status_of(entry.player, edit ranking)
+      if not status.is_banned { return "has a held score but no ban" }
+      if status.entry != entry { return "has a held score that can't be looked up" }
+    }
+    :banned => {
+      if entry != statuses.ban_of(entry.player) or not bans.has(entry.player) {
+        return "has a ban that can't be looked up"
+      }
+
+      if ranking.entry_of(entry.player) is not none { return "is both banned and listed" }
     }
   }
 

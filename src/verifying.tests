@@ -1,4 +1,5 @@
 import ./blocks { Leaf }
+import ./entries { Changes }
 import ./runs { Leaves }
 import ./samples { Event, Play, history, listing }
 
@@ -38,4 +39,26 @@ test "each kind of inconsistency is found" {
   expect problem_in(run_of(Leaf.of([ann, bob], each(1, -1)), good)) == "ann has the wrong rank"
   expect problem_in(run_of(good, Leaf.of([ann, added("bob", 3, 1)])))
     == "its places and its players don't match"
+}
+
+test "each kind of inconsistency in the bans is found" {
+  (ann, ban) = (added("ann", 5, 3), Record { kind: :addition, entry: statuses.ban_of("ann") })
+  for (changes, problem) in [
+    (Changes { held: [ann], banned: [ban] }, "nothing"),
+    (Changes { banned: [ban] }, "nothing"),
+    (Changes { listed: [ann], banned: [ban] }, "ann is both banned and listed"),
+    (Changes { held: [ann] }, "ann has a held score but no ban"),
+    (
+      Changes { held: [ann, added("ann", 6, 4)], banned: [ban] },
+      "ann has a held score that can't be looked up",
+    ),
+    (Changes { banned: [ann] }, "ann has a ban that can't be looked up"),
+    (Changes { banned: [ban, ban] }, "ann is out of order"),
+    (
+      Changes { banned: [Record { ..ban, kind: :cancellation }] },
+      "ann has a cancellation with no addition",
+    ),
+  ] {
+    expect problem_in(Run.of(changes)) == problem
+  }
 }
