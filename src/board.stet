@@ -123,12 +123,18 @@ fn save(folder: io.Folder, take snapshot: Snapshot, take changes: Changes) {
   }
 }
 
-// Merges the log and every run into one run, which then has only the live entries.
+// Merges the log and every run into one run, which then has only the live entries and bans.
 pub fn compact(folder: io.Folder) {
   claim before Snapshot.open(_) { has_locked_out_writers() }
+  claim before io.Folder.remove(_, _, _) { start_log returned _ }
 
   _lock = folder.lock()
   flush(folder, Snapshot.open(folder), Changes {}, kept: 0)
+
+  // What a killed writer had partly written may have the name of a player who was removed since.
+  for file in folder.list() {
+    if file.stat.kind is :file and file_trees.is_unfinished(file.name) { folder.remove(file.name) }
+  }
 }
 
 spec fn has_saved_log_at(mark: Mark) -> Bool {

@@ -736,6 +736,42 @@ test "a reader sees the board from before a change or after it" with scenarios {
   })
 }
 
+fn is_in_files(name: Str) -> Bool { board_files().any((_, contents) => contents.contains(name)) }
+
+test "after a removal and a compact, no file has the name" with scenarios {
+  with_board(["leaver 1", "bob 2", "leaver 3", "cheat 9"], log_limit: each(0, 4, 2048), () => {
+    was_banned = each(false, true)
+    if was_banned { _ = output_of("ban leaver") }
+    _ = output_of("ban cheat")
+    _ = output_of("remove leaver cheat stranger")
+    if was_banned { _ = output_of("unban leaver stranger") }
+    _ = output_of("compact")
+    expect not is_in_files("leaver") and not is_in_files("stranger")
+    expect output_of("bans") + output_of("page") == "cheat\t-\n1\tbob\t2\n"
+  })
+}
+
+test "whatever failed before a removal, a compact leaves no file that has the name" with scenarios {
+  with_board(["leaver 1", "bob 2"], log_limit: each(1, 4), () => {
+    _ = simulate(() => run_command("board compact"))
+    _ = output_of("remove leaver")
+    _ = output_of("compact")
+    power_loss()
+    expect not is_in_files("leaver")
+  })
+}
+
+// A save only clears away what's left from an earlier save of the same name, and may miss that.
+test "a compact removes a part-written run that no flush did" with scenarios {
+  with_board(["leaver 1", "bob 2"], log_limit: 0, () => {
+    write_file("board/.run-000001.54b069f5bedca71e.saving~", "leaver")
+    write_file("board/.notes", "")
+    _ = output_of("remove leaver")
+    _ = output_of("compact")
+    expect not is_in_files("leaver") and board_files().has("board/.notes")
+  })
+}
+
 // No command here makes this many file operations.
 const last_pause = 60
 
