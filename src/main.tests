@@ -4,9 +4,10 @@ import sim
 import tasks
 import server/scenarios {
   CommandResult, check_all_or_nothing, check_concurrent, main_host, power_loss, read_file_bytes,
-  remove_file, run_command, set_disk_fault, write_file,
+  remove_file, run_command, set_disk_fault, start_command, write_file,
 }
 import ./samples { Model, Play }
+import ./plain_logs
 
 // Runs a command on the board, and returns what it printed. It has to succeed.
 fn output_of(command: Str, input: Str = "") -> Text {
@@ -939,5 +940,134 @@ test "an interrupted import has saved whole batches, and a second run finishes i
     expect page == model.page() or (outcome.exit_code != 0 and pages.has(page))
     _ = output_of("import", input)
     expect output_of("page") == model.page()
+  })
+}
+
+// The last release without bans saved this for a 1, b 2, c 3 and a 4. It has its run's checksums.
+const plain_log = """
+  TQAAAAAAAAAfkQMwKudatYU2BA4TS2fdhwn3AYJ6BaJ9AgIDAaEENgS2Xkyq+8kBgrgu/26Dh6sCx/z6G9L6kxQY2Bg/
+  AYK4Lv9ug4erAsf8+hseFnnlGE0YPgEDJQAAAAAAAAALvRuSBoqCOYG2kqICUB1QO4O6QjFDme8BAEFhwOl/g7pCMUOZ
+  7wQDQWHAfSwEAAAAAAAAAH6Hd45dj3fpgbaSYA==
+  """
+
+// Returns whether the log was written with just the fields that the last release knows.
+fn is_plain(file: [u8]) -> Bool {
+  contents = log.parse(file, "log")
+  plain_logs.encode_manifest(contents.manifest) is not none
+    and plain_logs.encode_batch(contents.changes) is not none
+}
+
+test "a board is saved as the last release saved it, until a ban or a removal changes it"
+    with scenarios {
+  with_board(["a 1", "b 2", "c 3", "a 4"], log_limit: 2, () => {
+    _ = output_of("unban a") + output_of("remove nobody")
+    expect log_bytes() == codec.from_base64(plain_log)
+    _ = output_of("compact")
+    expect is_plain(log_bytes())
+    for command in [
+      each("remove a", "ban a", "ban z"),
+      "unban a z",
+      "import",
+      "submit d 5",
+      "compact",
+    ] {
+      _ = output_of(command, numbered_players(3))
+      expect not is_plain(log_bytes())
+    }
+  })
+}
+
+// This leaves b and x banned in a run, and c's removal in the log. Only the waves then flush.
+fn with_bans(scene: fn()) {
+  with_board(busy_board, () => {
+    _ = output_of("ban b x") + output_of("compact") + output_of("remove c")
+    scene()
+  })
+}
+
+const ban_reads: List<Text> = ["board page", "board bans", "board verify"]
+
+table Moderation | command: Str {
+  ban            | "board ban d"
+  ban_wave       | "board ban d e y"
+  unban          | "board unban b"
+  unban_wave     | "board unban b x"
+  remove         | "board remove b d"
+}
+
+test "whatever fails, bans and removals are made whole or not at all" with scenarios {
+  set_time_limit(120s)
+  command = each(Moderation.all).command
+  with_bans(() => check_all_or_nothing(command, reads: ban_reads, ignored_files: ignored_files))
+}
+
+test "whatever fails, a merge keeps the bans and brings back no score" with scenarios {
+  set_time_limit(120s)
+  with_bans(
+    () => check_all_or_nothing("board compact", reads: ban_reads, ignored_files: ignored_files)
+  )
+}
+
+test "a ban or a removal and another command act as if one ran after the other" with scenarios {
+  set_time_limit(120s)
+  (one, other) = each(
+    ("ban d", "submit d 9"),
+    ("ban d e y", "unban d b"),
+    ("unban b x", "submit b 9"),
+    ("remove b d", "unban b"),
+    ("remove b d", "compact"),
+    ("ban d e y", "bans"),
+    ("unban b x", "rank b"),
+    ("ban d", "page"),
+  )
+
+  (first, second) = each((one, other), (other, one))
+  with_bans(() => check_concurrent("board {first}", "board {second}", ban_reads))
+}
+
+test "a ban stops an import that's already running, from the batch that's waiting" with scenarios {
+  with_board([], () => {
+    running = start_command("board import --batch 2")
+    running.type_text("ann 1\nbob 1\nann 2\n")
+    expect scenarios.becomes_true(1s, () => output_of("page") != "")
+    expect output_of("ban ann") == "ann\tbanned with 1\n"
+    running.type_text("bob 2\nann 3\n")
+    running.close_input()
+    expect running.wait_for_exit(1s) == 0
+    expect running.stdout() == "2 joined, 1 improved, 0 kept, 2 refused\n"
+    expect output_of("unban ann") == "ann\tunbanned with 1\n"
+  })
+}
+
+test "a log that has lost a ban, an unban or a removal is damaged" with scenarios {
+  with_bans(() => {
+    older = log_bytes()
+    _ = output_of(each("ban y", "ban d e", "unban x", "remove b", "remove d"))
+    write_file("board/log", older)
+    expect_damage()
+  })
+}
+
+test "on a damaged run that has bans, a command is right, or else exits with 4 and changes nothing"
+    with scenarios {
+  command = each("bans", "rank b", "submit b 9", "submit x 9", "ban d", "unban b", "remove b")
+  with_bans(() => {
+    (run, intact) = ("board/run-000003", board_files())
+    right = run_command("board {command}")
+    var exit_codes = Set<Int>()
+    for at in 0..intact[run].size by frames.header_size - 1 {  // This hits every block.
+      for path, contents in intact { write_file(path, contents) }
+      flip_a_bit(run, at)
+      damaged = board_files()
+      outcome = run_command("board {command}")
+      exit_codes.add(outcome.exit_code)
+      if outcome.exit_code == 4 {
+        expect right.stdout.starts_with(outcome.stdout) and board_files() == damaged
+      } else {
+        expect outcome == right
+      }
+    }
+
+    expect exit_codes == Set.of([right.exit_code, 4])
   })
 }
