@@ -209,3 +209,30 @@ test "a folder that has other files doesn't become a board" {
   expect submit(board_folder(), []) fails Damaged { .. }
   expect Fs.files.keys() == ["board/run-000001"]
 }
+
+// The bans and their held scores fill 1,000 leaves, as do the top entries and their cancellations.
+test "with the top players banned, a submit, a rank or a page reads few blocks" {
+  create_board(Settings { log_limit: 9, block_size: 16 })
+  players = List.filled_by(60_000, at => Player("p{at}"))
+  _ = submit(
+    board_folder(),
+    List.filled_by(players.size, at => Submission { player: players[at], score: -at }),
+  )
+  _ = moderate(board_folder(), :ban, players[..8000])
+  expect run_sizes() == [60_000, 24_000]
+
+  var reads = Disk.read_at.calls.size
+  expect submit(
+    board_folder(),
+    ["p4000", "p9000"].map(player => Submission { player, score: -9000 }),
+  ) == [:refused, :kept(-9000)]
+  expect 0 < Disk.read_at.calls.size - reads <= 60
+
+  reads = Disk.read_at.calls.size
+  snapshot = Snapshot.open(board_folder())
+  var ranking = Ranking.new(snapshot.runs), top = List<Text>()
+  expect ranking.entry_of("p8001") is some(entry) and ranking.rank_of(entry) == 2
+  ranking.each_place(1, 2, (_, holder) => top.push(holder.player))
+  expect top == ["p8000", "p8001"]
+  expect Disk.read_at.calls.size - reads <= 120
+}
