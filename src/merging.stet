@@ -5,7 +5,7 @@ import ./cursors { Cursor, comes_first }
 import ./entries { Entry, Kind, Order, Record }
 import ./layouts { Files }
 import ./runs { Run, all_records, are_whole, reads_match }
-import ./standings { balance, copies, mentions }
+import ./standings { balance, mentions }
 
 // `sources` has the runs that aren't used up, sorted by their next records, with the first last.
 pub type Merge { pub readonly order: Order, sources: List<Source> }
@@ -80,6 +80,20 @@ pub fn Merge.step(edit self) -> Step? {
   record = try @next_record()
   var net = record.kind.sign
   while @sources.last() is some(source) and source.head.entry == record.entry {
+    invariant @order == old @order
+    invariant every files: Files {
+      if (old self).fits(files) and reads_match(files) {
+        @fits(files)
+          and takes_from_first(
+            record.entry,
+            net,
+            (old self).remaining(files),
+            @remaining(files),
+            @order,
+          )
+      }
+    }
+
     net += source.head.kind.sign
     _ = @next_record()
   }
@@ -229,14 +243,45 @@ pub fn each_survivor<E>(runs: [Run], order: Order, visit: fn(take Record) fails 
       }
     }
 
-    if step.balance == 0 { continue }
-    kind = if step.balance > 0 { Kind.addition } else { Kind.cancellation }
-    record = Record { kind, entry: take step.entry }
+    give_survivors(step, visit)
+  }
+}
 
-    // No real history leaves more than one copy. If there are more, `verify` has to see them.
-    for _ in 1..step.balance.abs() { give(record, visit) }
+// No real history leaves more than one record of an entry. If there are more, `verify` has to see
+// them.
+fn give_survivors<E>(take step: Step, visit: fn(take Record) fails E) {
+  claim before give(given, _) { given.entry == step.entry } except [visit]
+  claim every give(given, _) returned _ { given.entry == step.entry } except [visit]
+  claim if succeeds {
+    every entry: Entry {
+      given_balance(entry) == if entry == step.entry { step.balance } else { 0 }
+    }
+  } except [visit]
+
+  claim if succeeds {
+    every given: Record {
+      give(given).calls.size
+        == if given.entry == step.entry { max(given.kind.sign * step.balance, 0) } else { 0 }
+    }
+  } except [visit]
+
+  if step.balance == 0 { return }
+  copies = step.balance.abs()
+  kind = if step.balance > 0 { Kind.addition } else { Kind.cancellation }
+  record = Record { kind, entry: take step.entry }
+  for done in 1..copies {
+    invariant every entry: Entry {
+      given_balance(entry) == if entry == record.entry { kind.sign * (done - 1) } else { 0 }
+    }
+
+    invariant every given: Record {
+      give(given).calls.size == if given == record { done - 1 } else { 0 }
+    }
+
     give(record, visit)
   }
+
+  give(record, visit)
 }
 
 // Claims can name this call, and not one of `visit` itself.
