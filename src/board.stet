@@ -4,7 +4,7 @@ part proofs/board
 import file_trees
 import io
 import ./bans { Bans }
-import ./entries { Changes, Entry, Player, Record }
+import ./entries { Changes, Entry, Order, Player, Record }
 import ./frames { Damaged }
 import ./log { Manifest, Settings }
 import ./marks { Mark }
@@ -12,6 +12,7 @@ import ./merging
 import ./ranking { Ranking }
 import ./runs { Run }
 import ./snapshots { Snapshot }
+import ./standings { balance }
 import ./statuses { Action, Status }
 
 pub data Submission { player: Player, score: Int }
@@ -84,9 +85,21 @@ pub fn moderate(folder: io.Folder, action: Action, players: [Player]) -> List<St
 // Returns the records to save, and each player's status in the snapshot. They're looked up in the
 // order of their names, so that each block is read at most once.
 fn decide(snapshot: Snapshot, action: Action, players: [Player]) -> (Changes, Map<Text, Status>) {
+  claim if succeeds { result.0.is_moderated }
+
+  // Just the named players are looked up. The action is done once to each, and to nobody else.
+  claim if succeeds {
+    are_statuses_of(result.1, players) and carries_out(result.0, action, result.1)
+  }
+
   var ranking = Ranking.new(snapshot.runs), bans = Bans.new(snapshot.runs)
   var changes = Changes { is_moderated: true }, found = Map<Text, Status>()
-  for player in players.sorted() {
+  in_order = players.sorted()
+  for done, player in in_order {
+    invariant changes.is_moderated
+    invariant are_statuses_of(found, in_order[..done])
+    invariant carries_out(changes, action, found)
+
     if found.has(player) { continue }
     status = bans.status_of(player, edit ranking)
     changes.append(status.changes_for(action))
@@ -94,6 +107,26 @@ fn decide(snapshot: Snapshot, action: Action, players: [Player]) -> (Changes, Ma
   }
 
   (changes, found)
+}
+
+spec fn are_statuses_of(found: Map<Text, Status>, players: [Player]) -> Bool {
+  (every player in players { found.has(player) }) and every player, status in found {
+    (any named in players { named == player })
+      and any Bans.status_of(_, name, _) returned answer { name == player and answer == status }
+  }
+}
+
+spec fn carries_out(changes: Changes, action: Action, found: Map<Text, Status>) -> Bool {
+  every order: Order {
+    every entry: Entry {
+      balance(changes.records(order), entry)
+        == if found.get(entry.player) is some(status) {
+          status.shift(action, order, entry)
+        } else {
+          0
+        }
+    }
+  }
 }
 
 // Makes the changes durable, along with the snapshot that they were decided on.

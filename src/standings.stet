@@ -57,7 +57,8 @@ pub proof fn only_live_entries_count(
 }
 
 // Records add up to a board at first, and the next lemmas show that they still do after an
-// improvement or a merge. That the commands take only those steps is tested.
+// improvement, a ban or a removal, an unban, or a merge. That the commands take only those steps is
+// tested.
 pub proof fn no_records_add_up() { claim add_up_to([], []) }
 
 // An improvement takes one entry off the board and puts one on, and leaves the others alone.
@@ -93,6 +94,44 @@ pub proof fn an_improvement_adds_up(
 
   prove every entry: Entry {
     improved.count_of(entry) == others.count_of(entry) + Int(entry == next)
+  }
+}
+
+// A ban or a removal takes one entry off the board, and the others close up in the same order.
+pub proof fn a_cancellation_adds_up(records: [Record], board: [Entry], gone: Entry) {
+  require add_up_to(records, board), board.has(gone)
+  claim add_up_to(
+    records + [Record { kind: :cancellation, entry: gone }],
+    board.filter(entry => entry != gone),
+  )
+
+  others = board.filter(entry => entry != gone)
+  prove is_in_place_order(board) and have_own_turns(records)
+  prove balance(records, gone) == board.count_of(gone)
+  prove mentions(records, gone)
+  prove is_in_place_order(others)
+  prove every entry: Entry {
+    others.count_of(entry) == board.count_of(entry) - Int(entry == gone)
+  }
+}
+
+// An unban puts an entry back in the place that its score and its turn give it. Merges may have
+// dropped its records, but no other entry has taken its turn.
+pub proof fn an_unban_adds_up(records: [Record], board: [Entry], held: Entry) {
+  require add_up_to(records, board), not board.has(held)
+  require every record in records { record.entry.turn != held.turn or record.entry == held }
+  claim add_up_to(records + [Record { kind: :addition, entry: held }], with_entry(board, held))
+
+  restored = with_entry(board, held)
+  prove is_in_place_order(board) and have_own_turns(records)
+  prove every at in 0..board.size { mentions(records, board[at]) } by {
+    live_entries_were_added(records, board, at)
+  }
+
+  prove every entry in board { entry.turn != held.turn }
+  prove is_in_place_order(restored)
+  prove every entry: Entry {
+    restored.count_of(entry) == board.count_of(entry) + Int(entry == held)
   }
 }
 

@@ -36,13 +36,9 @@ pub fn ban_of(player: Str) -> Entry { Entry { player, score: 0, turn: 0 } }
 // Returns the records that carry out the action. They must be saved together.
 pub fn Status.changes_for(self, action: Action) -> Changes {
   claim result.is_moderated
-
-  // In each tree, what was live stops being so and what should be live starts. Nothing else
-  // changes.
   claim every order: Order {
     every entry: Entry {
-      balance(result.records(order), entry)
-        == Int(@after(action).entry_in(order) == entry) - Int(@entry_in(order) == entry)
+      balance(result.records(order), entry) == @shift(action, order, entry)
     }
   }
 
@@ -55,8 +51,18 @@ pub fn Status.changes_for(self, action: Action) -> Changes {
   }
 }
 
-// No action lists a score for someone who is banned afterward.
+// What an action has to add to an entry's balance in one kind of tree. What was live stops being
+// so, what should be live starts, and nothing else changes.
+pub spec fn Status.shift(self, action: Action, order: Order, entry: Entry) -> Int {
+  Int(@after(action).entry_in(order) == entry) - Int(@entry_in(order) == entry)
+}
+
+// A ban cancels a listed score, and no action lists one for someone who is banned afterward.
 pub proof fn the_banned_stay_off(status: Status, action: Action) {
+  claim if not status.is_banned and status.entry is some(entry) {
+    balance(status.changes_for(:ban).listed, entry) == -1
+  }
+
   claim if status.after(action).is_banned {
     every record in status.changes_for(action).listed { record.kind is :cancellation }
   }
@@ -72,8 +78,13 @@ pub proof fn an_unban_undoes_a_ban(status: Status) {
   }
 }
 
-// Once a score is removed, even from a ban, no action lists it or holds it.
+// A removal cancels a score, whether it's listed or held, and no action then lists it or holds it.
 pub proof fn a_removed_score_stays_gone(status: Status, action: Action) {
+  claim if status.entry is some(entry) {
+    changes = status.changes_for(:remove)
+    balance(if status.is_banned { changes.held } else { changes.listed }, entry) == -1
+  }
+
   claim status.after(:remove).changes_for(action).listed == []
   claim status.after(:remove).changes_for(action).held == []
 }
