@@ -217,7 +217,6 @@ fn judge(snapshot: Snapshot, submissions: [Submission]) -> (List<Record>, List<O
   groups = group_by_player(positions, submissions)
   for done, attempts in groups {
     invariant every group in groups[..done] { was_looked_up(submissions[group[0]].player) }
-    invariant every record in records { Bans.has(player: record.entry.player) returned false }
     invariant every record in records { is_among(record.entry.player, groups[..done], submissions) }
     invariant every Ranking.entry_of(_, player) returned saved {
       is_among(player, groups[..done], submissions)
@@ -231,7 +230,6 @@ fn judge(snapshot: Snapshot, submissions: [Submission]) -> (List<Record>, List<O
     }
 
     proof a_group_has_all_attempts(groups, done, positions, submissions)
-    prove not is_among(player, groups[..done], submissions)
     prove records_of(player, records) == []
     saved = ranking.entry_of(player)
     added = judge_player(player, saved, attempts, submissions, first_turn, edit outcomes)

@@ -105,14 +105,7 @@ pub proof fn a_cancellation_adds_up(records: [Record], board: [Entry], gone: Ent
     board.filter(entry => entry != gone),
   )
 
-  others = board.filter(entry => entry != gone)
-  prove is_in_place_order(board) and have_own_turns(records)
   prove balance(records, gone) == board.count_of(gone)
-  prove mentions(records, gone)
-  prove is_in_place_order(others)
-  prove every entry: Entry {
-    others.count_of(entry) == board.count_of(entry) - Int(entry == gone)
-  }
 }
 
 // An unban puts an entry back in the place that its score and its turn give it. Merges may have
@@ -124,15 +117,9 @@ pub proof fn an_unban_adds_up(records: [Record], board: [Entry], held: Entry) {
 
   restored = with_entry(board, held)
   prove is_in_place_order(board) and have_own_turns(records)
-  prove every at in 0..board.size { mentions(records, board[at]) } by {
-    live_entries_were_added(records, board, at)
-  }
+  prove every at in 0..board.size { mentions(records, board[at]) }
 
-  prove every entry in board { entry.turn != held.turn }
   prove is_in_place_order(restored)
-  prove every entry: Entry {
-    restored.count_of(entry) == board.count_of(entry) + Int(entry == held)
-  }
 }
 
 // Puts an entry in its place.

@@ -115,8 +115,6 @@ proof fn a_survivor_is_the_next_entry(
     and add_up_to(after, board[1..])
 
   entry = step.entry
-  prove standings.have_own_turns(before) and standings.is_in_place_order(board)
-  prove balance(before, entry) == board.count_of(entry)
   prove every other in after { before.has(other) }
 
   // Any other record of the same entry would have come next, and been counted. So it's live.
