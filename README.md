@@ -19,6 +19,16 @@ $ leaderboard board rank ann
 $ leaderboard board page --from 1 --count 2
 1	bob	70
 2	cy	70
+$ leaderboard board ban bob mal
+bob	banned with 70
+mal	banned with no score
+$ leaderboard board bans
+bob	70
+mal	-
+$ leaderboard board unban bob
+bob	unbanned with 70
+$ leaderboard board remove ann
+ann	removed 50
 ```
 
 | `leaderboard FOLDER …` | What it does |
@@ -28,14 +38,33 @@ $ leaderboard board page --from 1 --count 2
 | `import [--batch N]` | Submits each `PLAYER SCORE` line of standard input, in order. Each has to end in a line feed, and a tab ends the name |
 | `rank PLAYER [--ahead N] [--behind N]` | Shows the player's place, below the one player who is just ahead |
 | `page [--from N] [--count N]` | Lists ten players, from a given place |
+| `ban PLAYER...` | Takes each player off the board, holds their score aside, and refuses their scores from then on |
+| `unban PLAYER...` | Lifts each ban, and puts any held score back. It still counts from when it was submitted |
+| `remove PLAYER...` | Deletes each player's score for good, whether it's listed or held. A ban stays |
+| `bans` | Lists the banned names in byte order, each with its held score or `-` |
 | `stats` | Counts the players, and the records in each file |
 | `compact` | Merges everything into one run. Merges also happen by themselves |
-| `verify` | Reads every block, and checks every rank |
+| `verify` | Reads every block, and checks every rank and ban |
 
-A row is the place, the player and the score, with tabs between them. The exit code is 1 if the player isn't on the board, 2 for a wrong command, line or folder, 3 if reading or writing failed, and 4 if the board is damaged. Any number of commands can run at once. Writers take turns, and readers don't wait for a merge.
+A row is the place, the player and the score, with tabs between them. The exit code is 1 if `rank`'s player isn't on the board or is banned, 2 for a wrong command, name, line or folder, 3 if reading or writing failed, 4 if the board is damaged, and 5 if `submit`'s player is banned. Any number of commands can run at once. Writers take turns, and readers don't wait for a merge.
+
+### Bans and removals
+`ban`, `unban` and `remove` handle their names in order, and save all of their changes or none. They then print each name, a tab and its result, and exit with 0 whatever the results are.
+
+| Command | Results |
+|-|-|
+| `ban` | `banned with 50`, `banned with no score` or `already banned` |
+| `unban` | `unbanned with 50`, `unbanned with no score` or `not banned` |
+| `remove` | `removed 50` or `had no score` |
+
+A banned player is left out of every page, rank and count of players. `import` skips their lines, even if it was already running, and its summary then ends like `, 3 refused`.
+
+To correct a false score, `remove` it and submit the right one. To erase an account, `remove` it and then run `compact`. The board's files then have no record of the name, unless it's banned or has rejoined. Backups keep what they had.
+
+Once one of these commands has changed a board, the previous release exits with 4 on it, and calls it damaged. So upgrade every copy of the program first.
 
 ### Damage and backups
-A board is damaged if its log is missing, or lacks a score that was reported as saved. Every command but `create` then exits with 4, and changes nothing. A board from an earlier release has that protection once it next saves a score.
+A board is damaged if its log is missing, or lacks a score, a ban, an unban or a removal that was reported as saved. Every command but `create` then exits with 4, and changes nothing. A board from an earlier release has that protection once it next saves a score.
 
 **The limit:** if all of a board's files are put back from one earlier moment, it reads as it was then, with no error. The same goes for a log and all of its runs that come from a copy of the board which has been flushed more times.
 
@@ -53,19 +82,21 @@ Writers wait until the copy is done, and readers carry on. To restore it, move t
 - **The mark** (src/marks.stet), in the file `log-mark`, says how far the log has got, with a checksum of its scores. It's saved after the log and before the answer, so a crash can only leave it behind. A log that falls short of it has lost scores.
 - **A run** (src/runs.stet) is an immutable file, with its records in a tree by place and in another by player. Its leaves carry running signed counts. The log has the checksums of its roots, and each branch has its children's.
 - **A flush** (src/board.stet) merges a full log with the newer runs, and matching additions and cancellations disappear. It takes effect by one rename of the log. Each run is left over twice as large as the next.
+- **A ban** (src/statuses.stet) cancels the player's entry, and adds that entry and their name to two more trees, which are sorted by player. An unban adds the same entry back, so it keeps its turn. A removal is just a cancellation. Ranks and pages needn't know of any of this. Until a board has one of these, it's written as the previous release wrote it (src/plain_logs.stet).
 - **A rank** (src/ranking.stet) is one plus the sum of one running count from each run. A place is found by a binary search on that sum, and a page is merged from there.
 
-With a million players in three runs, and the files cached, `rank` or `page` took 3 ms and under 2 MB, including starting the program. Importing a million scores took 2 s and 85 MB. A `submit` took 2 ms, and needs three writes to reach the disk, so it depends on yours. The rare one that merges every run takes about half a second.
+With a million players in three runs, and the files cached, `rank` or `page` took 3 ms and under 2 MB, including starting the program. Importing a million scores took 2 s and 85 MB. A `submit` took 2 ms, and needs three writes to reach the disk, so it depends on yours. The rare one that merges every run takes about half a second. Banning the top 100,000 in one command took 0.4 s, and a `submit`, `rank` or `page` then read under 300 KB of the board's 45 MB.
 
 ## What's proved, and what's tested
 ### Proved
 - A higher score is ahead, and then an earlier one, and that order has no circles.
 - **A rank is exactly one more than the number of live entries ahead.** The search for a place finds its holder. A page lists the holders of its places in order, and skips or repeats none. Its rows are right even if it then meets damage.
 - **A merge keeps every signed count.** It leaves each entry as live or as canceled as it was, makes up no record, and gives its records in order.
-- Looking a player up finds their latest entry, in the newest run that has any.
-- **Given what that lookup finds, a batch leaves each of its players with one live entry, their best.** Either nothing changes, or the old entry is canceled and their first best attempt is added. Nobody else's entry is touched, and an attempt never puts a player behind someone they were ahead of.
+- Looking up a player's entry, ban or held score finds their last record of that kind, in the newest run that has any. If that's a cancellation, they have none.
+- **Given what that lookup finds, a batch saves no score of a banned player, and leaves each of the others with one live entry, their best.** Either nothing changes, or the old entry is canceled and their first best attempt is added. Nobody else's entry is touched, and an attempt never puts a player behind someone they were ahead of.
+- **Given what it finds, `ban`, `unban` and `remove` change just the players that they name.** A ban takes a listed entry off and holds it. An unban lists that very entry again, with its score and its turn. A removal cancels it, listed or held, and leaves any ban. None of them lists a player who is then banned, or brings back a removed score, and doing one again changes nothing.
 - A new entry's turn is later than any in the log, and a flush notes a next turn that's later than any it took from there.
-- `submit` answers only after a sync of the log or a save of a new one has succeeded. `import` answers only after that has happened for every score that it read. That the saved bytes hold those scores is only tested. Nothing is added to a log that was found unfinished, and a receipt is written only once its batch is synced.
+- `submit`, `ban`, `unban` and `remove` answer only after a sync of the log or a save of a new one has succeeded. `import` answers only after that has happened for every score that it read. That the saved bytes hold those changes is only tested. Nothing is added to a log that was found unfinished, and a receipt is written only once its batch is synced.
 - Before they answer, the mark has been written and synced too, and that's only done once the log has been. A board is only read if its log has the mark that was found, or is from a later flush. With no mark, it's only read if its log doesn't call for one. No command but `create` writes or removes a file until a board has passed that check. That a log which passes has every saved score is only tested.
 - `import` submits nothing that didn't come from a line which was found to have its line feed. Finding that is only tested.
 - A flush replaces the log only after its run is written, and removes files only after that. Which files it removes is only tested.
@@ -75,17 +106,20 @@ With a million players in three runs, and the files cached, `rank` or `page` too
 ### Where the proofs stop
 A proof can't know what's in a file. So those about ranks, pages, merges and lookups hold on two conditions:
 1. **The blocks that are read are those of sorted trees with the right counts** (src/layouts.stet). That's proved of the records that are sorted in memory. For a run's file it's only tested, by trying those same conditions on what the writer saves.
-2. **For ranks and pages, the records add up to a board** (src/standings.stet): each cancellation has its addition, no entry is added twice, and no two share a turn. It's proved that this is kept by a merge, and by replacing a live entry with one that has a new turn. That the commands save just those steps is only tested.
+2. **For ranks and pages, the records add up to a board** (src/standings.stet): each entry has been added as often as it's been canceled, or once more, and no two share a turn. It's proved that this is kept by a merge, by replacing a live entry with one that has a new turn, by canceling a live one, and by adding one back whose turn no other has taken. That the commands save just those steps is only tested.
 
 They also end before the printing, and don't say that a command succeeds or finishes.
 
 ### Only tested
-- Writing a run's trees, reading the log back, and choosing which files make up the board. That a player's latest entry is their live one. That `import` reads its lines as the right players and scores, keeps their order, and stops at a bad one, wherever its input is cut off. What `submit` and `import` report, and which rows `rank` and `page` ask for and print. These are compared with a plain list on generated histories, and with a plain sort for a million players.
+- Writing a run's trees, reading the log back, and choosing which files make up the board. That a player's last record is the last change that was made to them, however the runs were merged. That `import` reads its lines as the right players and scores, keeps their order, and stops at a bad one, wherever its input is cut off. What `submit`, `import`, `ban`, `unban` and `remove` report, and which rows `rank`, `page` and `bans` ask for and print. These are compared with a plain list on generated histories, and with a plain sort for a million players.
 - That no kill leaves a player listed twice or missing, and that a saved score stays saved. Simulations try kills, power cuts, disk failures and a second command at the file operations of each kind of change, and test/kills.py kills real processes. Other tests cover a sync that fails while a reader is waiting or just before its writer is killed, and two racing creates.
+- That a ban, an unban or a removal is saved whole or not at all, and stays saved, under the same simulated faults and the real kills of test/ban_kills.py. That a ban stops an import which is running. That `verify` finds a ban that's damaged or inconsistent.
+- That no file has a removed name after a `compact`.
+- That a board which has had no ban or removal is saved byte for byte as the previous release saved it, and that any other has fields which that release refuses.
 - That a log which is missing, older, cut, zeroed or from another copy gives every saved score, or else makes each command exit with 4 and change nothing, even if other files are missing too. That no kill, power cut, failed write or second command makes a sound board count as damaged, or stops a half-made one from being created. That a backup taken as above is sound.
 - That writers take turns, each holding its lock until it's done. That a command acts wholly on one board if another takes its name meanwhile.
 - That on a run with a damaged block, each command gives the right answer, or else exits with 4 and changes nothing. That a good block from another run counts as damage.
-- That a rank or a page reads few blocks.
+- That a rank or a page reads few blocks, and that they and a `submit` do so with the top players banned.
 
 ### Checked as it runs
 The checksum of every block and frame that's read, and indexes and sums that aren't proved to fit.

@@ -29,7 +29,7 @@ type Command =
   | bans                                // list the banned players, and their held scores
   | stats                               // count the players, and the records in each file
   | compact                             // merge everything into one run
-  | verify                              // read every block, and check every rank
+  | verify                              // read every block, and check every rank and ban
 
 data CreateOptions {
   log_limit: Size = 2048,       // flush the log when it would have more than N records
