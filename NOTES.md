@@ -25,7 +25,7 @@ None.
 - A score is any signed 64-bit whole number, and better means higher. For a game in which less is better, submit negative numbers.
 - Earlier means accepted earlier by the board, so two entries never tie. A score that was earned offline and sent late counts as late.
 - A player whose score was removed is a newcomer. They can join with any score, and are behind all who already have it. Importing an old file again submits its lines afresh, so that makes them join too, unless they're banned.
-- A name that's given twice to `ban`, `unban` or `remove` is handled twice, so its second result is `already banned`, `not banned` or `had no score`. So is every result of a command that's sent again, and one that was killed or exited with 3 may have saved its changes.
+- A name that's given twice to `ban`, `unban` or `remove` is handled twice, so its second result is `already banned`, `not banned` or `had no score`. One of these commands that's killed, or exits with 3, may have saved its changes, and then gives those results when it's sent again.
 - An imported line is judged when its batch is saved. So a ban refuses lines that were read before it, and an unban lets them in. A refused score is never kept.
 - In `stats` and for `--log-limit`, a ban and a held score each count as a record, as their cancellations do.
 - Names are compared byte for byte, so `Ann` and `ann` are two players, and so are names that only look alike. A name is UTF-8 of any length, with no control characters or marks of text direction, no ASCII space at either end, and no byte-order mark at its start. Put `--` before one that starts with a dash.

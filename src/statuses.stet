@@ -57,11 +57,15 @@ pub spec fn Status.shift(self, action: Action, order: Order, entry: Entry) -> In
   Int(@after(action).entry_in(order) == entry) - Int(@entry_in(order) == entry)
 }
 
-// A ban cancels a listed score, and no action lists one for someone who is banned afterward.
+// A ban holds a listed score aside, and no action lists one for someone who is banned afterward.
 pub proof fn the_banned_stay_off(status: Status, action: Action) {
   claim if not status.is_banned and status.entry is some(entry) {
     balance(status.changes_for(:ban).listed, entry) == -1
+      and balance(status.changes_for(:ban).held, entry) == 1
   }
+
+  claim balance(status.changes_for(action).banned, ban_of(status.player))
+    == Int(status.after(action).is_banned) - Int(status.is_banned)
 
   claim if status.after(action).is_banned {
     every record in status.changes_for(action).listed { record.kind is :cancellation }
