@@ -62,17 +62,20 @@ pub fn Changes.records(self, order: Order) -> [Record] {
   }
 }
 
+// Two entries only share a turn if a rename made one from the other, and at most one of them is
+// live. So names never decide a place. They just keep each entry's records together in a merge.
 pub fn Entry.is_ahead_of(self, other: Entry) -> Bool {
   claim if @score != other.score { result == (@score > other.score) }
-  claim if @score == other.score { result == (@turn < other.turn) }
+  claim if @score == other.score and @turn != other.turn { result == (@turn < other.turn) }
 
-  @score > other.score or (@score == other.score and @turn < other.turn)
+  if @score != other.score { return @score > other.score }
+  if @turn != other.turn { @turn < other.turn } else { @player < other.player }
 }
 
 // No two entries share a place, and "ahead" never goes in a circle.
 pub proof fn places_are_ordered(a: Entry, b: Entry, c: Entry) {
   claim not a.is_ahead_of(a)
-  claim if a.turn != b.turn { a.is_ahead_of(b) != b.is_ahead_of(a) }
+  claim if a != b { a.is_ahead_of(b) != b.is_ahead_of(a) }
   claim if a.is_ahead_of(b) and b.is_ahead_of(c) { a.is_ahead_of(c) }
 }
 

@@ -53,6 +53,24 @@ test "an entry that keeps coming back is left once or not at all, however the ru
   }
 }
 
+test "an entry that keeps changing its name is left under the last, however the runs divide it" (
+  steps: List<(u8, Bool)>,
+) {
+  var entry = Entry { player: "p1", score: 5, turn: 0 }
+  var runs = List<Run>(), records = additions([entry])
+  for (name, ends_run) in steps {
+    if ends_run { runs.push(listing(replace(edit records, []))) }
+    renamed = Entry { ..entry, player: "p{name % 3}" }
+    records += entries.replacement(entry, renamed)
+    entry = renamed
+  }
+
+  runs.push(listing(records))
+  for order in [Order.by_place, Order.by_player] {
+    expect survivors(runs, order) == additions([entry])
+  }
+}
+
 expect runs_to_keep([], 10) == 0
 expect runs_to_keep([100, 21], 10) == 2
 expect runs_to_keep([100, 20], 10) == 1

@@ -53,7 +53,11 @@ fn problem_with(
   if record.kind is :cancellation { return "has a cancellation with no addition" }
   if previous is some(other) and not order.is_before(other, entry) { return "is out of order" }
   match order {
-    :by_place => if ranking.rank_of(entry) != position { return "has the wrong rank" }
+    :by_place => {
+      // It would take their names to order two live entries that share a turn.
+      if previous?.turn == entry.turn { return "is out of order" }
+      if ranking.rank_of(entry) != position { return "has the wrong rank" }
+    }
     :by_player => {
       latest = ranking.entry_of(entry.player) else return "can't be looked up"
       if latest != entry { return "is listed twice" }
