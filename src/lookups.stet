@@ -1,9 +1,9 @@
 // Finds a player's live entry, in trees that are sorted by player.
 //
-// A player has at most one live entry, and never goes back to an earlier one once they've had a
-// later. So their last record in the newest run that has any is the last change that was made: an
-// addition of the live entry, or a cancellation that left them with none. If a merge has dropped
-// all their records from a run, those changed nothing between them.
+// A player has at most one live entry, so the newest run that has any of their records settles it.
+// It's the entry whose last record there is an addition, and they have none if there's no such
+// entry. That needn't be their latest one, since a rename can bring an earlier turn to their name.
+// If a merge has dropped all their records from a run, those changed nothing between them.
 import ./cursors { Cursor, are_on, cursors_on }
 import ./entries { Entry, Order, Record }
 import ./layouts { Files }
@@ -45,24 +45,31 @@ pub fn Lookup.entry_of(edit self, player: Str) -> Entry? {
       }
     }
 
-    record = last_record(edit @cursors[at], player) else continue
-    return if record.kind is :addition { take record.entry } else { none }
+    var record = last_record(edit @cursors[at], player, Int.max_value()) else continue
+    while record.kind is :cancellation {
+      record = try last_record(edit @cursors[at], player, record.entry.turn - 1)
+    }
+
+    return take record.entry
   }
 
   none
 }
 
-// Whether `found` is what the player's last record in the newest run that has any leaves them with.
+// Whether `found` is what the newest run that has any of the player's records leaves them with.
 pub spec fn finds(found: Entry?, player: Str, runs: [Run], order: Order, files: Files) -> Bool {
   newest =
     runs.last_where(run => has_player(run.records(files, order), player)) else return found is none
-  any record in newest.records(files, order) {
-    is_last(record, player, newest.records(files, order))
-      and found == if record.kind is :addition { record.entry } else { none }
+  records = newest.records(files, order)
+  match found {
+    some(entry) => last_change(records, player, entry.turn) == Record { kind: :addition, entry }
+      and are_canceled_after(entry.turn, player, records)
+    none => every turn: Int { last_change(records, player, turn)?.kind != :addition }
   }
 }
 
-fn last_record(edit cursor: Cursor, player: Str) -> Record? {
+// Returns the player's last record whose turn is no later than `latest`.
+fn last_record(edit cursor: Cursor, player: Str, latest: Int) -> Record? {
   claim if succeeds and result is some(record) { record.entry.player == player }
   claim every files: Files { cursor.records(files) == (old cursor).records(files) }
   claim every files: Files {
@@ -71,14 +78,11 @@ fn last_record(edit cursor: Cursor, player: Str) -> Record? {
         and (old cursor).fits(files)
         and Order.by_player.sorts(records)
         and reads_match(files) {
-      cursor.fits(files) and match result {
-        some(record) => is_last(record, player, records)
-        none => not has_player(records, player)
-      }
+      cursor.fits(files) and is_last(result, player, latest, records)
     }
   }
 
-  cursor.seek(entry => entry.player <= player)
+  cursor.seek(entry => (entry.player[..], entry.turn) <= (player, latest))
   entry = try cursor.last_passed()
   if entry.player == player { Record { kind: cursor.last_kind(), entry } } else { none }
 }
@@ -87,9 +91,26 @@ spec fn has_player(records: [Record], player: Str) -> Bool {
   any record in records { record.entry.player == player }
 }
 
-// Whether this is the player's last record among these, and is of their latest entry.
-spec fn is_last(record: Record, player: Str, records: [Record]) -> Bool {
-  records.last_where(other => other.entry.player == player) == record and every other in records {
-    other.entry.player != player or other.entry.turn <= record.entry.turn
+// The last record of the player's entry that has this turn.
+spec fn last_change(records: [Record], player: Str, turn: Int) -> Record? {
+  records.last_where(record => record.entry.player == player and record.entry.turn == turn)
+}
+
+spec fn are_canceled_after(turn: Int, player: Str, records: [Record]) -> Bool {
+  every later: Int {
+    later <= turn or last_change(records, player, later)?.kind != :addition
   }
+}
+
+// Whether this is the last record of the player's latest entry, among those up to that turn.
+spec fn is_last(found: Record?, player: Str, latest: Int, records: [Record]) -> Bool {
+  (found is none
+      or (found is some(record)
+        and record.entry.turn <= latest
+        and last_change(records, player, record.entry.turn) == record))
+    and every other in records {
+      other.entry.player != player
+        or other.entry.turn > latest
+        or (found is some(record) and other.entry.turn <= record.entry.turn)
+    }
 }

@@ -7,15 +7,44 @@ test "a player's live entry is found, whichever runs have been merged" (
   split: u8,
 ) {
   events = sent.map(event => Event { ..event, play: Play { ..event.play, name: 0 } })
-  (all_runs, board) = history([], events)
-  var runs = take all_runs
-  var lookup = Lookup.new(runs, :by_player)
-  expect lookup.entry_of("p0") == board.first()
+  (runs, board) = history([], events)
+  expect found_in(runs, "p0") == board.first()
+  expect found_in(with_merge(runs, split), "p0") == board.first()
+}
 
+// As a name does that renamed players keep taking and leaving.
+test "a live entry is found, in whatever order its player has had their turns" (
+  steps: List<(u8?, Bool)>,
+  split: u8,
+) {
+  neighbors = ["an", "anna"].map(player => Record {
+    kind: :addition,
+    entry: Entry { player, score: 0, turn: player.size + 10 },
+  })
+
+  var runs = List<Run>(), records = copy neighbors, live: Entry? = none
+  for (turn, ends_run) in steps {
+    if ends_run { runs.push(listing(replace(edit records, []))) }
+    next = turn.map(number => Entry { player: "ann", score: 5, turn: number % 4 })
+    records += entries.replacement(live, next)
+    live = next
+  }
+
+  runs.push(listing(records))
+  expect found_in(runs, "ann") == live
+  expect found_in(with_merge(runs, split), "ann") == live
+}
+
+fn found_in(runs: [Run], player: Str) -> Entry? {
+  var lookup = Lookup.new(runs, :by_player)
+  lookup.entry_of(player)
+}
+
+// Merges the runs from one that `split` chooses.
+fn with_merge(take runs: List<Run>, split: u8) -> List<Run> {
   newer = runs.split_off(Int(split) % runs.size)
   var merged = List<Record>()
   merging.each_survivor(newer, :by_player, (take record) => merged.push(record))
   runs.push(listing(merged))
-  var after_merge = Lookup.new(runs, :by_player)
-  expect after_merge.entry_of("p0") == board.first()
+  runs
 }
