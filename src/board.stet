@@ -407,10 +407,19 @@ fn flush(folder: io.Folder, take snapshot: Snapshot, take changes: Changes, kept
         or changes.is_moderated)
   }
 
+  // Or to one that doesn't know of renames.
+  claim before log.start(saved) {
+    saved.has_renames
+      == (snapshot.log.manifest.has_renames
+        or snapshot.log.changes.has_renames
+        or changes.has_renames)
+  }
+
   previous = copy snapshot.log.manifest
   generation = previous.generation + 1
   next_turn = log.turn_after(changes.listed, snapshot.log.next_turn())
   is_moderated = previous.is_moderated or snapshot.log.changes.is_moderated or changes.is_moderated
+  has_renames = previous.has_renames or snapshot.log.changes.has_renames or changes.has_renames
   var sources = snapshot.into_runs().split_off(kept)
   sources.push(Run.of(changes))
   summary = runs.write(folder, generation, previous.settings.block_size, (order, add) => {
@@ -426,6 +435,7 @@ fn flush(folder: io.Folder, take snapshot: Snapshot, take changes: Changes, kept
     runs: summaries,
     is_marked: true,
     is_moderated,
+    has_renames,
   }
 
   start_log(folder, manifest)

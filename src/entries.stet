@@ -29,12 +29,14 @@ pub data Record { kind: Kind, entry: Entry }
 pub Record is Bytes
 
 // Records that are saved together: those of listed entries, of entries that a ban holds aside, and
-// of the bans themselves. `is_moderated` means that a ban, an unban or a removal made some of them.
+// of the bans themselves. `is_moderated` means that a ban, an unban or a removal made some of them,
+// and `has_renames` that a rename did.
 pub data Changes {
   listed: List<Record> = [],
   held: List<Record> = [],
   banned: List<Record> = [],
   is_moderated: Bool = false,
+  has_renames: Bool = false,
 }
 
 pub Changes is Bytes {
@@ -48,6 +50,7 @@ pub fn Changes.is_empty(self) -> Bool { @size() == 0 }
 
 pub fn Changes.append(edit self, take later: Changes) {
   @is_moderated = @is_moderated or later.is_moderated
+  @has_renames = @has_renames or later.has_renames
   @listed.append(take later.listed)
   @held.append(take later.held)
   @banned.append(take later.banned)

@@ -14,6 +14,7 @@ import ./frames { Address, Damaged }
 import ./marks { Mark }
 import ./plain_logs
 import ./runs { BlockSize, Summary }
+import ./unrenamed_logs
 
 pub const file_name = "log"
 
@@ -23,7 +24,7 @@ pub data Settings { log_limit: Size, block_size: BlockSize }
 // `generation` counts the flushes, and `runs` goes from oldest to newest. Every entry in them has a
 // turn before `next_turn`. `is_marked` means that the board has to have a mark, which one that an
 // earlier release saved may not. `is_moderated` means that a ban, an unban or a removal has been
-// flushed.
+// flushed, and `has_renames` that a rename has.
 pub data Manifest {
   settings: Settings,
   generation: Int = 0,
@@ -31,6 +32,7 @@ pub data Manifest {
   runs: List<Summary> = [],
   is_marked: Bool = false,
   is_moderated: Bool = false,
+  has_renames: Bool = false,
 }
 
 pub Manifest is Bytes { is_saved = true }
@@ -44,12 +46,14 @@ const disk_block_size = 4096
 
 // Returns a log that has no records.
 pub fn start(manifest: Manifest) -> List<u8> {
-  frames.seal(plain_logs.encode_manifest(manifest) else bytes.encode(manifest), manifest_address)
+  earlier = plain_logs.encode_manifest(manifest) else unrenamed_logs.encode_manifest(manifest)
+  frames.seal(earlier else bytes.encode(manifest), manifest_address)
 }
 
 // Returns the frame that adds this batch, once it's written at `offset`.
 pub fn Manifest.batch_frame(self, batch: Changes, offset: Size) -> List<u8> {
-  frames.seal(plain_logs.encode_batch(batch) else bytes.encode(batch), @address(offset))
+  earlier = plain_logs.encode_batch(batch) else unrenamed_logs.encode_batch(batch)
+  frames.seal(earlier else bytes.encode(batch), @address(offset))
 }
 
 pub fn Manifest.receipt_frame(self, offset: Size) -> List<u8> { @batch_frame(Changes {}, offset) }

@@ -35,6 +35,7 @@ test "a log reads back" (batches: List<Changes>, head: Manifest) {
     held: batches.flat_map(batch => copy batch.held),
     banned: batches.flat_map(batch => copy batch.banned),
     is_moderated: batches.any(batch => batch.is_moderated),
+    has_renames: batches.any(batch => batch.has_renames),
   }
 
   expect parse(log_of(batches, head), "log")

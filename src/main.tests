@@ -977,6 +977,21 @@ test "a board is saved as the last release saved it, until a ban or a removal ch
   })
 }
 
+// The last release without renames saved this for a 1, b 2, c 3, a ban of b and a removal of c.
+const unrenamed_log = """
+  fwAAAAAAAADnU9145ciFyoY2BA4TyURLZ92HCfcBgnoFon0CBAEDAaEGNgS2XlKKD6BMqvvJAYK4Lv9ug4erAsf8+hvv
+  m3v4GCkYKQCCuC7/boOHqwLH/PobAZrS+Rh2GCQAgrgu/26Dh6sCx/z6G/4r9OMYUhgkAIK4Lv9ug4erAsf8+hsS5hTb
+  ABgpAAQgAAAAAAAAAHAeKOMHWIachMlEUoq2kg+gAWChAlAdUDuDukIxQ5nvAwJBY8Dpf2AEAAAAAAAAAH6Hd46LrN9I
+  gbaSYA==
+  """
+
+test "a board that has bans is saved as the last release without renames saved it" with scenarios {
+  with_board(["a 1", "b 2", "c 3"], () => {
+    _ = output_of("ban b") + output_of("remove c")
+    expect log_bytes() == codec.from_base64(unrenamed_log)
+  })
+}
+
 // This leaves b and x banned in a run, and c's removal in the log. Only the waves then flush.
 fn with_bans(scene: fn()) {
   with_board(busy_board, () => {
