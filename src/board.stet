@@ -10,6 +10,7 @@ import ./log { Manifest, Settings }
 import ./marks { Mark }
 import ./merging
 import ./ranking { Ranking }
+import ./renames
 import ./runs { Run }
 import ./snapshots { Snapshot }
 import ./standings { balance }
@@ -127,6 +128,32 @@ spec fn carries_out(changes: Changes, action: Action, found: Map<Text, Status>) 
         }
     }
   }
+}
+
+// Moves a listed score to a name that's free, and returns once that's durable.
+pub fn rename(folder: io.Folder, old_name: Player, new_name: Player) -> renames.Outcome {
+  claim before Snapshot.open(_) { has_locked_out_writers() }
+
+  _lock = folder.lock()
+  snapshot = Snapshot.open(folder)
+  (changes, outcome) = decide_rename(snapshot, old_name, new_name)
+  if outcome is :renamed(_) {
+    save(folder, snapshot, changes)
+  } else {
+    // A refusal writes nothing. But it may be due to an earlier try that was killed before it could
+    // sync, and a power cut shouldn't undo that now.
+    var appender = folder.open_appender(log.file_name)
+    appender.sync()
+  }
+
+  outcome
+}
+
+fn decide_rename(snapshot: Snapshot, old_name: Str, new_name: Str) -> (Changes, renames.Outcome) {
+  var ranking = Ranking.new(snapshot.runs), bans = Bans.new(snapshot.runs)
+  from = bans.status_of(old_name, edit ranking)
+  to = bans.status_of(new_name, edit ranking)
+  renames.decide(from, to)
 }
 
 // Makes the changes durable, along with the snapshot that they were decided on.

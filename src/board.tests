@@ -55,20 +55,36 @@ fn Model.status(self, player: Str) -> (Int?, Bool) {
   (@entry_of(player)?.score, @banned.has(player))
 }
 
-table action_for(deed: Deed) -> Action {
-  :ban    => :ban
-  :unban  => :unban
-  :remove => :remove
+fn Model.rename_outcome(self, old_name: Str, new_name: Str) -> renames.Outcome {
+  match (@status(old_name), @status(new_name)) {
+    ((_, true), _) => :old_banned
+    ((none, _), _) => :old_not_listed
+    ((some(score), _), (none, false)) => :renamed(score)
+    (_, (_, is_banned)) => if is_banned { :new_banned } else { :new_taken }
+  }
 }
 
-// Sends one command for events that all have the same deed, and compares it with the model.
+fn Model.send_action(edit self, action: Action, deed: Deed, players: [Player]) {
+  for at, status in moderate(board_folder(), action, players) {
+    expect status.player == players[at]
+    expect (status.entry?.score, status.is_banned) == @status(players[at])
+    _ = @apply(deed, players[at])
+  }
+}
+
+// Sends events that all have the same deed, in one command unless they're renames, and compares the
+// board with the model.
 fn Model.send(edit self, batch: [Event]) {
   if batch[0].deed is some(deed) {
     players = batch.map(event => Player(event.play.player()))
-    for at, status in moderate(board_folder(), action_for(deed), players) {
-      expect status.player == players[at]
-      expect (status.entry?.score, status.is_banned) == @status(players[at])
-      _ = @moderate(deed, players[at])
+    match deed {
+      :ban => @send_action(:ban, deed, players)
+      :unban => @send_action(:unban, deed, players)
+      :remove => @send_action(:remove, deed, players)
+      :rename(name) => for player in players {
+        expect rename(board_folder(), player, "p{name}") == @rename_outcome(player, "p{name}")
+        _ = @apply(deed, player)
+      }
     }
   } else {
     submissions =
@@ -87,7 +103,10 @@ fn Model.send(edit self, batch: [Event]) {
   expect banned == @banned.sorted().map(player => (copy player, @entry_of(player)?.score))
 }
 
-test "bans, unbans and removals match the model" (events: List<Event>, log_limit: SmallLimit) {
+test "bans, unbans, removals and renames match the model" (
+  events: List<Event>,
+  log_limit: SmallLimit,
+) {
   create_board(Settings { log_limit: 3 * log_limit, block_size: 2 })
   var model = Model {}
   for batch in events.chunks_by(event => event.deed) { model.send(batch) }
@@ -111,6 +130,19 @@ test "a long history of bans matches the model" {
     }))
 
     if step % 150 == 149 { compact(board_folder()) }
+  }
+}
+
+// Scores go round a few names, each of which has early and late turns, listed, held and removed.
+test "a long history of renames matches the model" {
+  create_board(Settings { log_limit: each(0, 7, 60), block_size: 2 })
+  var model = Model {}, rng = random.new(3)
+  deeds: List<Deed?> = [none, none, :ban, :unban, :unban, :unban, :remove, :remove]
+  for step in 0..600 {
+    deed = if rng.below(3) > 0 { Deed.rename(rng.below(6)) } else { deeds[rng.below(deeds.size)] }
+    play = Play { name: rng.below(6), score: rng.below(2), ends_batch: false }
+    model.send([Event { play, deed }])
+    if step % 250 == 249 { compact(board_folder()) }
   }
 }
 

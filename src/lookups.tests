@@ -1,15 +1,21 @@
 import ./merging
 import ./samples { Event, Play, history, listing }
 
-// Each event is of one player, so that they lose and regain the same entry many times.
+// The events are of one name or a few, so that they lose and regain the same entries many times.
 test "a player's live entry is found, whichever runs have been merged" (
   sent: List<Event>,
   split: u8,
 ) {
-  events = sent.map(event => Event { ..event, play: Play { ..event.play, name: 0 } })
+  names = each(1, 3)
+  events = sent.map(event => Event {
+    play: Play { ..event.play, name: event.play.name % names },
+    deed: if event.deed is some(:rename(name)) { :rename(name % names) } else { event.deed },
+  })
+
   (runs, board) = history([], events)
-  expect found_in(runs, "p0") == board.first()
-  expect found_in(with_merge(runs, split), "p0") == board.first()
+  live = board.first_where(entry => entry.player == "p0")
+  expect found_in(runs, "p0") == live
+  expect found_in(with_merge(runs, split), "p0") == live
 }
 
 // As a name does that renamed players keep taking and leaving.

@@ -12,7 +12,7 @@ pub fn Play.player(self) -> Text { "p{@name}" }
 // A play, or else something that the studio does to its player.
 pub data Event { play: Play, deed: Deed? = none }
 
-pub type Deed = ban | unban | remove
+pub type Deed = ban | unban | remove | rename(Name)
 
 // The board, as a list from first place to last. An entry is put behind all those that it doesn't
 // beat, so the earlier of two equal scores stays ahead. A banned player keeps their spot in it, as
@@ -20,6 +20,8 @@ pub type Deed = ban | unban | remove
 pub data Model { board: List<Entry> = [], turns: Int = 0, banned: List<Text> = [] }
 
 pub fn Model.listed(self) -> List<Entry> { @board.filter(entry => not @banned.has(entry.player)) }
+
+pub fn Model.is_listed(self, player: Str) -> Bool { @listed().any(entry => entry.player == player) }
 
 pub fn Model.entry_of(self, player: Str) -> Entry? {
   @board.first_where(entry => entry.player == player)
@@ -41,12 +43,19 @@ pub fn Model.submit(edit self, player: Str, score: Int) -> List<Record> {
 }
 
 // Returns the records that the deed should append, to change who is listed.
-pub fn Model.moderate(edit self, deed: Deed, player: Str) -> List<Record> {
+pub fn Model.apply(edit self, deed: Deed, player: Str) -> List<Record> {
   before = @listed()
   match deed {
     :ban => _ = @banned.push_unique(player)
     :unban => @banned.retain(name => name != player)
     :remove => @board.retain(entry => entry.player != player)
+    :rename(name) => if @is_listed(player)
+        and not @is_listed("p{name}")
+        and not @banned.has("p{name}") {
+      for edit entry in @board {
+        if entry.player == player { entry.player = "p{name}" }
+      }
+    }
   }
 
   after = @listed()
@@ -61,7 +70,7 @@ pub fn history(plays: [Play], events: [Event] = []) -> (List<Run>, List<Entry>) 
   var model = Model {}, batches = List<Run>(), records = List<Record>()
   for Event { play, deed } in plays.map(each_play => Event { play: each_play }) + events {
     records += match deed {
-      some(done) => model.moderate(done, play.player())
+      some(done) => model.apply(done, play.player())
       none => model.submit(play.player(), play.score)
     }
 
