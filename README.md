@@ -29,6 +29,8 @@ $ leaderboard board unban bob
 bob	unbanned with 70
 $ leaderboard board remove ann
 ann	removed 50
+$ leaderboard board rename cy 'Cy Young'
+renamed with 70
 ```
 
 | `leaderboard FOLDER …` | What it does |
@@ -38,6 +40,7 @@ ann	removed 50
 | `import [--batch N]` | Submits each `PLAYER SCORE` line of standard input, in order. Each has to end in a line feed, and a tab ends the name |
 | `rank PLAYER [--ahead N] [--behind N]` | Shows the player's place, below the one player who is just ahead |
 | `page [--from N] [--count N]` | Lists ten players, from a given place |
+| `rename OLD NEW` | Moves the player's score to a new name, in one step. They keep their place |
 | `ban PLAYER...` | Takes each player off the board, holds their score aside, and refuses their scores from then on |
 | `unban PLAYER...` | Lifts each ban, and puts any held score back. It still counts from when it was submitted |
 | `remove PLAYER...` | Deletes each player's score for good, whether it's listed or held. A ban stays |
@@ -46,7 +49,24 @@ ann	removed 50
 | `compact` | Merges everything into one run. Merges also happen by themselves |
 | `verify` | Reads every block, and checks every rank and ban |
 
-A row is the place, the player and the score, with tabs between them. The exit code is 1 if `rank`'s player isn't on the board or is banned, 2 for a wrong command, name, line or folder, 3 if reading or writing failed, 4 if the board is damaged, and 5 if `submit`'s player is banned. Any number of commands can run at once. Writers take turns, and readers don't wait for a merge.
+A row is the place, the player and the score, with tabs between them. The exit code is 1 if `rank`'s player isn't on the board or is banned, 2 for a wrong command, name, line or folder, 3 if reading or writing failed, 4 if the board is damaged, and 5 if `submit`'s player is banned. `rename`'s refusals are below. Any number of commands can run at once. Writers take turns, and readers don't wait for a merge.
+
+### Renames
+Once a rename is saved, it prints `renamed with 50`. The score still counts from when it was submitted, so nobody's place changes. Later scores for NEW are compared with it, and OLD is free for a newcomer. A player can be renamed any number of times, even back to an earlier name.
+
+A rename that's refused changes nothing, and says why on standard error. The first of these that applies gives the exit code:
+
+| Code | Why it's refused |
+|-|-|
+| 2 | A name is missing or invalid, there's anything else on the command line, or the folder isn't a board |
+| 4 | The board is damaged |
+| 1 | OLD isn't on the board. That includes a banned player, even if a score is held for them |
+| 6 | NEW is taken: it's already on the board, even if it's the same name as OLD |
+| 5 | NEW is banned, with or without a held score. `unban` it first, and `remove` any score that it then has |
+
+It can also exit with 3, if reading or writing fails. It may then have been saved, as it may if it's killed, so look with `rank` before sending it again.
+
+Once a rename has changed a board, earlier releases exit with 4 on it, and call it damaged. So upgrade every copy of the program first.
 
 ### Bans and removals
 `ban`, `unban` and `remove` handle their names in order, and save all of their changes or none. They then print each name, a tab and its result, and exit with 0 whatever the results are.
@@ -61,10 +81,10 @@ A banned player is left out of every page, rank and count of players. `import` s
 
 To correct a false score, `remove` it and submit the right one. To erase an account, `remove` it and then run `compact`. The board's files then have no record of the name, unless it's banned or has rejoined. Backups keep what they had.
 
-Once one of these commands has changed a board, the previous release exits with 4 on it, and calls it damaged. So upgrade every copy of the program first.
+Once one of these commands has changed a board, releases from before `ban` exit with 4 on it, and call it damaged. So upgrade every copy of the program first.
 
 ### Damage and backups
-A board is damaged if its log is missing, or lacks a score, a ban, an unban or a removal that was reported as saved. Every command but `create` then exits with 4, and changes nothing. A board from an earlier release has that protection once it next saves a score.
+A board is damaged if its log is missing, or lacks a score, a ban, an unban, a removal or a rename that was reported as saved. Every command but `create` then exits with 4, and changes nothing. A board from an earlier release has that protection once it next saves a score.
 
 **The limit:** if all of a board's files are put back from one earlier moment, it reads as it was then, with no error. The same goes for a log and all of its runs that come from a copy of the board which has been flushed more times.
 

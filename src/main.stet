@@ -23,6 +23,7 @@ type Command =
   | import_scores(ImportOptions)        // submit each line of standard input, as PLAYER SCORE
   | rank(player: Player, RankOptions)   // show a player's place, and who is just ahead
   | page(PageOptions)                   // list the players from a given place
+  | rename(old: Player, new: Player)    // move a player's score to a new name
   | ban(player: Players)                // hold each player's score aside, and refuse any more
   | unban(player: Players)              // lift each player's ban, and put their score back
   | remove(player: Players)             // delete each player's score for good
@@ -70,6 +71,12 @@ Refused is Shown {
   fn text(self) -> Text { "{@player} is banned" }
 }
 
+data Taken { player: Text }
+
+Taken is Shown {
+  fn text(self) -> Text { "the name {@player} is taken" }
+}
+
 data NotFolder { path: Text }
 
 NotFolder is Shown {
@@ -109,6 +116,18 @@ fn import_scores(folder: io.Folder, options: ImportOptions) {
   tally = importing.submit_lines(folder, io.stdin(), options.batch)
   refusals = if tally.refused > 0 { ", {tally.refused} refused" } else { "" }
   print_line("{tally.joined} joined, {tally.improved} improved, {tally.kept} kept{refusals}")
+}
+
+fn rename(folder: io.Folder, old_name: Player, new_name: Player) {
+  claim before io.with_stdout(_) { board.rename returned :renamed(_) }
+
+  match board.rename(folder, old_name, new_name) {
+    :renamed(score) => print_line("renamed with {score}")
+    :old_not_listed => fail NotListed { player: old_name, is_banned: false }
+    :old_banned => fail NotListed { player: old_name, is_banned: true }
+    :new_taken => fail Taken { player: new_name }
+    :new_banned => fail Refused { player: new_name }
+  }
 }
 
 fn moderate(folder: io.Folder, action: Action, players: [Player]) {
@@ -189,7 +208,7 @@ fn open_folder(path: Path, command: Command) -> io.Folder {
   match command {
     :create(_) => io.Folder.open_or_create(path)
     :submit(_, _) | :import_scores(_) | :compact => io.Folder.open_to_edit(path)
-    :ban(_) | :unban(_) | :remove(_) => io.Folder.open_to_edit(path)
+    :rename(_, _) | :ban(_) | :unban(_) | :remove(_) => io.Folder.open_to_edit(path)
     :rank(_, _) | :page(_) | :bans | :stats | :verify => io.Folder.open_to_read(path)
   }
 }
@@ -248,6 +267,7 @@ fn run(path: Path, command: Command) {
     :import_scores(options) => import_scores(folder, options)
     :rank(player, options) => rank(folder, player, options)
     :page(options) => page(folder, options)
+    :rename(old_name, new_name) => rename(folder, old_name, new_name)
     :ban(players) => moderate(folder, :ban, players)
     :unban(players) => moderate(folder, :unban, players)
     :remove(players) => moderate(folder, :remove, players)
@@ -276,6 +296,7 @@ fn main() -> u8 {
       io.Error(failure) => report(3, failure.unquoted())
       Damaged(failure) => report(4, "{failure}")
       Refused(failure) => report(5, "{failure}")
+      Taken(failure) => report(6, "{failure}")
     }
   }
 

@@ -344,6 +344,87 @@ test "no name, or an invalid one, changes nothing" with scenarios {
   })
 }
 
+test "players change their names, as in the ticket" with scenarios {
+  with_board([], log_limit: each(0, 4, 2048), () => {
+    expect output_of("import", "ann 50\nbob 70\ncy 30\n") == "3 joined, 0 improved, 0 kept\n"
+    expect output_of("rename ann 'Ann Lee'") == "renamed with 50\n"
+    expect run_command("board rename cy bob") == refusal(6, "the name bob is taken")
+    expect run_command("board rename ann bob") == refusal(1, "ann isn't on the board")
+    invalid = run_command("board rename bob 'bob '")
+    expect invalid == CommandResult { exit_code: 2, stderr: invalid.stderr }
+    expect output_of("import", "Ann Lee\t40\nann\t10\n") == "1 joined, 0 improved, 1 kept\n"
+    expect output_of("page") == "1\tbob\t70\n2\tAnn Lee\t50\n3\tcy\t30\n4\tann\t10\n"
+  })
+}
+
+test "a renamed player keeps their place among equal scores, under any name" with scenarios {
+  with_board(["cy 5", "ann 5", "bob 5"], log_limit: each(0, 4, 2048), () => {
+    var name = "ann"
+    for next in ["Ann", "zed", "ann", "-x", "zed", "ann"] {
+      expect output_of("rename -- {name} {next}") == "renamed with 5\n"
+      expect run_command("board rank -- {name}") == refusal(1, "{name} isn't on the board")
+      expect output_of("rank --behind 1 -- {next}") == "1\tcy\t5\n2\t{next}\t5\n3\tbob\t5\n"
+      expect output_of("page --from 2 --count 1") == "2\t{next}\t5\n"
+      expect output_of("verify") == "ok: 3 players\n"
+      name = next
+    }
+  })
+}
+
+test "a name that a later player has left gets just the renamed score" with scenarios {
+  with_board(["ann 5", "cy 5", "bob 9"], log_limit: each(0, 4, 2048), () => {
+    if each(false, true) { _ = output_of("compact") }
+    for command in each("remove bob", "rename bob di;remove di", "ban bob;remove bob;unban bob")
+        .split(';') {
+      _ = output_of(command)
+    }
+
+    expect output_of("rename ann bob") == "renamed with 5\n"
+    expect output_of("submit bob 5") == "kept 5\n"
+    expect output_of("ban bob") == "bob\tbanned with 5\n"
+    expect output_of("unban bob") == "bob\tunbanned with 5\n"
+    expect output_of("page") == "1\tbob\t5\n2\tcy\t5\n"
+    expect output_of("submit bob 6") == "improved from 5 to 6\n"
+    expect output_of("verify") == "ok: 2 players\n"
+  })
+}
+
+test "a refused rename gives the first reason that applies, and changes no file" with scenarios {
+  with_board(["ann 5", "bob 6", "cheat 9"], log_limit: each(0, 2048), () => {
+    _ = output_of("ban cheat mal")
+    if each(false, true) { write_file("board/log", log_bytes() + [7]) }  // As a crash may leave it.
+    before = board_files()
+    for names in [
+      "",
+      "ann",
+      "ann cy di",
+      "'' cy",
+      "nobody ' bob'",
+      "ann a\u{7}b",
+      "ann \u{feff}a",
+    ] {
+      outcome = run_command("board rename {names}")
+      expect outcome == CommandResult { exit_code: 2, stderr: outcome.stderr }
+    }
+
+    for new_name in ["cy", "bob", "cheat", "nobody"] {
+      expect run_command("board rename nobody {new_name}")
+        == refusal(1, "nobody isn't on the board")
+      expect run_command("board rename cheat {new_name}") == refusal(1, "cheat is banned")
+    }
+
+    for name in ["ann", "bob"] {
+      expect run_command("board rename ann {name}") == refusal(6, "the name {name} is taken")
+    }
+
+    for name in ["cheat", "mal"] {
+      expect run_command("board rename ann {name}") == refusal(5, "{name} is banned")
+    }
+
+    expect board_files() == before
+  })
+}
+
 test "verify finds damage anywhere in a run, with or without bans" with scenarios {
   with_board(["ann 1", "bob 2", "cy 3"], log_limit: 2, () => {
     expect output_of("verify") == "ok: 3 players\n"
@@ -449,7 +530,7 @@ test "on a damaged run, a command is right, or else exits with 4 and changes not
 
 const commands: List<Text> = [
   "submit a 9", "submit a -9", "import", "rank a", "page", "stats", "compact", "verify",
-  "ban a", "unban a", "remove a", "bans",
+  "ban a", "unban a", "remove a", "bans", "rename a z", "rename z a",
 ]
 
 fn expect_damage() {
