@@ -49,4 +49,4 @@
 - A `create` that's stopped leaves either a whole empty board, or a folder that `create` accepts again.
 - A run from another board, or from another copy of this one, counts as damage. That isn't noticed for a run that the first release wrote, until a merge or `compact` rewrites it.
 - A file that can't be opened or read stops a command with 3, and doesn't count as damage.
-- A killed merge can leave files behind. The next writer removes whole runs, and the next flush removes a part-written one. `compact` removes any that's still there.
+- A killed merge can leave files behind. The next writer, other than a refused `rename`, removes whole runs, and the next flush removes a part-written one. `compact` removes any that's still there.

@@ -8,6 +8,7 @@ import server/scenarios {
 }
 import ./samples { Model, Play }
 import ./plain_logs
+import ./unrenamed_logs
 
 // Runs a command on the board, and returns what it printed. It has to succeed.
 fn output_of(command: Str, input: Str = "") -> Text {
@@ -855,7 +856,7 @@ test "a compact removes a part-written run that no flush did" with scenarios {
 }
 
 // No command here makes this many file operations.
-const last_pause = 60
+const last_pause = 90
 
 test "a reader never sees a score that a failed sync takes back" with scenarios {
   with_board(busy_board, () => {
@@ -1135,10 +1136,10 @@ test "a ban stops an import that's already running, from the batch that's waitin
   })
 }
 
-test "a log that has lost a ban, an unban or a removal is damaged" with scenarios {
+test "a log that has lost a ban, an unban, a removal or a rename is damaged" with scenarios {
   with_bans(() => {
     older = log_bytes()
-    _ = output_of(each("ban y", "ban d e", "unban x", "remove b", "remove d"))
+    _ = output_of(each("ban y", "ban d e", "unban x", "remove b", "remove d", "rename d z"))
     write_file("board/log", older)
     expect_damage()
   })
@@ -1146,7 +1147,18 @@ test "a log that has lost a ban, an unban or a removal is damaged" with scenario
 
 test "on a damaged run that has bans, a command is right, or else exits with 4 and changes nothing"
     with scenarios {
-  command = each("bans", "rank b", "submit b 9", "submit x 9", "ban d", "unban b", "remove b")
+  command = each(
+    "bans",
+    "rank b",
+    "submit b 9",
+    "submit x 9",
+    "ban d",
+    "unban b",
+    "remove b",
+    "rename d c",
+    "rename d x",
+    "rename d e",
+  )
   with_bans(() => {
     (run, intact) = ("board/run-000003", board_files())
     right = run_command("board {command}")
@@ -1165,5 +1177,89 @@ test "on a damaged run that has bans, a command is right, or else exits with 4 a
     }
 
     expect exit_codes == Set.of([right.exit_code, 4])
+  })
+}
+
+// After the bans, the next rename is appended. If one has been made already, it flushes and merges.
+fn with_rename_due(flushes: Bool, scene: fn()) {
+  with_bans(() => {
+    if flushes { _ = output_of("rename a y") }
+    scene()
+  })
+}
+
+test "whatever fails, a rename is made whole or not at all" with scenarios {
+  set_time_limit(120s)
+
+  // If the first try was saved, the second is refused, and so leaves a merged run for the next
+  // writer.
+  ignored = ignored_files + ["board/run-000003"]
+  with_rename_due(each(false, true), () => {
+    check_all_or_nothing("board rename d c", reads: ban_reads, ignored_files: ignored)
+  })
+}
+
+test "wherever a rename is killed, it's saved once a second try has answered" with scenarios {
+  with_rename_due(each(false, true), () => {
+    renamed = output_of("page").replace("\td\t", "\tz\t")
+    operation = each(1..=last_pause)
+    (_, killed) = sim.pause_at_file_operation(
+      operation,
+      1s,
+      () => run_command("board rename d z"),
+      caller => sim.kill(caller),
+    )
+
+    if killed is not none { expect operation < last_pause }
+    was_renamed = output_of("page") == renamed
+    expect run_command("board rename d z")
+      == if was_renamed {
+        refusal(1, "d isn't on the board")
+      } else {
+        CommandResult { stdout: "renamed with 4\n" }
+      }
+
+    power_loss()
+    expect output_of("page") == renamed
+  })
+}
+
+test "a rename and another command act as if one ran after the other" with scenarios {
+  set_time_limit(120s)
+  other = each("rename d w", "rename e z", "submit d 9", "submit z 1", "ban z", "compact", "page")
+  (first, second) = each(("rename d z", other), (other, "rename d z"))
+  with_bans(() => check_concurrent("board {first}", "board {second}", ban_reads))
+}
+
+test "a running import's waiting lines meet the names as a rename left them" with scenarios {
+  with_board([], () => {
+    running = start_command("board import --batch 2")
+    running.type_text("ann 5\nbob 5\nann 1\n")
+    expect scenarios.becomes_true(1s, () => output_of("page") != "")
+    expect output_of("rename ann cy") == "renamed with 5\n"
+    running.type_text("cy 4\n")
+    running.close_input()
+    expect running.wait_for_exit(1s) == 0
+    expect running.stdout() == "3 joined, 0 improved, 1 kept\n"
+    expect output_of("page") == "1\tcy\t5\n2\tbob\t5\n3\tann\t1\n"
+  })
+}
+
+test "after a removal and a compact, no file has any name that the player had" with scenarios {
+  with_board(["guest 1", "bob 2"], log_limit: each(0, 4, 2048), () => {
+    _ = output_of("rename guest leaver") + output_of("remove leaver") + output_of("compact")
+    expect not is_in_files("guest") and not is_in_files("leaver")
+  })
+}
+
+test "once a rename has changed a board, its log always has what earlier releases refuse"
+    with scenarios {
+  with_board(["a 1", "b 2"], log_limit: each(0, 4), () => {
+    for command in ["rename a z", "submit c 3", "import", "ban b", "rename z a", "compact"] {
+      _ = output_of(command, numbered_players(5))
+      contents = log.parse(log_bytes(), "log")
+      expect unrenamed_logs.encode_manifest(contents.manifest) is none
+        or unrenamed_logs.encode_batch(contents.changes) is none
+    }
   })
 }
