@@ -73,4 +73,12 @@ for size in [3000, 100]:
     moderate("unban", lifted)
     banned.difference_update(lifted)
 
+# Players take new names, names that removed players left, and then names that each other left.
+free = [f"guest{n}" for n in range(50)] + [name for name in removed[-50:] if name not in best]
+for player in rng.sample([player for player in best if player not in banned], 1100):
+    name = free.pop(rng.randrange(len(free)))
+    assert run("rename", player, name) == f"renamed with {-best[player][0]}\n"
+    best[name] = best.pop(player)
+    free.append(player)
+
 check()
