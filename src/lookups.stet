@@ -45,9 +45,9 @@ pub fn Lookup.entry_of(edit self, player: Str) -> Entry? {
       }
     }
 
-    var record = last_record(edit @cursors[at], player, Int.max_value()) else continue
+    var record = last_record(edit @cursors[at], player, none) else continue
     while record.kind is :cancellation {
-      record = try last_record(edit @cursors[at], player, record.entry.turn - 1)
+      record = try last_record(edit @cursors[at], player, record.entry.turn)
     }
 
     return take record.entry
@@ -68,8 +68,8 @@ pub spec fn finds(found: Entry?, player: Str, runs: [Run], order: Order, files: 
   }
 }
 
-// Returns the player's last record whose turn is no later than `latest`.
-fn last_record(edit cursor: Cursor, player: Str, latest: Int) -> Record? {
+// Returns the player's last record whose turn is before `limit`, if that's given.
+fn last_record(edit cursor: Cursor, player: Str, limit: Int?) -> Record? {
   claim if succeeds and result is some(record) { record.entry.player == player }
   claim every files: Files { cursor.records(files) == (old cursor).records(files) }
   claim every files: Files {
@@ -78,11 +78,15 @@ fn last_record(edit cursor: Cursor, player: Str, latest: Int) -> Record? {
         and (old cursor).fits(files)
         and Order.by_player.sorts(records)
         and reads_match(files) {
-      cursor.fits(files) and is_last(result, player, latest, records)
+      cursor.fits(files) and is_last(result, player, limit, records)
     }
   }
 
-  cursor.seek(entry => (entry.player[..], entry.turn) <= (player, latest))
+  match limit {
+    none => cursor.seek(entry => entry.player <= player)
+    some(turn) => cursor.seek(entry => (entry.player[..], entry.turn) < (player, turn))
+  }
+
   entry = try cursor.last_passed()
   if entry.player == player { Record { kind: cursor.last_kind(), entry } } else { none }
 }
@@ -102,15 +106,18 @@ spec fn are_canceled_after(turn: Int, player: Str, records: [Record]) -> Bool {
   }
 }
 
-// Whether this is the last record of the player's latest entry, among those up to that turn.
-spec fn is_last(found: Record?, player: Str, latest: Int, records: [Record]) -> Bool {
-  (found is none
-      or (found is some(record)
-        and record.entry.turn <= latest
-        and last_change(records, player, record.entry.turn) == record))
+// Whether this is the last record of the player's latest entry that's before the limit.
+spec fn is_last(found: Record?, player: Str, limit: Int?, records: [Record]) -> Bool {
+  some(record) = found
+    else return every other in records { not is_within(other.entry, player, limit) }
+
+  is_within(record.entry, player, limit)
+    and last_change(records, player, record.entry.turn) == record
     and every other in records {
-      other.entry.player != player
-        or other.entry.turn > latest
-        or (found is some(record) and other.entry.turn <= record.entry.turn)
+      not is_within(other.entry, player, limit) or other.entry.turn <= record.entry.turn
     }
+}
+
+spec fn is_within(entry: Entry, player: Str, limit: Int?) -> Bool {
+  entry.player == player and not (limit is some(turn) and entry.turn >= turn)
 }
