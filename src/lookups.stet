@@ -45,12 +45,8 @@ pub fn Lookup.entry_of(edit self, player: Str) -> Entry? {
       }
     }
 
-    var record = last_record(edit @cursors[at], player, none) else continue
-    while record.kind is :cancellation {
-      record = try last_record(edit @cursors[at], player, record.entry.turn)
-    }
-
-    return take record.entry
+    record = deciding_record(edit @cursors[at], player) else continue
+    return if record.kind is :addition { take record.entry } else { none }
   }
 
   none
@@ -60,12 +56,43 @@ pub fn Lookup.entry_of(edit self, player: Str) -> Entry? {
 pub spec fn finds(found: Entry?, player: Str, runs: [Run], order: Order, files: Files) -> Bool {
   newest =
     runs.last_where(run => has_player(run.records(files, order), player)) else return found is none
-  records = newest.records(files, order)
-  match found {
-    some(entry) => last_change(records, player, entry.turn) == Record { kind: :addition, entry }
-      and are_canceled_after(entry.turn, player, records)
-    none => every turn: Int { last_change(records, player, turn)?.kind != :addition }
+  is_left_with(found, player, newest.records(files, order))
+}
+
+// Returns the addition of the entry that one run leaves the player with. If it leaves them with
+// none, that's a cancellation, and if it doesn't mention them, there's no such record.
+fn deciding_record(edit cursor: Cursor, player: Str) -> Record? {
+  claim if succeeds and result is some(record) { record.entry.player == player }
+  claim every files: Files { cursor.records(files) == (old cursor).records(files) }
+  claim every files: Files {
+    records = cursor.records(files)
+    if succeeds and can_search(old cursor, files) and reads_match(files) {
+      cursor.fits(files) and match result {
+        some(record) => has_player(records, player)
+          and is_left_with(
+            if record.kind is :addition { record.entry } else { none },
+            player,
+            records,
+          )
+        none => not has_player(records, player)
+      }
+    }
   }
+
+  var record = try last_record(edit cursor, player, none)
+  while record.kind is :cancellation {
+    invariant record.entry.player == player
+    invariant every files: Files { cursor.records(files) == (old cursor).records(files) }
+    invariant every files: Files {
+      if can_search(old cursor, files) and reads_match(files) {
+        cursor.fits(files) and has_got_to(record, player, cursor.records(files))
+      }
+    }
+
+    record = last_record(edit cursor, player, record.entry.turn) else break
+  }
+
+  record
 }
 
 // Returns the player's last record whose turn is before `limit`, if that's given.
@@ -73,12 +100,8 @@ fn last_record(edit cursor: Cursor, player: Str, limit: Int?) -> Record? {
   claim if succeeds and result is some(record) { record.entry.player == player }
   claim every files: Files { cursor.records(files) == (old cursor).records(files) }
   claim every files: Files {
-    records = cursor.records(files)
-    if succeeds
-        and (old cursor).fits(files)
-        and Order.by_player.sorts(records)
-        and reads_match(files) {
-      cursor.fits(files) and is_last(result, player, limit, records)
+    if succeeds and can_search(old cursor, files) and reads_match(files) {
+      cursor.fits(files) and is_last(result, player, limit, cursor.records(files))
     }
   }
 
@@ -91,6 +114,10 @@ fn last_record(edit cursor: Cursor, player: Str, limit: Int?) -> Record? {
   if entry.player == player { Record { kind: cursor.last_kind(), entry } } else { none }
 }
 
+spec fn can_search(cursor: Cursor, files: Files) -> Bool {
+  cursor.fits(files) and Order.by_player.sorts(cursor.records(files))
+}
+
 spec fn has_player(records: [Record], player: Str) -> Bool {
   any record in records { record.entry.player == player }
 }
@@ -100,9 +127,18 @@ spec fn last_change(records: [Record], player: Str, turn: Int) -> Record? {
   records.last_where(record => record.entry.player == player and record.entry.turn == turn)
 }
 
-spec fn are_canceled_after(turn: Int, player: Str, records: [Record]) -> Bool {
-  every later: Int {
-    later <= turn or last_change(records, player, later)?.kind != :addition
+// Whether `found` is the player's latest entry whose last record is an addition, if any is.
+spec fn is_left_with(found: Entry?, player: Str, records: [Record]) -> Bool {
+  match found {
+    some(entry) => has_got_to(Record { kind: :addition, entry }, player, records)
+    none => every turn: Int { last_change(records, player, turn)?.kind != :addition }
+  }
+}
+
+// Whether this is the last record of one of the player's entries, and any later ones are canceled.
+spec fn has_got_to(record: Record, player: Str, records: [Record]) -> Bool {
+  last_change(records, player, record.entry.turn) == record and every later: Int {
+    later <= record.entry.turn or last_change(records, player, later)?.kind != :addition
   }
 }
 

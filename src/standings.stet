@@ -11,13 +11,13 @@ pub spec fn balance(records: [Record], entry: Entry) -> Int {
 }
 
 // Whether `board` lists the live entries of these records, from first place to last. As in any real
-// history, no entry may share its turn with another.
+// history, no two of them may share a turn. A canceled entry may, if it was renamed.
 pub spec fn add_up_to(records: [Record], board: [Entry]) -> Bool {
   opaque
 
   is_in_place_order(board)
     and (every entry: Entry { balance(records, entry) == board.count_of(entry) })
-    and have_own_turns(records)
+    and have_own_turns(board)
 }
 
 pub spec fn is_in_place_order(board: [Entry]) -> Bool {
@@ -26,9 +26,9 @@ pub spec fn is_in_place_order(board: [Entry]) -> Bool {
   }
 }
 
-pub spec fn have_own_turns(records: [Record]) -> Bool {
-  every a in records {
-    every b in records { a.entry.turn != b.entry.turn or a.entry == b.entry }
+pub spec fn have_own_turns(board: [Entry]) -> Bool {
+  every a in board {
+    every b in board { a.turn != b.turn or a == b }
   }
 }
 
@@ -77,7 +77,7 @@ pub proof fn an_improvement_adds_up(
 
   others = board.filter(entry => entry != previous)
   improved = with_entry(others, next)
-  prove is_in_place_order(board) and have_own_turns(records)
+  prove is_in_place_order(board) and have_own_turns(board)
   prove every at in 0..board.size { mentions(records, board[at]) } by {
     live_entries_were_added(records, board, at)
   }
@@ -109,16 +109,14 @@ pub proof fn a_cancellation_adds_up(records: [Record], board: [Entry], gone: Ent
 }
 
 // An unban puts an entry back in the place that its score and its turn give it. Merges may have
-// dropped its records, but no other entry has taken its turn.
+// dropped its records, but no live entry has taken its turn.
 pub proof fn an_unban_adds_up(records: [Record], board: [Entry], held: Entry) {
   require add_up_to(records, board), not board.has(held)
-  require every record in records { record.entry.turn != held.turn or record.entry == held }
+  require every entry in board { entry.turn != held.turn }
   claim add_up_to(records + [Record { kind: :addition, entry: held }], with_entry(board, held))
 
   restored = with_entry(board, held)
-  prove is_in_place_order(board) and have_own_turns(records)
-  prove every at in 0..board.size { mentions(records, board[at]) }
-
+  prove is_in_place_order(board) and have_own_turns(board)
   prove is_in_place_order(restored)
 }
 
