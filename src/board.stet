@@ -132,7 +132,20 @@ spec fn carries_out(changes: Changes, action: Action, found: Map<Text, Status>) 
 
 // Moves a listed score to a name that's free, and returns once that's durable.
 pub fn rename(folder: io.Folder, old_name: Player, new_name: Player) -> renames.Outcome {
+  claim if succeeds and result is :renamed(_) { save returned _ }
   claim before Snapshot.open(_) { has_locked_out_writers() }
+
+  // What's saved and answered is what was decided for these names, and a refusal saves nothing.
+  claim if succeeds {
+    last decide_rename(_, from, to) returned (_, decided)
+      and from == old_name
+      and to == new_name
+      and result == decided
+  }
+
+  claim before save(_, _, changes) {
+    last decide_rename returned (decided, outcome) and changes == decided and outcome is :renamed(_)
+  }
 
   _lock = folder.lock()
   snapshot = Snapshot.open(folder)
@@ -150,10 +163,21 @@ pub fn rename(folder: io.Folder, old_name: Player, new_name: Player) -> renames.
 }
 
 fn decide_rename(snapshot: Snapshot, old_name: Str, new_name: Str) -> (Changes, renames.Outcome) {
+  claim if succeeds {
+    last renames.decide(from, to) returned decided
+      and result == decided
+      and is_status_of(old_name, from)
+      and is_status_of(new_name, to)
+  }
+
   var ranking = Ranking.new(snapshot.runs), bans = Bans.new(snapshot.runs)
   from = bans.status_of(old_name, edit ranking)
   to = bans.status_of(new_name, edit ranking)
   renames.decide(from, to)
+}
+
+spec fn is_status_of(player: Str, status: Status) -> Bool {
+  any Bans.status_of(_, name, _) returned answer { name == player and answer == status }
 }
 
 // Makes the changes durable, along with the snapshot that they were decided on.

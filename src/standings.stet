@@ -57,8 +57,8 @@ pub proof fn only_live_entries_count(
 }
 
 // Records add up to a board at first, and the next lemmas show that they still do after an
-// improvement, a ban or a removal, an unban, or a merge. That the commands take only those steps is
-// tested.
+// improvement, a ban or a removal, an unban, a rename or a merge. That the commands take only those
+// steps is tested.
 pub proof fn no_records_add_up() { claim add_up_to([], []) }
 
 // An improvement takes one entry off the board and puts one on, and leaves the others alone.
@@ -118,6 +118,15 @@ pub proof fn an_unban_adds_up(records: [Record], board: [Entry], held: Entry) {
   restored = with_entry(board, held)
   prove is_in_place_order(board) and have_own_turns(board)
   prove is_in_place_order(restored)
+}
+
+// A rename leaves every place with the score that it had, and all but one with the same name.
+pub proof fn a_rename_adds_up(records: [Record], board: [Entry], previous: Entry, next: Entry) {
+  require add_up_to(records, board), board.has(previous)
+  require next == Entry { ..previous, player: next.player }
+  claim if entries.replacement(previous, next) returns added {
+    add_up_to(records + added, board.map(entry => if entry == previous { next } else { entry }))
+  }
 }
 
 // Puts an entry in its place.
