@@ -62,7 +62,7 @@ A rename that's refused changes nothing, and says why on standard error. The fir
 | 4 | The board is damaged |
 | 1 | OLD isn't on the board. That includes a banned player, even if a score is held for them |
 | 6 | NEW is taken: it's already on the board, even if it's the same name as OLD |
-| 5 | NEW is banned, with or without a held score. `unban` it first, and `remove` any score that it then has |
+| 5 | NEW is banned, with or without a held score. Nobody can be listed under a banned name |
 
 It can also exit with 3, if reading or writing fails. It may then have been saved, as it may if it's killed, so look with `rank` before sending it again.
 
@@ -102,21 +102,23 @@ Writers wait until the copy is done, and readers carry on. To restore it, move t
 - **The mark** (src/marks.stet), in the file `log-mark`, says how far the log has got, with a checksum of its scores. It's saved after the log and before the answer, so a crash can only leave it behind. A log that falls short of it has lost scores.
 - **A run** (src/runs.stet) is an immutable file, with its records in a tree by place and in another by player. Its leaves carry running signed counts. The log has the checksums of its roots, and each branch has its children's.
 - **A flush** (src/board.stet) merges a full log with the newer runs, and matching additions and cancellations disappear. It takes effect by one rename of the log. Each run is left over twice as large as the next.
-- **A ban** (src/statuses.stet) cancels the player's entry, and adds that entry and their name to two more trees, which are sorted by player. An unban adds the same entry back, so it keeps its turn. A removal is just a cancellation. Ranks and pages needn't know of any of this. Until a board has one of these, it's written as the previous release wrote it (src/plain_logs.stet).
+- **A ban** (src/statuses.stet) cancels the player's entry, and adds that entry and their name to two more trees, which are sorted by player. An unban adds the same entry back, so it keeps its turn. A removal is just a cancellation. Ranks and pages needn't know of any of this. Until a board has one of these, it's written as it was before there were bans (src/plain_logs.stet).
+- **A rename** (src/renames.stet) cancels the entry and adds it under the new name, with the same score and turn, in one frame. So a name's live entry needn't be its latest, and a lookup steps back over canceled ones (src/lookups.stet). Until a board has a rename, earlier releases can read it as before (src/unrenamed_logs.stet).
 - **A rank** (src/ranking.stet) is one plus the sum of one running count from each run. A place is found by a binary search on that sum, and a page is merged from there.
 
-With a million players in three runs, and the files cached, `rank` or `page` took 3 ms and under 2 MB, including starting the program. Importing a million scores took 2 s and 85 MB. A `submit` took 2 ms, and needs three writes to reach the disk, so it depends on yours. The rare one that merges every run takes about half a second. Banning the top 100,000 in one command took 0.4 s, and a `submit`, `rank` or `page` then read under 300 KB of the board's 45 MB.
+With a million players in three runs, and the files cached, `rank` or `page` took 3 ms and under 2 MB, including starting the program. Importing a million scores took 2 s and 85 MB. A `submit` or a `rename` took 2 ms, and needs three writes to reach the disk, so it depends on yours. The rare one that merges every run takes about half a second. Banning the top 100,000 in one command took 0.4 s, and a `submit`, `rank` or `page` then read under 300 KB of the board's 45 MB.
 
 ## What's proved, and what's tested
 ### Proved
 - A higher score is ahead, and then an earlier one, and that order has no circles.
 - **A rank is exactly one more than the number of live entries ahead.** The search for a place finds its holder. A page lists the holders of its places in order, and skips or repeats none. Its rows are right even if it then meets damage.
 - **A merge keeps every signed count.** It leaves each entry as live or as canceled as it was, makes up no record, and gives its records in order.
-- Looking up a player's entry, ban or held score finds their last record of that kind, in the newest run that has any. If that's a cancellation, they have none.
+- Looking up a player's entry, ban or held score goes to the newest run that has any of their records of that kind, and finds their latest entry whose last record there is an addition. If there's no such entry, they have none.
 - **Given what that lookup finds, a batch saves no score of a banned player, and leaves each of the others with one live entry, their best.** Either nothing changes, or the old entry is canceled and their first best attempt is added. Nobody else's entry is touched, and an attempt never puts a player behind someone they were ahead of.
 - **Given what it finds, `ban`, `unban` and `remove` change just the players that they name.** A ban takes a listed entry off and holds it. An unban lists that very entry again, with its score and its turn. A removal cancels it, listed or held, and leaves any ban. None of them lists a player who is then banned, or brings back a removed score, and doing one again changes nothing.
-- A new entry's turn is later than any in the log, and a flush notes a next turn that's later than any it took from there.
-- `submit`, `ban`, `unban` and `remove` answer only after a sync of the log or a save of a new one has succeeded. `import` answers only after that has happened for every score that it read. That the saved bytes hold those changes is only tested. Nothing is added to a log that was found unfinished, and a receipt is written only once its batch is synced.
+- **Given what it finds, a rename moves one entry to the new name, with its score and its turn, and changes no other.** The count of players and everyone else's rank stay the same. It's refused just if OLD isn't listed, or NEW is listed or banned, for the first of those reasons, and then it saves no record.
+- A new score's turn is later than any in the log, and a flush notes a next turn that's later than any it took from there.
+- `submit`, `ban`, `unban`, `remove` and a `rename` that isn't refused answer only after a sync of the log or a save of a new one has succeeded. `import` answers only after that has happened for every score that it read. That the saved bytes hold those changes is only tested. Nothing is added to a log that was found unfinished, and a receipt is written only once its batch is synced.
 - Before they answer, the mark has been written and synced too, and that's only done once the log has been. A board is only read if its log has the mark that was found, or is from a later flush. With no mark, it's only read if its log doesn't call for one. No command but `create` writes or removes a file until a board has passed that check. That a log which passes has every saved score is only tested.
 - `import` submits nothing that didn't come from a line which was found to have its line feed. Finding that is only tested.
 - A flush replaces the log only after its run is written, and removes files only after that. Which files it removes is only tested.
@@ -126,16 +128,17 @@ With a million players in three runs, and the files cached, `rank` or `page` too
 ### Where the proofs stop
 A proof can't know what's in a file. So those about ranks, pages, merges and lookups hold on two conditions:
 1. **The blocks that are read are those of sorted trees with the right counts** (src/layouts.stet). That's proved of the records that are sorted in memory. For a run's file it's only tested, by trying those same conditions on what the writer saves.
-2. **For ranks and pages, the records add up to a board** (src/standings.stet): each entry has been added as often as it's been canceled, or once more, and no two share a turn. It's proved that this is kept by a merge, by replacing a live entry with one that has a new turn, by canceling a live one, and by adding one back whose turn no other has taken. That the commands save just those steps is only tested.
+2. **For ranks and pages, the records add up to a board** (src/standings.stet): each entry has been added as often as it's been canceled, or once more, and no two live ones share a turn. It's proved that this is kept by a merge, by replacing a live entry with one that has a new turn, by canceling or renaming a live one, and by adding one back whose turn no other has taken. That the commands save just those steps is only tested.
 
 They also end before the printing, and don't say that a command succeeds or finishes.
 
 ### Only tested
-- Writing a run's trees, reading the log back, and choosing which files make up the board. That a player's last record is the last change that was made to them, however the runs were merged. That `import` reads its lines as the right players and scores, keeps their order, and stops at a bad one, wherever its input is cut off. What `submit`, `import`, `ban`, `unban` and `remove` report, and which rows `rank`, `page` and `bans` ask for and print. These are compared with a plain list on generated histories, and with a plain sort for a million players.
+- Writing a run's trees, reading the log back, and choosing which files make up the board. That the entry which a lookup finds is the player's live one, however the runs were merged. That `import` reads its lines as the right players and scores, keeps their order, and stops at a bad one, wherever its input is cut off. What `submit`, `import`, `rename`, `ban`, `unban` and `remove` report, and which rows `rank`, `page` and `bans` ask for and print. These are compared with a plain list on generated histories, and with a plain sort for a million players.
 - That no kill leaves a player listed twice or missing, and that a saved score stays saved. Simulations try kills, power cuts, disk failures and a second command at the file operations of each kind of change, and test/kills.py kills real processes. Other tests cover a sync that fails while a reader is waiting or just before its writer is killed, and two racing creates.
 - That a ban, an unban or a removal is saved whole or not at all, and stays saved, under the same simulated faults and the real kills of test/ban_kills.py. That a ban stops an import which is running. That `verify` finds a ban that's damaged or inconsistent.
+- That a rename is saved whole or not at all, and stays saved, under those faults and the real kills of test/rename_kills.py. That a refused one changes no file, and has the right exit code.
 - That no file has a removed name after a `compact`.
-- That a board which has had no ban or removal is saved byte for byte as the previous release saved it, and that any other has fields which that release refuses.
+- That a board which has had no rename is saved byte for byte as the release before `rename` saved it, and that any other has fields which that release refuses. The same goes for the release before `ban`, and a board with no ban, removal or rename.
 - That a log which is missing, older, cut, zeroed or from another copy gives every saved score, or else makes each command exit with 4 and change nothing, even if other files are missing too. That no kill, power cut, failed write or second command makes a sound board count as damaged, or stops a half-made one from being created. That a backup taken as above is sound.
 - That writers take turns, each holding its lock until it's done. That a command acts wholly on one board if another takes its name meanwhile.
 - That on a run with a damaged block, each command gives the right answer, or else exits with 4 and changes nothing. That a good block from another run counts as damage.
