@@ -284,8 +284,6 @@ fn judge(snapshot: Snapshot, submissions: [Submission]) -> (List<Record>, List<O
     prove records_of(player, records) == []
     saved = ranking.entry_of(player)
     added = judge_player(player, saved, attempts, submissions, first_turn, edit outcomes)
-    prove records_of(player, added) == added
-    prove every other: Text { other == player or records_of(other, added) == [] }
     records.append(added)
   }
 

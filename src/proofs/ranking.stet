@@ -95,7 +95,6 @@ proof fn a_page_moves_on(
   claim moves_on(step, place, after, board)
 
   below = board[place - 1..]
-  if below.size > 0 { standings.live_entries_were_added(before, below, 0) }
   if step is some(next) and next.balance != 0 {
     a_survivor_is_the_next_entry(next, before, after, below)
   }
@@ -115,7 +114,6 @@ proof fn a_survivor_is_the_next_entry(
     and add_up_to(after, board[1..])
 
   entry = step.entry
-  prove every other in after { before.has(other) }
 
   // Any other record of the same entry would have come next, and been counted. So it's live.
   prove not mentions(after, entry)
