@@ -28,7 +28,7 @@
 - Earlier means accepted earlier by the board, so two entries never tie. A score that was earned offline and sent late counts as late.
 - A player whose score was removed is a newcomer. They can join with any score, and are behind all who already have it. Importing an old file again submits its lines afresh, so that makes them join too, unless they're banned.
 - A name that's given twice to `ban`, `unban` or `remove` is handled twice, so its second result is `already banned`, `not banned` or `had no score`. One of these commands that's killed, or exits with 3, may have saved its changes, and then gives those results when it's sent again.
-- A `rename` that's killed, or exits with 3, may have been saved. Sending it again then exits with 1, unless someone has taken the old name meanwhile, and is renamed or refused in turn. So look with `rank` first.
+- A `rename` that's killed, or exits with 3, may have been saved. Sending it again then exits with 1, and syncs the log so that the first try lasts. But if a newcomer has taken the old name meanwhile, the second try is about them. So look with `rank` first.
 - Nothing links a player's old name to their new one. A ban or a removal of the old name doesn't touch them, and a score that's sent under it, even by importing an old file again, is a newcomer's.
 - An imported line is judged when its batch is saved. So a ban refuses lines that were read before it, an unban lets them in, and a rename leaves them under the old name. A refused score is never kept.
 - In `stats` and for `--log-limit`, a ban and a held score each count as a record, as their cancellations do. A rename is two records.
