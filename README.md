@@ -110,30 +110,39 @@ With a million players in three runs, and the files cached, `rank` or `page` too
 
 ## What's proved, and what's tested
 ### Proved
+Each of these has the limits that are under "Where the proofs stop".
+
+Ranks and pages:
 - A higher score is ahead, and then an earlier one, and that order has no circles.
 - **A rank is exactly one more than the number of live entries ahead.** The search for a place finds its holder. A page lists the holders of its places in order, and skips or repeats none. Its rows are right even if it then meets damage.
-- **A merge keeps every signed count.** It leaves each entry as live or as canceled as it was, makes up no record, and gives its records in order.
-- Looking up a player's entry, ban or held score goes to the newest run that has any of their records of that kind, and finds their latest entry whose last record there is an addition. If there's no such entry, they have none.
-- **Given what that lookup finds, a batch saves no score of a banned player, and leaves each of the others with one live entry, their best.** Either nothing changes, or the old entry is canceled and their first best attempt is added. Nobody else's entry is touched, and an attempt never puts a player behind someone they were ahead of.
-- **Given what it finds, `ban`, `unban` and `remove` change just the players that they name.** A ban takes a listed entry off and holds it. An unban lists that very entry again, with its score and its turn. A removal cancels it, listed or held, and leaves any ban. None of them lists a player who is then banned, or brings back a removed score, and doing one again changes nothing.
-- **Given what it finds, a rename moves one entry to the new name, with its score and its turn, and changes no other.** The count of players and everyone else's rank stay the same. It's refused just if OLD isn't listed, or NEW is listed or banned, for the first of those reasons, and then it saves no record.
-- A new score's turn is later than any in the log, and a flush notes a next turn that's later than any it took from there.
-- `submit`, `ban`, `unban`, `remove` and a `rename` that isn't refused answer only after a sync of the log or a save of a new one has succeeded. `import` answers only after that has happened for every score that it read. That the saved bytes hold those changes is only tested. Nothing is added to a log that was found unfinished, and a receipt is written only once its batch is synced.
-- Before they answer, the mark has been written and synced too, and that's only done once the log has been. A board is only read if its log has the mark that was found, or is from a later flush. With no mark, it's only read if its log doesn't call for one. No command but `create` writes or removes a file until a board has passed that check. That a log which passes has every saved score is only tested.
-- `import` submits nothing that didn't come from a line which was found to have its line feed. Finding that is only tested.
+- **A merge leaves each entry as live or as canceled as it was.** It makes up no record, and gives its records in order.
+- Each new score gets a turn, the number that breaks ties, which is later than any in the log. A flush never sets the turns back.
+
+Changes to a board:
+- **A `submit` or an `import` accepts no score of a banned player, and leaves each of its other players with one live entry, their best.** Of equal scores, their first counts. Nobody else's entry is touched, and playing again never puts a player behind someone they were ahead of.
+- **`ban`, `unban` and `remove` change just the players that they name.** A ban takes a listed entry off and holds it. An unban lists that very entry again, with its score and its turn. A removal cancels it, listed or held, and leaves any ban. None of them lists a player who is then banned, or brings back a removed score, and doing one again changes nothing.
+- **A rename moves one entry to the new name, with its score and its turn, and changes no other.** The count of players and everyone else's rank stay the same. With valid names and a sound board, it's refused just if OLD isn't listed, or NEW is listed or banned, for the first of those reasons. It then saves no record.
+- `import` submits only lines that it took to be whole. Telling a whole line from one that was cut off is only tested.
+
+Saving and reading:
+- **A change is only reported once the log has been synced to the disk, and then its mark.** For `import`, that covers every score that it read. That the saved bytes hold the change is only tested.
+- Nothing is added to a log that was found unfinished. A batch's receipt, which shows that it was finished, is written only once the batch is synced.
 - A flush replaces the log only after its run is written, and removes files only after that. Which files it removes is only tested.
+- A board is checked for lost scores before it's read, and before any command but `create` writes or removes a file. That this check finds a loss is only tested.
+- The checksum test passes only bytes that match their checksums. That every block and batch is put through it is only tested.
 - A command opens one folder, and reaches every file through that, whatever happens to its name. A writer takes an exclusive lock before it reads the board, and a reader has a lock while it reads the log.
-- A block or a batch is only accepted if it matches its own checksums.
 
 ### Where the proofs stop
-A proof can't know what's in a file. So those about ranks, pages, merges and lookups hold on two conditions:
-1. **The blocks that are read are those of sorted trees with the right counts** (src/layouts.stet). That's proved of the records that are sorted in memory. For a run's file it's only tested, by trying those same conditions on what the writer saves.
-2. **For ranks and pages, the records add up to a board** (src/standings.stet): each entry has been added as often as it's been canceled, or once more, and no two live ones share a turn. It's proved that this is kept by a merge, by replacing a live entry with one that has a new turn, by canceling or renaming a live one, and by adding one back whose turn no other has taken. That the commands save just those steps is only tested.
+**Finding a player is only partly proved.** The rules for changes start from the entry, ban and held score that a lookup finds. It's proved that a lookup goes to the newest run that mentions the player, and finds their latest entry that isn't canceled there, or else none. That this is their live entry, however the runs were merged, is only tested.
 
-They also end before the printing, and don't say that a command succeeds or finishes.
+**A proof can't know what's in a file.** So those about ranks, pages, merges and lookups hold on two conditions:
+1. The blocks that are read are those of sorted trees with the right counts (src/layouts.stet). That's proved of the records that are sorted in memory. For a run's file it's only tested, by trying those same conditions on what the writer saves.
+2. For ranks and pages, the records add up to a board (src/standings.stet): each entry has been added as often as it's been canceled, or once more, and no two live ones share a turn. It's proved that a new best score, a ban, an unban, a removal, a rename and a merge each keep that true, if no other live entry has the turn of one that's added. That the commands save just those steps is only tested.
+
+**The proofs don't cover a command from end to end.** That it hands the right names, scores and action to the proved rules, and prints their answer, is only tested. Nothing proves that it succeeds or finishes.
 
 ### Only tested
-- Writing a run's trees, reading the log back, and choosing which files make up the board. That the entry which a lookup finds is the player's live one, however the runs were merged. That `import` reads its lines as the right players and scores, keeps their order, and stops at a bad one, wherever its input is cut off. What `submit`, `import`, `rename`, `ban`, `unban` and `remove` report, and which rows `rank`, `page` and `bans` ask for and print. These are compared with a plain list on generated histories, and with a plain sort for a million players.
+- Writing a run's trees, reading the log back, and choosing which files make up the board. That `import` reads its lines as the right players and scores, keeps their order, and stops at a bad one, wherever its input is cut off. What `submit`, `import`, `rename`, `ban`, `unban` and `remove` report, and which rows `rank`, `page` and `bans` ask for and print. These are compared with a plain list on generated histories, and with a plain sort for a million players.
 - That no kill leaves a player listed twice or missing, and that a saved score stays saved. Simulations try kills, power cuts, disk failures and a second command at the file operations of each kind of change, and test/kills.py kills real processes. Other tests cover a sync that fails while a reader is waiting or just before its writer is killed, and two racing creates.
 - That a ban, an unban or a removal is saved whole or not at all, and stays saved, under the same simulated faults and the real kills of test/ban_kills.py. That a ban stops an import which is running. That `verify` finds a ban that's damaged or inconsistent.
 - That a rename is saved whole or not at all, and stays saved, under those faults and the real kills of test/rename_kills.py. That a refused one changes no file, and has the right exit code.
