@@ -1,5 +1,6 @@
 // These tests run the real main on a simulated machine.
 import codec
+import file_details
 import sim
 import tasks
 import server/scenarios {
@@ -1261,5 +1262,27 @@ test "once a rename has changed a board, its log always has what earlier release
       expect unrenamed_logs.encode_manifest(contents.manifest) is none
         or unrenamed_logs.encode_batch(contents.changes) is none
     }
+  })
+}
+
+// Does what `cp -al board copy; sync` does.
+fn copy_by_links() {
+  names = board_files().keys().map(path => copy path.trim_prefix("board/"))
+  write_file("copy/placeholder", "")
+  remove_file("copy/placeholder")
+  main_host().edit_disk((edit disk) => with Fs, Disk, FileInfo, FileControl = edit disk {
+    for name in names { file_details.make_hard_link("board/{name}", "copy/{name}") }
+    expect Disk.sync_parent("copy/log") is :done
+  })
+}
+
+test "a copy made of hard links is a board of its own" with scenarios {
+  with_board(["ann 50"], () => {
+    copy_by_links()
+    expect output_of("submit bob 70") == "joined with 70\n"
+    expect run_command("copy page") == CommandResult { stdout: "1\tann\t50\n" }
+    expect run_command("copy compact") == CommandResult {}
+    expect output_of("page") == "1\tbob\t70\n2\tann\t50\n"
+    expect run_command("copy page") == CommandResult { stdout: "1\tann\t50\n" }
   })
 }
