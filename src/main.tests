@@ -3,6 +3,7 @@ import codec
 import file_details
 import sim
 import tasks
+import unix
 import server/scenarios {
   CommandResult, check_all_or_nothing, check_concurrent, main_host, power_loss, read_file_bytes,
   remove_file, run_command, set_disk_fault, start_command, write_file,
@@ -1267,11 +1268,11 @@ test "once a rename has changed a board, its log always has what earlier release
 
 // Does what `cp -al board copy; sync` does.
 fn copy_by_links() {
-  names = board_files().keys().map(path => copy path.trim_prefix("board/"))
+  files = files_of("board")
   write_file("copy/placeholder", "")
   remove_file("copy/placeholder")
   main_host().edit_disk((edit disk) => with Fs, Disk, FileInfo, FileControl = edit disk {
-    for name in names { file_details.make_hard_link("board/{name}", "copy/{name}") }
+    for (name, _) in files { file_details.make_hard_link("board/{name}", "copy/{name}") }
     expect Disk.sync_parent("copy/log") is :done
   })
 }
@@ -1284,5 +1285,109 @@ test "a copy made of hard links is a board of its own" with scenarios {
     expect run_command("copy compact") == CommandResult {}
     expect output_of("page") == "1\tbob\t70\n2\tann\t50\n"
     expect run_command("copy page") == CommandResult { stdout: "1\tann\t50\n" }
+  })
+}
+
+// With the players of `busy_board`, these append, flush, merge, and save nothing.
+table Write | command: Str | input: Str = "" {
+  join      | "submit f 3"
+  improve   | "submit b 6"
+  keep      | "submit a 6"
+  merge     | "import"     | "b 7\nc 7\n"
+  compact   | "compact"
+  ban       | "ban d"
+  unban     | "unban d"
+  remove    | "remove e"
+  rename    | "rename c z"
+}
+
+fn Write.run_on(self, folder: Str) -> CommandResult {
+  run_command("{folder} {@command}", input: @input)
+}
+
+// Calls `f` with each file in a folder. Unlike `board_files`, this finds those with several names.
+fn map_files<T: Owned>(folder: Str, f: nonblocking fn(Str, unix.Metadata, [u8]) -> T) -> List<T> {
+  main_host().edit_disk((edit disk) => with Fs, Disk, FileInfo, FileControl = edit disk {
+    opened = io.Folder.open_to_read("./{folder}")
+    :ok(found) = FileInfo.read_folder(opened.handle) else panic("it's a folder")
+    found.map(entry => entry.text()).sorted().map(name => {
+      file = opened.open(name)
+      f(
+        name,
+        file_details.metadata_of(file),
+        file.read_exact(0, file.size()) else panic("it's whole"),
+      )
+    })
+  })
+}
+
+fn files_of(folder: Str) -> List<(Text, List<u8>)> {
+  map_files(folder, (name, _, contents) => (copy name, copy contents))
+}
+
+fn copy_by_bytes(to: Str) {
+  for (name, contents) in files_of("board") { write_file("{to}/{name}", contents) }
+}
+
+type SidedWrites = List<(Bool, Write)> where it.size <= 8
+
+test "a board and its linked copy each go on as a plain copy does, and leave the other's files alone" (
+  before: u8,
+  writes: SidedWrites,
+) with scenarios {
+  with_board(busy_board[..Int(before) % (busy_board.size + 1)], () => {
+    for twin in ["plain-board", "plain-copy"] { copy_by_bytes(twin) }
+    copy_by_links()
+    for (is_on_copy, write) in writes {
+      (folder, other) = if is_on_copy { ("copy", "board") } else { ("board", "copy") }
+      untouched = files_of(other)
+      expect write.run_on(folder) == write.run_on("plain-{folder}")
+      expect files_of(folder) == files_of("plain-{folder}")
+      expect files_of(other) == untouched
+    }
+  })
+}
+
+fn with_linked_copy(scene: fn()) {
+  with_board(busy_board, () => {
+    copy_by_links()
+    scene()
+  })
+}
+
+const linked_reads: List<Text> = ["board page", "board verify", "copy page", "copy verify"]
+
+test "whatever fails, a change to a linked board is whole or not at all, and spares the copy"
+    with scenarios {
+  set_time_limit(120s)
+  change = each(Change.improve, Change.keep, Change.merge)
+  with_linked_copy(() => {
+    untouched = files_of("copy")
+    check_all_or_nothing(change.command, change.input, reads, ignored_files: ignored_files)
+    expect files_of("copy") == untouched
+  })
+}
+
+test "a board and its linked copy can be changed at the same time" with scenarios {
+  set_time_limit(120s)
+  (first, second) = (each(Change.improve, Change.merge), each("copy submit f 3", "copy compact"))
+  with_linked_copy(() => check_concurrent(first.command, second, linked_reads, [], first.input))
+}
+
+// The reader may have opened a file that the board then gives up, and that the copy writes to.
+test "a reader sees nothing of a linked copy, whenever the two part" with scenarios {
+  with_linked_copy(() => {
+    before = output_of("page")
+    operation = each(1..=last_pause)
+    (page, parted) = sim.pause_at_file_operation(
+      operation,
+      1s,
+      () => run_command("board page"),
+      _ => (output_of("submit b 6"), run_command("copy submit f 3")),
+    )
+
+    if parted is not none { expect operation < last_pause }
+    expect page == CommandResult { stdout: before }
+      or page == CommandResult { stdout: output_of("page") }
   })
 }
