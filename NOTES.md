@@ -22,6 +22,7 @@
 16. No earlier release reads a board as other standings than this one does.
 17. A rename is saved whole or not at all, so I'm never listed under both names, or under neither.
 18. A rename never changes anybody's score or place, and one that's refused changes nothing.
+19. Nothing that's done to a copy of my board changes or damages the board, or the other way round.
 
 ## Other rules that a user would notice
 - A score is any signed 64-bit whole number, and better means higher. For a game in which less is better, submit negative numbers.
@@ -47,6 +48,7 @@
 - A board is also damaged if its `log-mark` is missing, unless its last flush, or its `create`, was by an earlier release. Those releases can't read a board that this one has created or flushed, and exit with 4.
 - The release before `rename` exits with 4 on a board that a rename has ever changed. The one before `ban` does too, and also if a `ban`, an `unban` or a `remove` has. Each still reads and writes any other board.
 - A `create` that's stopped leaves either a whole empty board, or a folder that `create` accepts again.
+- A copy made of hard links has to be taken while no writer runs, or under the backup's lock. It shares the board's files until a command replaces them, so a `chmod`, or a write by another program or an earlier release, reaches both until then.
 - A run from another board, or from another copy of this one, counts as damage. That isn't noticed for a run that the first release wrote, until a merge or `compact` rewrites it.
 - A file that can't be opened or read stops a command with 3, and doesn't count as damage.
 - A killed merge can leave files behind. The next writer, other than a refused `rename`, removes whole runs, and the next flush removes a part-written one. `compact` removes any that's still there.

@@ -97,9 +97,12 @@ leaderboard backup verify
 
 Writers wait until the copy is done, and readers carry on. To restore it, move the board's folder aside, and put the backup in its place.
 
+A copy made of hard links, as by `cp -al`, will do too, if it's taken under that lock or while no writer runs. It's then a board of its own, whichever of the two is changed first.
+
 ## How it works
 - **The log** (src/log.stet) names the runs, and then has the latest records. An improved score appends a cancellation and an addition in one checksummed frame, so a kill keeps both or neither. About one append in 200 first copies the log, in case its last write was lost to a failed sync.
 - **The mark** (src/marks.stet), in the file `log-mark`, says how far the log has got, with a checksum of its scores. It's saved after the log and before the answer, so a crash can only leave it behind. A log that falls short of it has lost scores.
+- **A linked copy** (src/links.stet) shares the board's files. Only the log and the mark are ever written in place, so a writer first replaces either one if it has a second name.
 - **A run** (src/runs.stet) is an immutable file, with its records in a tree by place and in another by player. Its leaves carry running signed counts. The log has the checksums of its roots, and each branch has its children's.
 - **A flush** (src/board.stet) merges a full log with the newer runs, and matching additions and cancellations disappear. It takes effect by one rename of the log. Each run is left over twice as large as the next.
 - **A ban** (src/statuses.stet) cancels the player's entry, and adds that entry and their name to two more trees, which are sorted by player. An unban adds the same entry back, so it keeps its turn. A removal is just a cancellation. Ranks and pages needn't know of any of this. Until a board has one of these, it's written as it was before there were bans (src/plain_logs.stet).
@@ -149,6 +152,7 @@ Saving and reading:
 - That no file has a removed name after a `compact`.
 - That a board which has had no rename is saved byte for byte as the release before `rename` saved it, and that any other has fields which that release refuses. The same goes for the release before `ban`, and a board with no ban, removal or rename.
 - That a log which is missing, older, cut, zeroed or from another copy gives every saved score, or else makes each command exit with 4 and change nothing, even if other files are missing too. That no kill, power cut, failed write or second command makes a sound board count as damaged, or stops a half-made one from being created. That a backup taken as above is sound.
+- That a board and a copy made of hard links leave each other alone, under faults and with commands on both at once.
 - That writers take turns, each holding its lock until it's done. That a command acts wholly on one board if another takes its name meanwhile.
 - That on a run with a damaged block, each command gives the right answer, or else exits with 4 and changes nothing. That a good block from another run counts as damage.
 - That a rank or a page reads few blocks, and that they and a `submit` do so with the top players banned.

@@ -6,6 +6,7 @@ import io
 import ./bans { Bans }
 import ./entries { Changes, Entry, Order, Player, Record }
 import ./frames { Damaged }
+import ./links
 import ./log { Manifest, Settings }
 import ./marks { Mark }
 import ./merging
@@ -414,7 +415,7 @@ fn append(folder: io.Folder, contents: log.Contents, changes: Changes) -> Mark {
   }
 
   manifest = contents.manifest
-  if not changes.is_empty() and not manifest.is_safe_to_extend(folder.open(log.file_name).size()) {
+  if not changes.is_empty() and needs_copy(folder.open(log.file_name), manifest) {
     folder.save(log.file_name, folder.read(log.file_name))
   }
 
@@ -430,6 +431,10 @@ fn append(folder: io.Folder, contents: log.Contents, changes: Changes) -> Mark {
   appender.add(manifest.receipt_frame(appender.size))
   appender.sync()
   contents.last_mark().after_batch(batch)
+}
+
+fn needs_copy(log_file: io.File, manifest: Manifest) -> Bool {
+  links.is_shared(log_file) or not manifest.is_safe_to_extend(log_file.size())
 }
 
 // Writes one run in place of the log's records, the new ones, and all but the `kept` oldest runs.

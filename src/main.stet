@@ -1,5 +1,6 @@
 // The command that drives the engine.
 import cli
+import file_details
 import io
 import system
 import ./bans { Bans }
@@ -237,10 +238,12 @@ fn run(path: Path, command: Command) {
     io.File.lock,
     io.File.unlock,
     io.File.size,
+    io.File.stat,
     io.File.read_all,
     io.File.read_exact,
     io.File.write_at,
     io.File.sync,
+    file_details.metadata_of,
     io.stdin,
     io.Reader.read_until,
   ]

@@ -1342,8 +1342,10 @@ test "a board and its linked copy each go on as a plain copy does, and leave the
       (folder, other) = if is_on_copy { ("copy", "board") } else { ("board", "copy") }
       untouched = files_of(other)
       expect write.run_on(folder) == write.run_on("plain-{folder}")
-      expect files_of(folder) == files_of("plain-{folder}")
       expect files_of(other) == untouched
+      for read in ["page", "bans", "stats", "verify"] {
+        expect run_command("{folder} {read}") == run_command("plain-{folder} {read}")
+      }
     }
   })
 }

@@ -10,6 +10,7 @@ import bytes { Bytes }
 import crc
 import io
 import ./frames { Address, Damaged }
+import ./links
 
 pub const file_name = "log-mark"
 
@@ -35,8 +36,7 @@ pub fn Mark.after_batch(self, frame: [u8]) -> Mark {
 
 // Returns none if there's no such file, as on a board that an earlier release saved.
 pub fn read(folder: io.Folder) -> Mark? {
-  file = folder.open(file_name) catch io.Error { reason: :missing | :is_folder, .. } { return none }
-  (first, second) = read_slots(file)
+  (first, second) = try links.read_own(folder, file_name, read_slots)
   max(first, second)
 }
 
@@ -56,6 +56,8 @@ pub fn write(folder: io.Folder, mark: Mark) {
   file = folder.open_to_write(file_name, create: false) catch io.Error { reason: :missing, .. } {
     return start(folder, mark)
   }
+
+  if links.is_shared(file) { return start(folder, mark) }
 
   // Even a mark that's there already is written, since it may read back after a failed sync.
   (first, second) = read_slots(file)

@@ -2,6 +2,7 @@
 // snapshot stays whole without a lock, whatever is written or merged later.
 import io
 import ./frames { Damaged }
+import ./links
 import ./log
 import ./marks { Mark }
 import ./runs { Run }
@@ -83,15 +84,16 @@ fn fail_if_still_missing(folder: io.Folder, name: Str) {
 }
 
 fn read_log(folder: io.Folder) -> log.Contents? {
-  claim before io.File.read_all(_, _) { io.File.lock returned _ and io.File.unlock never called }
+  contents = try links.read_own(folder, log.file_name, read_between_appends)
+  log.parse(contents, folder.name_of(log.file_name))
+}
 
-  file = folder.open(log.file_name) catch io.Error { reason: :missing | :is_folder, .. } {
-    return none
-  }
+fn read_between_appends(file: io.File) -> List<u8> {
+  claim before io.File.read_all(_, _) { io.File.lock returned _ and io.File.unlock never called }
 
   // This waits out an append, whose records would be taken back if its sync failed.
   file.lock(shared: true)
   contents = file.read_all()
   file.unlock()
-  log.parse(contents, file.name)
+  contents
 }
