@@ -1393,3 +1393,19 @@ test "a reader sees nothing of a linked copy, whenever the two part" with scenar
       or page == CommandResult { stdout: output_of("page") }
   })
 }
+
+fn expect_usage_refusal(command: Str) {
+  before = board_files()
+  outcome = run_command("board {command}")
+  expect outcome == CommandResult { exit_code: 2, stderr: outcome.stderr }
+  expect outcome.stderr.contains("usage: leaderboard FOLDER {command.cut(' ').0} ")
+  expect board_files() == before
+}
+
+test "a name of -h or --help doesn't pass for a job that's done" with scenarios {
+  with_board(["ann 50"], () => {
+    for command in ["ban ann -h", "rename ann -h", "submit --help 50", "unban -h"] {
+      expect_usage_refusal(command)
+    }
+  })
+}
