@@ -1409,3 +1409,62 @@ test "a name of -h or --help doesn't pass for a job that's done" with scenarios 
     }
   })
 }
+
+// NAME stands for where a player's name goes.
+const naming_commands: List<Text> = [
+  "submit NAME 50", "rank NAME", "rename NAME cy", "rename ann NAME", "ban NAME",
+  "ban ann NAME bob", "unban NAME ann", "remove ann NAME",
+]
+
+const helpful_names: List<Text> = [
+  "-h", "--help", "-hh", "-help", "-hx", "--help=1", "--h", "help", "-?", "--version",
+  "--completions",
+]
+
+test "whatever a name looks like, a command does its job or else exits with 2" with scenarios {
+  (template, name) = (each(naming_commands), each(helpful_names))
+  (verb, some(operands)) = template.cut(' ') else panic("it has operands")
+  with_board(["ann 5", "bob 6"], () => {
+    if each(false, true) { _ = output_of("submit -- '{name}' 7") }
+    for twin in ["dashed", "plain"] { copy_by_bytes(twin) }
+    before = board_files()
+
+    // After `--`, it's treated as any other name is.
+    _ = run_command("plain rename -- '{name}' zed")
+    plain = run_command("plain {template.replace("NAME", "zed")}")
+    right = run_command("dashed {verb} -- {operands.replace("NAME", "'{name}'")}")
+    expect (right.exit_code, right.stdout) == (plain.exit_code, plain.stdout.replace("zed", name))
+
+    outcome = run_command("board {template.replace("NAME", "'{name}'")}")
+    if name.starts_with("-") {
+      expect outcome == CommandResult { exit_code: 2, stderr: outcome.stderr }
+      expect board_files() == before
+    } else {
+      expect outcome == right and files_of("board") == files_of("dashed")
+    }
+  })
+}
+
+test "among names, a call for help gets the usage and 2, whatever else is there" with scenarios {
+  with_board(["ann 5"], () => {
+    for verb in ["submit", "rank", "rename", "ban", "unban", "remove"] {
+      for words in ["H", "ann H", "H 5", "ann 5 6 H", "H -- ann", "'' H", "-x H", "ann --ahead H"] {
+        for help in ["-h", "--help"] { expect_usage_refusal("{verb} {words.replace("H", help)}") }
+      }
+    }
+  })
+}
+
+test "anywhere else, a call for help is answered, with 0" with scenarios {
+  with_board([], () => {
+    elsewhere = [
+      "-h", "ban -h", "--help ban ann", "board -h ban ann", "board help", "board help ban",
+    ]
+    nameless = ["create", "import", "page", "bans", "stats", "compact", "verify"]
+    for words in elsewhere.map(line => copy line) + nameless.map(verb => "board {verb} --help") {
+      outcome = run_command(words)
+      expect outcome == CommandResult { stdout: outcome.stdout }
+      expect outcome.stdout.starts_with("usage: leaderboard FOLDER ")
+    }
+  })
+}
