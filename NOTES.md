@@ -23,6 +23,7 @@
 17. A rename is saved whole or not at all, so I'm never listed under both names, or under neither.
 18. A rename never changes anybody's score or place, and one that's refused changes nothing.
 19. Nothing that's done to a copy of my board changes or damages the board, or the other way round.
+20. A name that looks like a call for help never makes a command exit with 0 without doing its job.
 
 ## Other rules that a user would notice
 - A score is any signed 64-bit whole number, and better means higher. For a game in which less is better, submit negative numbers.
@@ -33,7 +34,7 @@
 - Nothing links a player's old name to their new one. A ban or a removal of the old name doesn't touch them, and a score that's sent under it, even by importing an old file again, is a newcomer's.
 - An imported line is judged when its batch is saved. So a ban refuses lines that were read before it, an unban lets them in, and a rename leaves them under the old name. A refused score is never kept.
 - In `stats` and for `--log-limit`, a ban and a held score each count as a record, as their cancellations do. A rename is two records.
-- Names are compared byte for byte, so `Ann` and `ann` are two players, and so are names that only look alike. A name is UTF-8 of any length, with no control characters or marks of text direction, no ASCII space at either end, and no byte-order mark at its start. Put `--` before one that starts with a dash.
+- Names are compared byte for byte, so `Ann` and `ann` are two players, and so are names that only look alike. A name is UTF-8 of any length, with no control characters or marks of text direction, no ASCII space at either end, and no byte-order mark at its start.
 - A `submit` that's killed, or exits with 3, may have saved its score. It's always safe to send it again.
 - An `import` saves 250,000 lines at a time, each batch whole or not at all, and nobody sees a line until its batch is saved. Running it again finishes an interrupted one, with ties in the same order.
 - An `import` skips blank lines and any byte-order mark at the start of a line, and stops at a bad one after saving those before it. A last line that has no line feed is a bad one, unless it's blank.

@@ -51,6 +51,11 @@ renamed with 70
 
 A row is the place, the player and the score, with tabs between them. The exit code is 1 if `rank`'s player isn't on the board or is banned, 2 for a wrong command, name, line or folder, 3 if reading or writing failed, 4 if the board is damaged, and 5 if `submit`'s player is banned. `rename`'s refusals are below. Any number of commands can run at once. Writers take turns, and readers don't wait for a merge.
 
+### Names
+**A server should always put `--` before names,** and any options before that, as in `ban -- ann -h` or `rank --ahead 3 -- ann`. Players choose their names, and one that starts with a dash is otherwise taken for an option.
+
+After `submit`, `rank`, `rename`, `ban`, `unban` or `remove`, a `-h` or `--help` with no `--` before it prints the usage on standard error, changes nothing and exits with 2. Help anywhere else, such as `leaderboard board help ban`, exits with 0.
+
 ### Renames
 Once a rename is saved, it prints `renamed with 50`. The score still counts from when it was submitted, so nobody's place changes. Later scores for NEW are compared with it, and OLD is free for a newcomer. A player can be renamed any number of times, even back to an earlier name.
 
@@ -149,6 +154,7 @@ Saving and reading:
 - That no kill leaves a player listed twice or missing, and that a saved score stays saved. Simulations try kills, power cuts, disk failures and a second command at the file operations of each kind of change, and test/kills.py kills real processes. Other tests cover a sync that fails while a reader is waiting or just before its writer is killed, and two racing creates.
 - That a ban, an unban or a removal is saved whole or not at all, and stays saved, under the same simulated faults and the real kills of test/ban_kills.py. That a ban stops an import which is running. That `verify` finds a ban that's damaged or inconsistent.
 - That a rename is saved whole or not at all, and stays saved, under those faults and the real kills of test/rename_kills.py. That a refused one changes no file, and has the right exit code.
+- That a name which looks like a call for help never makes a command exit with 0 without doing its job.
 - That no file has a removed name after a `compact`.
 - That a board which has had no rename is saved byte for byte as the release before `rename` saved it, and that any other has fields which that release refuses. The same goes for the release before `ban`, and a board with no ban, removal or rename.
 - That a log which is missing, older, cut, zeroed or from another copy gives every saved score, or else makes each command exit with 4 and change nothing, even if other files are missing too. That no kill, power cut, failed write or second command makes a sound board count as damaged, or stops a half-made one from being created. That a backup taken as above is sound.

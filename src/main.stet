@@ -287,8 +287,26 @@ fn report(exit_code: u8, message: Str) -> u8 {
   io.report(exit_code, "leaderboard: {system.unquoted_line(message)}")
 }
 
+const commands_with_names: List<Text> = ["submit", "rank", "rename", "ban", "unban", "remove"]
+
+// Returns whether a call for help stands where it could be a player's name.
+fn may_be_name(stop: cli.Error, arguments: [Text]) -> Bool {
+  [_, command, ..] = arguments else return false
+  if command != stop.command or not commands_with_names.has(command) { return false }
+  rest = arguments[2..]
+  words = rest[..rest.find("--") else rest.size]
+  stop.reason is :help or words.has("-h") or words.has("--help")
+}
+
 fn main() -> u8 {
-  options = cli.read<Options>("leaderboard") catch e { return cli.report(e) }
+  options = cli.read<Options>("leaderboard", prints_help: false) catch e {
+    if not may_be_name(e, Env.args().map(argument => copy Str(argument))) { return cli.report(e) }
+
+    // A server would take 0 to mean that the job is done.
+    for line in e.help { Log.line(line) }
+    return report(2, "nothing was done. Put -- before a name that starts with a dash")
+  }
+
   run(options.folder.path(), options.command) catch e {
     return match e {
       NotListed(failure) => report(1, "{failure}")
