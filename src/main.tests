@@ -5,8 +5,8 @@ import sim
 import tasks
 import unix
 import server/scenarios {
-  CommandResult, check_all_or_nothing, check_concurrent, main_host, power_loss, read_file_bytes,
-  remove_file, run_command, set_disk_fault, start_command, write_file,
+  CommandResult, HostProcess, check_all_or_nothing, check_concurrent, main_host, power_loss,
+  read_file_bytes, remove_file, run_command, set_disk_fault, start_command, write_file,
 }
 import ./samples { Model, Play }
 import ./plain_logs
@@ -1467,4 +1467,28 @@ test "anywhere else, a call for help is answered, with 0" with scenarios {
       expect outcome.stdout.starts_with("usage: leaderboard FOLDER ")
     }
   })
+}
+
+// Calls `scene` during an import that has more to do than any test waits for.
+fn with_busy_import(batch: Int, sync_time: Duration, scene: fn(HostProcess)) {
+  with_board(busy_board, log_limit: 40, () => {
+    set_disk_fault(:slow(sync_time))
+    input = numbered_players(1000 * batch)
+    running = start_command("board import --batch {batch}", piped_input: input.bytes)
+    scene(running)
+    expect running.exit_code() is none
+    running.signal(:kill)
+  })
+}
+
+test "a busy import doesn't keep a ban waiting" with scenarios {
+  with_busy_import(
+    10,
+    5ms,
+    _ => for name in ["mal", "zed", "eve"] {
+      scenarios.wait(100ms)
+      ban = start_command("board ban {name}")
+      expect ban.wait_for_exit(1s) == 0
+    },
+  )
 }
