@@ -37,6 +37,7 @@
 - Names are compared byte for byte, so `Ann` and `ann` are two players, and so are names that only look alike. A name is UTF-8 of any length, with no control characters or marks of text direction, no ASCII space at either end, and no byte-order mark at its start.
 - A `submit` that's killed, or exits with 3, may have saved its score. It's always safe to send it again.
 - An `import` saves 250,000 lines at a time, each batch whole or not at all, and nobody sees a line until its batch is saved. Running it again finishes an interrupted one, with ties in the same order.
+- After each batch, an `import` lets in every writer who is then waiting, so it's slower while others keep writing. One that's suspended as it waits costs the import about a third of its time. A writer of an earlier release isn't let in first.
 - An `import` skips blank lines and any byte-order mark at the start of a line, and stops at a bad one after saving those before it. A last line that has no line feed is a bad one, unless it's blank.
 - On an imported line that has a tab, the name is all that's before the first tab, and the score is all that's after it, so an empty cell makes a bad line. On any other, the score is the last word. Spaces around either are dropped, and so are further tabs around the score. A line of only spaces and tabs is blank.
 - A page that's past the end of the board is empty, and isn't an error.

@@ -49,7 +49,7 @@ renamed with 70
 | `compact` | Merges everything into one run. Merges also happen by themselves |
 | `verify` | Reads every block, and checks every rank and ban |
 
-A row is the place, the player and the score, with tabs between them. The exit code is 1 if `rank`'s player isn't on the board or is banned, 2 for a wrong command, name, line or folder, 3 if reading or writing failed, 4 if the board is damaged, and 5 if `submit`'s player is banned. `rename`'s refusals are below. Any number of commands can run at once. Writers take turns, and readers don't wait for a merge.
+A row is the place, the player and the score, with tabs between them. The exit code is 1 if `rank`'s player isn't on the board or is banned, 2 for a wrong command, name, line or folder, 3 if reading or writing failed, 4 if the board is damaged, and 5 if `submit`'s player is banned. `rename`'s refusals are below. Any number of commands can run at once. Writers take turns, and readers don't wait for a merge. Beside one `import`, another writer gets its turn within a second or three batches, whichever is longer. That needs Linux.
 
 ### Names
 **A server should always put `--` before names,** and any options before that, as in `ban -- ann -h` or `rank --ahead 3 -- ann`. Players choose their names, and one that starts with a dash is otherwise taken for an option.
@@ -112,6 +112,7 @@ A copy made of hard links, as by `cp -al`, will do too, if it's taken under that
 - **A flush** (src/board.stet) merges a full log with the newer runs, and matching additions and cancellations disappear. It takes effect by one rename of the log. Each run is left over twice as large as the next.
 - **A ban** (src/statuses.stet) cancels the player's entry, and adds that entry and their name to two more trees, which are sorted by player. An unban adds the same entry back, so it keeps its turn. A removal is just a cancellation. Ranks and pages needn't know of any of this. Until a board has one of these, it's written as it was before there were bans (src/plain_logs.stet).
 - **A rename** (src/renames.stet) cancels the entry and adds it under the new name, with the same score and turn, in one frame. So a name's live entry needn't be its latest, and a lookup steps back over canceled ones (src/lookups.stet). Until a board has a rename, earlier releases can read it as before (src/unrenamed_logs.stet).
+- **A writer** (src/queueing.stet) locks the folder, and holds a ticket while it waits to. After each batch, an import lets those who have a ticket go first.
 - **A rank** (src/ranking.stet) is one plus the sum of one running count from each run. A place is found by a binary search on that sum, and a page is merged from there.
 
 With a million players in three runs, and the files cached, `rank` or `page` took 3 ms and under 2 MB, including starting the program. Importing a million scores took 2 s and 85 MB. A `submit` or a `rename` took 2 ms, and needs three writes to reach the disk, so it depends on yours. The rare one that merges every run takes about half a second. Banning the top 100,000 in one command took 0.4 s, and a `submit`, `rank` or `page` then read under 300 KB of the board's 45 MB.
@@ -159,7 +160,7 @@ Saving and reading:
 - That a board which has had no rename is saved byte for byte as the release before `rename` saved it, and that any other has fields which that release refuses. The same goes for the release before `ban`, and a board with no ban, removal or rename.
 - That a log which is missing, older, cut, zeroed or from another copy gives every saved score, or else makes each command exit with 4 and change nothing, even if other files are missing too. That no kill, power cut, failed write or second command makes a sound board count as damaged, or stops a half-made one from being created. That a backup taken as above is sound.
 - That a board and a copy made of hard links leave each other alone, under faults and with commands on both at once.
-- That writers take turns, each holding its lock until it's done. That a command acts wholly on one board if another takes its name meanwhile.
+- That writers take turns, each holding its lock until it's done. That they get in soon beside an import, and don't halt it. That a command acts wholly on one board if another takes its name meanwhile.
 - That on a run with a damaged block, each command gives the right answer, or else exits with 4 and changes nothing. That a good block from another run counts as damage.
 - That a rank or a page reads few blocks, and that they and a `submit` do so with the top players banned.
 

@@ -10,6 +10,7 @@ import ./links
 import ./log { Manifest, Settings }
 import ./marks { Mark }
 import ./merging
+import ./queueing
 import ./ranking { Ranking }
 import ./renames
 import ./runs { Run }
@@ -32,7 +33,7 @@ pub NotEmpty is Shown {
 pub fn create(folder: io.Folder, settings: Settings) {
   claim before io.Folder.list_names(_, _) { has_locked_out_writers() }
 
-  _lock = folder.lock()
+  _lock = queueing.lock(folder)
   if not folder.list_names().all(name => is_half_made(folder, name)) {
     fail NotEmpty { folder: folder.name }
   }
@@ -58,7 +59,7 @@ pub fn submit(folder: io.Folder, submissions: [Submission]) -> List<Outcome> {
     last judge returned (judged, _) and changes == Changes { listed: judged }
   }
 
-  _lock = folder.lock()
+  _lock = queueing.lock(folder)
   snapshot = Snapshot.open(folder)
   (records, outcomes) = judge(snapshot, submissions)
   save(folder, snapshot, Changes { listed: records })
@@ -72,7 +73,7 @@ pub fn moderate(folder: io.Folder, action: Action, players: [Player]) -> List<St
   claim before Snapshot.open(_) { has_locked_out_writers() }
   claim before save(_, _, changes) { last decide returned (decided, _) and changes == decided }
 
-  _lock = folder.lock()
+  _lock = queueing.lock(folder)
   snapshot = Snapshot.open(folder)
   var (changes, found) = decide(snapshot, action, players)
   save(folder, snapshot, changes)
@@ -148,7 +149,7 @@ pub fn rename(folder: io.Folder, old_name: Player, new_name: Player) -> renames.
     last decide_rename returned (decided, outcome) and changes == decided and outcome is :renamed(_)
   }
 
-  _lock = folder.lock()
+  _lock = queueing.lock(folder)
   snapshot = Snapshot.open(folder)
   (changes, outcome) = decide_rename(snapshot, old_name, new_name)
   if outcome is :renamed(_) {
@@ -213,7 +214,7 @@ pub fn compact(folder: io.Folder) {
   claim before Snapshot.open(_) { has_locked_out_writers() }
   claim before io.Folder.remove(_, _, _) { start_log returned _ }
 
-  _lock = folder.lock()
+  _lock = queueing.lock(folder)
   flush(folder, Snapshot.open(folder), Changes {}, kept: 0)
 
   // What a killed writer had partly written may have the name of a player who was removed since.

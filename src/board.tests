@@ -1,9 +1,10 @@
 import random
 import system { FakeDisk }
+import unix { FakeProcess }
 import ./samples { Deed, Event, Model, Play }
 import ./verifying
 
-with Fs, Disk, FileInfo, FileControl = FakeDisk.new()
+with Fs, Disk, FileInfo, FileControl = FakeDisk.new(), Process = FakeProcess.new()
 
 type SmallLimit = Int where 0 <= it <= 6
 

@@ -2,6 +2,7 @@
 import io
 import ./board { Submission }
 import ./entries { Player, byte_order_mark }
+import ./queueing
 
 const padding = ascii_set(" \t")
 
@@ -26,7 +27,8 @@ pub BadLine is Shown {
   }
 }
 
-// Saves the lines in order, a batch at a time. The board isn't locked while input is awaited.
+// Saves the lines in order, a batch at a time. The board isn't locked while input is awaited, and
+// other writers get in between batches.
 pub fn submit_lines(folder: io.Folder, take input: io.Reader, batch_size: BatchSize) -> Tally {
   claim if succeeds { last next_line returned none }
 
@@ -37,6 +39,7 @@ pub fn submit_lines(folder: io.Folder, take input: io.Reader, batch_size: BatchS
   claim before board.submit(_, submissions) { were_sent(submissions) }
 
   var tally = Tally {}, batch = List<Submission>(), number = 0
+  var writer = queueing.Regular.new()
   while next_line(edit input) is some(line) {
     invariant has_saved_all_but(batch) and were_sent(batch)
 
@@ -51,6 +54,7 @@ pub fn submit_lines(folder: io.Folder, take input: io.Reader, batch_size: BatchS
     if batch.size == batch_size {
       tally.add(board.submit(folder, batch))
       batch.clear()
+      writer.give_way(folder)
     }
   }
 

@@ -1,10 +1,11 @@
 import system { FakeDisk }
+import unix { FakeProcess }
 import ./log { Settings }
 import ./ranking { Ranking }
 import ./samples { Model, Score }
 import ./snapshots { Snapshot }
 
-with Fs, Disk, FileInfo, FileControl = FakeDisk.new()
+with Fs, Disk, FileInfo, FileControl = FakeDisk.new(), Process = FakeProcess.new()
 
 // Names are made of what a reader of lines might take for something else.
 table Letter      | spelling: Str {

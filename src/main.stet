@@ -244,6 +244,8 @@ fn run(path: Path, command: Command) {
     io.File.write_at,
     io.File.sync,
     file_details.metadata_of,
+    system.Disk.lock,
+    system.Disk.is_locked,
     io.stdin,
     io.Reader.read_until,
   ]
