@@ -1560,3 +1560,40 @@ test "an import that has the board to itself waits for nothing but the disk" wit
     expect Clock.monotonic() - halfway <= (halfway - start) * 61
   })
 }
+
+data Access { mode: Int, user: Int, group: Int }
+
+fn access_to_files() -> List<(Text, Access)> {
+  map_files("board", (name, found, _) => {
+    (copy name, Access { mode: found.mode, user: found.user, group: found.group })
+  })
+}
+
+fn set_access(name: Str, access: Access) {
+  main_host().edit_disk((edit disk) => with Fs, Disk, FileInfo, FileControl = edit disk {
+    file_details.chown("board/{name}", access.user, access.group)
+    file_details.chmod("board/{name}", access.mode)
+  })
+}
+
+fn give_board(access: Access) {
+  for (name, _) in access_to_files() { set_access(name, access) }
+}
+
+// Later commands are run by this user, who is in no other group.
+fn log_in(user: Int, group: Int, umask: Int) {
+  main_host().edit_disk((edit disk) => {
+    (disk.user, disk.group, disk.default_umask) = (user, group, umask)
+  })
+}
+
+test "root's compact neither locks a board's owner out nor exposes the board" with scenarios {
+  (mode, umask) = each((0o644, 0o077), (0o600, 0o022))
+  access = Access { mode, user: 500, group: 50 }
+  with_board(["ann 5"], () => {
+    give_board(access)
+    log_in(0, 0, umask)
+    _ = output_of("compact")
+    expect access_to_files() == [("log", access), ("log-mark", access), ("run-000001", access)]
+  })
+}
