@@ -1597,3 +1597,107 @@ test "root's compact neither locks a board's owner out nor exposes the board" wi
     expect access_to_files() == [("log", access), ("log-mark", access), ("run-000001", access)]
   })
 }
+
+// Between them, these need each kind of file to be added or replaced.
+type Layout = plain | linked | unmarked | has_stray_run
+
+fn with_layout(layout: Layout, access: Access, scene: fn()) {
+  if layout is :unmarked {
+    return with_unmarked_board(() => {
+      give_board(access)
+      scene()
+    })
+  }
+
+  with_board(busy_board, () => {
+    give_board(access)
+    if layout is :linked { copy_by_links() }
+    if layout is :has_stray_run {
+      write_file("board/run-000002", "")
+      set_access("run-000002", Access { mode: 0o666, user: 7, group: 7 })
+    }
+
+    scene()
+  })
+}
+
+type Bits = Int where 0 <= it <= 0o77
+
+test "whatever the umask, root or the owner leaves every file with the log's mode, owner and group" (
+  layout: Layout,
+  writes: FewWrites,
+  shared_bits: Bits,
+  umask: u8,
+  is_root: Bool,
+) with scenarios {
+  access = Access { mode: 0o600 | shared_bits, user: 500, group: 50 }
+  with_layout(layout, access, () => {
+    if is_root { log_in(0, 0, Int(umask)) } else { log_in(500, 50, Int(umask)) }
+    for write in [Write.join] + writes {
+      expect write.run_on("board").exit_code is 0 | 1
+      for (name, found) in access_to_files() { expect (name, found) == (name, access) }
+    }
+  })
+}
+
+test "wherever root is killed, no file is more open than the log, and its owner can go on"
+    with scenarios {
+  set_time_limit(120s)
+  (layout, write) = each((Layout.linked, Write.join), (Layout.unmarked, Write.compact))
+  access = Access { mode: 0o640, user: 500, group: 50 }
+  with_layout(layout, access, () => {
+    log_in(0, 0, 0)
+    operation = each(1..=last_pause)
+    (_, killed) = sim.pause_at_file_operation(
+      operation,
+      1s,
+      () => write.run_on("board"),
+      caller => sim.kill(caller),
+    )
+
+    if killed is not none { expect operation < last_pause }
+    if each(false, true) { power_loss() }
+    sizes = map_files("board", (_, found, _) => found.size)
+    for at, (_, found) in access_to_files() {
+      expect found == access or (sizes[at] == 0 and found.mode == 0o600)
+    }
+
+    log_in(500, 50, 0)
+    _ = output_of("compact")
+    expect access_to_files().map(((_, found)) => found) == [access, access, access]
+  })
+}
+
+// A group that's not the log's gets no more than everyone else did.
+table Outsider | log: Access                                  | left: Access {
+  colleague    | Access { mode: 0o660, user: 500, group: 60 } | Access { mode: 0o660, user: 600, group: 60 }
+  stranger     | Access { mode: 0o666, user: 500, group: 50 } | Access { mode: 0o666, user: 600, group: 60 }
+  out_of_group | Access { mode: 0o640, user: 600, group: 50 } | Access { mode: 0o600, user: 600, group: 60 }
+}
+
+test "a user who may not give the log's owner or group goes ahead, and opens up nothing"
+    with scenarios {
+  outsider = each(Outsider.all)
+  with_layout(each(Layout.all), outsider.log, () => {
+    log_in(600, 60, each(0, 0o077))
+    expect each(Write.join, Write.compact).run_on("board").exit_code == 0
+    for (_, found) in access_to_files() { expect found == outsider.log or found == outsider.left }
+    _ = output_of("compact")
+    expect access_to_files().last()?.1 == outsider.left
+    expect output_of("verify").starts_with("ok")
+  })
+}
+
+test "a user who may not write the log can't replace it" with scenarios {
+  with_layout(
+    each(Layout.plain, Layout.linked),
+    Access { mode: 0o444, user: 500, group: 50 },
+    () => {
+      log_in(500, 50, 0o022)
+      before = output_of("stats")
+      expect each(Write.join, Write.compact).run_on("board")
+        == refusal(3, "board/log: access is denied")
+      expect output_of("stats") == before
+    },
+  )
+}
