@@ -24,6 +24,7 @@
 18. A rename never changes anybody's score or place, and one that's refused changes nothing.
 19. Nothing that's done to a copy of my board changes or damages the board, or the other way round.
 20. A name that looks like a call for help never makes a command exit with 0 without doing its job.
+21. A command by root, or with another umask, never changes who can read or write my board. README.md gives the limit.
 
 ## Other rules that a user would notice
 - A score is any signed 64-bit whole number, and better means higher. For a game in which less is better, submit negative numbers.
@@ -52,5 +53,6 @@
 - A `create` that's stopped leaves either a whole empty board, or a folder that `create` accepts again.
 - A copy made of hard links has to be taken while no writer runs, or under the backup's lock. It shares the board's files until a command replaces them, so a `chmod`, or a write by another program or an earlier release, reaches both until then.
 - A run from another board, or from another copy of this one, counts as damage. That isn't noticed for a run that the first release wrote, until a merge or `compact` rewrites it.
+- A file that's already on a board keeps its permissions until it's replaced. So a `compact` by someone who can read them mends the runs that an earlier release made with the wrong ones.
 - A file that can't be opened or read stops a command with 3, and doesn't count as damage.
-- A killed merge can leave files behind. The next writer, other than a refused `rename`, removes whole runs, and the next flush removes a part-written one. `compact` removes any that's still there.
+- A killed merge can leave files behind. The next writer, other than a refused `rename`, removes whole runs, and the next flush removes a part-written one. `compact` also removes any that an earlier release left.

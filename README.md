@@ -104,12 +104,18 @@ Writers wait until the copy is done, and readers carry on. To restore it, move t
 
 A copy made of hard links, as by `cp -al`, will do too, if it's taken under that lock or while no writer runs. It's then a board of its own, whichever of the two is changed first.
 
+### Permissions
+Every file that a command adds to a board, or replaces, gets the log's permissions, owner and group, whatever the umask. It has them before it has any contents, so a kill exposes nothing. `create` follows the umask. To change who may use a board, `chmod` or `chown` all of its files while no writer runs.
+
+**The limit:** only root may give a file to another user, and others may only give it a group that they're in. The command still goes ahead. The file, which may be a new log, then belongs to whoever ran it. If it can't have the log's group, it has theirs, and loses any rights that would let in someone new. That can lock out the old owner or group, so have users who share a board all be in its group.
+
 ## How it works
 - **The log** (src/log.stet) names the runs, and then has the latest records. An improved score appends a cancellation and an addition in one checksummed frame, so a kill keeps both or neither. About one append in 200 first copies the log, in case its last write was lost to a failed sync.
 - **The mark** (src/marks.stet), in the file `log-mark`, says how far the log has got, with a checksum of its scores. It's saved after the log and before the answer, so a crash can only leave it behind. A log that falls short of it has lost scores.
 - **A linked copy** (src/links.stet) shares the board's files. Only the log and the mark are ever written in place, so a writer first replaces either one if it has a second name.
 - **A run** (src/runs.stet) is an immutable file, with its records in a tree by place and in another by player. Its leaves carry running signed counts. The log has the checksums of its roots, and each branch has its children's.
 - **A flush** (src/board.stet) merges a full log with the newer runs, and matching additions and cancellations disappear. It takes effect by one rename of the log. Each run is left over twice as large as the next.
+- **A draft** (src/drafts.stet) is how each file is made: it takes after the log, is filled and synced, and is then renamed.
 - **A ban** (src/statuses.stet) cancels the player's entry, and adds that entry and their name to two more trees, which are sorted by player. An unban adds the same entry back, so it keeps its turn. A removal is just a cancellation. Ranks and pages needn't know of any of this. Until a board has one of these, it's written as it was before there were bans (src/plain_logs.stet).
 - **A rename** (src/renames.stet) cancels the entry and adds it under the new name, with the same score and turn, in one frame. So a name's live entry needn't be its latest, and a lookup steps back over canceled ones (src/lookups.stet). Until a board has a rename, earlier releases can read it as before (src/unrenamed_logs.stet).
 - **A writer** (src/queueing.stet) locks the folder, and holds a ticket while it waits to. After each batch, an import lets those who have a ticket go first.
@@ -136,7 +142,7 @@ Changes to a board:
 Saving and reading:
 - **A change is only reported once the log has been synced to the disk, and then its mark.** For `import`, that covers every score that it read. That the saved bytes hold the change is only tested.
 - Nothing is added to a log that was found unfinished. A batch's receipt, which shows that it was finished, is written only once the batch is synced.
-- A flush replaces the log only after its run is written, and removes files only after that. Which files it removes is only tested.
+- A flush replaces the log only after its run is written, and removes files, other than a draft, only after that. Which files it removes is only tested.
 - A board is checked for lost scores before it's read, and before any command but `create` writes or removes a file. That this check finds a loss is only tested.
 - The checksum test passes only bytes that match their checksums. That every block and batch is put through it is only tested.
 - A command opens one folder, and reaches every file through that, whatever happens to its name. A writer takes an exclusive lock before it reads the board, and a reader has a lock while it reads the log.
@@ -160,6 +166,7 @@ Saving and reading:
 - That a board which has had no rename is saved byte for byte as the release before `rename` saved it, and that any other has fields which that release refuses. The same goes for the release before `ban`, and a board with no ban, removal or rename.
 - That a log which is missing, older, cut, zeroed or from another copy gives every saved score, or else makes each command exit with 4 and change nothing, even if other files are missing too. That no kill, power cut, failed write or second command makes a sound board count as damaged, or stops a half-made one from being created. That a backup taken as above is sound.
 - That a board and a copy made of hard links leave each other alone, under faults and with commands on both at once.
+- That each new file has the log's permissions, owner and group, for any umask and wherever a command is killed, and what a user who may not give those gets. The other users are simulated.
 - That writers take turns, each holding its lock until it's done. That they get in soon beside an import, and don't halt it. That a command acts wholly on one board if another takes its name meanwhile.
 - That on a run with a damaged block, each command gives the right answer, or else exits with 4 and changes nothing. That a good block from another run counts as damage.
 - That a rank or a page reads few blocks, and that they and a `submit` do so with the top players banned.

@@ -4,6 +4,7 @@ part proofs/board
 import file_trees
 import io
 import ./bans { Bans }
+import ./drafts
 import ./entries { Changes, Entry, Order, Player, Record }
 import ./frames { Damaged }
 import ./links
@@ -185,7 +186,9 @@ spec fn is_status_of(player: Str, status: Status) -> Bool {
 // Makes the changes durable, along with the snapshot that they were decided on.
 fn save(folder: io.Folder, take snapshot: Snapshot, take changes: Changes) {
   claim if succeeds { append returned _ or flush returned _ }
-  claim before io.Folder.remove(_, _, _) { start_log returned _ or append returned _ }
+  claim before io.Folder.remove(_, path, _) {
+    path == drafts.file_name or start_log returned _ or append returned _
+  }
 
   // Nobody is answered until the mark is saved, and the mark is never ahead of the durable log.
   claim if succeeds { marks.write returned _ }
@@ -212,7 +215,7 @@ fn save(folder: io.Folder, take snapshot: Snapshot, take changes: Changes) {
 // Merges the log and every run into one run, which then has only the live entries and bans.
 pub fn compact(folder: io.Folder) {
   claim before Snapshot.open(_) { has_locked_out_writers() }
-  claim before io.Folder.remove(_, _, _) { start_log returned _ }
+  claim before io.Folder.remove(_, path, _) { path == drafts.file_name or start_log returned _ }
 
   _lock = queueing.lock(folder)
   flush(folder, Snapshot.open(folder), Changes {}, kept: 0)
@@ -224,10 +227,9 @@ pub fn compact(folder: io.Folder) {
 }
 
 spec fn has_saved_log_at(mark: Mark) -> Bool {
-  (last append returned reached and reached == mark)
-    or any io.Folder.save(_, path, head, _, _) returned _ {
-      path == log.file_name and mark == Mark.at_start(mark.generation, head)
-    }
+  (last append returned reached and reached == mark) or any drafts.save(_, path, head) returned _ {
+    path == log.file_name and mark == Mark.at_start(mark.generation, head)
+  }
 }
 
 // That the lock is then held to the end is only tested.
@@ -417,7 +419,7 @@ fn append(folder: io.Folder, contents: log.Contents, changes: Changes) -> Mark {
 
   manifest = contents.manifest
   if not changes.is_empty() and needs_copy(folder.open(log.file_name), manifest) {
-    folder.save(log.file_name, folder.read(log.file_name))
+    drafts.save(folder, log.file_name, folder.read(log.file_name))
   }
 
   var appender = folder.open_appender(log.file_name)
@@ -443,8 +445,8 @@ fn needs_copy(log_file: io.File, manifest: Manifest) -> Bool {
 // writer removes or writes over.
 fn flush(folder: io.Folder, take snapshot: Snapshot, take changes: Changes, kept: Size) {
   claim if succeeds { start_log returned _ }
-  claim before io.Folder.save(_, _, _, _, _) { runs.write returned _ }
-  claim before io.Folder.remove(_, _, _) { start_log returned _ }
+  claim before drafts.save(_, _, _) { runs.write returned _ }
+  claim before io.Folder.remove(_, path, _) { path == drafts.file_name or start_log returned _ }
 
   // Turns never go back, and go on after every record that leaves the log or joins it in the run.
   claim before log.start(saved) {
@@ -500,11 +502,11 @@ fn flush(folder: io.Folder, take snapshot: Snapshot, take changes: Changes, kept
 // The mark's file has to be durable by now, since the new log is damaged without it.
 fn start_log(folder: io.Folder, manifest: Manifest) {
   claim if succeeds {
-    any io.Folder.save(_, path, _, _, _) returned _ { path == log.file_name }
+    any drafts.save(_, path, _) returned _ { path == log.file_name }
   }
 
   head = log.start(manifest)
-  folder.save(log.file_name, head)
+  drafts.save(folder, log.file_name, head)
   marks.write(folder, Mark.at_start(manifest.generation, head))
 }
 

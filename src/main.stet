@@ -14,6 +14,7 @@ import ./runs { BlockSize }
 import ./snapshots { Snapshot }
 import ./statuses { Action, Status }
 import ./verifying
+import ./drafts
 
 // Keeps a leaderboard in a folder, and tells any player their exact place.
 data Options { folder: cli.File, command: Command }
@@ -85,16 +86,25 @@ NotFolder is Shown {
 }
 
 // No command saves a file in a way that a power cut could undo or tear.
-claim before io.Folder.save(durable: is_durable) { is_durable }
-claim before io.Folder.save_with(durable: is_durable) { is_durable }
+claim before io.Folder.rename(durable: is_durable) { is_durable }
+
+// Every file that a command makes takes its permissions from the log, and starts as a draft.
+claim before io.Folder.stage(path: like, at: draft) { is_draft(like, draft) }
+claim before io.Folder.stage_with(path: like, at: draft) { is_draft(like, draft) }
+claim before io.Folder.open_to_write(create: may_create) { not may_create }
+
+spec fn is_draft(like: Str, draft: Str) -> Bool {
+  like == log.file_name and draft == drafts.file_name
+}
 
 // No command but `create` changes a file until it has found that the board's log is whole.
 spec fn may_change_files() -> Bool {
   Snapshot.open returned _ or io.Folder.open_or_create returned _
 }
 
-claim before io.Folder.save(_, _, _, _, _) { may_change_files() }
-claim before io.Folder.save_with(_, _, _, _, _) { may_change_files() }
+claim before io.Folder.stage(path: _) { may_change_files() }
+claim before io.Folder.stage_with(path: _) { may_change_files() }
+claim before io.Folder.rename(from: _) { may_change_files() }
 claim before io.Folder.remove(_, _, _) { may_change_files() }
 claim before io.Folder.open_appender(_, _, _, _, _, _) { may_change_files() }
 claim before io.Folder.open_to_write(_, _, _, _, _) { may_change_files() }
@@ -229,8 +239,9 @@ fn run(path: Path, command: Command) {
     io.Folder.open,
     io.Folder.open_to_write,
     io.Folder.read,
-    io.Folder.save,
-    io.Folder.save_with,
+    io.Folder.stage,
+    io.Folder.stage_with,
+    io.Folder.rename,
     io.Folder.remove,
     io.Folder.open_appender,
     io.Appender.add,

@@ -858,7 +858,7 @@ test "a compact removes a part-written run that no flush did" with scenarios {
 }
 
 // No command here makes this many file operations.
-const last_pause = 90
+const last_pause = 120
 
 test "a reader never sees a score that a failed sync takes back" with scenarios {
   with_board(busy_board, () => {
@@ -1573,6 +1573,7 @@ fn set_access(name: Str, access: Access) {
   main_host().edit_disk((edit disk) => with Fs, Disk, FileInfo, FileControl = edit disk {
     file_details.chown("board/{name}", access.user, access.group)
     file_details.chmod("board/{name}", access.mode)
+    expect Disk.sync(io.open("board/{name}").handle, true) is :done
   })
 }
 

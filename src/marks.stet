@@ -9,6 +9,7 @@
 import bytes { Bytes }
 import crc
 import io
+import ./drafts
 import ./frames { Address, Damaged }
 import ./links
 
@@ -42,13 +43,13 @@ pub fn read(folder: io.Folder) -> Mark? {
 
 // Saves a whole new file.
 pub fn start(folder: io.Folder, mark: Mark) {
-  folder.save(file_name, concat([sector(mark, 0), sector(blank, 1), sector(mark, 2)]))
+  drafts.save(folder, file_name, concat([sector(mark, 0), sector(blank, 1), sector(mark, 2)]))
 }
 
 // The log has to be durable as far as `mark`, and the caller has to have locked out other writers.
 pub fn write(folder: io.Folder, mark: Mark) {
   claim if succeeds {
-    io.Folder.save returned _ or (io.File.write_at returned _ and io.File.sync returned _)
+    drafts.save returned _ or (io.File.write_at returned _ and io.File.sync returned _)
   }
 
   claim before io.File.sync(_) { io.File.write_at returned _ }

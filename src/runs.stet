@@ -5,6 +5,7 @@
 import bytes { Bytes }
 import io
 import ./blocks { Branch, Extent, Leaf }
+import ./drafts
 import ./entries { Changes, Entry, Order, Record }
 import ./frames { Address, Damaged }
 import ./layouts { Files, Layout }
@@ -166,10 +167,11 @@ pub fn write<E>(
   block_size: BlockSize,
   each_record: fn(Order, fn(take Record) fails io.Error) fails E | io.Error,
 ) -> Summary {
-  claim if succeeds { io.Folder.save_with returned _ }
+  claim if succeeds { drafts.save_with returned _ }
 
   var trees = List<Tree?>(), offset: Size = 0, record_count: Size = 0
-  folder.save_with(
+  drafts.save_with(
+    folder,
     file_name(generation),
     output => for order in Order.all {
       var writer = TreeWriter { generation, block_size, offset }
