@@ -1702,3 +1702,14 @@ test "a user who may not write the log can't replace it" with scenarios {
     },
   )
 }
+
+test "a name that's too long for a command line isn't imported" with scenarios {
+  with_board([], () => {
+    outcome = run_command("board import", input: "ann 5\n{"x".repeat(140_000)} 9\nbob 7\n")
+    expect outcome == refusal(
+      2,
+      "line 2 isn't a player and a whole number. Only the lines before it were submitted",
+    )
+    expect output_of("page") == "1\tann\t5\n"
+  })
+}
