@@ -1713,3 +1713,66 @@ test "a name that's too long for a command line isn't imported" with scenarios {
     expect output_of("page") == "1\tann\t5\n"
   })
 }
+
+table Entrance | command: Str | input: Str = "" {
+  submit       | "submit NAME 9"
+  rename       | "rename ann NAME"
+  line         | "import"     | "NAME 9\n"
+  padded_line  | "import"     | "\u{feff}   NAME   9 \r\n"
+  padded_row   | "import"     | "  NAME \t\t 9\t\n"
+}
+
+test "however a name gets on the board, it's taken just if it has at most 1,000 bytes"
+    with scenarios {
+  entrance = each(Entrance.all)
+  (letter, size) = (each("x", "é", "李", "😀"), each(999, 1000, 1001, 4000))
+  name = letter.repeat(size / letter.size) + "y".repeat(size % letter.size)
+  with_board(["ann 9"], () => {
+    before = output_of("page")
+    outcome = run_command(
+      "board {entrance.command.replace("NAME", name)}",
+      input: entrance.input.replace("NAME", name),
+    )
+
+    if size <= 1000 {
+      expect outcome.exit_code == 0 and output_of("page").ends_with("\t{name}\t9\n")
+    } else {
+      expect outcome == CommandResult { exit_code: 2, stderr: outcome.stderr }
+      expect output_of("page") == before
+    }
+  })
+}
+
+// Makes a board that has just this player, with a score of 1, as a release with no limit could.
+fn with_long_name(player: Str, scene: fn()) {
+  manifest = log.Manifest { settings: Settings { log_limit: 4, block_size: 2 } }
+  entry = entries.Entry { player, score: 1, turn: 0 }
+  var saved = log.start(manifest)
+  saved += manifest.batch_frame(
+    entries.Changes { listed: entries.replacement(none, entry) },
+    saved.size,
+  )
+  saved += manifest.receipt_frame(saved.size)
+  scenarios.run(main, autostart: false, () => {
+    write_file("board/log", saved)
+    _ = output_of("import")  // This gives it its mark.
+    scene()
+  })
+}
+
+test "a longer name that's already on a board is listed, and can be dealt with" with scenarios {
+  name = "x".repeat(each(1001, 20_000))
+  with_long_name(name, () => {
+    if each(false, true) { _ = output_of("compact") }
+    expect output_of("page") == "1\t{name}\t1\n" and output_of("rank {name}") == output_of("page")
+    expect output_of("verify") == "ok: 1 player\n"
+    expect output_of("ban {name}") == "{name}\tbanned with 1\n"
+    expect output_of("bans") == "{name}\t1\n"
+    expect output_of("unban {name}") == "{name}\tunbanned with 1\n"
+    if each(false, true) {
+      expect output_of("remove {name}") + output_of("page") == "{name}\tremoved 1\n"
+    } else {
+      expect output_of("rename {name} ann") + output_of("page") == "renamed with 1\n1\tann\t1\n"
+    }
+  })
+}
