@@ -1,7 +1,7 @@
 # Notes
 
 ## Open questions about the spec
-- Should a rename to a banned name exit with 5? The ticket for `rename` doesn't list that refusal, but allowing it would break rule 11. So it's refused with `submit`'s code for a ban, and not with 6, since that name isn't on the board.
+- How should a name of over 128 KB, which an earlier release imported, be banned or removed? The commands take any length, but Linux passes no argument that long. Reading names from standard input would do it, but no ticket asks for that.
 
 ## Rules that must always hold
 1. My rank is exactly one more than the number of live entries ahead of mine.
@@ -35,7 +35,8 @@
 - Nothing links a player's old name to their new one. A ban or a removal of the old name doesn't touch them, and a score that's sent under it, even by importing an old file again, is a newcomer's.
 - An imported line is judged when its batch is saved. So a ban refuses lines that were read before it, an unban lets them in, and a rename leaves them under the old name. A refused score is never kept.
 - In `stats` and for `--log-limit`, a ban and a held score each count as a record, as their cancellations do. A rename is two records.
-- Names are compared byte for byte, so `Ann` and `ann` are two players, and so are names that only look alike. A name is UTF-8 of any length, with no control characters or marks of text direction, no ASCII space at either end, and no byte-order mark at its start.
+- Names are compared byte for byte, so `Ann` and `ann` are two players, and so are names that only look alike. A name is UTF-8, with no control characters or marks of text direction, no ASCII space at either end, and no byte-order mark at its start.
+- A player whose name is over 1,000 bytes keeps their score, but can't submit another until they're renamed.
 - A `submit` that's killed, or exits with 3, may have saved its score. It's always safe to send it again.
 - An `import` saves 250,000 lines at a time, each batch whole or not at all, and nobody sees a line until its batch is saved. Running it again finishes an interrupted one, with ties in the same order.
 - After each batch, an `import` lets in every writer who is then waiting, so it's slower while others keep writing. One that's suspended as it waits costs the import about a third of its time. A writer of an earlier release isn't let in first.

@@ -54,6 +54,8 @@ A row is the place, the player and the score, with tabs between them. The exit c
 ### Names
 **A server should always put `--` before names,** and any options before that, as in `ban -- ann -h` or `rank --ahead 3 -- ann`. Players choose their names, and one that starts with a dash is otherwise taken for an option.
 
+`submit`, `import` and `rename`'s NEW take names of at most 1,000 bytes. A longer one gives 2, and is a bad line in an import, where the padding around it doesn't count. A board may have longer names from an earlier release, so `rank`, `ban`, `unban`, `remove` and `rename`'s OLD take any length that a command line can hold.
+
 After `submit`, `rank`, `rename`, `ban`, `unban` or `remove`, a `-h` or `--help` with no `--` before it prints the usage on standard error, changes nothing and exits with 2. Help anywhere else, such as `leaderboard board help ban`, exits with 0.
 
 ### Renames
@@ -162,6 +164,7 @@ Saving and reading:
 - That a ban, an unban or a removal is saved whole or not at all, and stays saved, under the same simulated faults and the real kills of test/ban_kills.py. That a ban stops an import which is running. That `verify` finds a ban that's damaged or inconsistent.
 - That a rename is saved whole or not at all, and stays saved, under those faults and the real kills of test/rename_kills.py. That a refused one changes no file, and has the right exit code.
 - That a name which looks like a call for help never makes a command exit with 0 without doing its job.
+- That a name of over 1,000 bytes is refused, and that one which is already on a board can still be ranked, banned, removed or renamed.
 - That no file has a removed name after a `compact`.
 - That a board which has had no rename is saved byte for byte as the release before `rename` saved it, and that any other has fields which that release refuses. The same goes for the release before `ban`, and a board with no ban, removal or rename.
 - That a log which is missing, older, cut, zeroed or from another copy gives every saved score, or else makes each command exit with 4 and change nothing, even if other files are missing too. That no kill, power cut, failed write or second command makes a sound board count as damaged, or stops a half-made one from being created. That a backup taken as above is sound.

@@ -5,7 +5,7 @@ import file_trees
 import io
 import ./bans { Bans }
 import ./drafts
-import ./entries { Changes, Entry, Order, Player, Record }
+import ./entries { Changes, Entry, NewName, Order, Player, Record }
 import ./frames { Damaged }
 import ./links
 import ./log { Manifest, Settings }
@@ -19,7 +19,7 @@ import ./snapshots { Snapshot }
 import ./standings { balance }
 import ./statuses { Action, Status }
 
-pub data Submission { player: Player, score: Int }
+pub data Submission { player: NewName, score: Int }
 
 // What came of a submission. The number is the player's best score from before it.
 pub type Outcome = joined | improved(Int) | kept(Int) | refused
@@ -134,7 +134,7 @@ spec fn carries_out(changes: Changes, action: Action, found: Map<Text, Status>) 
 }
 
 // Moves a listed score to a name that's free, and returns once that's durable.
-pub fn rename(folder: io.Folder, old_name: Player, new_name: Player) -> renames.Outcome {
+pub fn rename(folder: io.Folder, old_name: Player, new_name: NewName) -> renames.Outcome {
   claim if succeeds and result is :renamed(_) { save returned _ }
   claim before Snapshot.open(_) { has_locked_out_writers() }
 

@@ -9,6 +9,10 @@ pub type Player = Text
   where is_player(it), "can't be empty, start or end with a space, or have a control character",
     not it.starts_with(byte_order_mark), "can't start with a byte-order mark"
 
+// A name that a score can be saved under, which any command line can hold. Earlier releases had no
+// limit, so a board may have longer ones.
+pub type NewName = Player where it.size <= 1000, "can't be longer than 1,000 bytes"
+
 pub fn is_player(name: Str) -> Bool {
   not name.is_empty()
     and name.trim().size == name.size

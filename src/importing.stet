@@ -1,7 +1,7 @@
 // Submits many scores, from lines such as "Ann Lee 50".
 import io
 import ./board { Submission }
-import ./entries { Player, byte_order_mark }
+import ./entries { NewName, byte_order_mark }
 import ./queueing
 
 const padding = ascii_set(" \t")
@@ -95,7 +95,7 @@ fn Line.submission(self) -> Submission? {
 
 fn parse_line(line: [u8]) -> Submission? {
   (name, score) = try split_line(try without_marks(line).utf8())
-  Submission { player: try Player.of(name.trim()), score: try score.to_int() }
+  Submission { player: try NewName.of(name.trim()), score: try score.to_int() }
 }
 
 // The name ends at the first tab, or else at the last space. A line isn't trimmed until it's known

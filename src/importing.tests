@@ -1,5 +1,6 @@
 import system { FakeDisk }
 import unix { FakeProcess }
+import ./entries { Player }
 import ./log { Settings }
 import ./ranking { Ranking }
 import ./samples { Model, Score }

@@ -5,7 +5,7 @@ import io
 import system
 import ./bans { Bans }
 import ./board { Submission }
-import ./entries { Player }
+import ./entries { NewName, Player }
 import ./frames { Damaged }
 import ./importing
 import ./log { Settings }
@@ -20,19 +20,19 @@ import ./drafts
 data Options { folder: cli.File, command: Command }
 
 type Command =
-  | create(CreateOptions)               // make an empty board
-  | submit(player: Player, score: Int)  // save a score, if it's the player's best
-  | import_scores(ImportOptions)        // submit each line of standard input, as PLAYER SCORE
-  | rank(player: Player, RankOptions)   // show a player's place, and who is just ahead
-  | page(PageOptions)                   // list the players from a given place
-  | rename(old: Player, new: Player)    // move a player's score to a new name
-  | ban(player: Players)                // hold each player's score aside, and refuse any more
-  | unban(player: Players)              // lift each player's ban, and put their score back
-  | remove(player: Players)             // delete each player's score for good
-  | bans                                // list the banned players, and their held scores
-  | stats                               // count the players, and the records in each file
-  | compact                             // merge everything into one run
-  | verify                              // read every block, and check every rank and ban
+  | create(CreateOptions)                // make an empty board
+  | submit(player: NewName, score: Int)  // save a score, if it's the player's best
+  | import_scores(ImportOptions)         // submit each line of standard input, as PLAYER SCORE
+  | rank(player: Player, RankOptions)    // show a player's place, and who is just ahead
+  | page(PageOptions)                    // list the players from a given place
+  | rename(old: Player, new: NewName)    // move a player's score to a new name
+  | ban(player: Players)                 // hold each player's score aside, and refuse any more
+  | unban(player: Players)               // lift each player's ban, and put their score back
+  | remove(player: Players)              // delete each player's score for good
+  | bans                                 // list the banned players, and their held scores
+  | stats                                // count the players, and the records in each file
+  | compact                              // merge everything into one run
+  | verify                               // read every block, and check every rank and ban
 
 data CreateOptions {
   log_limit: Size = 2048,       // flush the log when it would have more than N records
@@ -109,7 +109,7 @@ claim before io.Folder.remove(_, _, _) { may_change_files() }
 claim before io.Folder.open_appender(_, _, _, _, _, _) { may_change_files() }
 claim before io.Folder.open_to_write(_, _, _, _, _) { may_change_files() }
 
-fn submit(folder: io.Folder, player: Player, score: Int) {
+fn submit(folder: io.Folder, player: NewName, score: Int) {
   claim before io.with_stdout(_) { board.submit returned _ }
 
   outcomes = board.submit(folder, [Submission { player, score }])
@@ -129,7 +129,7 @@ fn import_scores(folder: io.Folder, options: ImportOptions) {
   print_line("{tally.joined} joined, {tally.improved} improved, {tally.kept} kept{refusals}")
 }
 
-fn rename(folder: io.Folder, old_name: Player, new_name: Player) {
+fn rename(folder: io.Folder, old_name: Player, new_name: NewName) {
   claim before io.with_stdout(_) { board.rename returned :renamed(_) }
 
   match board.rename(folder, old_name, new_name) {

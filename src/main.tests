@@ -700,7 +700,7 @@ test "whatever fails, a change is made whole or not at all" with scenarios {
 }
 
 test "whatever fails, a log that has to be copied first loses nothing" with scenarios {
-  with_board(["{"a".repeat(4017)} 1"], () => {
+  with_long_name("a".repeat(4017), () => {
     contents = read_file_bytes("board/log") else panic("there's no log")
     expect not log.parse(contents, "log").manifest.is_safe_to_extend(contents.size)
     check_all_or_nothing("board submit b 2", reads: reads, ignored_files: ignored_files)
