@@ -1776,3 +1776,21 @@ test "a longer name that's already on a board is listed, and can be dealt with" 
     }
   })
 }
+
+test "long names and a name of -h are handled as in the ticket" with scenarios {
+  (longest, too_long) = ("é".repeat(500), "é".repeat(500) + "x")
+  with_board([], () => {
+    input = "ann 50\nbob 70\n  {longest} \t10\n{too_long}\t90\ncy 30\n"
+    expect run_command("board import", input: input) == refusal(
+      2,
+      "line 4 isn't a player and a whole number. Only the lines before it were submitted",
+    )
+    for command in ["ban ann -h", "submit --help 50"] { expect_usage_refusal(command) }
+    expect output_of("ban -- -h bob {too_long}")
+      == "-h\tbanned with no score\nbob\tbanned with 70\n{too_long}\tbanned with no score\n"
+    expect run_command("board rename -- ann -h") == refusal(5, "-h is banned")
+    expect run_command("board rename ann {"y".repeat(1001)}")
+      == refusal(2, "NEW: can't be longer than 1,000 bytes (see --help)")
+    expect output_of("page") == "1\tann\t50\n2\t{longest}\t10\n"
+  })
+}
