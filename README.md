@@ -146,6 +146,8 @@ Saving and reading:
 - Nothing is added to a log that was found unfinished. A batch's receipt, which shows that it was finished, is written only once the batch is synced.
 - A flush replaces the log only after its run is written, and removes files, other than a draft, only after that. Which files it removes is only tested.
 - A board is checked for lost scores before it's read, and before any command but `create` writes or removes a file. That this check finds a loss is only tested.
+- The log and the mark are written in place only after a check for a second name has found none, or the log has been replaced. That the check is right, and is of that file, is only tested.
+- Every file that a command saves starts as a draft that's made to take after the log. What permissions that gives it is only tested.
 - The checksum test passes only bytes that match their checksums. That every block and batch is put through it is only tested.
 - A command opens one folder, and reaches every file through that, whatever happens to its name. A writer takes an exclusive lock before it reads the board, and a reader has a lock while it reads the log.
 

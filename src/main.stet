@@ -15,6 +15,7 @@ import ./snapshots { Snapshot }
 import ./statuses { Action, Status }
 import ./verifying
 import ./drafts
+import ./links
 
 // Keeps a leaderboard in a folder, and tells any player their exact place.
 data Options { folder: cli.File, command: Command }
@@ -95,6 +96,14 @@ claim before io.Folder.open_to_write(create: may_create) { not may_create }
 
 spec fn is_draft(like: Str, draft: Str) -> Bool {
   like == log.file_name and draft == drafts.file_name
+}
+
+// Nothing is written in place until its file is found not to be shared with a copy, or is replaced.
+claim before io.File.write_at(_, _, _) { last links.is_shared returned false }
+
+claim before io.Appender.add(_, _) {
+  (last links.is_shared returned false)
+    or any drafts.save(_, name, _) returned _ { name == log.file_name }
 }
 
 // No command but `create` changes a file until it has found that the board's log is whole.

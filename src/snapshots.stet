@@ -84,6 +84,8 @@ fn fail_if_still_missing(folder: io.Folder, name: Str) {
 }
 
 fn read_log(folder: io.Folder) -> log.Contents? {
+  claim never uses files except [read_between_appends, io.Folder.open, io.Folder.stat, io.File.stat]
+
   contents = try links.read_own(folder, log.file_name, read_between_appends)
   log.parse(contents, folder.name_of(log.file_name))
 }
