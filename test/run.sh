@@ -41,3 +41,16 @@ done
 
 expect_exit 0 "$PROGRAM" --help
 expect_text out usage
+
+# A copy made of real hard links goes its own way, and no umask changes who may read either board.
+expect_exit 0 "$PROGRAM" live create
+expect_exit 0 "$PROGRAM" live submit ann 50
+chmod 640 live/*
+cp -al live copy
+(umask 077 && expect_exit 0 "$PROGRAM" live submit bob 70)
+(umask 000 && expect_exit 0 "$PROGRAM" copy compact)
+expect_exit 0 "$PROGRAM" live page
+printf '1\tbob\t70\n2\tann\t50\n' | diff - out
+expect_exit 0 "$PROGRAM" copy page
+printf '1\tann\t50\n' | diff - out
+[ "$(stat -c %a live/* copy/* | sort -u)" = 640 ]
