@@ -56,6 +56,8 @@ A row is the place, the player and the score, with tabs between them. The exit c
 
 `submit`, `import` and `rename`'s NEW take names of at most 1,000 bytes. A longer one gives 2, and is a bad line in an import, where the padding around it doesn't count. A board may have longer names from an earlier release, so `rank`, `ban`, `unban`, `remove` and `rename`'s OLD take any length that a command line can hold.
 
+**The limit:** Linux passes no argument of 128 KB or more. A name that long, which an earlier release imported, stays on the board, and can't be ranked, renamed, banned or removed.
+
 After `submit`, `rank`, `rename`, `ban`, `unban` or `remove`, a `-h` or `--help` with no `--` before it prints the usage on standard error, changes nothing and exits with 2. Help anywhere else, such as `leaderboard board help ban`, exits with 0.
 
 ### Renames
@@ -71,10 +73,6 @@ A rename that's refused changes nothing, and says why on standard error. The fir
 | 6 | NEW is taken: it's already on the board, even if it's the same name as OLD |
 | 5 | NEW is banned, with or without a held score. Nobody can be listed under a banned name |
 
-It can also exit with 3, if reading or writing fails. It may then have been saved, as it may if it's killed, so look with `rank` before sending it again.
-
-Once a rename has changed a board, earlier releases exit with 4 on it, and call it damaged. So upgrade every copy of the program first.
-
 ### Bans and removals
 `ban`, `unban` and `remove` handle their names in order, and save all of their changes or none. They then print each name, a tab and its result, and exit with 0 whatever the results are.
 
@@ -88,12 +86,23 @@ A banned player is left out of every page, rank and count of players. `import` s
 
 To correct a false score, `remove` it and submit the right one. To erase an account, `remove` it and then run `compact`. The board's files then have no record of the name, unless it's banned or has rejoined. Backups keep what they had.
 
-Once one of these commands has changed a board, releases from before `ban` exit with 4 on it, and call it damaged. So upgrade every copy of the program first.
+### Commands that are stopped
+A command that's killed, or exits with 3, may have saved its change.
+
+- It's always safe to send a `submit` again.
+- If a `ban`, an `unban` or a `remove` was saved, sending it again gives `already banned`, `not banned` or `had no score`.
+- An `import` saves 250,000 lines at a time, or as many as `--batch` says, and nobody sees a line until its batch is saved. One that's stopped drops its unsaved batch, however long its input has been quiet, so give a live feed a small batch. Running it again on the same lines finishes the job, with ties in the same order.
+- Look with `rank` before sending a `rename` again, since a newcomer may have taken the old name, and the second try would be about them. But `rank` can show a killed rename that isn't yet on the disk, which a power cut could still undo. If the old name is still free, sending the rename again exits with 1, and makes the first try last.
 
 ### Damage and backups
-A board is damaged if its log is missing, or lacks a score, a ban, an unban, a removal or a rename that was reported as saved. Every command but `create` then exits with 4, and changes nothing. A board from an earlier release has that protection once it next saves a score.
+A board is damaged if its log is missing, or lacks a score, a ban, an unban, a removal or a rename that was reported as saved. Every command but `create` then exits with 4, and changes nothing.
 
-**The limit:** if all of a board's files are put back from one earlier moment, it reads as it was then, with no error. The same goes for a log and all of its runs that come from a copy of the board which has been flushed more times.
+**The limits:** in these cases a loss isn't noticed, and the board reads as its log says, with no error.
+- The log and `log-mark` are put back together from one earlier moment, and the runs that they name are still there, or are put back too. The next writer then deletes any newer runs.
+- An older log is put back, and the newer of the two slots in `log-mark` is spoiled too. That can hide the loss of the last change.
+- A log and all of its runs come from a copy of the board which has been flushed more times.
+
+Keep no files of your own in a board's folder. A writer deletes anything there that's named like a run, such as `run-20270107`, unless the board uses it. If that's a folder with contents, each writer saves its change and then exits with 3.
 
 Files that are copied while a writer runs may not be from one moment. So to back up a board that's in use, hold the lock on its folder, and copy every file to a new one:
 
@@ -110,6 +119,17 @@ A copy made of hard links, as by `cp -al`, will do too, if it's taken under that
 Every file that a command adds to a board, or replaces, gets the log's permissions, owner and group, whatever the umask. It has them before it has any contents, so a kill exposes nothing. `create` follows the umask. To change who may use a board, `chmod` or `chown` all of its files while no writer runs.
 
 **The limit:** only root may give a file to another user, and others may only give it a group that they're in. The command still goes ahead. The file, which may be a new log, then belongs to whoever ran it. If it can't have the log's group, it has theirs, and loses any rights that would let in someone new. That can lock out the old owner or group, so have users who share a board all be in its group.
+
+### Earlier releases
+Upgrade every copy of the program together. An earlier release exits with 4 on a board that it could misread, and calls it damaged.
+
+| The releases before | Refuse a board once |
+|-|-|
+| `rename` | A rename has changed it |
+| `ban` | A rename, a ban, an unban or a removal has changed it. After a killed writer, even a `remove` or an `unban` that changes nothing can shut them out |
+| `log-mark` | Any of those has happened, or this release has created or flushed it |
+
+This release reads all of their boards. One that has no `log-mark` is protected against lost scores once it next saves a score.
 
 ## How it works
 - **The log** (src/log.stet) names the runs, and then has the latest records. An improved score appends a cancellation and an addition in one checksummed frame, so a kill keeps both or neither. About one append in 200 first copies the log, in case its last write was lost to a failed sync.
