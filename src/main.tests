@@ -32,6 +32,20 @@ fn with_board(scores: [Str], log_limit: Int = 4, scene: fn()) {
   })
 }
 
+test "ties keep their order through an import, an improvement, a rename and a ban" with scenarios {
+  with_board([], log_limit: 3, () => {
+    expect output_of("import --batch 2", "cy 50\nann 50\nbob 70\ndee 50\neve 10\nfay -3\n")
+      == "6 joined, 0 improved, 0 kept\n"
+    expect output_of("submit eve 50") == "improved from 10 to 50\n"
+    expect output_of("rename ann zoe") == "renamed with 50\n"
+    expect output_of("ban cy") == "cy\tbanned with 50\n"
+    expect run_command("board rename cy cyrus") == refusal(1, "cy is banned")
+    expect output_of("rank --ahead 5 --behind 2 -- zoe")
+      == "1\tbob\t70\n2\tzoe\t50\n3\tdee\t50\n4\teve\t50\n"
+    expect output_of("verify") == "ok: 5 players\n"
+  })
+}
+
 test "a score replaces the old one only if it's better" with scenarios {
   with_board([], () => {
     expect output_of("submit ann 50") == "joined with 50\n"
