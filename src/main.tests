@@ -480,25 +480,34 @@ const reads: List<Text> = ["board page", "board verify"]
 // A second try may flush where the first appended, and its mark is then another one.
 const ignored_files: List<Text> = ["board/log-mark"]
 
-table Change | command: Str   | input: Str = "" {
-  join       | "board submit f 3"
-  improve    | "board submit b 6"
-  keep       | "board submit a 6"
-  merge      | "board import" | "b 7\nc 7\n"
-  compact    | "board compact"
+// What a command does to `busy_board`. One that merges rewrites the run.
+type Effect = reads | saves_nothing | appends | merges
+
+table Use      | command: Str              | effect: Effect | input: Str = "" {
+  rank         | "rank c --behind 1"       | :reads
+  page         | "page --from 4 --count 2" | :reads
+  stats        | "stats"                   | :reads
+  join         | "submit f 3"              | :appends
+  improve      | "submit b 6"              | :appends
+  keep         | "submit a 6"              | :saves_nothing
+  fall_short   | "submit e 4"              | :saves_nothing
+  small_import | "import"                  | :appends       | "f 3\nc 1\n"
+  merge        | "import"                  | :merges        | "b 7\nc 7\n"
+  compact      | "compact"                 | :merges
+  ban          | "ban d"                   | :merges
+  unban        | "unban d"                 | :saves_nothing
+  remove       | "remove e"                | :appends
+  rename       | "rename c z"              | :appends
 }
 
-// `merges` says whether the command rewrites the run, and so has to meet any damage in it.
-table Use | command: Str                    | merges: Bool | input: Str = "" {
-  rank    | "board rank c --behind 1"       | false
-  page    | "board page --from 4 --count 2" | false
-  stats   | "board stats"                   | false
-  improve | "board submit b 6"              | false
-  keep    | "board submit e 4"              | false
-  join    | "board import"                  | false        | "f 3\nc 1\n"
-  merge   | "board import"                  | true         | "b 7\nc 7\n"
-  compact | "board compact"                 | true
-}
+type Write = Use where it.effect is not :reads
+
+// The ways that scores are saved, for the tests that are too slow to try every write.
+const score_writes: List<Use> = [:join, :improve, :keep, :merge, :compact]
+
+fn Use.line(self, folder: Str = "board") -> Text { "{folder} {@command}" }
+
+fn Use.run_on(self, folder: Str) -> CommandResult { run_command(@line(folder), input: @input) }
 
 // The fake disk also lists files that have lost their names, until that's durable.
 fn board_files() -> Map<Text, List<u8>> {
@@ -518,7 +527,7 @@ test "on a damaged run, a command is right, or else exits with 4 and changes not
   use = each(Use.all)
   with_board(busy_board, () => {
     (run, intact) = ("board/run-000001", board_files())
-    right = run_command(use.command, input: use.input)
+    right = use.run_on("board")
     right_page = output_of("page")
     expect right.exit_code == 0
 
@@ -528,7 +537,7 @@ test "on a damaged run, a command is right, or else exits with 4 and changes not
       for path, contents in intact { write_file(path, contents) }
       flip_a_bit(run, at)
       damaged = board_files()
-      outcome = run_command(use.command, input: use.input)
+      outcome = use.run_on("board")
       exit_codes.add(outcome.exit_code)
       if outcome.exit_code == 4 {
         expect outcome.stderr.starts_with("leaderboard: {run} is damaged: ")
@@ -541,7 +550,7 @@ test "on a damaged run, a command is right, or else exits with 4 and changes not
       }
     }
 
-    expect exit_codes == if use.merges { Set.of([4]) } else { Set.of([0, 4]) }
+    expect exit_codes == if use.effect is :merges { Set.of([4]) } else { Set.of([0, 4]) }
   })
 }
 
@@ -706,10 +715,10 @@ test "whatever fails first, a score can't be lost unnoticed once it's reported" 
 
 test "whatever fails, a change is made whole or not at all" with scenarios {
   set_time_limit(120s)
-  change = each(Change.all)
+  change = each(score_writes)
   with_board(
     busy_board,
-    () => check_all_or_nothing(change.command, change.input, reads, ignored_files: ignored_files),
+    () => check_all_or_nothing(change.line(), change.input, reads, ignored_files: ignored_files),
   )
 }
 
@@ -783,12 +792,12 @@ fn with_unmarked_board(scene: fn()) {
 }
 
 test "a board that has no mark is protected once it next saves a score" with scenarios {
-  change = each(Change.all)
+  change = each(score_writes)
   with_unmarked_board(() => {
     expect output_of("page") == "1\ta\t6\n2\tb\t2\n"
     expect board_files().keys() == ["board/log"]
     older = log_bytes()
-    expect run_command(change.command, input: change.input).exit_code == 0
+    expect change.run_on("board").exit_code == 0
     if each(false, true) {
       remove_file("board/log")
     } else {
@@ -801,37 +810,37 @@ test "a board that has no mark is protected once it next saves a score" with sce
 
 test "whatever fails, a board that's getting its first mark stays sound" with scenarios {
   set_time_limit(120s)
-  change = each(Change.join, Change.compact)
+  change = each(Use.join, Use.compact)
   with_unmarked_board(() => {
-    check_all_or_nothing(change.command, change.input, reads, ignored_files: ignored_files)
+    check_all_or_nothing(change.line(), change.input, reads, ignored_files: ignored_files)
   })
 }
 
 test "a reader sees no damage while a board gets its first mark" with scenarios {
-  change = each(Change.join, Change.merge)
+  change = each(Use.join, Use.merge)
   reader_is_paused = each(true, false)
   with_unmarked_board(() => if reader_is_paused {
-    check_concurrent("board page", change.command, reads, second_input: change.input)
+    check_concurrent("board page", change.line(), reads, second_input: change.input)
   } else {
-    check_concurrent(change.command, "board page", reads, first_input: change.input)
+    check_concurrent(change.line(), "board page", reads, first_input: change.input)
   })
 }
 
 test "two writers at once act as if one ran after the other" with scenarios {
   set_time_limit(120s)
-  (first, second) = (each(Change.all), each(Change.improve, Change.merge))
+  (first, second) = (each(score_writes), each(Use.improve, Use.merge))
   with_board(busy_board, () => {
-    check_concurrent(first.command, second.command, reads, [], first.input, second.input)
+    check_concurrent(first.line(), second.line(), reads, [], first.input, second.input)
   })
 }
 
 test "a reader sees the board from before a change or after it" with scenarios {
-  change = each(Change.improve, Change.merge, Change.compact)
+  change = each(Use.improve, Use.merge, Use.compact)
   reader_is_paused = each(true, false)
   with_board(busy_board, () => if reader_is_paused {
-    check_concurrent("board page", change.command, reads, second_input: change.input)
+    check_concurrent("board page", change.line(), reads, second_input: change.input)
   } else {
-    check_concurrent(change.command, "board page", reads, first_input: change.input)
+    check_concurrent(change.line(), "board page", reads, first_input: change.input)
   })
 }
 
@@ -970,7 +979,7 @@ fn ending(take outcome: CommandResult) -> Ending {
 test "a command acts wholly on one board, whenever another takes its name" with scenarios {
   set_time_limit(120s)
   use = each(Use.all)
-  command = if use is :join { "{use.command} --batch 1" } else { "{use.command}" }
+  command = if use is :small_import { "{use.line()} --batch 1" } else { use.line() }
   var right = List<Ending>()
   with_successor(() => {
     outcome = run_command(command, input: use.input)
@@ -1100,18 +1109,12 @@ fn with_bans(scene: fn()) {
 
 const ban_reads: List<Text> = ["board page", "board bans", "board verify"]
 
-table Moderation | command: Str {
-  ban            | "board ban d"
-  ban_wave       | "board ban d e y"
-  unban          | "board unban b"
-  unban_wave     | "board unban b x"
-  remove         | "board remove b d"
-}
-
 test "whatever fails, bans and removals are made whole or not at all" with scenarios {
   set_time_limit(120s)
-  command = each(Moderation.all).command
-  with_bans(() => check_all_or_nothing(command, reads: ban_reads, ignored_files: ignored_files))
+  command = each("ban d", "ban d e y", "unban b", "unban b x", "remove b d")
+  with_bans(
+    () => check_all_or_nothing("board {command}", reads: ban_reads, ignored_files: ignored_files)
+  )
 }
 
 test "whatever fails, a merge keeps the bans and brings back no score" with scenarios {
@@ -1302,23 +1305,6 @@ test "a copy made of hard links is a board of its own" with scenarios {
   })
 }
 
-// With the players of `busy_board`, these append, flush, merge, and save nothing.
-table Write | command: Str | input: Str = "" {
-  join      | "submit f 3"
-  improve   | "submit b 6"
-  keep      | "submit a 6"
-  merge     | "import"     | "b 7\nc 7\n"
-  compact   | "compact"
-  ban       | "ban d"
-  unban     | "unban d"
-  remove    | "remove e"
-  rename    | "rename c z"
-}
-
-fn Write.run_on(self, folder: Str) -> CommandResult {
-  run_command("{folder} {@command}", input: @input)
-}
-
 // Calls `f` with each file in a folder. Unlike `board_files`, this finds those with several names.
 fn map_files<T: Owned>(folder: Str, f: nonblocking fn(Str, unix.Metadata, [u8]) -> T) -> List<T> {
   main_host().edit_disk((edit disk) => with Fs, Disk, FileInfo, FileControl = edit disk {
@@ -1376,18 +1362,18 @@ const linked_reads: List<Text> = ["board page", "board verify", "copy page", "co
 test "whatever fails, a change to a linked board is whole or not at all, and spares the copy"
     with scenarios {
   set_time_limit(120s)
-  change = each(Change.improve, Change.keep, Change.merge)
+  change = each(Use.improve, Use.keep, Use.merge)
   with_linked_copy(() => {
     untouched = files_of("copy")
-    check_all_or_nothing(change.command, change.input, reads, ignored_files: ignored_files)
+    check_all_or_nothing(change.line(), change.input, reads, ignored_files: ignored_files)
     expect files_of("copy") == untouched
   })
 }
 
 test "a board and its linked copy can be changed at the same time" with scenarios {
   set_time_limit(120s)
-  (first, second) = (each(Change.improve, Change.merge), each("copy submit f 3", "copy compact"))
-  with_linked_copy(() => check_concurrent(first.command, second, linked_reads, [], first.input))
+  (first, second) = (each(Use.improve, Use.merge), each("copy submit f 3", "copy compact"))
+  with_linked_copy(() => check_concurrent(first.line(), second, linked_reads, [], first.input))
 }
 
 // The reader may have opened a file that the board then gives up, and that the copy writes to.
@@ -1522,9 +1508,7 @@ test "beside an import, any writers get their turns within a second or three bat
   with_busy_import(batch, sync_time, _ => {
     scenarios.wait(sync_time * Int(arrival) / 16)
     deadline = Clock.monotonic() + max(1s, sync_time * 5 * 3) + sync_time * 7 * writes.size
-    writers = writes.map(write => {
-      start_command("board {write.command}", piped_input: write.input.bytes)
-    })
+    writers = writes.map(write => { start_command(write.line(), piped_input: write.input.bytes) })
 
     // A second rename is refused.
     for writer in writers {
@@ -1648,7 +1632,7 @@ test "whatever the umask, root or the owner leaves every file with the log's mod
   access = Access { mode: 0o600 | shared_bits, user: 500, group: 50 }
   with_layout(layout, access, () => {
     if is_root { log_in(0, 0, Int(umask)) } else { log_in(500, 50, Int(umask)) }
-    for write in [Write.join] + writes {
+    for write in [Write(:join)] + writes {
       expect write.run_on("board").exit_code is 0 | 1
       for (name, found) in access_to_files() { expect (name, found) == (name, access) }
     }
@@ -1658,7 +1642,7 @@ test "whatever the umask, root or the owner leaves every file with the log's mod
 test "wherever root is killed, no file is more open than the log, and its owner can go on"
     with scenarios {
   set_time_limit(120s)
-  (layout, write) = each((Layout.linked, Write.join), (Layout.unmarked, Write.compact))
+  (layout, write) = each((Layout.linked, Use.join), (Layout.unmarked, Use.compact))
   access = Access { mode: 0o640, user: 500, group: 50 }
   with_layout(layout, access, () => {
     log_in(0, 0, 0)
@@ -1695,7 +1679,7 @@ test "a user who may not give the log's owner or group goes ahead, and opens up 
   outsider = each(Outsider.all)
   with_layout(each(Layout.all), outsider.log, () => {
     log_in(600, 60, each(0, 0o077))
-    expect each(Write.join, Write.compact).run_on("board").exit_code == 0
+    expect each(Use.join, Use.compact).run_on("board").exit_code == 0
     for (_, found) in access_to_files() { expect found == outsider.log or found == outsider.left }
     _ = output_of("compact")
     expect access_to_files().last()?.1 == outsider.left
@@ -1710,7 +1694,7 @@ test "a user who may not write the log can't replace it" with scenarios {
     () => {
       log_in(500, 50, 0o022)
       before = output_of("stats")
-      expect each(Write.join, Write.compact).run_on("board")
+      expect each(Use.join, Use.compact).run_on("board")
         == refusal(3, "board/log: access is denied")
       expect output_of("stats") == before
     },
