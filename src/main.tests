@@ -3,7 +3,6 @@ import codec
 import file_details
 import sim
 import tasks
-import unix
 import server/scenarios {
   CommandResult, HostProcess, check_all_or_nothing, check_concurrent, main_host, power_loss,
   read_file_bytes, remove_file, run_command, set_disk_fault, start_command, write_file,
@@ -349,7 +348,7 @@ test "bans are listed in byte order, with any held score" with scenarios {
 test "no name, or an invalid one, changes nothing" with scenarios {
   with_board(["ann 5", "bob 6"], () => {
     _ = output_of("ban bob")
-    before = board_files()
+    before = files_of("board")
     for command in ["ban", "unban", "remove"] {
       for names in ["", "ann bob ''", "ann bob ' cy'", "ann a\u{7}b bob", "ann bob \u{feff}a"] {
         outcome = run_command("board {command} {names}")
@@ -357,7 +356,7 @@ test "no name, or an invalid one, changes nothing" with scenarios {
       }
     }
 
-    expect board_files() == before
+    expect files_of("board") == before
   })
 }
 
@@ -410,7 +409,7 @@ test "a refused rename gives the first reason that applies, and changes no file"
   with_board(["ann 5", "bob 6", "cheat 9"], log_limit: each(0, 2048), () => {
     _ = output_of("ban cheat mal")
     if each(false, true) { write_file("board/log", log_bytes() + [7]) }  // As a crash may leave it.
-    before = board_files()
+    before = files_of("board")
     for names in [
       "",
       "ann",
@@ -438,7 +437,7 @@ test "a refused rename gives the first reason that applies, and changes no file"
       expect run_command("board rename ann {name}") == refusal(5, "{name} is banned")
     }
 
-    expect board_files() == before
+    expect files_of("board") == before
   })
 }
 
@@ -509,11 +508,39 @@ fn Use.line(self, folder: Str = "board") -> Text { "{folder} {@command}" }
 
 fn Use.run_on(self, folder: Str) -> CommandResult { run_command(@line(folder), input: @input) }
 
-// The fake disk also lists files that have lost their names, until that's durable.
-fn board_files() -> Map<Text, List<u8>> {
-  var files = main_host().edit_disk(disk => copy disk.files)
-  files.retain((path, _) => path.starts_with("board/"))
-  files
+data Access { mode: Int, user: Int, group: Int }
+
+data SavedFile { contents: List<u8>, access: Access }
+
+// Returns the files in and below a folder, in the order of their names. The fake disk's own map
+// won't do, since it has a linked file under just one of its names.
+fn files_of(folder: Str) -> Map<Text, SavedFile> {
+  main_host().edit_disk((edit disk) => with Fs, Disk, FileInfo, FileControl = edit disk {
+    var files = Map<Text, SavedFile>()
+    add_files(edit files, io.Folder.open_to_read("./{folder}"), "")
+    files
+  })
+}
+
+fn add_files(edit files: Map<Text, SavedFile>, folder: io.Folder, prefix: Str) {
+  :ok(found) = FileInfo.read_folder(folder.handle) else panic("it's a folder")
+  for name in found.map(entry => entry.text()).sorted() {
+    if folder.stat(name)?.kind == :folder {
+      add_files(edit files, folder.subfolder(name), "{prefix}{name}/")
+      continue
+    }
+
+    file = folder.open(name)
+    details = file_details.metadata_of(file)
+    files["{prefix}{name}"] = SavedFile {
+      contents: file.read_exact(0, file.size()) else panic("it's whole"),
+      access: Access { mode: details.mode, user: details.user, group: details.group },
+    }
+  }
+}
+
+fn write_files(folder: Str, files: Map<Text, SavedFile>) {
+  for name, file in files { write_file("{folder}/{name}", file.contents) }
 }
 
 fn flip_a_bit(path: Str, at: Int) {
@@ -522,36 +549,64 @@ fn flip_a_bit(path: Str, at: Int) {
   write_file(path, contents)
 }
 
-test "on a damaged run, a command is right, or else exits with 4 and changes nothing"
-    with scenarios {
-  use = each(Use.all)
-  with_board(busy_board, () => {
-    (run, intact) = ("board/run-000001", board_files())
-    right = use.run_on("board")
-    right_page = output_of("page")
-    expect right.exit_code == 0
+// Tries a command with each block of the board's one run damaged. `code` is its exit code on the
+// sound board. One that `merges` rewrites the run, and so has to meet any damage in it.
+fn expect_right_or_damage(command: Str, input: Str = "", code: Int = 0, merges: Bool = false) {
+  intact = files_of("board")
+  [name] = intact.keys().filter(file => file.starts_with("run-")) else panic("there's one run")
+  run = "board/{name}"
+  right = run_command("board {command}", input: input)
+  right_page = output_of("page")
+  expect right.exit_code == code
 
-    var exit_codes = Set<Int>()
-    for at in 0..intact[run].size by frames.header_size - 1 {  // This hits every block.
-      remove_file("board/run-000002")
-      for path, contents in intact { write_file(path, contents) }
-      flip_a_bit(run, at)
-      damaged = board_files()
-      outcome = use.run_on("board")
-      exit_codes.add(outcome.exit_code)
-      if outcome.exit_code == 4 {
-        expect outcome.stderr.starts_with("leaderboard: {run} is damaged: ")
-        expect right.stdout.starts_with(outcome.stdout)
-        expect board_files() == damaged
-      } else {
-        expect outcome == right
-        flip_a_bit(run, at)
-        expect output_of("page") == right_page
-      }
+  var exit_codes = Set<Int>()
+  for at in 0..intact[name].contents.size by frames.header_size - 1 {  // This hits every block.
+    for added, _ in files_of("board") {
+      if not intact.has(added) { remove_file("board/{added}") }
     }
 
-    expect exit_codes == if use.effect is :merges { Set.of([4]) } else { Set.of([0, 4]) }
-  })
+    write_files("board", intact)
+    flip_a_bit(run, at)
+    damaged = files_of("board")
+    outcome = run_command("board {command}", input: input)
+    exit_codes.add(outcome.exit_code)
+    if outcome.exit_code == 4 {
+      expect outcome.stderr.starts_with("leaderboard: {run} is damaged: ")
+      expect right.stdout.starts_with(outcome.stdout)
+      expect files_of("board") == damaged
+    } else {
+      expect outcome == right
+      flip_a_bit(run, at)
+      expect output_of("page") == right_page
+    }
+  }
+
+  expect exit_codes == if merges { Set.of([4]) } else { Set.of([code, 4]) }
+}
+
+test "on a damaged run, a command is right, or else exits with 4 and changes nothing"
+    with scenarios {
+  if each(false, true) {
+    use = each(Use.all)
+    with_board(busy_board, () => {
+      expect_right_or_damage(use.command, use.input, merges: use.effect is :merges)
+    })
+  } else {
+    (command, code) = each(
+      ("bans", 0),
+      ("rank b", 1),
+      ("submit b 9", 5),
+      ("submit x 9", 5),
+      ("ban d", 0),
+      ("unban b", 0),
+      ("remove b", 0),
+      ("rename d c", 0),
+      ("rename d x", 5),
+      ("rename d e", 6),
+    )
+
+    with_bans(() => expect_right_or_damage(command, code: code))
+  }
 }
 
 const commands: List<Text> = [
@@ -560,7 +615,7 @@ const commands: List<Text> = [
 ]
 
 fn expect_damage() {
-  before = board_files()
+  before = files_of("board")
   for command in commands {
     outcome = run_command("board {command}")
     expect outcome == CommandResult { exit_code: 4, stderr: outcome.stderr }
@@ -568,7 +623,7 @@ fn expect_damage() {
   }
 
   expect run_command("board create") == refusal(2, "board isn't empty")
-  expect board_files() == before
+  expect files_of("board") == before
 }
 
 fn log_bytes() -> List<u8> { read_file_bytes("board/log") else panic("there's no log") }
@@ -637,7 +692,7 @@ test "whatever is in place of the log, the board has every saved score or is dam
   set_time_limit(120s)
   with_board([], log_limit: log_limit % 9, () => {
     // The copy gets other scores of the same length, and then goes further.
-    for path, contents in board_files() { write_file(path.replace("board", "copy"), contents) }
+    copy_by_bytes("copy")
     var logs = List<List<u8>>()
     for at, play in plays {
       logs.push(log_bytes())
@@ -675,15 +730,15 @@ test "whatever is in place of the log, the board has every saved score or is dam
 // A copy that stops partway leaves out some files, and may cut one short.
 test "whichever files are lost, the rest have every saved score or are damaged" with scenarios {
   with_board(busy_board[..each(0, 2, busy_board.size)], () => {
-    (page, files) = (output_of("page"), board_files())
-    for path, _ in files {
-      if each(false, true) { remove_file(path) }
+    (page, files) = (output_of("page"), files_of("board"))
+    for name, _ in files {
+      if each(false, true) { remove_file("board/{name}") }
     }
 
     if read_file_bytes("board/log") is some(contents) {
       write_file("board/log", contents[..contents.size * each(1..=4) / 4])
       expect_page_or_damage(page)
-    } else if not board_files().is_empty() {
+    } else if not files_of("board").is_empty() {
       expect_damage()
     }
   })
@@ -691,9 +746,9 @@ test "whichever files are lost, the rest have every saved score or are damaged" 
 
 test "a board whose files are all put back from one moment reads as it was then" with scenarios {
   with_board(busy_board[..each(0, 2, busy_board.size)], () => {
-    (page, backup) = (output_of("page"), board_files())
+    (page, backup) = (output_of("page"), files_of("board"))
     _ = output_of("import", numbered_players(each(1, 20)))
-    for path, contents in backup { write_file(path, contents) }
+    write_files("board", backup)
     expect output_of("page") == page
     expect output_of("submit p1 -1") == "joined with -1\n"
     expect output_of("page").starts_with(page)
@@ -795,7 +850,7 @@ test "a board that has no mark is protected once it next saves a score" with sce
   change = each(score_writes)
   with_unmarked_board(() => {
     expect output_of("page") == "1\ta\t6\n2\tb\t2\n"
-    expect board_files().keys() == ["board/log"]
+    expect files_of("board").keys() == ["log"]
     older = log_bytes()
     expect change.run_on("board").exit_code == 0
     if each(false, true) {
@@ -844,7 +899,9 @@ test "a reader sees the board from before a change or after it" with scenarios {
   })
 }
 
-fn is_in_files(name: Str) -> Bool { board_files().any((_, contents) => contents.contains(name)) }
+fn is_in_files(name: Str) -> Bool {
+  files_of("board").any((_, file) => file.contents.contains(name))
+}
 
 test "after a removal and a compact, no file has the name" with scenarios {
   with_board(["leaver 1", "bob 2", "leaver 3", "cheat 9"], log_limit: each(0, 4, 2048), () => {
@@ -876,7 +933,7 @@ test "a compact removes a part-written run that no flush did" with scenarios {
     write_file("board/.notes", "")
     _ = output_of("remove leaver")
     _ = output_of("compact")
-    expect not is_in_files("leaver") and board_files().has("board/.notes")
+    expect not is_in_files("leaver") and files_of("board").has(".notes")
   })
 }
 
@@ -1164,41 +1221,6 @@ test "a log that has lost a ban, an unban, a removal or a rename is damaged" wit
   })
 }
 
-test "on a damaged run that has bans, a command is right, or else exits with 4 and changes nothing"
-    with scenarios {
-  command = each(
-    "bans",
-    "rank b",
-    "submit b 9",
-    "submit x 9",
-    "ban d",
-    "unban b",
-    "remove b",
-    "rename d c",
-    "rename d x",
-    "rename d e",
-  )
-  with_bans(() => {
-    (run, intact) = ("board/run-000003", board_files())
-    right = run_command("board {command}")
-    var exit_codes = Set<Int>()
-    for at in 0..intact[run].size by frames.header_size - 1 {  // This hits every block.
-      for path, contents in intact { write_file(path, contents) }
-      flip_a_bit(run, at)
-      damaged = board_files()
-      outcome = run_command("board {command}")
-      exit_codes.add(outcome.exit_code)
-      if outcome.exit_code == 4 {
-        expect right.stdout.starts_with(outcome.stdout) and board_files() == damaged
-      } else {
-        expect outcome == right
-      }
-    }
-
-    expect exit_codes == Set.of([right.exit_code, 4])
-  })
-}
-
 // After the bans, the next rename is appended. If one has been made already, it flushes and merges.
 fn with_rename_due(flushes: Bool, scene: fn()) {
   with_bans(() => {
@@ -1289,7 +1311,7 @@ fn copy_by_links() {
   write_file("copy/placeholder", "")
   remove_file("copy/placeholder")
   main_host().edit_disk((edit disk) => with Fs, Disk, FileInfo, FileControl = edit disk {
-    for (name, _) in files { file_details.make_hard_link("board/{name}", "copy/{name}") }
+    for name, _ in files { file_details.make_hard_link("board/{name}", "copy/{name}") }
     expect Disk.sync_parent("copy/log") is :done
   })
 }
@@ -1305,29 +1327,7 @@ test "a copy made of hard links is a board of its own" with scenarios {
   })
 }
 
-// Calls `f` with each file in a folder. Unlike `board_files`, this finds those with several names.
-fn map_files<T: Owned>(folder: Str, f: nonblocking fn(Str, unix.Metadata, [u8]) -> T) -> List<T> {
-  main_host().edit_disk((edit disk) => with Fs, Disk, FileInfo, FileControl = edit disk {
-    opened = io.Folder.open_to_read("./{folder}")
-    :ok(found) = FileInfo.read_folder(opened.handle) else panic("it's a folder")
-    found.map(entry => entry.text()).sorted().map(name => {
-      file = opened.open(name)
-      f(
-        name,
-        file_details.metadata_of(file),
-        file.read_exact(0, file.size()) else panic("it's whole"),
-      )
-    })
-  })
-}
-
-fn files_of(folder: Str) -> List<(Text, List<u8>)> {
-  map_files(folder, (name, _, contents) => (copy name, copy contents))
-}
-
-fn copy_by_bytes(to: Str) {
-  for (name, contents) in files_of("board") { write_file("{to}/{name}", contents) }
-}
+fn copy_by_bytes(to: Str) { write_files(to, files_of("board")) }
 
 type SidedWrites = List<(Bool, Write)> where it.size <= 8
 
@@ -1395,11 +1395,11 @@ test "a reader sees nothing of a linked copy, whenever the two part" with scenar
 }
 
 fn expect_usage_refusal(command: Str) {
-  before = board_files()
+  before = files_of("board")
   outcome = run_command("board {command}")
   expect outcome == CommandResult { exit_code: 2, stderr: outcome.stderr }
   expect outcome.stderr.contains("usage: leaderboard FOLDER {command.cut(' ').0} ")
-  expect board_files() == before
+  expect files_of("board") == before
 }
 
 test "a name of -h or --help doesn't pass for a job that's done" with scenarios {
@@ -1427,7 +1427,7 @@ test "whatever a name looks like, a command does its job or else exits with 2" w
   with_board(["ann 5", "bob 6"], () => {
     if each(false, true) { _ = output_of("submit -- '{name}' 7") }
     for twin in ["dashed", "plain"] { copy_by_bytes(twin) }
-    before = board_files()
+    before = files_of("board")
 
     // After `--`, it's treated as any other name is.
     _ = run_command("plain rename -- '{name}' zed")
@@ -1438,7 +1438,7 @@ test "whatever a name looks like, a command does its job or else exits with 2" w
     outcome = run_command("board {template.replace("NAME", "'{name}'")}")
     if name.starts_with("-") {
       expect outcome == CommandResult { exit_code: 2, stderr: outcome.stderr }
-      expect board_files() == before
+      expect files_of("board") == before
     } else {
       expect outcome == right and files_of("board") == files_of("dashed")
     }
@@ -1559,12 +1559,8 @@ test "an import that has the board to itself waits for nothing but the disk" wit
   })
 }
 
-data Access { mode: Int, user: Int, group: Int }
-
 fn access_to_files() -> List<(Text, Access)> {
-  map_files("board", (name, found, _) => {
-    (copy name, Access { mode: found.mode, user: found.user, group: found.group })
-  })
+  files_of("board").map((name, file) => (copy name, file.access))
 }
 
 fn set_access(name: Str, access: Access) {
@@ -1656,9 +1652,8 @@ test "wherever root is killed, no file is more open than the log, and its owner 
 
     if killed is not none { expect operation < last_pause }
     if each(false, true) { power_loss() }
-    sizes = map_files("board", (_, found, _) => found.size)
-    for at, (_, found) in access_to_files() {
-      expect found == access or (sizes[at] == 0 and found.mode == 0o600)
+    for _, file in files_of("board") {
+      expect file.access == access or (file.contents.is_empty() and file.access.mode == 0o600)
     }
 
     log_in(500, 50, 0)
