@@ -792,15 +792,7 @@ test "whatever fails, a board is created whole or not at all" with scenarios {
 test "wherever a create is killed, it leaves a board or a folder that can become one"
     with scenarios {
   scenarios.run(main, autostart: false, () => {
-    operation = each(1..=last_pause)
-    (_, killed) = sim.pause_at_file_operation(
-      operation,
-      1s,
-      () => run_command("board create"),
-      caller => sim.kill(caller),
-    )
-
-    if killed is not none { expect operation < last_pause }
+    kill_at_each_operation("board create")
     if each(false, true) { power_loss() }
     is_made = run_command("board page").exit_code == 0
     if not is_made {
@@ -818,15 +810,11 @@ test "a reader who looks while a board is created and filled sees no damage" wit
   scenarios.run(main, autostart: false, () => {
     write_file("board/notes", "")
     remove_file("board/notes")
-    operation = each(1..=last_pause)
-    (page, filled) = sim.pause_at_file_operation(
-      operation,
-      1s,
-      () => run_command("board page"),
+    (page, _) = pause_at_each_operation(
+      "board page",
       _ => output_of("create --log-limit 0") + output_of("submit ann 5"),
     )
 
-    if filled is not none { expect operation < last_pause }
     expect page == refusal(2, "there's no leaderboard in board")
       or page == CommandResult { stdout: "1\tann\t5\n" }
   })
@@ -940,41 +928,44 @@ test "a compact removes a part-written run that no flush did" with scenarios {
 // No command here makes this many file operations.
 const last_pause = 120
 
+// The test runs once for each of the command's file operations, and `meanwhile` is called while
+// it's paused there. Its result is none in the runs where the command has ended by then.
+fn pause_at_each_operation<T>(
+  line: Str,
+  meanwhile: concurrent fn(Int) -> T,
+) -> (CommandResult, T?) {
+  operation = each(1..=last_pause)
+  (outcome, answer) = sim.pause_at_file_operation(operation, 1s, () => run_command(line), meanwhile)
+  if answer is not none { expect operation < last_pause }
+  (outcome, answer)
+}
+
+fn kill_at_each_operation(line: Str) {
+  _ = pause_at_each_operation(line, caller => sim.kill(caller))
+}
+
 test "a reader never sees a score that a failed sync takes back" with scenarios {
   with_board(busy_board, () => {
     before = output_of("page")
-    operation = each(1..=last_pause)
 
     // An append syncs the log's name and what it found there, and then its batch.
     set_disk_fault(:error_after(2))
-    (writer, page) = sim.pause_at_file_operation(
-      operation,
-      1s,
-      () => run_command("board submit f 3"),
-      _ => output_of("page"),
-    )
+    (writer, page) = pause_at_each_operation("board submit f 3", _ => output_of("page"))
 
     set_disk_fault(:ok)
     expect writer.exit_code == 3 and output_of("page") == before
-    if page is some(seen) {
-      expect operation < last_pause
-      expect seen == before
-    }
+    if page is some(seen) { expect seen == before }
   })
 }
 
 test "of two racing creates one is refused, and no score is lost" with scenarios {
   scenarios.run(main, autostart: false, () => {
-    operation = each(1..=last_pause)
-    (first, rival) = sim.pause_at_file_operation(
-      operation,
-      1s,
-      () => run_command("board create"),
+    (first, rival) = pause_at_each_operation(
+      "board create",
       _ => (run_command("board create"), output_of("submit ann 5")),
     )
 
     if rival is some((second, answer)) {
-      expect operation < last_pause
       expect [first.exit_code, second.exit_code].sorted() == [0, 2]
       expect answer == "joined with 5\n" and output_of("page") == "1\tann\t5\n"
     }
@@ -1243,15 +1234,7 @@ test "whatever fails, a rename is made whole or not at all" with scenarios {
 test "wherever a rename is killed, it's saved once a second try has answered" with scenarios {
   with_rename_due(each(false, true), () => {
     renamed = output_of("page").replace("\td\t", "\tz\t")
-    operation = each(1..=last_pause)
-    (_, killed) = sim.pause_at_file_operation(
-      operation,
-      1s,
-      () => run_command("board rename d z"),
-      caller => sim.kill(caller),
-    )
-
-    if killed is not none { expect operation < last_pause }
+    kill_at_each_operation("board rename d z")
     was_renamed = output_of("page") == renamed
     expect run_command("board rename d z")
       == if was_renamed {
@@ -1380,15 +1363,11 @@ test "a board and its linked copy can be changed at the same time" with scenario
 test "a reader sees nothing of a linked copy, whenever the two part" with scenarios {
   with_linked_copy(() => {
     before = output_of("page")
-    operation = each(1..=last_pause)
-    (page, parted) = sim.pause_at_file_operation(
-      operation,
-      1s,
-      () => run_command("board page"),
+    (page, _) = pause_at_each_operation(
+      "board page",
       _ => (output_of("submit b 6"), run_command("copy submit f 3")),
     )
 
-    if parted is not none { expect operation < last_pause }
     expect page == CommandResult { stdout: before }
       or page == CommandResult { stdout: output_of("page") }
   })
@@ -1642,15 +1621,7 @@ test "wherever root is killed, no file is more open than the log, and its owner 
   access = Access { mode: 0o640, user: 500, group: 50 }
   with_layout(layout, access, () => {
     log_in(0, 0, 0)
-    operation = each(1..=last_pause)
-    (_, killed) = sim.pause_at_file_operation(
-      operation,
-      1s,
-      () => write.run_on("board"),
-      caller => sim.kill(caller),
-    )
-
-    if killed is not none { expect operation < last_pause }
+    kill_at_each_operation(write.line())
     if each(false, true) { power_loss() }
     for _, file in files_of("board") {
       expect file.access == access or (file.contents.is_empty() and file.access.mode == 0o600)
