@@ -1,35 +1,23 @@
 // These tests run the real main on a simulated machine.
 import codec
-import file_details
 import sim
 import tasks
 import server/scenarios {
   CommandResult, HostProcess, check_all_or_nothing, check_concurrent, main_host, power_loss,
   read_file_bytes, remove_file, run_command, set_disk_fault, start_command, write_file,
 }
-import ./samples { Model, Play }
 import ./plain_logs
+import ./samples { Model, Play }
 import ./unrenamed_logs
-
-// Runs a command on the board, and returns what it printed. It has to succeed.
-fn output_of(command: Str, input: Str = "") -> Text {
-  outcome = run_command("board {command}", input: input)
-  expect outcome == CommandResult { stdout: outcome.stdout }
-  outcome.stdout
+import ./end_to_end/helpers {
+  Access, FewWrites, Use, Write, ban_reads, busy_board, commands, copy_by_bytes, copy_by_links,
+  expect_damage, files_of, ignored_files, kill_at_each_operation, log_bytes, numbered_players,
+  output_of, pause_at_each_operation, reads, refusal, score_writes, with_bans, with_board,
+  with_long_name, with_unmarked_board, write_files,
 }
 
-fn refusal(exit_code: Int, message: Str) -> CommandResult {
-  CommandResult { exit_code, stderr: "leaderboard: {message}\n" }
-}
-
-// The board has tiny blocks, so that a few scores make trees with branches.
-fn with_board(scores: [Str], log_limit: Int = 4, scene: fn()) {
-  scenarios.run(main, autostart: false, () => {
-    _ = output_of("create --block-size 2 --log-limit {log_limit}")
-    for score in scores { _ = output_of("submit {score}") }
-    scene()
-  })
-}
+// Calls `scene` on a machine that has the program, and no files.
+pub fn with_machine(scene: fn()) { scenarios.run(main, autostart: false, scene) }
 
 test "ties keep their order through an import, an improvement, a rename and a ban" with scenarios {
   with_board([], log_limit: 3, () => {
@@ -142,7 +130,7 @@ const first_release_run = """
   """
 
 test "a board that the first release saved is still read and merged" with scenarios {
-  scenarios.run(main, autostart: false, () => {
+  with_machine(() => {
     for (name, text) in [("log", first_release_log), ("run-000001", first_release_run)] {
       write_file("board/{name}", codec.from_base64(text) else panic("it's base64"))
     }
@@ -471,78 +459,6 @@ test "verify mentions a log that was left unfinished" with scenarios {
   })
 }
 
-// These leave a run of five records and a log of two. So a new player's addition is appended, and
-// so is one improvement, while two improvements cause a flush and a merge.
-const busy_board: List<Text> = ["a 1", "b 2", "c 3", "d 4", "e 5", "a 6"]
-const reads: List<Text> = ["board page", "board verify"]
-
-// A second try may flush where the first appended, and its mark is then another one.
-const ignored_files: List<Text> = ["board/log-mark"]
-
-// What a command does to `busy_board`. One that merges rewrites the run.
-type Effect = reads | saves_nothing | appends | merges
-
-table Use      | command: Str              | effect: Effect | input: Str = "" {
-  rank         | "rank c --behind 1"       | :reads
-  page         | "page --from 4 --count 2" | :reads
-  stats        | "stats"                   | :reads
-  join         | "submit f 3"              | :appends
-  improve      | "submit b 6"              | :appends
-  keep         | "submit a 6"              | :saves_nothing
-  fall_short   | "submit e 4"              | :saves_nothing
-  small_import | "import"                  | :appends       | "f 3\nc 1\n"
-  merge        | "import"                  | :merges        | "b 7\nc 7\n"
-  compact      | "compact"                 | :merges
-  ban          | "ban d"                   | :merges
-  unban        | "unban d"                 | :saves_nothing
-  remove       | "remove e"                | :appends
-  rename       | "rename c z"              | :appends
-}
-
-type Write = Use where it.effect is not :reads
-
-// The ways that scores are saved, for the tests that are too slow to try every write.
-const score_writes: List<Use> = [:join, :improve, :keep, :merge, :compact]
-
-fn Use.line(self, folder: Str = "board") -> Text { "{folder} {@command}" }
-
-fn Use.run_on(self, folder: Str) -> CommandResult { run_command(@line(folder), input: @input) }
-
-data Access { mode: Int, user: Int, group: Int }
-
-data SavedFile { contents: List<u8>, access: Access }
-
-// Returns the files in and below a folder, in the order of their names. The fake disk's own map
-// won't do, since it has a linked file under just one of its names.
-fn files_of(folder: Str) -> Map<Text, SavedFile> {
-  main_host().edit_disk((edit disk) => with Fs, Disk, FileInfo, FileControl = edit disk {
-    var files = Map<Text, SavedFile>()
-    add_files(edit files, io.Folder.open_to_read("./{folder}"), "")
-    files
-  })
-}
-
-fn add_files(edit files: Map<Text, SavedFile>, folder: io.Folder, prefix: Str) {
-  :ok(found) = FileInfo.read_folder(folder.handle) else panic("it's a folder")
-  for name in found.map(entry => entry.text()).sorted() {
-    if folder.stat(name)?.kind == :folder {
-      add_files(edit files, folder.subfolder(name), "{prefix}{name}/")
-      continue
-    }
-
-    file = folder.open(name)
-    details = file_details.metadata_of(file)
-    files["{prefix}{name}"] = SavedFile {
-      contents: file.read_exact(0, file.size()) else panic("it's whole"),
-      access: Access { mode: details.mode, user: details.user, group: details.group },
-    }
-  }
-}
-
-fn write_files(folder: Str, files: Map<Text, SavedFile>) {
-  for name, file in files { write_file("{folder}/{name}", file.contents) }
-}
-
 fn flip_a_bit(path: Str, at: Int) {
   var contents = read_file_bytes(path) else panic("there's no such file")
   contents[at] ^= 4
@@ -609,29 +525,6 @@ test "on a damaged run, a command is right, or else exits with 4 and changes not
   }
 }
 
-const commands: List<Text> = [
-  "submit a 9", "submit a -9", "import", "rank a", "page", "stats", "compact", "verify",
-  "ban a", "unban a", "remove a", "bans", "rename a z", "rename z a",
-]
-
-fn expect_damage() {
-  before = files_of("board")
-  for command in commands {
-    outcome = run_command("board {command}")
-    expect outcome == CommandResult { exit_code: 4, stderr: outcome.stderr }
-    expect outcome.stderr.contains(" is damaged: ")
-  }
-
-  expect run_command("board create") == refusal(2, "board isn't empty")
-  expect files_of("board") == before
-}
-
-fn log_bytes() -> List<u8> { read_file_bytes("board/log") else panic("there's no log") }
-
-fn numbered_players(count: Int) -> Text {
-  List.filled_by(count, at => "p{at + 1} {at + 1}\n").join("")
-}
-
 test "an older log doesn't destroy newer scores" with scenarios {
   with_board(["a 1"], () => {
     older = log_bytes()
@@ -667,7 +560,7 @@ test "a board that has lost its log isn't taken for no board" with scenarios {
 }
 
 test "a run is enough to make a folder a board, and other files aren't" with scenarios {
-  scenarios.run(main, autostart: false, () => {
+  with_machine(() => {
     for name in ["notes.txt", "run-1", "run-000001.bak", "run-000002/results"] {
       write_file("board/{name}", "never a board\n")
     }
@@ -786,12 +679,12 @@ test "whatever fails, a log that has to be copied first loses nothing" with scen
 }
 
 test "whatever fails, a board is created whole or not at all" with scenarios {
-  scenarios.run(main, autostart: false, () => check_all_or_nothing("board create", reads: reads))
+  with_machine(() => check_all_or_nothing("board create", reads: reads))
 }
 
 test "wherever a create is killed, it leaves a board or a folder that can become one"
     with scenarios {
-  scenarios.run(main, autostart: false, () => {
+  with_machine(() => {
     kill_at_each_operation("board create")
     if each(false, true) { power_loss() }
     is_made = run_command("board page").exit_code == 0
@@ -807,7 +700,7 @@ test "wherever a create is killed, it leaves a board or a folder that can become
 }
 
 test "a reader who looks while a board is created and filled sees no damage" with scenarios {
-  scenarios.run(main, autostart: false, () => {
+  with_machine(() => {
     write_file("board/notes", "")
     remove_file("board/notes")
     (page, _) = pause_at_each_operation(
@@ -817,20 +710,6 @@ test "a reader who looks while a board is created and filled sees no damage" wit
 
     expect page == refusal(2, "there's no leaderboard in board")
       or page == CommandResult { stdout: "1\tann\t5\n" }
-  })
-}
-
-// The last release without marks saved this for a 6 and b 2, with a log limit of 4.
-const unmarked_log = """
-  EwAAAAAAAABv0KEmwJGjg4Q2BA4TS2cJ9wCCegWifQIEAGAXAAAAAAAAABsgQnC66OrggbaSoQJQHVA7g7pCMUOZ7wYA
-  QWHAfSwEAAAAAAAAAH6Hd45FRzK9gbaSYBcAAAAAAAAA6gewWHgQh5CBtpKhAlAdUDuDukIxQ5nvAgFBYsB9LAQAAAAA
-  AAAAfod3jpkiorWBtpJg
-  """
-
-fn with_unmarked_board(scene: fn()) {
-  scenarios.run(main, autostart: false, () => {
-    write_file("board/log", codec.from_base64(unmarked_log) else panic("it's base64"))
-    scene()
   })
 }
 
@@ -925,25 +804,6 @@ test "a compact removes a part-written run that no flush did" with scenarios {
   })
 }
 
-// No command here makes this many file operations.
-const last_pause = 120
-
-// The test runs once for each of the command's file operations, and `meanwhile` is called while
-// it's paused there. Its result is none in the runs where the command has ended by then.
-fn pause_at_each_operation<T>(
-  line: Str,
-  meanwhile: concurrent fn(Int) -> T,
-) -> (CommandResult, T?) {
-  operation = each(1..=last_pause)
-  (outcome, answer) = sim.pause_at_file_operation(operation, 1s, () => run_command(line), meanwhile)
-  if answer is not none { expect operation < last_pause }
-  (outcome, answer)
-}
-
-fn kill_at_each_operation(line: Str) {
-  _ = pause_at_each_operation(line, caller => sim.kill(caller))
-}
-
 test "a reader never sees a score that a failed sync takes back" with scenarios {
   with_board(busy_board, () => {
     before = output_of("page")
@@ -959,7 +819,7 @@ test "a reader never sees a score that a failed sync takes back" with scenarios 
 }
 
 test "of two racing creates one is refused, and no score is lost" with scenarios {
-  scenarios.run(main, autostart: false, () => {
+  with_machine(() => {
     (first, rival) = pause_at_each_operation(
       "board create",
       _ => (run_command("board create"), output_of("submit ann 5")),
@@ -1147,16 +1007,6 @@ test "a board that has bans is saved as the last release without renames saved i
   })
 }
 
-// This leaves b and x banned in a run, and c's removal in the log. Only the waves then flush.
-fn with_bans(scene: fn()) {
-  with_board(busy_board, () => {
-    _ = output_of("ban b x") + output_of("compact") + output_of("remove c")
-    scene()
-  })
-}
-
-const ban_reads: List<Text> = ["board page", "board bans", "board verify"]
-
 test "whatever fails, bans and removals are made whole or not at all" with scenarios {
   set_time_limit(120s)
   command = each("ban d", "ban d e y", "unban b", "unban b x", "remove b d")
@@ -1288,17 +1138,6 @@ test "once a rename has changed a board, its log always has what earlier release
   })
 }
 
-// Does what `cp -al board copy; sync` does.
-fn copy_by_links() {
-  files = files_of("board")
-  write_file("copy/placeholder", "")
-  remove_file("copy/placeholder")
-  main_host().edit_disk((edit disk) => with Fs, Disk, FileInfo, FileControl = edit disk {
-    for name, _ in files { file_details.make_hard_link("board/{name}", "copy/{name}") }
-    expect Disk.sync_parent("copy/log") is :done
-  })
-}
-
 test "a copy made of hard links is a board of its own" with scenarios {
   with_board(["ann 50"], () => {
     copy_by_links()
@@ -1309,8 +1148,6 @@ test "a copy made of hard links is a board of its own" with scenarios {
     expect run_command("copy page") == CommandResult { stdout: "1\tann\t50\n" }
   })
 }
-
-fn copy_by_bytes(to: Str) { write_files(to, files_of("board")) }
 
 type SidedWrites = List<(Bool, Write)> where it.size <= 8
 
@@ -1472,7 +1309,6 @@ test "a busy import doesn't keep a ban waiting" with scenarios {
   )
 }
 
-type FewWrites = List<Write> where 1 <= it.size <= 3
 type SmallBatch = Int where 1 <= it <= 12
 
 // A batch or another change makes five syncs, or a couple more if it flushes.
@@ -1704,23 +1540,6 @@ test "however a name gets on the board, it's taken just if it has at most 1,000 
       expect outcome == CommandResult { exit_code: 2, stderr: outcome.stderr }
       expect output_of("page") == before
     }
-  })
-}
-
-// Makes a board that has just this player, with a score of 1, as a release with no limit could.
-fn with_long_name(player: Str, scene: fn()) {
-  manifest = log.Manifest { settings: Settings { log_limit: 4, block_size: 2 } }
-  entry = entries.Entry { player, score: 1, turn: 0 }
-  var saved = log.start(manifest)
-  saved += manifest.batch_frame(
-    entries.Changes { listed: entries.replacement(none, entry) },
-    saved.size,
-  )
-  saved += manifest.receipt_frame(saved.size)
-  scenarios.run(main, autostart: false, () => {
-    write_file("board/log", saved)
-    _ = output_of("import")  // This gives it its mark.
-    scene()
   })
 }
 
