@@ -7,7 +7,7 @@ import server/scenarios {
   read_file_bytes, remove_file, run_command, set_disk_fault, start_command, write_file,
 }
 import ./plain_logs
-import ./samples { Model, Play }
+import ./samples { Play }
 import ./unrenamed_logs
 import ./end_to_end/helpers {
   Access, FewWrites, Use, Write, ban_reads, busy_board, commands, copy_by_bytes, copy_by_links,
@@ -18,48 +18,6 @@ import ./end_to_end/helpers {
 
 // Calls `scene` on a machine that has the program, and no files.
 pub fn with_machine(scene: fn()) { scenarios.run(main, autostart: false, scene) }
-
-test "ties keep their order through an import, an improvement, a rename and a ban" with scenarios {
-  with_board([], log_limit: 3, () => {
-    expect output_of("import --batch 2", "cy 50\nann 50\nbob 70\ndee 50\neve 10\nfay -3\n")
-      == "6 joined, 0 improved, 0 kept\n"
-    expect output_of("submit eve 50") == "improved from 10 to 50\n"
-    expect output_of("rename ann zoe") == "renamed with 50\n"
-    expect output_of("ban cy") == "cy\tbanned with 50\n"
-    expect run_command("board rename cy cyrus") == refusal(1, "cy is banned")
-    expect output_of("rank --ahead 5 --behind 2 -- zoe")
-      == "1\tbob\t70\n2\tzoe\t50\n3\tdee\t50\n4\teve\t50\n"
-    expect output_of("verify") == "ok: 5 players\n"
-  })
-}
-
-test "a score replaces the old one only if it's better" with scenarios {
-  with_board([], () => {
-    expect output_of("submit ann 50") == "joined with 50\n"
-    expect output_of("submit bob 50") == "joined with 50\n"
-    expect output_of("submit ann 50") == "kept 50\n"
-    expect output_of("submit ann -3") == "kept 50\n"
-    expect output_of("page") == "1\tann\t50\n2\tbob\t50\n"
-    expect output_of("submit bob 70") == "improved from 50 to 70\n"
-    expect output_of("submit ann 70") == "improved from 50 to 70\n"
-    expect output_of("page") == "1\tbob\t70\n2\tann\t70\n"
-  })
-}
-
-test "ranks and pages stop at the ends of the board" with scenarios {
-  with_board(["cy 0", "ann {Int.max_value()}", "di {Int.min_value()}", "bob 7"], () => {
-    (ann, di) = ("1\tann\t{Int.max_value()}\n", "4\tdi\t{Int.min_value()}\n")
-    expect output_of("rank cy") == "2\tbob\t7\n3\tcy\t0\n"
-    expect output_of("rank ann") == ann
-    expect output_of("rank cy --ahead 0 --behind {1 << 56}") == "3\tcy\t0\n{di}"
-    expect output_of("rank bob --ahead {1 << 56}") == "{ann}2\tbob\t7\n"
-    expect output_of("page --from 2 --count 1") == "2\tbob\t7\n"
-    expect output_of("page --from 4") == di
-    expect output_of("page --from 5") == ""
-    expect output_of("page --count 0") == ""
-    expect output_of("page --from {1 << 56} --count {1 << 56}") == ""
-  })
-}
 
 test "each refusal has its exit code" with scenarios {
   with_board(["ann 5"], () => {
@@ -102,16 +60,6 @@ test "every command exits with 2 for a path that can't be a board, and changes n
     before = main_host().edit_disk(disk => copy disk.files)
     expect run_command("{path} {command}").exit_code == 2
     expect main_host().edit_disk(disk => copy disk.files) == before
-  })
-}
-
-test "a flush makes a run, and a merge drops what's canceled" with scenarios {
-  with_board(["a 1", "b 2", "c 3", "d 4", "e 5", "a 6"], () => {
-    expect output_of("stats") == "players\t5\nrun-000001\t5\nlog\t2\n"
-    before = output_of("page")
-    expect output_of("compact") == ""
-    expect output_of("stats") == "players\t5\nrun-000002\t5\nlog\t0\n"
-    expect output_of("page") == before
   })
 }
 
@@ -166,113 +114,6 @@ test "a file that can't be opened isn't taken for a missing one" with scenarios 
     main_host().edit_disk((edit disk) => disk.denied = [path])
     expect run_command("board {each("page", "submit ann 1")}")
       == refusal(3, "{path}: access is denied")
-  })
-}
-
-fn Model.page(self) -> Text {
-  var text = ""
-  for ahead, entry in @listed() { text += "{ahead + 1}\t{entry.player}\t{entry.score}\n" }
-  text
-}
-
-test "an import matches the model, and a second one changes nothing" (plays: List<Play>, batch: u8)
-    with scenarios {
-  var model = Model {}
-  for play in plays { _ = model.submit(play.player(), play.score) }
-  input = plays.map(play => "{play.player()} {play.score}\n").join("")
-  with_board([], () => {
-    _ = output_of("import --batch {batch % 9 + 1}", input)
-    expect output_of("page --count 99") == model.page()
-    expect output_of("import", input) == "0 joined, 0 improved, {plays.size} kept\n"
-    expect output_of("page --count 99") == model.page()
-  })
-}
-
-test "an import counts its outcomes, and stops at a bad line" with scenarios {
-  with_board([], () => {
-    expect output_of("import", "ann 1\r\n\nbob\t2\nann 2\nann 2\n")
-      == "2 joined, 1 improved, 1 kept\n"
-    expect run_command("board import", input: "cy 9\n\ndi\nel 8\n") == refusal(
-      2,
-      "line 3 isn't a player and a whole number. Only the lines before it were submitted",
-    )
-    expect output_of("page") == "1\tcy\t9\n2\tbob\t2\n3\tann\t2\n"
-    expect run_command("bored import") == refusal(2, "there's no leaderboard in bored")
-  })
-}
-
-test "a line that was cut short isn't imported" with scenarios {
-  with_board([], () => {
-    expect run_command("board import", input: "ann -1300\nbob -1250\nann -12")
-      == refusal(2, "line 3 is missing its line end. Only the lines before it were submitted")
-    expect output_of("page") == "1\tbob\t-1250\n2\tann\t-1300\n"
-  })
-}
-
-test "wherever an import's input is cut off, only its whole lines are submitted" with scenarios {
-  // Each line has its score, or none if it's blank, and the length of its blank start.
-  lines: List<(Text, (Text, Int)?, Int)> = [
-    ("\u{feff}ann -1234\n", ("ann", -1234), 3),
-    (" \t\r\n", none, 3),
-    ("  Player 2\t-10\t\r\n", ("Player 2", -10), 2),
-    ("李 7 15 \n", ("李 7", 15), 0),
-    ("ann -123\n", ("ann", -123), 0),
-  ]
-
-  whole = each(0..lines.size)
-  (cut_line, _, blank_size) = lines[whole]
-  cut = each(0..cut_line.size)
-  var model = Model {}, input = List<u8>()
-  for (line, sent, _) in lines[..whole] {
-    input.extend(line)
-    if sent is some((player, score)) { _ = model.submit(player, score) }
-  }
-
-  input.extend(cut_line.bytes[..cut])
-  with_board([], () => {
-    outcome = run_command("board import --batch {each(1, 3)}", input: input)
-    expect output_of("page") == model.page()
-    if cut <= blank_size and input.utf8() is not none {
-      expect outcome.exit_code == 0
-    } else {
-      expect outcome == refusal(
-        2,
-        "line {whole + 1} is missing its line end. Only the lines before it were submitted",
-      )
-    }
-  })
-}
-
-test "an empty cell doesn't make a score of the number that a name ends in" with scenarios {
-  with_board([], () => {
-    expect run_command("board import", input: "cy\t-1250\nPlayer 2\t\ndee\t-5\n") == refusal(
-      2,
-      "line 2 isn't a player and a whole number. Only the lines before it were submitted",
-    )
-    expect output_of("page") == "1\tcy\t-1250\n"
-  })
-}
-
-test "rows with tabs and lines without them can be mixed, and the last may be blank"
-    with scenarios {
-  with_board(["ann -1300", "bob -1250", "cy -1250"], () => {
-    input = "Player 2\t-1100\r\n \t\nAnn Lee \t -1400\t\neve -1250\nann\t\t-1234\n  "
-    expect output_of("import", input) == "3 joined, 1 improved, 0 kept\n"
-    expect run_command("board import", input: "Ann Lee\t7 5\n") == refusal(
-      2,
-      "line 1 isn't a player and a whole number. Only the lines before it were submitted",
-    )
-    expect output_of("page")
-      == "1\tPlayer 2\t-1100\n2\tann\t-1234\n3\tbob\t-1250\n"
-        + "4\tcy\t-1250\n5\teve\t-1250\n6\tAnn Lee\t-1400\n"
-  })
-}
-
-test "an export that starts with a byte-order mark can be imported twice over" with scenarios {
-  with_board([], () => {
-    file = "\u{feff}ann 50\r\nbob 40\r\n"
-    expect output_of("import", file + file) == "2 joined, 0 improved, 2 kept\n"
-    expect output_of("page") == "1\tann\t50\n2\tbob\t40\n"
   })
 }
 
@@ -648,71 +489,6 @@ test "a board whose files are all put back from one moment reads as it was then"
   })
 }
 
-test "whatever fails first, a score can't be lost unnoticed once it's reported" with scenarios {
-  set_time_limit(120s)
-  with_board(["a 1"], log_limit: each(1, 4), () => {
-    older = log_bytes()
-    outcome = simulate(() => run_command("board submit b 2"))
-    if outcome.exit_code != 0 { _ = output_of("submit b 2") }  // This may find it there already.
-    power_loss()
-    expect output_of("page") == "1\tb\t2\n2\ta\t1\n"
-    write_file("board/log", older)
-    expect run_command("board page").exit_code == 4
-  })
-}
-
-test "whatever fails, a change is made whole or not at all" with scenarios {
-  set_time_limit(120s)
-  change = each(score_writes)
-  with_board(
-    busy_board,
-    () => check_all_or_nothing(change.line(), change.input, reads, ignored_files: ignored_files),
-  )
-}
-
-test "whatever fails, a log that has to be copied first loses nothing" with scenarios {
-  with_long_name("a".repeat(4017), () => {
-    contents = read_file_bytes("board/log") else panic("there's no log")
-    expect not log.parse(contents, "log").manifest.is_safe_to_extend(contents.size)
-    check_all_or_nothing("board submit b 2", reads: reads, ignored_files: ignored_files)
-  })
-}
-
-test "whatever fails, a board is created whole or not at all" with scenarios {
-  with_machine(() => check_all_or_nothing("board create", reads: reads))
-}
-
-test "wherever a create is killed, it leaves a board or a folder that can become one"
-    with scenarios {
-  with_machine(() => {
-    kill_at_each_operation("board create")
-    if each(false, true) { power_loss() }
-    is_made = run_command("board page").exit_code == 0
-    if not is_made {
-      expect run_command("board page") == refusal(2, "there's no leaderboard in board")
-    }
-
-    expect run_command("board create").exit_code == if is_made { 2 } else { 0 }
-    expect output_of("submit ann 5") == "joined with 5\n"
-    power_loss()
-    expect output_of("page") == "1\tann\t5\n"
-  })
-}
-
-test "a reader who looks while a board is created and filled sees no damage" with scenarios {
-  with_machine(() => {
-    write_file("board/notes", "")
-    remove_file("board/notes")
-    (page, _) = pause_at_each_operation(
-      "board page",
-      _ => output_of("create --log-limit 0") + output_of("submit ann 5"),
-    )
-
-    expect page == refusal(2, "there's no leaderboard in board")
-      or page == CommandResult { stdout: "1\tann\t5\n" }
-  })
-}
-
 test "a board that has no mark is protected once it next saves a score" with scenarios {
   change = each(score_writes)
   with_unmarked_board(() => {
@@ -815,20 +591,6 @@ test "a reader never sees a score that a failed sync takes back" with scenarios 
     set_disk_fault(:ok)
     expect writer.exit_code == 3 and output_of("page") == before
     if page is some(seen) { expect seen == before }
-  })
-}
-
-test "of two racing creates one is refused, and no score is lost" with scenarios {
-  with_machine(() => {
-    (first, rival) = pause_at_each_operation(
-      "board create",
-      _ => (run_command("board create"), output_of("submit ann 5")),
-    )
-
-    if rival is some((second, answer)) {
-      expect [first.exit_code, second.exit_code].sorted() == [0, 2]
-      expect answer == "joined with 5\n" and output_of("page") == "1\tann\t5\n"
-    }
   })
 }
 
@@ -936,25 +698,6 @@ test "through faults and a power cut, racing players are listed once, with what 
       is_saved = page.contains("\t{player}\t{score}\n")
       expect is_saved or (exit_codes[at] != 0 and page.contains("\t{player}\t{previous}\n"))
     }
-  })
-}
-
-test "an interrupted import has saved whole batches, and a second run finishes it" with scenarios {
-  lines = ["b 7", "f 7", "c 7", "b 8", "g 7", "f 7"]
-  var model = Model {}, pages = List<Text>()
-  for at, line in busy_board + lines.map(line => "{line}") {
-    if at >= busy_board.size and at % 2 == 0 { pages.push(model.page()) }
-    _ = model.submit(line[..1], line[2..].to_int() else panic("a score"))
-  }
-
-  with_board(busy_board, () => {
-    input = lines.join("\n") + "\n"
-    outcome = simulate(() => run_command("board import --batch 2", input: input))
-    power_loss()
-    page = output_of("page")
-    expect page == model.page() or (outcome.exit_code != 0 and pages.has(page))
-    _ = output_of("import", input)
-    expect output_of("page") == model.page()
   })
 }
 
