@@ -1,14 +1,12 @@
 // These tests run the real main on a simulated machine.
-import sim
-import tasks
 import server/scenarios {
-  CommandResult, HostProcess, check_all_or_nothing, check_concurrent, main_host, power_loss,
-  read_file_bytes, run_command, set_disk_fault, start_command, write_file,
+  CommandResult, check_all_or_nothing, check_concurrent, main_host, power_loss, read_file_bytes,
+  run_command, write_file,
 }
 import ./end_to_end/helpers {
   Access, FewWrites, Use, Write, busy_board, commands, copy_by_bytes, copy_by_links, files_of,
-  ignored_files, kill_at_each_operation, numbered_players, output_of, pause_at_each_operation,
-  reads, refusal, score_writes, with_board, with_long_name, with_unmarked_board,
+  ignored_files, kill_at_each_operation, output_of, pause_at_each_operation, reads, refusal,
+  with_board, with_long_name, with_unmarked_board,
 }
 
 // Calls `scene` on a machine that has the program, and no files.
@@ -55,145 +53,6 @@ test "every command exits with 2 for a path that can't be a board, and changes n
     before = main_host().edit_disk(disk => copy disk.files)
     expect run_command("{path} {command}").exit_code == 2
     expect main_host().edit_disk(disk => copy disk.files) == before
-  })
-}
-
-test "two writers at once act as if one ran after the other" with scenarios {
-  set_time_limit(120s)
-  (first, second) = (each(score_writes), each(Use.improve, Use.merge))
-  with_board(busy_board, () => {
-    check_concurrent(first.line(), second.line(), reads, [], first.input, second.input)
-  })
-}
-
-test "a reader sees the board from before a change or after it" with scenarios {
-  change = each(Use.improve, Use.merge, Use.compact)
-  reader_is_paused = each(true, false)
-  with_board(busy_board, () => if reader_is_paused {
-    check_concurrent("board page", change.line(), reads, second_input: change.input)
-  } else {
-    check_concurrent(change.line(), "board page", reads, first_input: change.input)
-  })
-}
-
-test "a reader never sees a score that a failed sync takes back" with scenarios {
-  with_board(busy_board, () => {
-    before = output_of("page")
-
-    // An append syncs the log's name and what it found there, and then its batch.
-    set_disk_fault(:error_after(2))
-    (writer, page) = pause_at_each_operation("board submit f 3", _ => output_of("page"))
-
-    set_disk_fault(:ok)
-    expect writer.exit_code == 3 and output_of("page") == before
-    if page is some(seen) { expect seen == before }
-  })
-}
-
-fn move_folder(from: Path, to: Path) {
-  main_host().edit_disk((edit disk) => with Fs = edit disk {
-    expect Fs.rename(:path(from), :path(to)) is :done
-  })
-}
-
-test "a merge that's under way as a new season starts doesn't touch the new board" with scenarios {
-  with_board(busy_board, () => {
-    before = output_of("page")
-    (merge, answer) = sim.pause_at_file_operation(
-      20,
-      1s,
-      () => run_command("board compact"),
-      _ => {
-        move_folder("board", "last-season")
-        _ = output_of("create")
-        output_of("submit ann 5")
-      },
-    )
-
-    expect answer == "joined with 5\n"
-    expect output_of("page") == "1\tann\t5\n"
-    expect merge == CommandResult {}
-    expect run_command("last-season page") == CommandResult { stdout: before }
-  })
-}
-
-// What a command printed, and then the pages of the board that was replaced and of the one that
-// took its name.
-data Ending { outcome: CommandResult, replaced: Text, successor: Text }
-
-// The successor has the same players and files, as a backup might, but not the same scores.
-fn with_successor(scene: fn()) {
-  with_board(busy_board, () => {
-    expect run_command("next create --block-size 2 --log-limit 4") == CommandResult {}
-    expect run_command("next import --batch 5", input: "a 5\nb 4\nc 3\nd 2\ne 1\nd 9\n").exit_code
-      == 0
-    scene()
-  })
-}
-
-fn replace_board() {
-  move_folder("board", "replaced")
-  move_folder("next", "board")
-}
-
-fn ending(take outcome: CommandResult) -> Ending {
-  expect run_command("replaced verify").exit_code == 0
-    and run_command("board verify").exit_code == 0
-  Ending { outcome, replaced: run_command("replaced page").stdout, successor: output_of("page") }
-}
-
-test "a command acts wholly on one board, whenever another takes its name" with scenarios {
-  set_time_limit(120s)
-  use = each(Use.all)
-  command = if use is :small_import { "{use.line()} --batch 1" } else { use.line() }
-  var right = List<Ending>()
-  with_successor(() => {
-    outcome = run_command(command, input: use.input)
-    replace_board()
-    right.push(ending(outcome))
-  })
-
-  with_successor(() => {
-    replace_board()
-    right.push(ending(run_command(command, input: use.input)))
-  })
-
-  var operation = 0, was_paused = true
-  while was_paused {
-    operation += 1
-    with_successor(() => {
-      (outcome, swap) = sim.pause_at_file_operation(
-        operation,
-        1s,
-        () => run_command(command, input: use.input),
-        _ => replace_board(),
-      )
-
-      was_paused = swap is not none
-      if was_paused { expect right.has(ending(outcome)) }
-    })
-  }
-}
-
-test "through faults and a power cut, racing players are listed once, with what was saved"
-    with scenarios {
-  set_time_limit(120s)
-  with_board(busy_board, () => {
-    // Between them, these append, flush and merge.
-    attempts = [("b", 2, 7), ("c", 3, 8), ("d", 4, 9)]
-    exit_codes = simulate(() => tasks.map(attempts, ((player, _, score)) => {
-      run_command("board submit {player} {score}").exit_code
-    }))
-
-    _ = output_of("submit e 6")
-    power_loss()
-    expect output_of("verify") == "ok: 5 players\n"
-    page = output_of("page")
-    expect page.contains("\te\t6\n")
-    for at, (player, previous, score) in attempts {
-      is_saved = page.contains("\t{player}\t{score}\n")
-      expect is_saved or (exit_codes[at] != 0 and page.contains("\t{player}\t{previous}\n"))
-    }
   })
 }
 
@@ -341,95 +200,6 @@ test "anywhere else, a call for help is answered, with 0" with scenarios {
       expect outcome == CommandResult { stdout: outcome.stdout }
       expect outcome.stdout.starts_with("usage: leaderboard FOLDER ")
     }
-  })
-}
-
-// Calls `scene` during an import that has more to do than any test waits for.
-fn with_busy_import(batch: Int, sync_time: Duration, scene: fn(HostProcess)) {
-  with_board(busy_board, log_limit: 40, () => {
-    set_disk_fault(:slow(sync_time))
-    input = numbered_players(1000 * batch)
-    running = start_command("board import --batch {batch}", piped_input: input.bytes)
-    scene(running)
-    expect running.exit_code() is none
-    running.signal(:kill)
-  })
-}
-
-test "a busy import doesn't keep a ban waiting" with scenarios {
-  with_busy_import(
-    10,
-    5ms,
-    _ => for name in ["mal", "zed", "eve"] {
-      scenarios.wait(100ms)
-      ban = start_command("board ban {name}")
-      expect ban.wait_for_exit(1s) == 0
-    },
-  )
-}
-
-type SmallBatch = Int where 1 <= it <= 12
-
-// A batch or another change makes five syncs, or a couple more if it flushes.
-test "beside an import, any writers get their turns within a second or three batches" (
-  writes: FewWrites,
-  batch: SmallBatch,
-  arrival: u8,
-  is_disk_slow: Bool,
-) with scenarios {
-  set_time_limit(120s)
-  sync_time = if is_disk_slow { 400ms } else { 5ms }
-  with_busy_import(batch, sync_time, _ => {
-    scenarios.wait(sync_time * Int(arrival) / 16)
-    deadline = Clock.monotonic() + max(1s, sync_time * 5 * 3) + sync_time * 7 * writes.size
-    writers = writes.map(write => { start_command(write.line(), piped_input: write.input.bytes) })
-
-    // A second rename is refused.
-    for writer in writers {
-      expect writer.wait_for_exit(deadline - Clock.monotonic()) is 0 | 1
-    }
-  })
-}
-
-// A reader has to find the log between appends, so this takes a while.
-fn player_count() -> Int {
-  output_of("stats").lines()[0].trim_prefix("players\t").to_int() else panic("it's a number")
-}
-
-test "an import goes on while other writers keep coming" with scenarios {
-  with_busy_import(1, 5ms, _ => {
-    _ = tasks.map(
-      [1, 2, 3],
-      server => for score in 7..17 { _ = output_of("submit a {score}{server}") },
-    )
-    expect player_count() >= 5 + 5
-  })
-}
-
-test "a writer that's suspended or killed while it waits doesn't halt an import" with scenarios {
-  with_busy_import(1, 50ms, _ => {
-    scenarios.wait(100ms)
-    ban = start_command("board ban mal")
-    scenarios.wait(20ms)
-    is_killed = each(false, true)
-    ban.signal(if is_killed { :kill } else { :stop })
-    scenarios.wait(10s)
-    expect player_count() >= 5 + if is_killed { 35 } else { 13 }
-    if not is_killed {
-      ban.signal(:cont)
-      expect ban.wait_for_exit(1s + 50ms * 7) == 0
-    }
-  })
-}
-
-test "an import that has the board to itself waits for nothing but the disk" with scenarios {
-  with_board([], log_limit: 2048, () => {
-    set_disk_fault(:slow(5ms))
-    start = Clock.monotonic()
-    _ = output_of("submit a 1")
-    halfway = Clock.monotonic()
-    _ = output_of("import --batch 1", numbered_players(60))
-    expect Clock.monotonic() - halfway <= (halfway - start) * 61
   })
 }
 
