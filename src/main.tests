@@ -1,5 +1,4 @@
-// Exit codes, and paths that aren't boards. The rest of main's tests are in end_to_end/, by
-// subject.
+// Exit codes, and paths that aren't boards. Main's other tests are in end_to_end/, by subject.
 import server/scenarios { main_host, read_file_bytes, run_command, write_file }
 import ./end_to_end/helpers { commands, refusal, with_board }
 

@@ -39,7 +39,8 @@ pub fn with_board(scores: [Str], log_limit: Int = 4, scene: fn()) {
 // so is one improvement, while two improvements cause a flush and a merge.
 pub const busy_board: List<Text> = ["a 1", "b 2", "c 3", "d 4", "e 5", "a 6"]
 
-// This leaves b and x banned in a run, and c's removal in the log. Only the waves then flush.
+// This leaves b and x banned in a run, and c's removal in the log. A command then flushes
+// only if it changes several players.
 pub fn with_bans(scene: fn()) {
   with_board(busy_board, () => {
     _ = output_of("ban b x") + output_of("compact") + output_of("remove c")
@@ -47,7 +48,7 @@ pub fn with_bans(scene: fn()) {
   })
 }
 
-// The last release without marks saved this for a 6 and b 2, with a log limit of 4.
+// The release before marks saved this for a 6 and b 2, with a log limit of 4.
 const unmarked_log = """
   EwAAAAAAAABv0KEmwJGjg4Q2BA4TS2cJ9wCCegWifQIEAGAXAAAAAAAAABsgQnC66OrggbaSoQJQHVA7g7pCMUOZ7wYA
   QWHAfSwEAAAAAAAAAH6Hd45FRzK9gbaSYBcAAAAAAAAA6gewWHgQh5CBtpKhAlAdUDuDukIxQ5nvAgFBYsB9LAQAAAAA

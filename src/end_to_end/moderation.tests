@@ -5,7 +5,7 @@ import server/scenarios {
 }
 import ./helpers { ban_reads, files_of, ignored_files, output_of, refusal, with_bans, with_board }
 
-test "players are banned, removed and let back in, as in the ticket" with scenarios {
+test "ban, remove and unban give each name its result, and imports skip the banned" with scenarios {
   with_board([], log_limit: each(0, 3, 2048), () => {
     expect output_of("import", "cy 50\nann 50\nbob 70\nzed 9999\ndee 50\neve 70\nfay 50\n")
       == "7 joined, 0 improved, 0 kept\n"

@@ -134,7 +134,8 @@ test "a longer name that's already on a board is listed, and can be dealt with" 
   })
 }
 
-test "long names and a name of -h are handled as in the ticket" with scenarios {
+test "a name that's too long, or is -h after --, can be banned before it ever has a score"
+    with scenarios {
   (longest, too_long) = ("é".repeat(500), "é".repeat(500) + "x")
   with_board([], () => {
     input = "ann 50\nbob 70\n  {longest} \t10\n{too_long}\t90\ncy 30\n"

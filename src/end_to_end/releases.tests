@@ -72,21 +72,21 @@ test "a reader sees no damage while a board gets its first mark" with scenarios 
   })
 }
 
-// The last release without bans saved this for a 1, b 2, c 3 and a 4. It has its run's checksums.
+// The release before `ban` saved this for a 1, b 2, c 3 and a 4. It has its run's checksums.
 const plain_log = """
   TQAAAAAAAAAfkQMwKudatYU2BA4TS2fdhwn3AYJ6BaJ9AgIDAaEENgS2Xkyq+8kBgrgu/26Dh6sCx/z6G9L6kxQY2Bg/
   AYK4Lv9ug4erAsf8+hseFnnlGE0YPgEDJQAAAAAAAAALvRuSBoqCOYG2kqICUB1QO4O6QjFDme8BAEFhwOl/g7pCMUOZ
   7wQDQWHAfSwEAAAAAAAAAH6Hd45dj3fpgbaSYA==
   """
 
-// Returns whether the log was written with just the fields that the last release knows.
+// Returns whether the log was written with just the fields that the release before `ban` knows.
 fn is_plain(file: [u8]) -> Bool {
   contents = log.parse(file, "log")
   plain_logs.encode_manifest(contents.manifest) is not none
     and plain_logs.encode_batch(contents.changes) is not none
 }
 
-test "a board is saved as the last release saved it, until a ban or a removal changes it"
+test "a board is saved as the release before `ban` saved it, until it has a ban or a removal"
     with scenarios {
   with_board(["a 1", "b 2", "c 3", "a 4"], log_limit: 2, () => {
     _ = output_of("unban a") + output_of("remove nobody")
@@ -106,7 +106,7 @@ test "a board is saved as the last release saved it, until a ban or a removal ch
   })
 }
 
-// The last release without renames saved this for a 1, b 2, c 3, a ban of b and a removal of c.
+// The release before `rename` saved this for a 1, b 2, c 3, a ban of b and a removal of c.
 const unrenamed_log = """
   fwAAAAAAAADnU9145ciFyoY2BA4TyURLZ92HCfcBgnoFon0CBAEDAaEGNgS2XlKKD6BMqvvJAYK4Lv9ug4erAsf8+hvv
   m3v4GCkYKQCCuC7/boOHqwLH/PobAZrS+Rh2GCQAgrgu/26Dh6sCx/z6G/4r9OMYUhgkAIK4Lv9ug4erAsf8+hsS5hTb
@@ -114,7 +114,7 @@ const unrenamed_log = """
   gbaSYA==
   """
 
-test "a board that has bans is saved as the last release without renames saved it" with scenarios {
+test "a board that has bans is saved as the release before `rename` saved it" with scenarios {
   with_board(["a 1", "b 2", "c 3"], () => {
     _ = output_of("ban b") + output_of("remove c")
     expect log_bytes() == codec.from_base64(unrenamed_log)

@@ -8,7 +8,7 @@ import ./helpers {
   with_bans, with_board,
 }
 
-test "players change their names, as in the ticket" with scenarios {
+test "a rename takes the score along, and frees the old name for a newcomer" with scenarios {
   with_board([], log_limit: each(0, 4, 2048), () => {
     expect output_of("import", "ann 50\nbob 70\ncy 30\n") == "3 joined, 0 improved, 0 kept\n"
     expect output_of("rename ann 'Ann Lee'") == "renamed with 50\n"
