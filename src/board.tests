@@ -1,6 +1,9 @@
 import random
 import system { FakeDisk }
 import unix { FakeProcess }
+import ./bans
+import ./entries { Entry }
+import ./ranking { Ranking }
 import ./samples { Deed, Event, Model, Play }
 import ./verifying
 

@@ -1,6 +1,7 @@
 // Submits many scores, from lines such as "Ann Lee 50".
 import io
-import ./board { Submission }
+import ./board
+import ./decisions { Outcome, Submission }
 import ./entries { NewName, byte_order_mark }
 import ./queueing
 
@@ -115,7 +116,7 @@ fn without_marks(line: [u8]) -> [u8] {
   rest
 }
 
-fn Tally.add(edit self, outcomes: [board.Outcome]) {
+fn Tally.add(edit self, outcomes: [Outcome]) {
   for outcome in outcomes {
     match outcome {
       :joined => @joined += 1

@@ -4,7 +4,8 @@ import file_details
 import io
 import system
 import ./bans { Bans }
-import ./board { Submission }
+import ./board
+import ./decisions { Submission }
 import ./entries { NewName, Player }
 import ./frames { Damaged }
 import ./importing

@@ -1,6 +1,6 @@
 // Why sorting a batch's positions by name gives each player one group, with their attempts in
 // order.
-part of board
+part of decisions
 
 // Whether these are positions in the batch, sorted by their players and then by themselves.
 spec fn are_by_player(positions: [Int], submissions: [Submission]) -> Bool {
