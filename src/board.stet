@@ -1,17 +1,16 @@
-// Everything that changes a board's folder. Writers take turns by a lock on the folder.
+// The commands that change a board. Each locks out other writers, and then reads the board, decides
+// on its changes (decisions.stet) and saves them (saving.stet).
 import file_trees
 import io
 import ./decisions { Outcome, Submission }
 import ./drafts
 import ./entries { Changes, NewName, Player }
 import ./frames { Damaged }
-import ./links
 import ./log { Manifest, Settings }
-import ./marks { Mark }
-import ./merging
+import ./marks
 import ./queueing
 import ./renames
-import ./runs { Run }
+import ./saving
 import ./snapshots { Snapshot }
 import ./statuses { Action, Status }
 
@@ -31,7 +30,7 @@ pub fn create(folder: io.Folder, settings: Settings) {
   }
 
   marks.start(folder, marks.blank)
-  start_log(folder, Manifest { settings, is_marked: true })
+  saving.start_log(folder, Manifest { settings, is_marked: true })
 }
 
 // Returns whether this file could be left by a `create` that was stopped before it saved the log.
@@ -43,32 +42,32 @@ fn is_half_made(folder: io.Folder, name: Str) -> Bool {
 
 // Applies the submissions in order, all or none, and returns their outcomes once they're durable.
 pub fn submit(folder: io.Folder, submissions: [Submission]) -> List<Outcome> {
-  claim if succeeds { save returned _ }
+  claim if succeeds { saving.save returned _ }
   claim before Snapshot.open(_) { has_locked_out_writers() }
-  claim before save(_, _, changes) {
+  claim before saving.save(_, _, changes) {
     last decisions.on_scores returned (decided, _) and changes == decided
   }
 
   _lock = queueing.lock(folder)
   snapshot = Snapshot.open(folder)
   (changes, outcomes) = decisions.on_scores(snapshot, submissions)
-  save(folder, snapshot, changes)
+  saving.save(folder, snapshot, changes)
   outcomes
 }
 
 // Does this to each player in order, to all or none. Once that's durable, it returns the status
 // that each had just before.
 pub fn moderate(folder: io.Folder, action: Action, players: [Player]) -> List<Status> {
-  claim if succeeds { save returned _ }
+  claim if succeeds { saving.save returned _ }
   claim before Snapshot.open(_) { has_locked_out_writers() }
-  claim before save(_, _, changes) {
+  claim before saving.save(_, _, changes) {
     last decisions.on_action returned (decided, _) and changes == decided
   }
 
   _lock = queueing.lock(folder)
   snapshot = Snapshot.open(folder)
   var (changes, found) = decisions.on_action(snapshot, action, players)
-  save(folder, snapshot, changes)
+  saving.save(folder, snapshot, changes)
 
   // A name that comes again meets what its first mention left.
   players.map(player => {
@@ -79,7 +78,7 @@ pub fn moderate(folder: io.Folder, action: Action, players: [Player]) -> List<St
 
 // Moves a listed score to a name that's free, and returns once that's durable.
 pub fn rename(folder: io.Folder, old_name: Player, new_name: NewName) -> renames.Outcome {
-  claim if succeeds and result is :renamed(_) { save returned _ }
+  claim if succeeds and result is :renamed(_) { saving.save returned _ }
   claim before Snapshot.open(_) { has_locked_out_writers() }
 
   // What's saved and answered is what was decided for these names, and a refusal saves nothing.
@@ -90,7 +89,7 @@ pub fn rename(folder: io.Folder, old_name: Player, new_name: NewName) -> renames
       and result == decided
   }
 
-  claim before save(_, _, changes) {
+  claim before saving.save(_, _, changes) {
     last decisions.on_rename returned (decided, outcome)
       and changes == decided
       and outcome is :renamed(_)
@@ -100,7 +99,7 @@ pub fn rename(folder: io.Folder, old_name: Player, new_name: NewName) -> renames
   snapshot = Snapshot.open(folder)
   (changes, outcome) = decisions.on_rename(snapshot, old_name, new_name)
   if outcome is :renamed(_) {
-    save(folder, snapshot, changes)
+    saving.save(folder, snapshot, changes)
   } else {
     // A refusal writes nothing. But it may be due to an earlier try that was killed before it could
     // sync, and a power cut shouldn't undo that now.
@@ -111,42 +110,15 @@ pub fn rename(folder: io.Folder, old_name: Player, new_name: NewName) -> renames
   outcome
 }
 
-// Makes the changes durable, along with the snapshot that they were decided on.
-fn save(folder: io.Folder, take snapshot: Snapshot, take changes: Changes) {
-  claim if succeeds { append returned _ or flush returned _ }
-  claim before io.Folder.remove(_, path, _) {
-    path == drafts.file_name or start_log returned _ or append returned _
-  }
-
-  // Nobody is answered until the mark is saved, and the mark is never ahead of the durable log.
-  claim if succeeds { marks.write returned _ }
-  claim before marks.write(_, mark) { has_saved_log_at(mark) }
-
-  // These changes are the ones that are saved, and an interrupted writer's log is never relied on.
-  claim before flush(_, _, flushed, _) { flushed == changes }
-  claim before append(_, _, appended) { appended == changes and not snapshot.log.was_interrupted }
-
-  manifest = snapshot.log.manifest
-  unflushed = snapshot.log.changes.size() + changes.size()
-
-  // What an interrupted writer left may read back without being on the disk, even after a sync. So
-  // it isn't added to, but copied into a run.
-  if unflushed <= manifest.settings.log_limit and not snapshot.log.was_interrupted {
-    marks.write(folder, append(folder, snapshot.log, changes))
-    remove_unused_runs(folder, manifest)
-  } else {
-    sizes = manifest.runs.map(summary => summary.record_count)
-    flush(folder, snapshot, changes, kept: merging.runs_to_keep(sizes, unflushed))
-  }
-}
-
 // Merges the log and every run into one run, which then has only the live entries and bans.
 pub fn compact(folder: io.Folder) {
   claim before Snapshot.open(_) { has_locked_out_writers() }
-  claim before io.Folder.remove(_, path, _) { path == drafts.file_name or start_log returned _ }
+  claim before io.Folder.remove(_, path, _) {
+    path == drafts.file_name or saving.start_log returned _
+  }
 
   _lock = queueing.lock(folder)
-  flush(folder, Snapshot.open(folder), Changes {}, kept: 0)
+  saving.flush(folder, Snapshot.open(folder), Changes {}, kept: 0)
 
   // What a killed writer had partly written may have the name of a player who was removed since.
   for file in folder.list() {
@@ -154,129 +126,7 @@ pub fn compact(folder: io.Folder) {
   }
 }
 
-spec fn has_saved_log_at(mark: Mark) -> Bool {
-  (last append returned reached and reached == mark) or any drafts.save(_, path, head) returned _ {
-    path == log.file_name and mark == Mark.at_start(mark.generation, head)
-  }
-}
-
 // That the lock is then held to the end is only tested.
 spec fn has_locked_out_writers() -> Bool {
   any io.Folder.lock(_, _, is_shared) returned _ { not is_shared }
-}
-
-// Returns how far the log is now durable.
-fn append(folder: io.Folder, contents: log.Contents, changes: Changes) -> Mark {
-  claim if succeeds { io.Appender.sync returned _ }
-  claim if succeeds and not changes.is_empty() { io.Appender.add returned _ }
-  claim if succeeds {
-    after io.Appender.add(_, _) returned _ { io.Appender.sync returned _ }
-  }
-
-  claim before io.Appender.add(_, _) { io.Appender.sync returned _ }
-
-  // A receipt is never written until its batch is durable.
-  claim before io.Appender.add(_, _) {
-    after io.Appender.add(_, _) returned _ { io.Appender.sync returned _ }
-  }
-
-  manifest = contents.manifest
-  if not changes.is_empty() and needs_copy(folder.open(log.file_name), manifest) {
-    drafts.save(folder, log.file_name, folder.read(log.file_name))
-  }
-
-  var appender = folder.open_appender(log.file_name)
-
-  // The last writer may have been killed just before it synced its receipt, or the log's name. That
-  // has to be durable before anything is added after it, or a score is refused because of it.
-  appender.sync()
-  if changes.is_empty() { return contents.last_mark() }
-  batch = manifest.batch_frame(changes, appender.size)
-  appender.add(batch)
-  appender.sync()
-  appender.add(manifest.receipt_frame(appender.size))
-  appender.sync()
-  contents.last_mark().after_batch(batch)
-}
-
-fn needs_copy(log_file: io.File, manifest: Manifest) -> Bool {
-  links.is_shared(log_file) or not manifest.is_safe_to_extend(log_file.size())
-}
-
-// Writes one run in place of the log's records, the new ones, and all but the `kept` oldest runs.
-// Nothing counts until the new log is saved. Before that the run is a stray file, which the next
-// writer removes or writes over.
-fn flush(folder: io.Folder, take snapshot: Snapshot, take changes: Changes, kept: Size) {
-  claim if succeeds { start_log returned _ }
-  claim before drafts.save(_, _, _) { runs.write returned _ }
-  claim before io.Folder.remove(_, path, _) { path == drafts.file_name or start_log returned _ }
-
-  // Turns never go back, and go on after every record that leaves the log or joins it in the run.
-  claim before log.start(saved) {
-    saved.next_turn >= snapshot.log.manifest.next_turn
-      and every record in snapshot.log.changes.listed + changes.listed {
-        record.entry.turn < saved.next_turn
-      }
-  }
-
-  // Nor does a board become readable to a release that doesn't know of bans and removals.
-  claim before log.start(saved) {
-    saved.is_moderated
-      == (snapshot.log.manifest.is_moderated
-        or snapshot.log.changes.is_moderated
-        or changes.is_moderated)
-  }
-
-  // Or to one that doesn't know of renames.
-  claim before log.start(saved) {
-    saved.has_renames
-      == (snapshot.log.manifest.has_renames
-        or snapshot.log.changes.has_renames
-        or changes.has_renames)
-  }
-
-  previous = copy snapshot.log.manifest
-  generation = previous.generation + 1
-  next_turn = log.turn_after(changes.listed, snapshot.log.next_turn())
-  is_moderated = previous.is_moderated or snapshot.log.changes.is_moderated or changes.is_moderated
-  has_renames = previous.has_renames or snapshot.log.changes.has_renames or changes.has_renames
-  var sources = snapshot.into_runs().split_off(kept)
-  sources.push(Run.of(changes))
-  summary = runs.write(folder, generation, previous.settings.block_size, (order, add) => {
-    merging.each_survivor(sources, order, add)
-  })
-
-  if not folder.exists(marks.file_name) { marks.start(folder, marks.blank) }
-  summaries = previous.runs[..kept] + [summary]
-  manifest = Manifest {
-    ..previous,
-    generation,
-    next_turn,
-    runs: summaries,
-    is_marked: true,
-    is_moderated,
-    has_renames,
-  }
-
-  start_log(folder, manifest)
-  remove_unused_runs(folder, manifest)
-}
-
-// The mark's file has to be durable by now, since the new log is damaged without it.
-fn start_log(folder: io.Folder, manifest: Manifest) {
-  claim if succeeds {
-    any drafts.save(_, path, _) returned _ { path == log.file_name }
-  }
-
-  head = log.start(manifest)
-  drafts.save(folder, log.file_name, head)
-  marks.write(folder, Mark.at_start(manifest.generation, head))
-}
-
-// This includes any that a killed writer left. `manifest` has to be durable by now.
-fn remove_unused_runs(folder: io.Folder, manifest: Manifest) {
-  for name in folder.list_names() {
-    generation = runs.generation_of(name) else continue
-    if manifest.runs.all(summary => summary.generation != generation) { folder.remove(name) }
-  }
 }

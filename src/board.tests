@@ -4,6 +4,7 @@ import unix { FakeProcess }
 import ./bans
 import ./entries { Entry }
 import ./ranking { Ranking }
+import ./runs
 import ./samples { Deed, Event, Model, Play }
 import ./verifying
 
