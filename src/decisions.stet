@@ -7,6 +7,7 @@ import ./bans { Bans }
 import ./entries { Changes, Entry, NewName, Order, Player, Record }
 import ./ranking { Ranking }
 import ./renames
+import ./rosters { Roster }
 import ./snapshots { Snapshot }
 import ./standings { balance }
 import ./statuses { Action, Status }
@@ -50,7 +51,7 @@ pub fn on_scores(snapshot: Snapshot, submissions: [Submission]) -> (Changes, Lis
     }
   }
 
-  var ranking = Ranking.new(snapshot.runs), bans = Bans.new(snapshot.runs)
+  var roster = Roster.new(snapshot.runs)
   var records = List<Record>()
   var outcomes = List.filled(submissions.size, Outcome.joined)
   first_turn = snapshot.log.next_turn()
@@ -66,14 +67,14 @@ pub fn on_scores(snapshot: Snapshot, submissions: [Submission]) -> (Changes, Lis
     }
 
     player = submissions[attempts[0]].player[..]
-    if bans.has(player) {
+    if roster.is_banned(player) {
       for at in attempts { outcomes[at] = :refused }
       continue
     }
 
     proof a_group_has_all_attempts(groups, done, positions, submissions)
     prove records_of(player, records) == []
-    saved = ranking.entry_of(player)
+    saved = roster.entry_of(player)
     added = keep_best(player, saved, attempts, submissions, first_turn, edit outcomes)
     records.append(added)
   }
@@ -203,7 +204,7 @@ pub fn on_action(
     are_statuses_of(result.1, players) and carries_out(result.0, action, result.1)
   }
 
-  var ranking = Ranking.new(snapshot.runs), bans = Bans.new(snapshot.runs)
+  var roster = Roster.new(snapshot.runs)
   var changes = Changes { is_moderated: true }, found = Map<Text, Status>()
   in_order = players.sorted()
   for done, player in in_order {
@@ -212,7 +213,7 @@ pub fn on_action(
     invariant carries_out(changes, action, found)
 
     if found.has(player) { continue }
-    status = bans.status_of(player, edit ranking)
+    status = roster.status_of(player)
     changes.append(status.changes_for(action))
     found[player] = status
   }
@@ -223,7 +224,7 @@ pub fn on_action(
 spec fn are_statuses_of(found: Map<Text, Status>, players: [Player]) -> Bool {
   (every player in players { found.has(player) }) and every player, status in found {
     (any named in players { named == player })
-      and any Bans.status_of(_, name, _) returned answer { name == player and answer == status }
+      and any Roster.status_of(_, name) returned answer { name == player and answer == status }
   }
 }
 
@@ -249,12 +250,12 @@ pub fn on_rename(snapshot: Snapshot, old_name: Str, new_name: Str) -> (Changes, 
       and is_status_of(new_name, to)
   }
 
-  var ranking = Ranking.new(snapshot.runs), bans = Bans.new(snapshot.runs)
-  from = bans.status_of(old_name, edit ranking)
-  to = bans.status_of(new_name, edit ranking)
+  var roster = Roster.new(snapshot.runs)
+  from = roster.status_of(old_name)
+  to = roster.status_of(new_name)
   renames.decide(from, to)
 }
 
 spec fn is_status_of(player: Str, status: Status) -> Bool {
-  any Bans.status_of(_, name, _) returned answer { name == player and answer == status }
+  any Roster.status_of(_, name) returned answer { name == player and answer == status }
 }

@@ -1,11 +1,10 @@
 // Reads a whole board, and checks the answers that it gives against a plain count.
 import bytes
 import crc
-import ./bans { Bans }
 import ./entries { Entry, Order, Record }
 import ./frames { Damaged }
 import ./merging
-import ./ranking { Ranking }
+import ./rosters { Roster }
 import ./runs { Run }
 import ./statuses
 
@@ -24,13 +23,12 @@ pub fn verify(runs: [Run], name: Str) -> Size {
 }
 
 fn census(runs: [Run], order: Order, name: Str) -> Census {
-  var ranking = Ranking.new(runs), bans = Bans.new(runs)
+  var roster = Roster.new(runs)
   var found = Census {}, previous: Entry? = none
   merging.each_survivor(runs, order, (take record) => {
     found.players += 1
     found.checksum = found.checksum +% crc.crc64(0, bytes.encode(record))
-    if problem_with(record, previous, found.players, order, edit ranking, edit bans)
-        is some(problem) {
+    if problem_with(record, previous, found.players, order, edit roster) is some(problem) {
       fail Damaged { file: name, problem: "{record.entry.player} {problem}" }
     }
 
@@ -46,8 +44,7 @@ fn problem_with(
   previous: Entry?,
   position: Int,
   order: Order,
-  edit ranking: Ranking,
-  edit bans: Bans,
+  edit roster: Roster,
 ) -> Str? {
   entry = record.entry
   if record.kind is :cancellation { return "has a cancellation with no addition" }
@@ -56,23 +53,23 @@ fn problem_with(
     :by_place => {
       // It would take their names to order two live entries that share a turn.
       if previous?.turn == entry.turn { return "is out of order" }
-      if ranking.rank_of(entry) != position { return "has the wrong rank" }
+      if roster.rank_of(entry) != position { return "has the wrong rank" }
     }
     :by_player => {
-      latest = ranking.entry_of(entry.player) else return "can't be looked up"
+      latest = roster.entry_of(entry.player) else return "can't be looked up"
       if latest != entry { return "is listed twice" }
     }
     :held => {
-      status = bans.status_of(entry.player, edit ranking)
+      status = roster.status_of(entry.player)
       if not status.is_banned { return "has a held score but no ban" }
       if status.entry != entry { return "has a held score that can't be looked up" }
     }
     :banned => {
-      if entry != statuses.ban_of(entry.player) or not bans.has(entry.player) {
+      if entry != statuses.ban_of(entry.player) or not roster.is_banned(entry.player) {
         return "has a ban that can't be looked up"
       }
 
-      if ranking.entry_of(entry.player) is not none { return "is both banned and listed" }
+      if roster.entry_of(entry.player) is not none { return "is both banned and listed" }
     }
   }
 
