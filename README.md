@@ -136,10 +136,10 @@ This release reads all of their boards. One that has no `log-mark` is protected 
 - **The mark** (src/marks.stet), in the file `log-mark`, says how far the log has got, with a checksum of its scores. It's saved after the log and before the answer, so a crash can only leave it behind. A log that falls short of it has lost scores.
 - **A linked copy** (src/links.stet) shares the board's files. Only the log and the mark are ever written in place, so a writer first replaces either one if it has a second name.
 - **A run** (src/runs.stet) is an immutable file, with its records in a tree by place and in another by player. Its leaves carry running signed counts. The log has the checksums of its roots, and each branch has its children's.
-- **A flush** (src/board.stet) merges a full log with the newer runs, and matching additions and cancellations disappear. It takes effect by one rename of the log. Each run is left over twice as large as the next.
+- **A flush** (src/saving.stet) merges a full log with the newer runs, and matching additions and cancellations disappear. It takes effect by one rename of the log. Each run is left over twice as large as the next.
 - **A draft** (src/drafts.stet) is how each file is made: it takes after the log, is filled and synced, and is then renamed.
-- **A ban** (src/statuses.stet) cancels the player's entry, and adds that entry and their name to two more trees, which are sorted by player. An unban adds the same entry back, so it keeps its turn. A removal is just a cancellation. Ranks and pages needn't know of any of this. Until a board has one of these, it's written as it was before there were bans (src/plain_logs.stet).
-- **A rename** (src/renames.stet) cancels the entry and adds it under the new name, with the same score and turn, in one frame. So a name's live entry needn't be its latest, and a lookup steps back over canceled ones (src/lookups.stet). Until a board has a rename, earlier releases can read it as before (src/unrenamed_logs.stet).
+- **A ban** (src/statuses.stet) cancels the player's entry, and adds that entry and their name to two more trees, which are sorted by player. An unban adds the same entry back, so it keeps its turn. A removal is just a cancellation. Ranks and pages needn't know of any of this. Until a board has one of these, it's written as it was before there were bans (src/formats.stet).
+- **A rename** (src/renames.stet) cancels the entry and adds it under the new name, with the same score and turn, in one frame. So a name's live entry needn't be its latest, and a lookup steps back over canceled ones (src/lookups.stet). Until a board has a rename, earlier releases can read it as before (src/formats.stet).
 - **A writer** (src/queueing.stet) locks the folder, and holds a ticket while it waits to. After each batch, an import lets those who have a ticket go first.
 - **A rank** (src/ranking.stet) is one plus the sum of one running count from each run. A place is found by a binary search on that sum, and a page is merged from there.
 

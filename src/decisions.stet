@@ -5,6 +5,7 @@ part proofs/decisions
 
 import ./bans { Bans }
 import ./entries { Changes, Entry, NewName, Order, Player, Record }
+import ./formats { Features }
 import ./ranking { Ranking }
 import ./renames
 import ./rosters { Roster }
@@ -197,7 +198,7 @@ pub fn on_action(
   action: Action,
   players: [Player],
 ) -> (Changes, Map<Text, Status>) {
-  claim if succeeds { result.0.is_moderated }
+  claim if succeeds { result.0.features.is_moderated }
 
   // Just the named players are looked up. The action is done once to each, and to nobody else.
   claim if succeeds {
@@ -205,10 +206,10 @@ pub fn on_action(
   }
 
   var roster = Roster.new(snapshot.runs)
-  var changes = Changes { is_moderated: true }, found = Map<Text, Status>()
+  var changes = Changes { features: Features { is_moderated: true } }, found = Map<Text, Status>()
   in_order = players.sorted()
   for done, player in in_order {
-    invariant changes.is_moderated
+    invariant changes.features.is_moderated
     invariant are_statuses_of(found, in_order[..done])
     invariant carries_out(changes, action, found)
 

@@ -1,5 +1,6 @@
 // What a leaderboard is made of, and the rules for who is ahead and which score counts.
 import bytes { Bytes }
+import ./formats { Features }
 
 // A file may start with this, and it's then no part of the first name there.
 pub const byte_order_mark = "\u{feff}"
@@ -33,19 +34,12 @@ pub data Record { kind: Kind, entry: Entry }
 pub Record is Bytes
 
 // Records that are saved together: those of listed entries, of entries that a ban holds aside, and
-// of the bans themselves. `is_moderated` means that a ban, an unban or a removal made some of them,
-// and `has_renames` that a rename did.
+// of the bans themselves.
 pub data Changes {
   listed: List<Record> = [],
   held: List<Record> = [],
   banned: List<Record> = [],
-  is_moderated: Bool = false,
-  has_renames: Bool = false,
-}
-
-pub Changes is Bytes {
-  is_saved = true
-  listed as "records"
+  features: Features = Features {},
 }
 
 pub fn Changes.size(self) -> Int { @listed.size + @held.size + @banned.size }
@@ -53,8 +47,7 @@ pub fn Changes.size(self) -> Int { @listed.size + @held.size + @banned.size }
 pub fn Changes.is_empty(self) -> Bool { @size() == 0 }
 
 pub fn Changes.append(edit self, take later: Changes) {
-  @is_moderated = @is_moderated or later.is_moderated
-  @has_renames = @has_renames or later.has_renames
+  @features = @features.union(later.features)
   @listed.append(take later.listed)
   @held.append(take later.held)
   @banned.append(take later.banned)

@@ -1,4 +1,4 @@
-// The format of the log, which says what's on a board.
+// The log, which says what's on a board. formats.stet has the fields of its frames.
 //
 // Its first frame is the Manifest, which names the runs. Each later frame is a batch of records
 // that aren't in a run yet. A batch counts whole or not at all, so a cancellation is never parted
@@ -8,13 +8,11 @@
 // Once a batch is durable, an empty one is added as its receipt. A crash can only tear the last
 // frame, and that's then never one that a player was told is saved. So damage to a saved score
 // can't pass for a crash, unless it takes the receipt too. That's what the log's mark is for.
-import bytes { Bytes }
 import ./entries { Changes, Record }
+import ./formats { Features }
 import ./frames { Address, Damaged }
 import ./marks { Mark }
-import ./plain_logs
 import ./runs { BlockSize, Summary }
-import ./unrenamed_logs
 
 pub const file_name = "log"
 
@@ -23,19 +21,15 @@ pub data Settings { log_limit: Size, block_size: BlockSize }
 
 // `generation` counts the flushes, and `runs` goes from oldest to newest. Every entry in them has a
 // turn before `next_turn`. `is_marked` means that the board has to have a mark, which one that an
-// earlier release saved may not. `is_moderated` means that a ban, an unban or a removal has been
-// flushed, and `has_renames` that a rename has.
+// earlier release saved may not.
 pub data Manifest {
   settings: Settings,
   generation: Int = 0,
   next_turn: Int = 0,
   runs: List<Summary> = [],
   is_marked: Bool = false,
-  is_moderated: Bool = false,
-  has_renames: Bool = false,
+  features: Features = Features {},
 }
-
-pub Manifest is Bytes { is_saved = true }
 
 // `was_interrupted` means that the log ends in a torn frame, or in a batch that has no receipt.
 // `marks` has one for the manifest, and one for each batch of records.
@@ -46,14 +40,12 @@ const disk_block_size = 4096
 
 // Returns a log that has no records.
 pub fn start(manifest: Manifest) -> List<u8> {
-  earlier = plain_logs.encode_manifest(manifest) else unrenamed_logs.encode_manifest(manifest)
-  frames.seal(earlier else bytes.encode(manifest), manifest_address)
+  frames.seal(formats.encode_manifest(manifest), manifest_address)
 }
 
 // Returns the frame that adds this batch, once it's written at `offset`.
 pub fn Manifest.batch_frame(self, batch: Changes, offset: Size) -> List<u8> {
-  earlier = plain_logs.encode_batch(batch) else unrenamed_logs.encode_batch(batch)
-  frames.seal(earlier else bytes.encode(batch), @address(offset))
+  frames.seal(formats.encode_batch(batch), @address(offset))
 }
 
 pub fn Manifest.receipt_frame(self, offset: Size) -> List<u8> { @batch_frame(Changes {}, offset) }
@@ -97,13 +89,13 @@ pub fn turn_after(records: [Record], at_least: Int) -> Int {
 pub fn parse(input: [u8], file: Str) -> Contents {
   head = frames.unseal(input, manifest_address)
     else fail Damaged { file, problem: "the list of runs fails its checksum" }
-  manifest = bytes.try_decode<Manifest>(head)
+  manifest = formats.decode_manifest(head)
     else fail Damaged { file, problem: "the list of runs can't be read" }
 
   var changes = Changes {}, end = frames.header_size + head.size, lacks_receipt = false
   var mark = Mark.at_start(manifest.generation, input[..end]), reached: List<Mark> = [mark]
   while frames.unseal(input[end..], manifest.address(end)) is some(payload) {
-    batch = bytes.try_decode<Changes>(payload)
+    batch = formats.decode_batch(payload)
       else fail Damaged { file, problem: "the records at {end} can't be read" }
     frame = input[end..end + frames.header_size + payload.size]
     lacks_receipt = not batch.is_empty()

@@ -34,8 +34,10 @@ test "a log reads back" (batches: List<Changes>, head: Manifest) {
     listed: batches.flat_map(batch => copy batch.listed),
     held: batches.flat_map(batch => copy batch.held),
     banned: batches.flat_map(batch => copy batch.banned),
-    is_moderated: batches.any(batch => batch.is_moderated),
-    has_renames: batches.any(batch => batch.has_renames),
+    features: Features {
+      is_moderated: batches.any(batch => batch.features.is_moderated),
+      has_renames: batches.any(batch => batch.features.has_renames),
+    },
   }
 
   expect parse(log_of(batches, head), "log")

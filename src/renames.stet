@@ -1,5 +1,6 @@
 // The rules for moving a score from one name to another.
 import ./entries { Changes, Entry }
+import ./formats { Features }
 import ./standings { balance }
 import ./statuses { Status }
 
@@ -11,10 +12,11 @@ pub type Outcome = renamed(Int) | old_not_listed | old_banned | new_taken | new_
 pub fn decide(from: Status, to: Status) -> (Changes, Outcome) {
   claim is_due(result.1, from, to)
   claim if result.1 is :renamed(_) and from.entry is some(entry) {
-    result.0 == Changes { listed: result.0.listed, has_renames: true } and every other: Entry {
-      balance(result.0.listed, other)
-        == Int(other == Entry { ..entry, player: to.player }) - Int(other == entry)
-    }
+    result.0 == Changes { listed: result.0.listed, features: Features { has_renames: true } }
+      and every other: Entry {
+        balance(result.0.listed, other)
+          == Int(other == Entry { ..entry, player: to.player }) - Int(other == entry)
+      }
   } else {
     result.0 == Changes {}
   }
@@ -25,7 +27,7 @@ pub fn decide(from: Status, to: Status) -> (Changes, Outcome) {
   if to.entry is not none { return (Changes {}, :new_taken) }
 
   listed = entries.replacement(entry, Entry { ..entry, player: to.player })
-  (Changes { listed, has_renames: true }, :renamed(entry.score))
+  (Changes { listed, features: Features { has_renames: true } }, :renamed(entry.score))
 }
 
 // Whether this is the first outcome that applies.

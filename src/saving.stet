@@ -99,27 +99,19 @@ pub fn flush(folder: io.Folder, take snapshot: Snapshot, take changes: Changes, 
       }
   }
 
-  // Nor does a board become readable to a release that doesn't know of bans and removals.
+  // Nor does a board become readable to a release that would misread it.
   claim before log.start(saved) {
-    saved.is_moderated
-      == (snapshot.log.manifest.is_moderated
-        or snapshot.log.changes.is_moderated
-        or changes.is_moderated)
-  }
-
-  // Or to one that doesn't know of renames.
-  claim before log.start(saved) {
-    saved.has_renames
-      == (snapshot.log.manifest.has_renames
-        or snapshot.log.changes.has_renames
-        or changes.has_renames)
+    saved.features.are_just_those_of([
+      snapshot.log.manifest.features,
+      snapshot.log.changes.features,
+      changes.features,
+    ])
   }
 
   previous = copy snapshot.log.manifest
   generation = previous.generation + 1
   next_turn = log.turn_after(changes.listed, snapshot.log.next_turn())
-  is_moderated = previous.is_moderated or snapshot.log.changes.is_moderated or changes.is_moderated
-  has_renames = previous.has_renames or snapshot.log.changes.has_renames or changes.has_renames
+  features = previous.features.union(snapshot.log.changes.features).union(changes.features)
   var sources = snapshot.into_runs().split_off(kept)
   sources.push(Run.of(changes))
   summary = runs.write(folder, generation, previous.settings.block_size, (order, add) => {
@@ -134,8 +126,7 @@ pub fn flush(folder: io.Folder, take snapshot: Snapshot, take changes: Changes, 
     next_turn,
     runs: summaries,
     is_marked: true,
-    is_moderated,
-    has_renames,
+    features,
   }
 
   start_log(folder, manifest)

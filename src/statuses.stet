@@ -1,5 +1,6 @@
 // The rules for banning a player, lifting their ban and removing their score.
 import ./entries { Changes, Entry, Order }
+import ./formats { Features }
 import ./standings { balance }
 
 // All that a board knows of a name. `entry` is held aside if they're banned, and otherwise listed.
@@ -35,7 +36,7 @@ pub fn ban_of(player: Str) -> Entry { Entry { player, score: 0, turn: 0 } }
 
 // Returns the records that carry out the action. They must be saved together.
 pub fn Status.changes_for(self, action: Action) -> Changes {
-  claim result.is_moderated
+  claim result.features.is_moderated
   claim every order: Order {
     every entry: Entry {
       balance(result.records(order), entry) == @shift(action, order, entry)
@@ -47,7 +48,7 @@ pub fn Status.changes_for(self, action: Action) -> Changes {
     listed: entries.replacement(@entry_in(:by_place), next.entry_in(:by_place)),
     held: entries.replacement(@entry_in(:held), next.entry_in(:held)),
     banned: entries.replacement(@entry_in(:banned), next.entry_in(:banned)),
-    is_moderated: true,
+    features: Features { is_moderated: true },
   }
 }
 

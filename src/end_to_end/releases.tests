@@ -1,10 +1,9 @@
 // Boards that earlier releases saved, and those that they may still read.
 import codec
 import server/scenarios { check_all_or_nothing, check_concurrent, remove_file, write_file }
+import ../formats
 import ../log
 import ../main { with_machine }
-import ../plain_logs
-import ../unrenamed_logs
 import ./helpers {
   Use, expect_damage, files_of, ignored_files, log_bytes, numbered_players, output_of, reads,
   score_writes, with_board, with_unmarked_board,
@@ -82,8 +81,7 @@ const plain_log = """
 // Returns whether the log was written with just the fields that the release before `ban` knows.
 fn is_plain(file: [u8]) -> Bool {
   contents = log.parse(file, "log")
-  plain_logs.encode_manifest(contents.manifest) is not none
-    and plain_logs.encode_batch(contents.changes) is not none
+  formats.of_manifest(contents.manifest) is :plain and formats.of_batch(contents.changes) is :plain
 }
 
 test "a board is saved as the release before `ban` saved it, until it has a ban or a removal"
@@ -127,8 +125,8 @@ test "once a rename has changed a board, its log always has what earlier release
     for command in ["rename a z", "submit c 3", "import", "ban b", "rename z a", "compact"] {
       _ = output_of(command, numbered_players(5))
       contents = log.parse(log_bytes(), "log")
-      expect unrenamed_logs.encode_manifest(contents.manifest) is none
-        or unrenamed_logs.encode_batch(contents.changes) is none
+      expect formats.of_manifest(contents.manifest) is :full
+        or formats.of_batch(contents.changes) is :full
     }
   })
 }
