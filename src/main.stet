@@ -310,15 +310,28 @@ fn report(exit_code: u8, message: Str) -> u8 {
   io.report(exit_code, "leaderboard: {system.unquoted_line(message)}")
 }
 
-const commands_with_names: List<Text> = ["submit", "rank", "rename", "ban", "unban", "remove"]
+// Every operand list in `Command` starts with a name. So a command takes names just if the parser
+// misses an operand when the command comes alone.
+fn takes_names(command: Str) -> Bool {
+  _ = cli.parse<Command>("leaderboard", [command]) catch e { return e.reason is :too_few }
+  false
+}
+
+expect takes_names(each("submit", "rank", "rename", "ban", "unban", "remove"))
+expect not takes_names(each("create", "import", "page", "bans", "stats", "compact", "verify", ""))
 
 // Returns whether a call for help stands where it could be a player's name.
 fn may_be_name(stop: cli.Error, arguments: [Text]) -> Bool {
   [_, command, ..] = arguments else return false
-  if command != stop.command or not commands_with_names.has(command) { return false }
+  if command != stop.command or not takes_names(command) { return false }
+
+  // Only the parser knows every way to spell it, such as `-hh`.
+  if stop.reason is :help { return true }
+
+  // But it stops at the first mistake, and so never gets to the `-h` of `ban -x -h`.
   rest = arguments[2..]
   words = rest[..rest.find("--") else rest.size]
-  stop.reason is :help or words.has("-h") or words.has("--help")
+  words.has("-h") or words.has("--help")
 }
 
 fn main() -> u8 {
