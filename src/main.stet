@@ -61,24 +61,24 @@ type Place = Int where 1 <= it <= Size.largest()
 Options is cli.Cli { folder as "FOLDER", command as "COMMAND" }
 Command is cli.Cli { import_scores as "import" }
 
-data NotListed { player: Text, is_banned: Bool }
+// Why a command can't be done with a name.
+table Obstacle   | exit_code: u8 {
+  unknown_player | 1  // Its entry was asked for, and it has none.
+  banned_player  | 1  // Its entry was asked for, and a ban keeps it off the board.
+  banned_name    | 5  // A score was to be listed under it.
+  taken_name     | 6
+}
 
-NotListed is Shown {
+data Refusal { name: Text, obstacle: Obstacle }
+
+Refusal is Shown {
   fn text(self) -> Text {
-    if @is_banned { "{@player} is banned" } else { "{@player} isn't on the board" }
+    match @obstacle {
+      :unknown_player => "{@name} isn't on the board"
+      :banned_player | :banned_name => "{@name} is banned"
+      :taken_name => "the name {@name} is taken"
+    }
   }
-}
-
-data Refused { player: Text }
-
-Refused is Shown {
-  fn text(self) -> Text { "{@player} is banned" }
-}
-
-data Taken { player: Text }
-
-Taken is Shown {
-  fn text(self) -> Text { "the name {@player} is taken" }
 }
 
 data NotFolder { path: Text }
@@ -127,7 +127,7 @@ fn submit(folder: io.Folder, player: NewName, score: Int) {
     :joined => "joined with {score}"
     :improved(previous) => "improved from {previous} to {score}"
     :kept(best) => "kept {best}"
-    :refused => fail Refused { player }
+    :refused => fail Refusal { name: player, obstacle: :banned_name }
   })
 }
 
@@ -144,10 +144,10 @@ fn rename(folder: io.Folder, old_name: Player, new_name: NewName) {
 
   match board.rename(folder, old_name, new_name) {
     :renamed(score) => print_line("renamed with {score}")
-    :old_not_listed => fail NotListed { player: old_name, is_banned: false }
-    :old_banned => fail NotListed { player: old_name, is_banned: true }
-    :new_taken => fail Taken { player: new_name }
-    :new_banned => fail Refused { player: new_name }
+    :old_not_listed => fail Refusal { name: old_name, obstacle: :unknown_player }
+    :old_banned => fail Refusal { name: old_name, obstacle: :banned_player }
+    :new_taken => fail Refusal { name: new_name, obstacle: :taken_name }
+    :new_banned => fail Refusal { name: new_name, obstacle: :banned_name }
   }
 }
 
@@ -183,7 +183,8 @@ fn rank(folder: io.Folder, player: Player, options: RankOptions) {
   var ranking = Ranking.new(snapshot.runs)
   entry = ranking.entry_of(player) else {
     var banned = Bans.new(snapshot.runs)
-    fail NotListed { player, is_banned: banned.has(player) }
+    obstacle: Obstacle = if banned.has(player) { :banned_player } else { :unknown_player }
+    fail Refusal { name: player, obstacle }
   }
 
   place = ranking.rank_of(entry)
@@ -345,15 +346,13 @@ fn main() -> u8 {
 
   run(options.folder.path(), options.command) catch e {
     return match e {
-      NotListed(failure) => report(1, "{failure}")
+      Refusal(failure) => report(failure.obstacle.exit_code, "{failure}")
       NotFolder(failure) => report(2, "{failure}")
       board.NotEmpty(failure) => report(2, "{failure}")
       importing.BadLine(failure) => report(2, "{failure}")
       snapshots.NoBoard(failure) => report(2, "{failure}")
       io.Error(failure) => report(3, failure.unquoted())
       Damaged(failure) => report(4, "{failure}")
-      Refused(failure) => report(5, "{failure}")
-      Taken(failure) => report(6, "{failure}")
     }
   }
 
