@@ -6,17 +6,17 @@ import system
 import ./bans { Bans }
 import ./board
 import ./decisions { Submission }
+import ./drafts
 import ./entries { NewName, Player }
 import ./frames { Damaged }
 import ./importing
+import ./links
 import ./log { Settings }
 import ./ranking { Ranking }
 import ./runs { BlockSize }
 import ./snapshots { Snapshot }
 import ./statuses { Action, Status }
 import ./verifying
-import ./drafts
-import ./links
 
 // Keeps a leaderboard in a folder, and tells any player their exact place.
 data Options { folder: cli.File, command: Command }
@@ -86,38 +86,6 @@ data NotFolder { path: Text }
 NotFolder is Shown {
   fn text(self) -> Text { "{@path} isn't a folder" }
 }
-
-// No command saves a file in a way that a power cut could undo or tear.
-claim before io.Folder.rename(durable: is_durable) { is_durable }
-
-// Every file that a command makes takes its permissions from the log, and starts as a draft.
-claim before io.Folder.stage(path: like, at: draft) { is_draft(like, draft) }
-claim before io.Folder.stage_with(path: like, at: draft) { is_draft(like, draft) }
-claim before io.Folder.open_to_write(create: may_create) { not may_create }
-
-spec fn is_draft(like: Str, draft: Str) -> Bool {
-  like == log.file_name and draft == drafts.file_name
-}
-
-// Nothing is written in place until its file is found not to be shared with a copy, or is replaced.
-claim before io.File.write_at(_, _, _) { last links.is_shared returned false }
-
-claim before io.Appender.add(_, _) {
-  (last links.is_shared returned false)
-    or any drafts.save(_, name, _) returned _ { name == log.file_name }
-}
-
-// No command but `create` changes a file until it has found that the board's log is whole.
-spec fn may_change_files() -> Bool {
-  Snapshot.open returned _ or io.Folder.open_or_create returned _
-}
-
-claim before io.Folder.stage(path: _) { may_change_files() }
-claim before io.Folder.stage_with(path: _) { may_change_files() }
-claim before io.Folder.rename(from: _) { may_change_files() }
-claim before io.Folder.remove(_, _, _) { may_change_files() }
-claim before io.Folder.open_appender(_, _, _, _, _, _) { may_change_files() }
-claim before io.Folder.open_to_write(_, _, _, _, _) { may_change_files() }
 
 fn submit(folder: io.Folder, player: NewName, score: Int) {
   claim before io.with_stdout(_) { board.submit returned _ }
@@ -358,3 +326,38 @@ fn main() -> u8 {
 
   0
 }
+
+// The claims from here on cover every file that any command touches. A claim about the whole
+// program has to be in the same file as `main`.
+
+// No command saves a file in a way that a power cut could undo or tear.
+claim before io.Folder.rename(durable: is_durable) { is_durable }
+
+// Every file that a command makes takes its permissions from the log, and starts as a draft.
+claim before io.Folder.stage(path: like, at: draft) { is_draft(like, draft) }
+claim before io.Folder.stage_with(path: like, at: draft) { is_draft(like, draft) }
+claim before io.Folder.open_to_write(create: may_create) { not may_create }
+
+spec fn is_draft(like: Str, draft: Str) -> Bool {
+  like == log.file_name and draft == drafts.file_name
+}
+
+// Nothing is written in place until its file is found not to be shared with a copy, or is replaced.
+claim before io.File.write_at(_, _, _) { last links.is_shared returned false }
+
+claim before io.Appender.add(_, _) {
+  (last links.is_shared returned false)
+    or any drafts.save(_, name, _) returned _ { name == log.file_name }
+}
+
+// No command but `create` changes a file until it has found that the board's log is whole.
+spec fn may_change_files() -> Bool {
+  Snapshot.open returned _ or io.Folder.open_or_create returned _
+}
+
+claim before io.Folder.stage(path: _) { may_change_files() }
+claim before io.Folder.stage_with(path: _) { may_change_files() }
+claim before io.Folder.rename(from: _) { may_change_files() }
+claim before io.Folder.remove(_, _, _) { may_change_files() }
+claim before io.Folder.open_appender(_, _, _, _, _, _) { may_change_files() }
+claim before io.Folder.open_to_write(_, _, _, _, _) { may_change_files() }
