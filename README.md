@@ -49,7 +49,7 @@ renamed with 70
 | `compact` | Merges everything into one run. Merges also happen by themselves |
 | `verify` | Reads every block, and checks every rank and ban |
 
-A row is the place, the player and the score, with tabs between them. The exit code is 1 if `rank`'s player isn't on the board or is banned, 2 for a wrong command, name, line or folder, 3 if reading or writing failed, 4 if the board is damaged, and 5 if `submit`'s player is banned. `rename`'s refusals are below. Any number of commands can run at once. Writers take turns, and readers don't wait for a merge. Beside one `import`, another writer gets its turn within a second or three batches, whichever is longer. That needs Linux.
+A row is the place, the player and the score, with tabs between them. The exit code is 1 if `rank`'s player isn't on the board or is banned, 2 for a wrong command, name, line or folder, 3 if reading or writing failed, 4 if the board is damaged, and 5 if `submit`'s player is banned. `rename`'s refusals are below. Any number of commands can run at once. Writers go one at a time, and readers don't wait for a merge. Beside one `import`, another writer gets in within a second or three batches, whichever is longer. That needs Linux.
 
 ### Names
 **A server should always put `--` before names,** and any options before that, as in `ban -- ann -h` or `rank --ahead 3 -- ann`. Players choose their names, and one that starts with a dash is otherwise taken for an option.
@@ -192,7 +192,7 @@ Saving and reading:
 - That a log which is missing, older, cut, zeroed or from another copy gives every saved score, or else makes each command exit with 4 and change nothing, even if other files are missing too. That no kill, power cut, failed write or second command makes a sound board count as damaged, or stops a half-made one from being created. That a backup taken as above is sound.
 - That a board and a copy made of hard links leave each other alone, under faults and with commands on both at once.
 - That each new file has the log's permissions, owner and group, for any umask and wherever a command is killed, and what a user who may not give those gets. The other users are simulated.
-- That writers take turns, each holding its lock until it's done. That they get in soon beside an import, and don't halt it. That a command acts wholly on one board if another takes its name meanwhile.
+- That writers go one at a time, each holding its lock until it's done. That they get in soon beside an import, and don't halt it. That a command acts wholly on one board if another takes its name meanwhile.
 - That on a run with a damaged block, each command gives the right answer, or else exits with 4 and changes nothing. That a good block from another run counts as damage.
 - That a rank or a page reads few blocks, and that they and a `submit` do so with the top players banned.
 

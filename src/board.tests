@@ -33,8 +33,8 @@ fn Model.rows(self) -> List<(Text, Int)> {
 
 fn Model.outcome(self, play: Play) -> Outcome {
   if @banned.has(play.player()) { return :refused }
-  held = @entry_of(play.player()) else return :joined
-  if play.score > held.score { :improved(held.score) } else { :kept(held.score) }
+  current = @entry_of(play.player()) else return :joined
+  if play.score > current.score { :improved(current.score) } else { :kept(current.score) }
 }
 
 test "batches of scores match the model" (plays: List<Play>, log_limit: SmallLimit) {

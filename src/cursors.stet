@@ -121,7 +121,7 @@ pub fn Cursor.seek(edit self, is_passed: fn(Entry) -> Bool) {
   for level in 0..@path.size {
     child = @path[level].branch.child_for(is_passed)
     if child != @path[level].child {
-      @turn_to(level, child, is_passed)
+      @switch_to(level, child, is_passed)
       break
     }
   }
@@ -209,16 +209,16 @@ pub fn Cursor.next(edit self) -> Record? {
   }
 
   if @at == @leaf.entries.size {
-    turning_point = @path.find_last_where(step => step.has_more())
-    spec below = (turning_point else -1) + 1
+    fork = @path.find_last_where(step => step.has_more())
+    spec below = (fork else -1) + 1
     prove every files: Files {
       if @fits(files) { span_at(@layout(files), @path, below).to == @position(files) }
     } by {
       last_children_end_together(@layout(files), @path, below)
     }
 
-    level = try turning_point
-    @turn_to(level, @path[level].child + 1, _ => false)
+    level = try fork
+    @switch_to(level, @path[level].child + 1, _ => false)
     prove every files: Files {
       if @fits(files) {
         span_at(@layout(files), @path, below).from == @position(files)
@@ -264,7 +264,7 @@ pub fn Cursor.find_in(edit self, gap: Gap) -> Entry? {
   if gap.has(first.entry) { first.entry } else { none }
 }
 
-fn Cursor.turn_to(edit self, level: Size, child: Size, is_passed: fn(Entry) -> Bool) {
+fn Cursor.switch_to(edit self, level: Size, child: Size, is_passed: fn(Entry) -> Bool) {
   @path.truncate(level + 1)
   @path[level].child = child
   @descend(is_passed)

@@ -117,24 +117,25 @@ fn keep_best(
   edit outcomes: List<Outcome>,
 ) -> List<Record> {
   proved require are_attempts_of(player, attempts, submissions)
-  proved require if saved is some(held) { held.player == player }
+  proved require if saved is some(current) { current.player == player }
   claim leave_best(result, player, saved, submissions, first_turn)
   claim every record in result { record.entry.player == player }
 
   var best = saved
   for done, at in attempts {
-    invariant if best is some(held) {
-      (every earlier in attempts[..done] { submissions[earlier].score <= held.score })
+    invariant if best is some(current) {
+      (every earlier in attempts[..done] { submissions[earlier].score <= current.score })
         and (best == saved
-          or (beats(held, saved) and is_first_attempt_at(held, player, submissions, first_turn)))
+          or (beats(current, saved)
+            and is_first_attempt_at(current, player, submissions, first_turn)))
     } else {
       done == 0 and saved is none
     }
 
     attempt = Entry { player, score: submissions[at].score, turn: first_turn + at }
     next = entries.best_after(best, attempt)
-    if best is some(held) {
-      outcomes[at] = if next == held { :kept(held.score) } else { :improved(held.score) }
+    if best is some(current) {
+      outcomes[at] = if next == current { :kept(current.score) } else { :improved(current.score) }
     }
 
     best = next
@@ -156,7 +157,8 @@ spec fn leave_best(
   submissions: [Submission],
   first_turn: Int,
 ) -> Bool {
-  added = records.last() else return saved is some(held) and is_unbeaten(held, player, submissions)
+  added =
+    records.last() else return saved is some(current) and is_unbeaten(current, player, submissions)
   canceled = if saved is some(entry) { [Record { kind: :cancellation, entry }] } else { [] }
   records == canceled + [Record { kind: :addition, entry: added.entry }]
     and beats(added.entry, saved)
@@ -165,7 +167,7 @@ spec fn leave_best(
 }
 
 spec fn beats(entry: Entry, saved: Entry?) -> Bool {
-  not (saved is some(held) and held.score >= entry.score)
+  not (saved is some(current) and current.score >= entry.score)
 }
 
 spec fn is_unbeaten(entry: Entry, player: Str, submissions: [Submission]) -> Bool {

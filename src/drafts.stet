@@ -42,11 +42,17 @@ spec fn was_published(name: Str) -> Bool {
 }
 
 fn prepare(folder: io.Folder) {
-  // A rename only needs the right to write the folder. There's no log yet during a `create`.
-  _ = folder.open_to_write(log.file_name, create: false) catch io.Error { reason: :missing, .. } {}
+  refuse_unless_log_is_writable(folder)
 
-  // A killed writer may have left one.
+  // A killed writer may have left a draft.
   folder.remove(file_name, durable: false)
+}
+
+// A rename only needs the right to write the folder, so a user who may not write the log could
+// still replace it. Opening the log fails for that user, which is all that it's opened for. There's
+// no log yet during a `create`.
+fn refuse_unless_log_is_writable(folder: io.Folder) {
+  _ = folder.open_to_write(log.file_name, create: false) catch io.Error { reason: :missing, .. } {}
 }
 
 // The rename syncs the contents first, and then the name.

@@ -116,18 +116,18 @@ pub spec fn signed_count_ahead(records: [Record], entry: Entry) -> Int {
 
 // Returns the entry that a player has after an attempt.
 pub fn best_after(best: Entry?, attempt: Entry) -> Entry {
-  claim if best is some(held) and attempt.score <= held.score {
-    result == held
+  claim if best is some(current) and attempt.score <= current.score {
+    result == current
   } else {
     result == attempt
   }
 
   // Playing again never sets a player back behind anyone.
   claim every rival: Entry {
-    if best is some(held) and held.is_ahead_of(rival) { result.is_ahead_of(rival) }
+    if best is some(current) and current.is_ahead_of(rival) { result.is_ahead_of(rival) }
   }
 
-  if best is some(held) and held.score >= attempt.score { held } else { attempt }
+  if best is some(current) and current.score >= attempt.score { current } else { attempt }
 }
 
 // Returns the records that take a player from one entry to another, either of which may be none.
@@ -140,7 +140,7 @@ pub fn replacement(previous: Entry?, next: Entry?) -> List<Record> {
   claim every rival: Entry {
     signed_count_ahead(result, rival)
       == Int(next is some(added) and added.is_ahead_of(rival))
-        - Int(previous is some(held) and held.is_ahead_of(rival))
+        - Int(previous is some(canceled) and canceled.is_ahead_of(rival))
   }
 
   if previous == next { return [] }

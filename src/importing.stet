@@ -40,7 +40,7 @@ pub fn submit_lines(folder: io.Folder, take input: io.Reader, batch_size: BatchS
   claim before board.submit(_, submissions) { were_sent(submissions) }
 
   var tally = Tally {}, batch = List<Submission>(), number = 0
-  var writer = queueing.Regular.new()
+  var pacer = queueing.BatchPacer.new()
   while next_line(edit input) is some(line) {
     invariant has_saved_all_but(batch) and were_sent(batch)
 
@@ -55,7 +55,7 @@ pub fn submit_lines(folder: io.Folder, take input: io.Reader, batch_size: BatchS
     if batch.size == batch_size {
       tally.add(board.submit(folder, batch))
       batch.clear()
-      writer.give_way(folder)
+      pacer.give_way(folder)
     }
   }
 

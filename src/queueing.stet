@@ -1,5 +1,5 @@
-// Writers take turns by a lock on the board's folder. A writer who is waiting only tries for it now
-// and then, so an import that took it for one batch after another could keep them out for good.
+// Writers go one at a time, by a lock on the board's folder. One who is waiting only tries for it
+// now and then, so an import that took it for one batch after another could keep them out for good.
 //
 // So a writer holds a ticket while it waits, and after each batch an import lets those who have one
 // go first. A ticket is a shared lock on one byte of the folder, at the time when it was taken.
@@ -23,18 +23,18 @@ const respite = 500ms
 pub fn lock(folder: io.Folder) -> io.Lock {
   ticket = current_ticket()
   set_ticket(folder, ticket, :shared)
-  held = folder.lock()
+  folder_lock = folder.lock()
   set_ticket(folder, ticket, :unlock)
-  held
+  folder_lock
 }
 
-// A writer that takes many turns in a row.
-pub type Regular { respite_end: MonotonicTime }
+// Holds back a writer of many batches between one and the next, so that others get the lock too.
+pub type BatchPacer { respite_end: MonotonicTime }
 
-pub fn Regular.new() -> Regular { Regular { respite_end: MonotonicTime.distant_past() } }
+pub fn BatchPacer.new() -> BatchPacer { BatchPacer { respite_end: MonotonicTime.distant_past() } }
 
 // Waits until everyone who is waiting now has got the lock. Later writers can't prolong that.
-pub fn Regular.give_way(edit self, folder: io.Folder) {
+pub fn BatchPacer.give_way(edit self, folder: io.Folder) {
   if Clock.monotonic() < @respite_end { return }
   latest = current_ticket()
   var idle_time = 0s

@@ -7,7 +7,7 @@ import ./layouts { Files }
 import ./lookups { Lookup }
 import ./merging { Merge }
 import ./runs { Run, all_records, are_whole, reads_match }
-import ./standings { add_up_to, balance, copies, mentions, signed_count_where }
+import ./standings { add_up_to, balance, mentions, signed_count_where }
 
 // After this many canceled entries in a row, a page finds its next place by narrowing in, which
 // costs about as much as reading that many.
@@ -133,7 +133,7 @@ pub spec fn passes_the_top(is_passed: fn(Entry) -> Bool) -> Bool {
 // One run's counts rise and fall, so they can't be searched. But their sum, the rank, never falls
 // on the way down the board, and everything that's behind the holder of a place has a greater one.
 // So the holder is the last entry in any run whose rank is at most `place`. Each run is searched
-// for that in turn, and only in the gap that the earlier searches left.
+// for that, one after another, and only in the gap that the earlier searches left.
 pub fn Ranking.entry_at(edit self, place: Int) -> Entry? {
   claim every files: Files {
     if succeeds and (old self).fits(files) and reads_match(files) {

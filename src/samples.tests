@@ -33,7 +33,7 @@ pub fn Model.submit(edit self, player: Str, score: Int) -> List<Record> {
   entry = Entry { player, score, turn: @turns }
   @turns += 1
   var records = List<Record>()
-  if @board.find_where(held => held.player == player) is some(at) {
+  if @board.find_where(other => other.player == player) is some(at) {
     if @board[at].score >= score { return [] }
     records.push(Record { kind: :cancellation, entry: @board.remove(at) })
   }

@@ -69,7 +69,7 @@ pub proof fn an_improvement_adds_up(
   next: Entry,
 ) {
   require add_up_to(records, board)
-  require if previous is some(held) { board.has(held) }
+  require if previous is some(current) { board.has(current) }
   require every record in records { record.entry.turn != next.turn }
   claim if entries.replacement(previous, next) returns added {
     add_up_to(records + added, with_entry(board.filter(entry => entry != previous), next))

@@ -30,7 +30,7 @@ test "a busy import doesn't keep a ban waiting" with scenarios {
 type SmallBatch = Int where 1 <= it <= 12
 
 // A batch or another change makes five syncs, or a couple more if it flushes.
-test "beside an import, any writers get their turns within a second or three batches" (
+test "beside an import, any writers get the lock within a second or three batches" (
   writes: FewWrites,
   batch: SmallBatch,
   arrival: u8,
