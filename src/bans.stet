@@ -6,7 +6,7 @@ import ./runs { Run }
 import ./statuses { Status }
 
 pub type Bans { banned: Lookup, held: Lookup }
-  claim @banned.order == :banned and @held.order == :held
+  claim @banned.tree == :banned and @held.tree == :held
 
 pub spec fn Bans.are_of(self, runs: [Run]) -> Bool {
   identical(@banned.runs, runs) and identical(@held.runs, runs)
@@ -21,7 +21,7 @@ pub fn Bans.new(runs: [Run]) -> Bans {
 pub fn Bans.has(edit self, player: Str) -> Bool {
   claim if succeeds {
     last Lookup.entry_of(lookup, name) returned ban
-      and lookup.order == :banned
+      and lookup.tree == :banned
       and name == player
       and result == (ban is not none)
   }

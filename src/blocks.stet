@@ -1,7 +1,7 @@
 // The blocks of a run's trees. Leaves hold the records, with their running signed counts, and
 // branches say which block to read next.
 import bytes { Bytes }
-import ./entries { Entry, Kind, Order, Record, signed_count }
+import ./entries { Entry, Kind, Record, Tree, signed_count }
 
 // Where a block's frame is in its file, and its payload's checksum. So the log vouches for a run's
 // roots and each branch for its children, and a good block from some other run is refused. The
@@ -85,12 +85,12 @@ pub spec fn Leaf.is_part_of(self, records: [Record], from: Int, to: Int) -> Bool
 
 // Makes a tree of one leaf, from records that are in any order. Those of one entry stay in the
 // order that they were made in, which a lookup relies on.
-pub fn Leaf.sorted(take records: List<Record>, order: Order) -> Leaf {
+pub fn Leaf.sorted(take records: List<Record>, tree: Tree) -> Leaf {
   claim is_permutation(result.records(), records)
-  claim order.sorts(result.records())
+  claim tree.sorts(result.records())
   claim result.is_part_of(result.records(), 0, result.entries.size)
 
-  records.sort_with((a, b) => order.is_before(a.entry, b.entry))
+  records.sort_with((a, b) => tree.is_before(a.entry, b.entry))
   spec in_order = records
   leaf = Leaf.of(records)
   prove leaf.records() == in_order

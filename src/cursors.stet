@@ -2,14 +2,14 @@
 part proofs/cursors
 
 import ./blocks { Branch, Extent, Leaf }
-import ./entries { Entry, Gap, Kind, Order, Record, signed_count }
+import ./entries { Entry, Gap, Kind, Record, Tree, signed_count }
 import ./layouts { Files, Layout, Span }
 import ./runs { Run, are_whole, reads_match }
 import ./standings { mentions, signed_count_where }
 
 // A position between two records. It keeps the blocks on the way from the root to that position,
 // and nothing else is cached: searches come in order or close in on a point, so they share those.
-pub type Cursor { run: read Run, order: Order, path: List<Step>, leaf: Frozen<Leaf>, at: Size }
+pub type Cursor { run: read Run, tree: Tree, path: List<Step>, leaf: Frozen<Leaf>, at: Size }
 
 // A branch on the path, and which of its children the path goes on to.
 type Step { branch: Branch, child: Size }
@@ -53,20 +53,20 @@ pub spec fn comes_first(records: [Record], is_passed: fn(Entry) -> Bool) -> Bool
 }
 
 // Returns a cursor that's before the first record.
-pub fn Cursor.new(run: read Run, order: Order) -> Cursor {
+pub fn Cursor.new(run: read Run, tree: Tree) -> Cursor {
   claim every files: Files {
     if succeeds and run.is_whole(files) and reads_match(files) {
       result.fits(files)
         and result.position(files) == 0
-        and result.records(files) == run.records(files, order)
+        and result.records(files) == run.records(files, tree)
     }
   }
 
   match run {
-    :in_memory(leaves) => Cursor { run, order, path: [], leaf: leaves.tree(order), at: 0 }
+    :in_memory(leaves) => Cursor { run, tree, path: [], leaf: leaves.leaf(tree), at: 0 }
     :stored(_, summary) => {
-      var cursor = Cursor { run, order, path: [], leaf: Frozen.of(Leaf.of([])), at: 0 }
-      if summary.tree(order) is none { return cursor }
+      var cursor = Cursor { run, tree, path: [], leaf: Frozen.of(Leaf.of([])), at: 0 }
+      if summary.stored(tree) is none { return cursor }
       cursor.descend(_ => false)
       prove every files: Files {
         if cursor.fits(files) { cursor.position(files) == 0 }
@@ -80,30 +80,30 @@ pub fn Cursor.new(run: read Run, order: Order) -> Cursor {
 }
 
 // Returns a new cursor for each run.
-pub fn cursors_on(runs: [Run], order: Order) -> List<Cursor> {
+pub fn cursors_on(runs: [Run], tree: Tree) -> List<Cursor> {
   claim every files: Files {
     if succeeds and are_whole(runs, files) and reads_match(files) {
-      are_on(result, runs, order, files)
+      are_on(result, runs, tree, files)
     }
   }
 
   var cursors = List<Cursor>()
   for at, run in runs {
     invariant every files: Files {
-      if are_whole(runs, files) and reads_match(files) { are_on(cursors, runs[..at], order, files) }
+      if are_whole(runs, files) and reads_match(files) { are_on(cursors, runs[..at], tree, files) }
     }
 
-    cursors.push(Cursor.new(run, order))
+    cursors.push(Cursor.new(run, tree))
   }
 
   cursors
 }
 
-pub spec fn are_on(cursors: [Cursor], runs: [Run], order: Order, files: Files) -> Bool {
+pub spec fn are_on(cursors: [Cursor], runs: [Run], tree: Tree, files: Files) -> Bool {
   cursors.size == runs.size and every at, run in runs {
     run.is_whole(files)
       and cursors[at].fits(files)
-      and cursors[at].records(files) == run.records(files, order)
+      and cursors[at].records(files) == run.records(files, tree)
   }
 }
 
@@ -249,7 +249,7 @@ pub fn Cursor.find_in(edit self, gap: Gap) -> Entry? {
     if succeeds and (old self).fits(files) and reads_match(files) {
       @fits(files) and match result {
         some(entry) => mentions(@records(files), entry)
-        none => not Order.by_place.sorts(@records(files)) or gap.misses(@records(files))
+        none => not Tree.by_place.sorts(@records(files)) or gap.misses(@records(files))
       }
     }
   }
@@ -272,7 +272,7 @@ fn Cursor.switch_to(edit self, level: Size, child: Size, is_passed: fn(Entry) ->
 
 // Reads the blocks from the end of the path down to a leaf, and stops at that leaf's start.
 fn Cursor.descend(edit self, is_passed: fn(Entry) -> Bool) {
-  claim identical(@run, old @run) and @order == old @order
+  claim identical(@run, old @run) and @tree == old @tree
   claim if succeeds {
     (old @path).is_prefix_of(@path)
       and follows(@path, old @path.size, @path.size, is_passed)
@@ -289,8 +289,8 @@ fn Cursor.descend(edit self, is_passed: fn(Entry) -> Bool) {
   }
 
   :stored(file, summary) = @run else panic("a run in memory has no blocks to read")
-  tree = summary.tree(@order) else panic("a tree that was left out has no blocks to read")
-  while @path.size < tree.height {
+  stored = summary.stored(@tree) else panic("a tree that was left out has no blocks to read")
+  while @path.size < stored.height {
     invariant (old @path).is_prefix_of(@path)
       and follows(@path, old @path.size, @path.size, is_passed)
     invariant every files: Files {
@@ -299,12 +299,12 @@ fn Cursor.descend(edit self, is_passed: fn(Entry) -> Bool) {
       }
     }
 
-    branch = runs.read_block<Branch>(file, summary.generation, @block_below(tree.root))
+    branch = runs.read_block<Branch>(file, summary.generation, @block_below(stored.root))
     child = branch.child_for(is_passed)
     @path.push(Step { branch, child })
   }
 
-  @leaf = Frozen.of(runs.read_block<Leaf>(file, summary.generation, @block_below(tree.root)))
+  @leaf = Frozen.of(runs.read_block<Leaf>(file, summary.generation, @block_below(stored.root)))
   @at = 0
 }
 

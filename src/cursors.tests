@@ -32,7 +32,7 @@ fn rest(edit cursor: Cursor) -> List<Record> {
 test "a run reads back, however full its blocks are" {
   records = sample(each(0..30))
   run = stored(records, each(2, 3))
-  var cursor = Cursor.new(run, each(Order.all))
+  var cursor = Cursor.new(run, each(Tree.all))
   expect rest(edit cursor) == records
   expect cursor.next() is none
 }
@@ -103,8 +103,8 @@ test "a run is read only if all of it is what was written, and none is from a tw
 }
 
 fn read_every_tree(run: Run) {
-  for order in Order.all {
-    var cursor = Cursor.new(run, order)
+  for tree in Tree.all {
+    var cursor = Cursor.new(run, tree)
     _ = rest(edit cursor)
   }
 }

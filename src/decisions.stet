@@ -4,7 +4,7 @@
 part proofs/decisions
 
 import ./bans { Bans }
-import ./entries { Changes, Entry, NewName, Order, Player, Record }
+import ./entries { Changes, Entry, NewName, Player, Record, Tree }
 import ./formats { Features }
 import ./ranking { Ranking }
 import ./renames
@@ -232,11 +232,11 @@ spec fn are_statuses_of(found: Map<Text, Status>, players: [Player]) -> Bool {
 }
 
 spec fn carries_out(changes: Changes, action: Action, found: Map<Text, Status>) -> Bool {
-  every order: Order {
+  every tree: Tree {
     every entry: Entry {
-      balance(changes.records(order), entry)
+      balance(changes.records(tree), entry)
         == if found.get(entry.player) is some(status) {
-          status.shift(action, order, entry)
+          status.shift(action, tree, entry)
         } else {
           0
         }

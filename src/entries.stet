@@ -54,8 +54,8 @@ pub fn Changes.append(edit self, take later: Changes) {
 }
 
 // Returns the records that belong in one of a run's trees.
-pub fn Changes.records(self, order: Order) -> [Record] {
-  match order {
+pub fn Changes.records(self, tree: Tree) -> [Record] {
+  match tree {
     :by_place | :by_player => @listed
     :held => @held
     :banned => @banned
@@ -150,24 +150,25 @@ pub fn replacement(previous: Entry?, next: Entry?) -> List<Record> {
   records
 }
 
-// A run has a tree for each of these. It holds the records of listed entries twice: by place for
+// The four trees that a run has. It holds the records of listed entries twice: by place for
 // ranks, and by player to find someone's entry. The records of the entries that bans hold aside,
 // and those of the bans themselves, are only needed by player.
-pub type Order = by_place | by_player | held | banned
+pub type Tree = by_place | by_player | held | banned
 
-pub fn Order.is_before(self, a: Entry, b: Entry) -> Bool {
+// The order that this tree keeps its records in.
+pub fn Tree.is_before(self, a: Entry, b: Entry) -> Bool {
   match self {
     :by_place => a.is_ahead_of(b)
     :by_player | :held | :banned => (a.player[..], a.turn) < (b.player[..], b.turn)
   }
 }
 
-pub spec fn Order.sorts(self, records: [Record]) -> Bool {
+pub spec fn Tree.sorts(self, records: [Record]) -> Bool {
   every j in 0..records.size {
     every i in 0..j { not @is_before(records[j].entry, records[i].entry) }
   }
 }
 
-pub spec fn Order.is_first(self, record: Record, records: [Record]) -> Bool {
+pub spec fn Tree.is_first(self, record: Record, records: [Record]) -> Bool {
   every other in records { not @is_before(other.entry, record.entry) }
 }

@@ -10,7 +10,7 @@
 import bytes { Bytes }
 import ./entries { Changes, Record }
 import ./log { Manifest, Settings }
-import ./runs { Summary, Tree }
+import ./runs { StoredTree, Summary }
 
 // What has been used, of the things that some earlier release would misread. A batch has those of
 // its own records, and a manifest those of every batch that has ever been flushed.
@@ -67,7 +67,12 @@ data PlainManifest {
   is_marked: Bool,
 }
 
-data PlainSummary { generation: Int, record_count: Size, by_place: Tree, by_player: Tree }
+data PlainSummary {
+  generation: Int,
+  record_count: Size,
+  by_place: StoredTree,
+  by_player: StoredTree,
+}
 
 data UnrenamedManifest {
   settings: Settings,

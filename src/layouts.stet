@@ -3,7 +3,7 @@
 // A proof can't know what's in a file. So a claim about a run is made for `every files: Files`, on
 // the condition that the blocks which were read are the ones that `files` describes.
 import ./blocks { Branch, Extent, Leaf }
-import ./entries { Order, Record }
+import ./entries { Record, Tree }
 
 // The positions of the records that are below a block, which end just before `to`.
 pub spec data Span { from: Int, to: Int }
@@ -15,10 +15,10 @@ pub spec data Layout {
 }
 
 // The trees of the runs, by their generations.
-pub spec data Files { trees: SpecMap<(Int, Order), Layout> }
+pub spec data Files { trees: SpecMap<(Int, Tree), Layout> }
 
-pub spec fn Files.layout(self, generation: Int, order: Order) -> Layout {
-  @trees.get((generation, order)) else Layout {}
+pub spec fn Files.layout(self, generation: Int, tree: Tree) -> Layout {
+  @trees.get((generation, tree)) else Layout {}
 }
 
 pub spec fn Layout.span(self, block: Extent) -> Span {

@@ -5,26 +5,26 @@
 // entry. That needn't be their latest one, since a rename can bring an earlier turn to their name.
 // If a merge has dropped all their records from a run, those changed nothing between them.
 import ./cursors { Cursor, are_on, cursors_on }
-import ./entries { Entry, Order, Record }
+import ./entries { Entry, Record, Tree }
 import ./layouts { Files }
 import ./runs { Run, are_whole, reads_match }
 
 // `runs` goes from oldest to newest, and each has a cursor.
-pub type Lookup { pub readonly runs: [Run], pub readonly order: Order, cursors: List<Cursor> }
+pub type Lookup { pub readonly runs: [Run], pub readonly tree: Tree, cursors: List<Cursor> }
 
 // Whether the blocks that the lookup holds are the ones that `files` describes.
 pub spec fn Lookup.fits(self, files: Files) -> Bool {
-  @order != :by_place and are_on(@cursors, @runs, @order, files)
+  @tree != :by_place and are_on(@cursors, @runs, @tree, files)
 }
 
-pub fn Lookup.new(runs: [Run], order: Order) -> Lookup {
-  require order != :by_place
-  claim if succeeds { identical(result.runs, runs) and result.order == order }
+pub fn Lookup.new(runs: [Run], tree: Tree) -> Lookup {
+  require tree != :by_place
+  claim if succeeds { identical(result.runs, runs) and result.tree == tree }
   claim every files: Files {
     if succeeds and are_whole(runs, files) and reads_match(files) { result.fits(files) }
   }
 
-  Lookup { runs, order, cursors: cursors_on(runs, order) }
+  Lookup { runs, tree, cursors: cursors_on(runs, tree) }
 }
 
 // Players who are looked up in the order of their names share the blocks that are read.
@@ -32,7 +32,7 @@ pub fn Lookup.entry_of(edit self, player: Str) -> Entry? {
   claim if succeeds and result is some(entry) { entry.player == player }
   claim every files: Files {
     if succeeds and (old self).fits(files) and reads_match(files) {
-      @fits(files) and finds(result, player, @runs, @order, files)
+      @fits(files) and finds(result, player, @runs, @tree, files)
     }
   }
 
@@ -40,7 +40,7 @@ pub fn Lookup.entry_of(edit self, player: Str) -> Entry? {
     invariant every files: Files {
       if (old self).fits(files) and reads_match(files) {
         @fits(files) and every newer in at..@runs.size {
-          not has_player(@runs[newer].records(files, @order), player)
+          not has_player(@runs[newer].records(files, @tree), player)
         }
       }
     }
@@ -53,10 +53,10 @@ pub fn Lookup.entry_of(edit self, player: Str) -> Entry? {
 }
 
 // Whether `found` is what the newest run that has any of the player's records leaves them with.
-pub spec fn finds(found: Entry?, player: Str, runs: [Run], order: Order, files: Files) -> Bool {
+pub spec fn finds(found: Entry?, player: Str, runs: [Run], tree: Tree, files: Files) -> Bool {
   newest =
-    runs.last_where(run => has_player(run.records(files, order), player)) else return found is none
-  is_left_with(found, player, newest.records(files, order))
+    runs.last_where(run => has_player(run.records(files, tree), player)) else return found is none
+  is_left_with(found, player, newest.records(files, tree))
 }
 
 // Returns the addition of the entry that one run leaves the player with. If it leaves them with
@@ -115,7 +115,7 @@ fn last_record(edit cursor: Cursor, player: Str, limit: Int?) -> Record? {
 }
 
 spec fn can_search(cursor: Cursor, files: Files) -> Bool {
-  cursor.fits(files) and Order.by_player.sorts(cursor.records(files))
+  cursor.fits(files) and Tree.by_player.sorts(cursor.records(files))
 }
 
 spec fn has_player(records: [Record], player: Str) -> Bool {

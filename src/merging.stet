@@ -2,13 +2,13 @@
 part proofs/merging
 
 import ./cursors { Cursor, comes_first }
-import ./entries { Entry, Kind, Order, Record }
+import ./entries { Entry, Kind, Record, Tree }
 import ./layouts { Files }
 import ./runs { Run, all_records, are_whole, reads_match }
 import ./standings { balance, mentions }
 
 // `sources` has the runs that aren't used up, sorted by their next records, with the first last.
-pub type Merge { pub readonly order: Order, sources: List<Source> }
+pub type Merge { pub readonly tree: Tree, sources: List<Source> }
 
 type Source { head: Record, rest: Cursor }
 
@@ -21,46 +21,46 @@ pub spec fn Merge.remaining(self, files: Files) -> [Record] { remaining_in(@sour
 
 // Whether the blocks that the merge holds are the ones that `files` describes.
 pub spec fn Merge.fits(self, files: Files) -> Bool {
-  are_in_line(@sources, @order) and every source in @sources { source.fits(files, @order) }
+  are_in_line(@sources, @tree) and every source in @sources { source.fits(files, @tree) }
 }
 
 // Starts the merge after the entries that `is_passed` accepts.
-pub fn Merge.after(runs: [Run], order: Order, is_passed: fn(Entry) -> Bool) -> Merge {
-  claim if succeeds { result.order == order }
+pub fn Merge.after(runs: [Run], tree: Tree, is_passed: fn(Entry) -> Bool) -> Merge {
+  claim if succeeds { result.tree == tree }
   claim every files: Files {
-    if succeeds and can_start(runs, files, order, is_passed) and reads_match(files) {
+    if succeeds and can_start(runs, files, tree, is_passed) and reads_match(files) {
       result.fits(files)
-        and starts_after(result.remaining(files), all_records(runs, files, order), is_passed)
+        and starts_after(result.remaining(files), all_records(runs, files, tree), is_passed)
     }
   }
 
-  var merge = Merge { order, sources: [] }
+  var merge = Merge { tree, sources: [] }
   for run in runs {
-    invariant merge.order == order
+    invariant merge.tree == tree
 
-    source = Source.after(run, order, is_passed) else continue
+    source = Source.after(run, tree, is_passed) else continue
     merge.add(source)
   }
 
   merge
 }
 
-fn Source.after(run: read Run, order: Order, is_passed: fn(Entry) -> Bool) -> Source? {
+fn Source.after(run: read Run, tree: Tree, is_passed: fn(Entry) -> Bool) -> Source? {
   claim every files: Files {
-    records = run.records(files, order)
+    records = run.records(files, tree)
     if succeeds and run.is_whole(files) and comes_first(records, is_passed) and reads_match(files) {
       match result {
         some(source) =>
-          source.fits(files, order) and starts_after(source.remaining(files), records, is_passed)
+          source.fits(files, tree) and starts_after(source.remaining(files), records, is_passed)
         none => starts_after([], records, is_passed)
       }
     }
   }
 
-  var rest = Cursor.new(run, order)
+  var rest = Cursor.new(run, tree)
   rest.seek(is_passed)
   prove every files: Files {
-    records = run.records(files, order)
+    records = run.records(files, tree)
     if run.is_whole(files) and comes_first(records, is_passed) and reads_match(files) {
       starts_after(records[rest.position(files)..], records, is_passed)
     }
@@ -73,14 +73,14 @@ fn Source.after(run: read Run, order: Order, is_passed: fn(Entry) -> Bool) -> So
 pub fn Merge.step(edit self) -> Step? {
   claim every files: Files {
     if succeeds and (old self).fits(files) and reads_match(files) {
-      @fits(files) and is_step(result, (old self).remaining(files), @remaining(files), @order)
+      @fits(files) and is_step(result, (old self).remaining(files), @remaining(files), @tree)
     }
   }
 
   record = try @next_record()
   var net = record.kind.sign
   while @sources.last() is some(source) and source.head.entry == record.entry {
-    invariant @order == old @order
+    invariant @tree == old @tree
     invariant every files: Files {
       if (old self).fits(files) and reads_match(files) {
         @fits(files)
@@ -89,7 +89,7 @@ pub fn Merge.step(edit self) -> Step? {
             net,
             (old self).remaining(files),
             @remaining(files),
-            @order,
+            @tree,
           )
       }
     }
@@ -108,11 +108,11 @@ pub fn Merge.step(edit self) -> Step? {
 }
 
 // Whether a step of a merge may take the remaining records from `before` to `after`.
-pub spec fn is_step(step: Step?, before: [Record], after: [Record], order: Order) -> Bool {
+pub spec fn is_step(step: Step?, before: [Record], after: [Record], tree: Tree) -> Bool {
   some(taken) = step else return before.size == 0 and after.size == 0
-  takes_from_first(taken.entry, taken.balance, before, after, order)
+  takes_from_first(taken.entry, taken.balance, before, after, tree)
     and (after.size == 0
-      or any next in after { order.is_first(next, after) and next.entry != taken.entry })
+      or any next in after { tree.is_first(next, after) and next.entry != taken.entry })
 }
 
 fn Merge.next_record(edit self) -> Record? {
@@ -120,7 +120,7 @@ fn Merge.next_record(edit self) -> Record? {
   claim every files: Files {
     if succeeds and (old self).fits(files) and reads_match(files) {
       @fits(files) and match result {
-        some(record) => takes_first(record, (old self).remaining(files), @remaining(files), @order)
+        some(record) => takes_first(record, (old self).remaining(files), @remaining(files), @tree)
         none => (old self).remaining(files).size == 0 and @remaining(files).size == 0
       }
     }
@@ -144,13 +144,13 @@ fn Merge.next_record(edit self) -> Record? {
 
   prove every files: Files {
     if (old self).fits(files) and reads_match(files) {
-      every each in @sources { each.fits(files, @order) }
+      every each in @sources { each.fits(files, @tree) }
     }
   }
 
   prove every files: Files {
     if (old self).fits(files) and reads_match(files) {
-      takes_first(record, (old self).remaining(files), @remaining(files), @order)
+      takes_first(record, (old self).remaining(files), @remaining(files), @tree)
     }
   }
 
@@ -160,7 +160,7 @@ fn Merge.next_record(edit self) -> Record? {
 
 fn Merge.add(edit self, take source: Source) {
   claim every files: Files {
-    if (old self).fits(files) and source.fits(files, @order) { @fits(files) }
+    if (old self).fits(files) and source.fits(files, @tree) { @fits(files) }
   }
 
   claim every files: Files {
@@ -182,16 +182,16 @@ fn Merge.sort_last_source(edit self) {
     }
   }
 
-  claim if @sources.size > 0 and are_in_line((old @sources)[..@sources.size - 1], @order) {
-    are_in_line(@sources, @order)
+  claim if @sources.size > 0 and are_in_line((old @sources)[..@sources.size - 1], @tree) {
+    are_in_line(@sources, @tree)
   }
 
   for at in reverse 1..@sources.size {
-    invariant if @sources.size > 0 and are_in_line((old @sources)[..@sources.size - 1], @order) {
-      are_in_line_but(@sources, @order, at - 1)
+    invariant if @sources.size > 0 and are_in_line((old @sources)[..@sources.size - 1], @tree) {
+      are_in_line_but(@sources, @tree, at - 1)
     }
 
-    if not @order.is_before(@sources[at - 1].head.entry, @sources[at].head.entry) { return }
+    if not @tree.is_before(@sources[at - 1].head.entry, @sources[at].head.entry) { return }
     @sources.swap(at - 1, at)
   }
 }
@@ -200,12 +200,12 @@ fn Merge.sort_last_source(edit self) {
 // in some other run. So if these are all of a board's runs, the survivors are its live entries.
 //
 // `visit` is let off the claims so that it may read blocks too, as `verify`'s does.
-pub fn each_survivor<E>(runs: [Run], order: Order, visit: fn(take Record) fails E) {
+pub fn each_survivor<E>(runs: [Run], tree: Tree, visit: fn(take Record) fails E) {
   // Every entry is left as live or as canceled as it was, so no signed count changes.
   claim every files: Files {
     if succeeds and are_whole(runs, files) and reads_match(files) {
       every entry: Entry {
-        given_balance(entry) == balance(all_records(runs, files, order), entry)
+        given_balance(entry) == balance(all_records(runs, files, tree), entry)
       }
     }
   } except [visit]
@@ -214,26 +214,26 @@ pub fn each_survivor<E>(runs: [Run], order: Order, visit: fn(take Record) fails 
   claim every files: Files {
     if succeeds and are_whole(runs, files) and reads_match(files) {
       every record: Record {
-        give(record).calls.size <= all_records(runs, files, order).count_of(record)
+        give(record).calls.size <= all_records(runs, files, tree).count_of(record)
       }
     }
   } except [visit]
 
   claim before give(record, _) {
     every files: Files {
-      if are_whole(runs, files) and reads_match(files) { comes_after_those_given([record], order) }
+      if are_whole(runs, files) and reads_match(files) { comes_after_those_given([record], tree) }
     }
   } except [visit]
 
-  var merge = Merge.after(runs, order, _ => false)
+  var merge = Merge.after(runs, tree, _ => false)
   while merge.step() is some(step) {
-    invariant merge.order == order
+    invariant merge.tree == tree
     invariant every files: Files {
-      records = all_records(runs, files, order)
+      records = all_records(runs, files, tree)
       rest = merge.remaining(files)
       if are_whole(runs, files) and reads_match(files) {
         merge.fits(files)
-          and comes_after_those_given(rest, order)
+          and comes_after_those_given(rest, tree)
           and (every entry: Entry {
             given_balance(entry) + balance(rest, entry) == balance(records, entry)
           })
@@ -292,8 +292,8 @@ spec fn given_balance(entry: Entry) -> Int {
     - give(Record { kind: :cancellation, entry }).calls.size
 }
 
-spec fn comes_after_those_given(records: [Record], order: Order) -> Bool {
-  every give(given, _) returned _ { order.is_first(given, records) }
+spec fn comes_after_those_given(records: [Record], tree: Tree) -> Bool {
+  every give(given, _) returned _ { tree.is_first(given, records) }
 }
 
 // Returns how many of the oldest runs a flush leaves alone. It merges the rest with its records.

@@ -1,8 +1,8 @@
 import ./samples { Event, Play, history, listing }
 
-fn survivors(runs: [Run], order: Order) -> List<Record> {
+fn survivors(runs: [Run], tree: Tree) -> List<Record> {
   var records = List<Record>()
-  each_survivor(runs, order, (take record) => records.push(record))
+  each_survivor(runs, tree, (take record) => records.push(record))
   records
 }
 
@@ -48,8 +48,8 @@ test "an entry that keeps coming back is left once or not at all, however the ru
   }
 
   runs.push(listing(records))
-  for order in [Order.by_place, Order.by_player] {
-    expect survivors(runs, order) == additions(List.filled(ends_run.size % 2, entry))
+  for tree in [Tree.by_place, Tree.by_player] {
+    expect survivors(runs, tree) == additions(List.filled(ends_run.size % 2, entry))
   }
 }
 
@@ -66,9 +66,7 @@ test "an entry that keeps changing its name is left under the last, however the 
   }
 
   runs.push(listing(records))
-  for order in [Order.by_place, Order.by_player] {
-    expect survivors(runs, order) == additions([entry])
-  }
+  for tree in [Tree.by_place, Tree.by_player] { expect survivors(runs, tree) == additions([entry]) }
 }
 
 expect runs_to_keep([], 10) == 0

@@ -2,7 +2,7 @@
 part proofs/ranking
 
 import ./cursors { Cursor, are_on, comes_first, cursors_on }
-import ./entries { Entry, Gap, Order, Record }
+import ./entries { Entry, Gap, Record, Tree }
 import ./layouts { Files }
 import ./lookups { Lookup }
 import ./merging { Merge }
@@ -21,7 +21,7 @@ pub spec fn Ranking.fits(self, files: Files) -> Bool {
   are_on(@by_place, @runs, :by_place, files)
     and @by_player.fits(files)
     and identical(@by_player.runs, @runs)
-    and @by_player.order == :by_player
+    and @by_player.tree == :by_player
 }
 
 // Whether the runs' live entries are those of `board`, which goes from first place to last.
@@ -252,7 +252,7 @@ pub fn Ranking.each_place<E>(edit self, first: Int, last: Int, visit: fn(Int, En
     }
 
     while place <= last and gap < longest_gap {
-      invariant place == first + give.calls.size and merge.order == :by_place
+      invariant place == first + give.calls.size and merge.tree == :by_place
       invariant every files: Files {
         if (old self).fits(files) and reads_match(files) {
           @fits(files) and merge.fits(files) and every board: List<Entry> {

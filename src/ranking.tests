@@ -29,8 +29,8 @@ test "ranks, places and pages match the model" (plays: List<Play>, events: List<
 
 fn stored(generation: Int, take records: List<Record>) -> Run {
   (folder, in_memory) = (io.Folder.open_to_edit("."), [listing(records)])
-  summary = runs.write(folder, generation, 16, (order, add) => {
-    merging.each_survivor(in_memory, order, add)
+  summary = runs.write(folder, generation, 16, (tree, add) => {
+    merging.each_survivor(in_memory, tree, add)
   })
 
   Run.open(folder, summary)

@@ -31,7 +31,7 @@ pub fn Roster.status_of(edit self, player: Str) -> Status {
 
   claim if succeeds and result.is_banned {
     last Lookup.entry_of(lookup, name) returned found
-      and lookup.order == :held
+      and lookup.tree == :held
       and name == player
       and result.entry == found
   }

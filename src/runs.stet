@@ -1,4 +1,4 @@
-// A run is an immutable set of records, held in a tree for each Order.
+// A run is an immutable set of records, held in the four trees that `Tree` names.
 //
 // Its file is just the trees' blocks, each in a frame, with children before their parents. The
 // roots are found through its Summary, which the log keeps.
@@ -6,25 +6,25 @@ import bytes { Bytes }
 import io
 import ./blocks { Branch, Extent, Leaf }
 import ./drafts
-import ./entries { Changes, Entry, Order, Record }
+import ./entries { Changes, Entry, Record, Tree }
 import ./frames { Address, Damaged }
 import ./layouts { Files, Layout }
 
 // The most records in a leaf, and the most children of a branch.
 pub type BlockSize = Int where it >= 2
 
-// `height` is the number of branches on the way to a leaf.
-pub data Tree { root: Extent, height: Size }
+// Where a tree is in its run's file. `height` is the number of branches on the way to a leaf.
+pub data StoredTree { root: Extent, height: Size }
 
 // `record_count` counts a listed entry's record once. A tree that's only for bans is left out if
 // it would be empty.
 pub data Summary {
   generation: Int,
   record_count: Size,
-  by_place: Tree,
-  by_player: Tree,
-  held: Tree? = none,
-  banned: Tree? = none,
+  by_place: StoredTree,
+  by_player: StoredTree,
+  held: StoredTree? = none,
+  banned: StoredTree? = none,
 }
 
 // In memory, each tree is one leaf.
@@ -55,8 +55,8 @@ pub fn Run.open(folder: io.Folder, summary: Summary) -> Run {
 pub fn Run.of(take changes: Changes) -> Run {
   claim every files: Files { result.is_whole(files) }
   claim every files: Files {
-    every order: Order {
-      is_permutation(result.records(files, order), changes.records(order))
+    every tree: Tree {
+      is_permutation(result.records(files, tree), changes.records(tree))
     }
   }
 
@@ -69,8 +69,8 @@ pub fn Run.of(take changes: Changes) -> Run {
   })
 }
 
-pub fn Summary.tree(self, order: Order) -> Tree? {
-  match order {
+pub fn Summary.stored(self, tree: Tree) -> StoredTree? {
+  match tree {
     :by_place => @by_place
     :by_player => @by_player
     :held => @held
@@ -78,8 +78,8 @@ pub fn Summary.tree(self, order: Order) -> Tree? {
   }
 }
 
-pub fn Leaves.tree(self, order: Order) -> Frozen<Leaf> {
-  match order {
+pub fn Leaves.leaf(self, tree: Tree) -> Frozen<Leaf> {
+  match tree {
     :by_place => @by_place
     :by_player => @by_player
     :held => @held
@@ -87,27 +87,25 @@ pub fn Leaves.tree(self, order: Order) -> Frozen<Leaf> {
   }
 }
 
-pub spec fn Run.records(self, files: Files, order: Order) -> [Record] {
-  @layout(files, order).records
-}
+pub spec fn Run.records(self, files: Files, tree: Tree) -> [Record] { @layout(files, tree).records }
 
-pub spec fn Run.layout(self, files: Files, order: Order) -> Layout {
+pub spec fn Run.layout(self, files: Files, tree: Tree) -> Layout {
   match self {
     :stored(_, summary) => {
-      if summary.tree(order) is none { Layout {} } else { files.layout(summary.generation, order) }
+      if summary.stored(tree) is none { Layout {} } else { files.layout(summary.generation, tree) }
     }
-    :in_memory(leaves) => Layout { records: leaves.tree(order).records() }
+    :in_memory(leaves) => Layout { records: leaves.leaf(tree).records() }
   }
 }
 
 // Whether each of the run's trees is sorted, and has all of its records below its root.
 pub spec fn Run.is_whole(self, files: Files) -> Bool {
-  every order: Order {
-    layout = @layout(files, order)
-    order.sorts(layout.records) and match self {
+  every tree: Tree {
+    layout = @layout(files, tree)
+    tree.sorts(layout.records) and match self {
       :stored(_, summary) =>
-        not (summary.tree(order) is some(tree) and not layout.has_root(tree.root))
-      :in_memory(leaves) => layout.has_leaf(leaves.tree(order), layout.whole())
+        not (summary.stored(tree) is some(stored) and not layout.has_root(stored.root))
+      :in_memory(leaves) => layout.has_leaf(leaves.leaf(tree), layout.whole())
     }
   }
 }
@@ -116,19 +114,19 @@ pub spec fn are_whole(runs: [Run], files: Files) -> Bool {
   every run in runs { run.is_whole(files) }
 }
 
-pub spec fn all_records(runs: [Run], files: Files, order: Order) -> [Record] {
-  runs.flat_map(run => run.records(files, order))
+pub spec fn all_records(runs: [Run], files: Files, tree: Tree) -> [Record] {
+  runs.flat_map(run => run.records(files, tree))
 }
 
 // Whether every block that has been read is the one that `files` describes.
 pub spec fn reads_match(files: Files) -> Bool {
-  every order: Order {
+  every tree: Tree {
     (every read_block<Branch>(_, generation, block) returned branch {
-      layout = files.layout(generation, order)
+      layout = files.layout(generation, tree)
       if layout.spans.has(block) { layout.has_branch(branch, layout.span(block)) }
     })
       and every read_block<Leaf>(_, generation, block) returned leaf {
-        layout = files.layout(generation, order)
+        layout = files.layout(generation, tree)
         if layout.spans.has(block) { layout.has_leaf(leaf, layout.span(block)) }
       }
   }
@@ -160,30 +158,30 @@ fn payload_of(frame: [u8], generation: Int, extent: Extent) -> [u8]? {
 }
 
 // Writes a run's file, which is durable when this returns. `each_record` is called once for each
-// order, and has to give that tree's records, sorted that way. They're never all in memory.
+// tree, and has to give its records, sorted as it sorts them. They're never all in memory.
 pub fn write<E>(
   folder: io.Folder,
   generation: Int,
   block_size: BlockSize,
-  each_record: fn(Order, fn(take Record) fails io.Error) fails E | io.Error,
+  each_record: fn(Tree, fn(take Record) fails io.Error) fails E | io.Error,
 ) -> Summary {
   claim if succeeds { drafts.save_with returned _ }
 
-  var trees = List<Tree?>(), offset: Size = 0, record_count: Size = 0
+  var trees = List<StoredTree?>(), offset: Size = 0, record_count: Size = 0
   drafts.save_with(
     folder,
     file_name(generation),
-    output => for order in Order.all {
+    output => for tree in Tree.all {
       var writer = TreeWriter { generation, block_size, offset }
-      each_record(order, (take record) => writer.add(record, output))
-      is_left_out = writer.record_count == 0 and order is :held | :banned
+      each_record(tree, (take record) => writer.add(record, output))
+      is_left_out = writer.record_count == 0 and tree is :held | :banned
       trees.push(if is_left_out { none } else { writer.finish(output) })
       offset = writer.offset
-      if order is not :by_place { record_count += writer.record_count }
+      if tree is not :by_place { record_count += writer.record_count }
     },
   )
 
-  [some(by_place), some(by_player), held, banned] = trees else panic("there's one for each order")
+  [some(by_place), some(by_player), held, banned] = trees else panic("there's one for each tree")
   Summary { generation, record_count, by_place, by_player, held, banned }
 }
 
@@ -205,9 +203,9 @@ fn TreeWriter.add(edit self, take record: Record, output: fn([u8]) fails io.Erro
   @record_count += 1
 }
 
-fn TreeWriter.finish(edit self, output: fn([u8]) fails io.Error) -> Tree {
+fn TreeWriter.finish(edit self, output: fn([u8]) fails io.Error) -> StoredTree {
   if @branches.is_empty() {
-    return Tree { root: @write_block(Leaf.of(@records), output), height: 0 }
+    return StoredTree { root: @write_block(Leaf.of(@records), output), height: 0 }
   }
 
   @close_leaf(output)
@@ -217,7 +215,7 @@ fn TreeWriter.finish(edit self, output: fn([u8]) fails io.Error) -> Tree {
     level += 1
   }
 
-  Tree { root: @write_block(@branches[level], output), height: @branches.size }
+  StoredTree { root: @write_block(@branches[level], output), height: @branches.size }
 }
 
 fn TreeWriter.close_leaf(edit self, output: fn([u8]) fails io.Error) {

@@ -41,9 +41,9 @@ test "a run is written as the proofs expect, however full its blocks are" {
     entry: Entry { player: "p{turn * 7 % 20}", score: turn % 5, turn },
   })
 
-  in_order = Order.all.map(order => {
+  in_order = Tree.all.map(tree => {
     var sorted = copy records
-    sorted.sort_with((a, b) => order.is_before(a.entry, b.entry))
+    sorted.sort_with((a, b) => tree.is_before(a.entry, b.entry))
     sorted
   })
 
@@ -51,17 +51,17 @@ test "a run is written as the proofs expect, however full its blocks are" {
     io.Folder.open_to_edit("."),
     1,
     each(2, 3, 4),
-    (order, add) => for record in in_order[Int(order)] { add(record) },
+    (tree, add) => for record in in_order[Int(tree)] { add(record) },
   )
   file = io.open("run-000001")
-  for order in Order.all {
+  for tree in Tree.all {
     var blocks = Blocks {}
-    some(tree) = summary.tree(order) else {
-      expect records.is_empty() and order is :held | :banned
+    some(stored) = summary.stored(tree) else {
+      expect records.is_empty() and tree is :held | :banned
       continue
     }
 
-    blocks.read_below(file, tree.root, tree.height)
-    check_layout(blocks, tree.root, in_order[Int(order)])
+    blocks.read_below(file, stored.root, stored.height)
+    check_layout(blocks, stored.root, in_order[Int(tree)])
   }
 }

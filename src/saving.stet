@@ -114,8 +114,8 @@ pub fn flush(folder: io.Folder, take snapshot: Snapshot, take changes: Changes, 
   features = previous.features.union(snapshot.log.changes.features).union(changes.features)
   var sources = snapshot.into_runs().split_off(kept)
   sources.push(Run.of(changes))
-  summary = runs.write(folder, generation, previous.settings.block_size, (order, add) => {
-    merging.each_survivor(sources, order, add)
+  summary = runs.write(folder, generation, previous.settings.block_size, (tree, add) => {
+    merging.each_survivor(sources, tree, add)
   })
 
   if not folder.exists(marks.file_name) { marks.start(folder, marks.blank) }

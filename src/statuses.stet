@@ -1,5 +1,5 @@
 // The rules for banning a player, lifting their ban and removing their score.
-import ./entries { Changes, Entry, Order }
+import ./entries { Changes, Entry, Tree }
 import ./formats { Features }
 import ./standings { balance }
 
@@ -23,8 +23,8 @@ pub fn Status.after(self, action: Action) -> Status {
 }
 
 // Returns the entry that's live for this player in one kind of tree.
-pub fn Status.entry_in(self, order: Order) -> Entry? {
-  match order {
+pub fn Status.entry_in(self, tree: Tree) -> Entry? {
+  match tree {
     :by_place | :by_player => if @is_banned { none } else { @entry }
     :held => if @is_banned { @entry } else { none }
     :banned => if @is_banned { ban_of(@player) } else { none }
@@ -37,9 +37,9 @@ pub fn ban_of(player: Str) -> Entry { Entry { player, score: 0, turn: 0 } }
 // Returns the records that carry out the action. They must be saved together.
 pub fn Status.changes_for(self, action: Action) -> Changes {
   claim result.features.is_moderated
-  claim every order: Order {
+  claim every tree: Tree {
     every entry: Entry {
-      balance(result.records(order), entry) == @shift(action, order, entry)
+      balance(result.records(tree), entry) == @shift(action, tree, entry)
     }
   }
 
@@ -54,8 +54,8 @@ pub fn Status.changes_for(self, action: Action) -> Changes {
 
 // What an action has to add to an entry's balance in one kind of tree. What was live stops being
 // so, what should be live starts, and nothing else changes.
-pub spec fn Status.shift(self, action: Action, order: Order, entry: Entry) -> Int {
-  Int(@after(action).entry_in(order) == entry) - Int(@entry_in(order) == entry)
+pub spec fn Status.shift(self, action: Action, tree: Tree, entry: Entry) -> Int {
+  Int(@after(action).entry_in(tree) == entry) - Int(@entry_in(tree) == entry)
 }
 
 // A ban holds a listed score aside, and no action lists one for someone who is banned afterward.

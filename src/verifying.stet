@@ -1,7 +1,7 @@
 // Reads a whole board, and checks the answers that it gives against a plain count.
 import bytes
 import crc
-import ./entries { Entry, Order, Record }
+import ./entries { Entry, Record, Tree }
 import ./frames { Damaged }
 import ./merging
 import ./rosters { Roster }
@@ -18,17 +18,17 @@ pub fn verify(runs: [Run], name: Str) -> Size {
     fail Damaged { file: name, problem: "its places and its players don't match" }
   }
 
-  for order in [Order.held, Order.banned] { _ = census(runs, order, name) }
+  for tree in [Tree.held, Tree.banned] { _ = census(runs, tree, name) }
   by_place.players
 }
 
-fn census(runs: [Run], order: Order, name: Str) -> Census {
+fn census(runs: [Run], tree: Tree, name: Str) -> Census {
   var roster = Roster.new(runs)
   var found = Census {}, previous: Entry? = none
-  merging.each_survivor(runs, order, (take record) => {
+  merging.each_survivor(runs, tree, (take record) => {
     found.players += 1
     found.checksum = found.checksum +% crc.crc64(0, bytes.encode(record))
-    if problem_with(record, previous, found.players, order, edit roster) is some(problem) {
+    if problem_with(record, previous, found.players, tree, edit roster) is some(problem) {
       fail Damaged { file: name, problem: "{record.entry.player} {problem}" }
     }
 
@@ -38,18 +38,18 @@ fn census(runs: [Run], order: Order, name: Str) -> Census {
   found
 }
 
-// `position` counts the live entries in this order, from 1.
+// `position` counts the live entries in this tree, from 1.
 fn problem_with(
   record: Record,
   previous: Entry?,
   position: Int,
-  order: Order,
+  tree: Tree,
   edit roster: Roster,
 ) -> Str? {
   entry = record.entry
   if record.kind is :cancellation { return "has a cancellation with no addition" }
-  if previous is some(other) and not order.is_before(other, entry) { return "is out of order" }
-  match order {
+  if previous is some(other) and not tree.is_before(other, entry) { return "is out of order" }
+  match tree {
     :by_place => {
       // It would take their names to order two live entries that share a turn.
       if previous?.turn == entry.turn { return "is out of order" }

@@ -1,7 +1,7 @@
 // Why a cursor's path leads to the right records.
 part of cursors
 
-spec fn Cursor.layout(self, files: Files) -> Layout { @run.layout(files, @order) }
+spec fn Cursor.layout(self, files: Files) -> Layout { @run.layout(files, @tree) }
 
 // The records that are below the block which the first `level` steps lead to.
 spec fn span_at(layout: Layout, path: [Step], level: Int) -> Span {

@@ -10,35 +10,30 @@ spec fn remaining_in(sources: [Source], files: Files) -> [Record] {
   sources.flat_map(source => source.remaining(files))
 }
 
-spec fn Source.fits(self, files: Files, order: Order) -> Bool {
-  @rest.fits(files) and order.sorts(@remaining(files))
+spec fn Source.fits(self, files: Files, tree: Tree) -> Bool {
+  @rest.fits(files) and tree.sorts(@remaining(files))
 }
 
-spec fn are_in_line(sources: [Source], order: Order) -> Bool {
+spec fn are_in_line(sources: [Source], tree: Tree) -> Bool {
   every j in 0..sources.size {
     every i in 0..j {
-      not order.is_before(sources[i].head.entry, sources[j].head.entry)
+      not tree.is_before(sources[i].head.entry, sources[j].head.entry)
     }
   }
 }
 
 // Whether the sources are in line, except that one of them may belong further down.
-spec fn are_in_line_but(sources: [Source], order: Order, moving: Int) -> Bool {
+spec fn are_in_line_but(sources: [Source], tree: Tree, moving: Int) -> Bool {
   every j in 0..sources.size {
     every i in 0..j {
-      j == moving or not order.is_before(sources[i].head.entry, sources[j].head.entry)
+      j == moving or not tree.is_before(sources[i].head.entry, sources[j].head.entry)
     }
   }
 }
 
-pub spec fn can_start(
-  runs: [Run],
-  files: Files,
-  order: Order,
-  is_passed: fn(Entry) -> Bool,
-) -> Bool {
+pub spec fn can_start(runs: [Run], files: Files, tree: Tree, is_passed: fn(Entry) -> Bool) -> Bool {
   every run in runs {
-    run.is_whole(files) and comes_first(run.records(files, order), is_passed)
+    run.is_whole(files) and comes_first(run.records(files, tree), is_passed)
   }
 }
 
@@ -50,8 +45,8 @@ pub spec fn starts_after(rest: [Record], records: [Record], is_passed: fn(Entry)
 }
 
 // Whether `record` is the first of `before`, and `after` has the others.
-pub spec fn takes_first(record: Record, before: [Record], after: [Record], order: Order) -> Bool {
-  order.is_first(record, before) and every other: Record {
+pub spec fn takes_first(record: Record, before: [Record], after: [Record], tree: Tree) -> Bool {
+  tree.is_first(record, before) and every other: Record {
     before.count_of(other) == after.count_of(other) + Int(other == record)
   }
 }
@@ -63,10 +58,10 @@ pub spec fn takes_from_first(
   net: Int,
   before: [Record],
   after: [Record],
-  order: Order,
+  tree: Tree,
 ) -> Bool {
   mentions(before, entry)
-    and (every other in before { not order.is_before(other.entry, entry) })
+    and (every other in before { not tree.is_before(other.entry, entry) })
     and balance(before, entry) == balance(after, entry) + net
     and every record: Record {
       if record.entry == entry {
@@ -80,7 +75,7 @@ pub spec fn takes_from_first(
 spec fn Merge.leads(self, files: Files) -> Bool {
   match @sources.last() {
     some(source) =>
-      @remaining(files).has(source.head) and @order.is_first(source.head, @remaining(files))
+      @remaining(files).has(source.head) and @tree.is_first(source.head, @remaining(files))
     none => @remaining(files).size == 0
   }
 }
@@ -90,7 +85,7 @@ proof fn the_last_source_leads(merge: Merge, files: Files) {
   claim merge.leads(files)
 
   if merge.sources.last() is some(last) {
-    prove every source in merge.sources { merge.order.is_first(last.head, source.remaining(files)) }
+    prove every source in merge.sources { merge.tree.is_first(last.head, source.remaining(files)) }
   }
 }
 
