@@ -4,27 +4,12 @@
 import concurrent.futures
 import os
 import random
-import shutil
-import subprocess
 import time
 
-PROGRAM = os.environ["PROGRAM"]
+from harness import backup, kill_after, run
+
 rng = random.Random(1)
 scores = {f"player{n:04}": n % 7 for n in range(2000)}  # In the order that they're submitted.
-
-
-def run(*arguments, input="", folder="board"):
-    return subprocess.run(
-        [PROGRAM, folder, *arguments], input=input, stdout=subprocess.PIPE, text=True, check=True
-    ).stdout
-
-
-def kill_soon(rng, *arguments):
-    writer = subprocess.Popen([PROGRAM, "board", *arguments], stdout=subprocess.DEVNULL)
-    time.sleep(rng.random() * 0.02)
-    writer.kill()
-    assert writer.wait() in (0, -9)
-    return writer.returncode == 0
 
 
 def expected(scores, banned):
@@ -42,17 +27,16 @@ def moderate(scores, banned):
     for _ in range(120):
         command = rng.choice(["ban", "ban", "unban", "unban", "remove"])
         wave = set(rng.sample(names, rng.choice([1, 20] if command == "remove" else [1, 20, 500])))
-        is_saved = kill_soon(rng, command, *sorted(wave))
+        is_saved = kill_after(rng.random() * 0.02, command, *sorted(wave)) == 0
         after = {
             "ban": (scores, banned | wave),
             "unban": (scores, banned - wave),
             "remove": ({name: scores[name] for name in scores if name not in wave}, banned),
         }[command]
-        subprocess.run("flock --shared board/ cp -R board/. backup", shell=True, check=True)
-        if is_saved or found("board") != expected(scores, banned):
-            scores, banned = after
-        assert found("board") == found("backup") == expected(scores, banned)
-        shutil.rmtree("backup")
+        with backup() as copy:
+            if is_saved or found("board") != expected(scores, banned):
+                scores, banned = after
+            assert found("board") == found(copy) == expected(scores, banned)
     return scores, banned
 
 
@@ -65,7 +49,7 @@ with concurrent.futures.ThreadPoolExecutor() as pool:
     merges = random.Random(2)
     while not moderator.done():
         assert run("import", input="cheater 99\n") == "0 joined, 0 improved, 0 kept, 1 refused\n"
-        kill_soon(merges, "compact")
+        kill_after(merges.random() * 0.02, "compact")
         time.sleep(0.03)
     scores, banned = moderator.result()
 

@@ -4,18 +4,10 @@
 import concurrent.futures
 import os
 import random
-import shutil
-import subprocess
-import time
+
+from harness import backup, kill_after, run
 
 PLAYERS = [f"player{n}" for n in range(3000)]
-PROGRAM = os.environ["PROGRAM"]
-
-
-def run(*arguments, input="", folder="board"):
-    return subprocess.run(
-        [PROGRAM, folder, *arguments], input=input, stdout=subprocess.PIPE, text=True, check=True
-    ).stdout
 
 
 def scores_since(earlier, folder="board"):
@@ -34,12 +26,8 @@ def kill_writers(seed):
         with open(f"input{seed}", "w+") as lines:
             lines.writelines(f"{player} {score}\n" for player in players)
             lines.seek(0)
-            command = [PROGRAM, "board", *arguments]
-            writer = subprocess.Popen(command, stdin=lines, stdout=subprocess.DEVNULL)
-        time.sleep(rng.random() * 0.02)
-        writer.kill()
-        assert writer.wait() in (0, -9)
-        is_saved = writer.returncode == 0 and arguments[0] == "import"
+            code = kill_after(rng.random() * 0.02, *arguments, stdin=lines)
+        is_saved = code == 0 and arguments[0] == "import"
         scores_since({player: score for player in players if is_saved})
 
 
@@ -50,9 +38,8 @@ with concurrent.futures.ThreadPoolExecutor() as pool:
     scores = {}
     while not all(killer.done() for killer in killers):
         scores = scores_since(scores)
-        subprocess.run("flock --shared board/ cp -R board/. backup", shell=True, check=True)
-        scores = scores_since(scores, "backup")
-        shutil.rmtree("backup")
+        with backup() as copy:
+            scores = scores_since(scores, copy)
     for killer in killers:
         killer.result()
 

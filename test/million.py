@@ -1,19 +1,14 @@
 #!/usr/bin/env python3
 # Runs every command on a million players, and compares the answers with a plain sort.
-import os
 import random
-import subprocess
+
+from harness import run
 
 PLAYERS = 1_000_000
 rng = random.Random(1)
 best = {}  # Each player's sort key: their score, negated, and when they reached it.
 banned = set()
 turn = 0
-
-
-def run(*arguments, input=""):
-    command = [os.environ["PROGRAM"], "board", *map(str, arguments)]
-    return subprocess.run(command, input=input, stdout=subprocess.PIPE, text=True, check=True).stdout
 
 
 def submit_all(scores):

@@ -2,29 +2,19 @@
 # Kills real renames at random moments, while several players compete for a few names and merges
 # run. A reader checks that every place keeps its score, and has one name that no other has.
 import concurrent.futures
-import os
 import random
-import subprocess
 import time
+from subprocess import DEVNULL
 
-PROGRAM = os.environ["PROGRAM"]
+from harness import KILLED, kill_after, run
+
 PLAYERS = 300
 NAMES = [f"name{n}" for n in range(6)]
 MOVERS = [100, 101, 102]  # Their places, less one. They have the same score.
 
 
-def run(*arguments, input=""):
-    return subprocess.run(
-        [PROGRAM, "board", *arguments], input=input, stdout=subprocess.PIPE, text=True, check=True
-    ).stdout
-
-
-def kill_soon(rng, *arguments):
-    command = [PROGRAM, "board", *arguments]
-    writer = subprocess.Popen(command, stdout=subprocess.DEVNULL, stderr=subprocess.DEVNULL)
-    time.sleep(rng.random() ** 2 * 0.03)
-    writer.kill()
-    return writer.wait()
+def delay(rng):
+    return rng.random() ** 2 * 0.03  # Most are short, as a rename is.
 
 
 def listed_names():
@@ -41,9 +31,9 @@ def keep_renaming(at):
     name = f"player{at}"
     for _ in range(150):
         wanted = rng.choice(NAMES)
-        code = kill_soon(rng, "rename", name, wanted)
+        code = kill_after(delay(rng), "rename", name, wanted, refusals=[6], stderr=DEVNULL)
         found = listed_names()[at]
-        assert found in {0: [wanted], 6: [name], -9: [name, wanted]}[code]
+        assert found in {0: [wanted], 6: [name], KILLED: [name, wanted]}[code]
         name = found
 
 
@@ -53,7 +43,7 @@ with concurrent.futures.ThreadPoolExecutor() as pool:
     movers = [pool.submit(keep_renaming, at) for at in MOVERS]
     merges = random.Random(1)
     while not all(mover.done() for mover in movers):
-        assert kill_soon(merges, "compact") in (0, -9)
+        kill_after(delay(merges), "compact")
         assert run("verify") == f"ok: {PLAYERS} players\n"
         time.sleep(0.1)
     for mover in movers:
