@@ -2,7 +2,7 @@
 part proofs/ranking
 
 import ./cursors { Cursor, are_on, comes_first, cursors_on }
-import ./entries { Entry, Gap, Record, Tree }
+import ./entries { Entry, Gap, Record }
 import ./layouts { Files }
 import ./lookups { Lookup }
 import ./merging { Merge }
