@@ -73,7 +73,7 @@ These are proved of saving and reading.
 **The proofs don't cover a command from end to end.** That it hands the right names, scores and action to the proved rules, and prints their answer, is only tested. Nothing proves that it succeeds or finishes.
 
 ### Only tested
-Tests compare the commands with a plain list on generated histories, and with a plain sort for a million players. Simulations try kills, power cuts, disk failures and a second command at the file operations of each kind of change, and the scripts in test/ kill real processes. Nothing has been tried with a real power cut. Those tests are all that shows the following.
+Tests compare the commands with a plain list on generated histories, and with a plain sort for a million players. Simulations try kills, power cuts, disk failures and a second command at the file operations of each kind of change, and the scripts in test/ kill real processes. Nothing has been tried with a real power cut. Each of the following is tested, and isn't proved.
 
 - A run's trees are written rightly, the log reads back, and the right files are taken to make up the board.
 - `import` reads its lines as the right players and scores, keeps their order, and stops at a bad one, wherever its input is cut off.
@@ -97,6 +97,8 @@ Tests compare the commands with a plain list on generated histories, and with a 
 The program checks the checksum of every block and frame that it reads, and any index or sum that isn't proved to fit.
 
 ## Operating a board
+Every command names the board's folder first.
+
 | `leaderboard FOLDER …` | What it does |
 |-|-|
 | `create [--log-limit N] [--block-size N]` | Makes an empty board, in a folder that's missing or empty |
@@ -210,7 +212,7 @@ Upgrade every copy of the program together. An earlier release exits with 4 on a
 | `ban` | A rename, a ban, an unban or a removal has changed it. After a killed writer, even a `remove` or an `unban` that changes nothing can shut them out |
 | `log-mark` | Any of those has happened, or this release has created or flushed it |
 
-This release reads all of their boards. One that has no `log-mark` is protected against lost scores once it next saves a score.
+Each still reads and writes any other board, and this release reads all of theirs. A board that has no `log-mark` is protected against lost scores once it next saves a score.
 
 ## How it works
 - **A change** (src/board.stet) locks the folder, reads a snapshot, decides on its records (src/decisions.stet) and saves them (src/saving.stet).
